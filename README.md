@@ -1,0 +1,3 @@
+# Glaze Blend Test Model
+
+`glaze` fits mixture models to fired test tiles. SPEC.md says what it's for.

@@ -1,0 +1,40 @@
+// The command line. This is the only module that reads or writes anything.
+import cli
+import io
+import system
+import ./study { Mistake, Study, read_study }
+
+// Fits mixture models to fired glaze tiles. TILES is a CSV file, with a column of percentages for
+// each of 3 to 5 ingredients, and the columns gloss and shrinkage.
+type Command =
+  | fit(tiles: cli.File)  // fit gloss and shrinkage, and say how well the models fit
+
+Command is cli.Cli
+
+fn load(file: cli.File) -> Study {
+  read_study(io.read_text(file.path())) catch Mistake(e) {
+    fail Mistake { message: "{file.text()}: {e.message}" }
+  }
+}
+
+fn run(command: Command) -> Text {
+  match command {
+    :fit(tiles) => {
+      study = load(tiles)
+      "{study.tiles.size.with_noun("tile", "tiles")} of {study.names().join(", ")}\n"
+    }
+  }
+}
+
+fn main() -> u8 {
+  command = cli.read<Command>("glaze") catch e { return cli.report(e) }
+  output = run(command) catch e {
+    return match e {
+      Mistake(mistake) => io.report(1, "glaze: {system.unquoted_line(mistake.message)}")
+      io.Error(reason) => io.report(2, "glaze: {reason}")
+    }
+  }
+
+  io.with_stdout(add => add(output)) catch e { return io.report(3, "glaze: output was lost: {e}") }
+  0
+}

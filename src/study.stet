@@ -1,0 +1,133 @@
+// A study is what the user's file holds: the ingredients, their limits and the tiles.
+import csv
+import unicode
+import ./blend { Blend, Range, Share, read_share, whole }
+
+pub type Response = gloss | shrinkage
+
+// The bound is far beyond any instrument's, and keeps sums of squares accurate.
+pub type Reading = F64 where -1e6 <= it <= 1e6
+
+pub data Tile { blend: Blend, gloss: Reading?, shrinkage: Reading? }
+
+pub fn Tile.reading(self, response: Response) -> Reading? {
+  match response {
+    :gloss => @gloss
+    :shrinkage => @shrinkage
+  }
+}
+
+pub data Ingredient { name: Text, limits: Range }
+
+pub data Study { ingredients: List<Ingredient>, tiles: List<Tile> }
+
+pub fn Study.names(self) -> List<Text> { @ingredients.map(ingredient => ingredient.name) }
+
+// A mistake in what the user gave us, in words for the user.
+pub data Mistake { message: Text }
+
+type Column = label | notes | reading(Response) | ingredient(name: Text)
+
+fn column_for(heading: Str) -> Column {
+  key = unicode.name_key(heading)
+  if Response.from_name(key) is some(response) { return :reading(response) }
+  match key {
+    "tile" => :label
+    "notes" => :notes
+    else => :ingredient(unicode.trim(heading))
+  }
+}
+
+fn read_columns(headings: [Text]) -> List<Column> {
+  var seen = Set<Text>()
+  for heading in headings {
+    key = unicode.name_key(heading)
+    if key.is_empty() { fail Mistake { message: "a column has no name" } }
+    if heading.chars.any(c => c.is_unsafe_to_print()) {
+      fail Mistake { message: "a column's name has a control character" }
+    }
+
+    if not seen.add(key) { fail Mistake { message: "two columns are named {key}" } }
+  }
+
+  for response in Response.all {
+    if not seen.has(response.name) { fail Mistake { message: "there's no {response} column" } }
+  }
+
+  columns = headings.map(heading => column_for(heading))
+  count = columns.count(column => column is :ingredient(_))
+  if not 3 <= count <= 5 {
+    fail Mistake { message: "expected 3 to 5 ingredient columns, but found {count}" }
+  }
+
+  columns
+}
+
+pub fn read_percentage(name: Str, cell: Str) -> Share {
+  read_share(cell) else fail Mistake {
+    message: "{name} has to be a percentage from 0 to 100 with at most 4 decimals, not \"{cell}\"",
+  }
+}
+
+fn read_reading(response: Response, cell: Str) -> Reading? {
+  if cell.is_blank() { return none }
+  if cell.trim().to_float() is some(number) and Reading.of(number) is some(reading) {
+    return reading
+  }
+
+  fail Mistake { message: "{response} has to be a number within a million of 0, not \"{cell}\"" }
+}
+
+pub fn blend_of(shares: [Share]) -> Blend {
+  Blend(shares) catch e { fail Mistake { message: "{e}" } }
+}
+
+fn read_tile(columns: [Column], cells: [Text]) -> Tile {
+  var shares = List<Share>(), gloss: Reading? = none, shrinkage: Reading? = none
+  for at, column in columns {
+    match column {
+      :ingredient(name) => shares.push(read_percentage(name, cells[at]))
+      :reading(:gloss) => gloss = read_reading(:gloss, cells[at])
+      :reading(:shrinkage) => shrinkage = read_reading(:shrinkage, cells[at])
+      :label | :notes => {}
+    }
+  }
+
+  Tile { blend: blend_of(shares), gloss, shrinkage }
+}
+
+fn Study.add_row(edit self, columns: [Column], cells: [Text]) {
+  if cells.all(cell => cell.is_blank()) { return }  // Spreadsheets save empty rows as commas.
+  if cells.size != columns.size {
+    fail Mistake { message: "expected {columns.size} cells, but found {cells.size}" }
+  }
+
+  @tiles.push(read_tile(columns, cells))
+}
+
+fn on_line(line: Int, mistake: Mistake) -> Mistake {
+  Mistake { message: "line {line}: {mistake.message}" }
+}
+
+fn next_row(edit reader: csv.Reader) -> Bool {
+  reader.next() catch e { fail Mistake { message: "{e}" } }
+}
+
+pub fn read_study(text: Str) -> Study {
+  var reader = csv.reader(text, ',')
+  if not next_row(edit reader) { fail Mistake { message: "the file is empty" } }
+  columns = read_columns(reader.row) catch e { fail on_line(reader.line, e) }
+
+  var study = Study { ingredients: [], tiles: [] }
+  for column in columns {
+    if column is :ingredient(name) {
+      study.ingredients.push(Ingredient { name, limits: Range { low: 0, high: whole } })
+    }
+  }
+
+  while next_row(edit reader) {
+    study.add_row(columns, reader.row) catch e { fail on_line(reader.line, e) }
+  }
+
+  study
+}

@@ -1,0 +1,48 @@
+fn mistake_in(text: Str) -> Text {
+  _ = read_study(text) catch e { return e.message }
+  "no mistake"
+}
+
+test "columns are found by name, as a spreadsheet saves them" {
+  study = read_study(
+    "\u{feff}Gloss,Tile,Frit 3134, clay ,Notes,silica,SHRINKAGE\r\n"
+      + "81.5,T1,50,30%,\"crazed, a little\",20,\r\n,,,,,,\r\n"
+  )
+  expect study.names() == ["Frit 3134", "clay", "silica"]
+  expect study.tiles.size == 1
+  expect study.tiles[0].blend.shares == [500_000, 300_000, 200_000]
+  expect study.tiles[0].reading(:gloss) == 81.5
+  expect study.tiles[0].reading(:shrinkage) is none
+}
+
+test "a bad heading is explained" {
+  expect mistake_in("") == "the file is empty"
+  expect mistake_in("a,b,c,gloss") == "line 1: there's no shrinkage column"
+  expect mistake_in("a,b,A,gloss,shrinkage") == "line 1: two columns are named a"
+  expect mistake_in("a,b,,gloss,shrinkage") == "line 1: a column has no name"
+  expect mistake_in("a,b,c\u{1b},gloss,shrinkage")
+    == "line 1: a column's name has a control character"
+  expect mistake_in("a,b,gloss,shrinkage")
+    == "line 1: expected 3 to 5 ingredient columns, but found 2"
+  expect mistake_in("a,b,c,d,e,f,gloss,shrinkage")
+    == "line 1: expected 3 to 5 ingredient columns, but found 6"
+}
+
+test "a bad tile is explained, with its line" {
+  top = "a,b,c,gloss,shrinkage\n100,0,0,1,2\n\n"
+  expect mistake_in(top + "33.3,33.3,33.3,1,2") == "line 4: the ingredients total 99.9%, not 100%"
+  expect mistake_in(top + "50,50,0,1") == "line 4: expected 5 cells, but found 4"
+  expect mistake_in(top + "-10,60,50,1,2")
+    == "line 4: a has to be a percentage from 0 to 100 with at most 4 decimals, not \"-10\""
+
+  cell = each("NaN", "inf", "1e7", "matte")
+  expect mistake_in(top + "50,50,0,{cell},2")
+    == "line 4: gloss has to be a number within a million of 0, not \"{cell}\""
+}
+
+test "a damaged file is read or refused, and never panics" (position: u8, byte: u8?) {
+  var bytes = copy "tile,a,b,c,gloss,shrinkage\n\"T1\",20,30.5,49.5,71,\n".bytes
+  at = Int(position) % bytes.size
+  if byte is some(new) { bytes[at] = new } else { bytes.truncate(at) }
+  _ = mistake_in(bytes.utf8_lossy())
+}
