@@ -1,0 +1,44 @@
+import ./study { read_study }
+
+fn evidence_from(blends: [Str]) -> Evidence {
+  rows = blends.map(blend => "{blend},1,1\n").join("")
+  Evidence(Sample(read_study("a,b,c,gloss,shrinkage\n{rows}"), :gloss))
+}
+
+// With three ingredients, terms 3 to 6 are a x b, a x c, b x c and a x b x c.
+test "repeats don't buy more terms" {
+  corners: List<Str> = ["100,0,0", "0,100,0", "0,0,100"]
+  evidence = evidence_from(corners + corners + corners + ["20,30,50", "20,30,50"])
+  expect evidence.can_test([0, 1, 2, 3])
+  expect not evidence.can_measure([0, 1, 2, 3, 4])
+}
+
+test "a pair that was never mixed can't be measured" {
+  evidence = evidence_from(["100,0,0", "0,100,0", "0,0,100", "50,50,0", "25,75,0", "75,25,0"])
+  expect evidence.can_measure([0, 1, 2, 3])
+  expect not evidence.can_measure([0, 1, 2, each(4, 5, 6)])
+}
+
+test "a term that uses up the last tile can't be tested" {
+  evidence = evidence_from(["100,0,0", "0,100,0", "0,0,100", "50,50,0"])
+  expect evidence.can_measure([0, 1, 2, 3]) and not evidence.can_test([0, 1, 2, 3])
+}
+
+test "blends on one line can't tell the ingredients apart" {
+  expect not evidence_from(["10,20,70", "20,30,50", "30,40,30", "40,50,10"]).can_measure([0, 1, 2])
+  expect not evidence_from(["10,85,5", "20,75,5", "60,35,5"]).can_measure([0, 1, 2])
+}
+
+test "two roundings of a third don't carry a term of their own" {
+  evidence = evidence_from([
+    "100,0,0", "0,100,0", "0,0,100", "33.4,33.3,33.3", "33.3,33.3,33.4", "33.3,33.4,33.3",
+  ])
+  expect not evidence.can_measure([0, 1, 2, 3, 4])
+}
+
+test "a narrow region can carry every term" {
+  evidence = evidence_from([
+    "62,30,8", "60,32,8", "60,30,10", "61,31,8", "61,30,9", "60,31,9", "60.6,30.7,8.7",
+  ])
+  expect evidence.can_measure([0, 1, 2, 3, 4, 5])
+}
