@@ -1,0 +1,50 @@
+// Studies that several modules' tests share.
+import random
+import ./blend { Blend, Range, Share, whole }
+import ./study { Ingredient, Study, Tile }
+
+// The yarn experiment in Cornell's "Experiments with Mixtures", with its elongation as our gloss.
+// The book fits 11.7a + 9.4b + 16.4c + 19.0ab + 11.4ac - 9.6bc, with a variance of 0.73.
+pub const yarn = """
+  a,b,c,gloss,shrinkage
+  100,0,0,11.0,
+  100,0,0,12.4,
+  50,50,0,15.0,
+  50,50,0,14.8,
+  50,50,0,16.1,
+  0,100,0,8.8,
+  0,100,0,10.0,
+  0,50,50,10.0,
+  0,50,50,9.7,
+  0,50,50,11.8,
+  0,0,100,16.8,
+  0,0,100,16.0,
+  50,0,50,17.7,
+  50,0,50,16.4,
+  50,0,50,16.6,
+  """
+
+pub type IngredientCount = Int where 3 <= it <= 5
+
+pub fn blend_from(shares: [Share]) -> Blend {
+  Blend(shares) catch e { panic("{e}") }
+}
+
+// Returns a blend in steps of 10%, so that repeats and missing ingredients are common.
+pub fn random_blend(edit rng: random.Rng, count: IngredientCount) -> Blend {
+  cuts = (List.filled_by(count - 1, _ => rng.below(11)) + [0, 10]).sorted()
+  blend_from(List.filled_by(count, at => Share((cuts[at + 1] - cuts[at]) * 100_000)))
+}
+
+// Returns a study whose gloss is `truth` plus noise with a standard deviation of 1.
+pub fn fired(edit rng: random.Rng, blends: [Blend], truth: fn([F64]) -> F64) -> Study {
+  Study {
+    ingredients: List.filled_by(blends[0].shares.size, at => Ingredient {
+      name: "abcde"[at..at + 1],
+      limits: Range { low: 0, high: whole },
+    }),
+    tiles: blends.map(blend => {
+      Tile { blend, gloss: (truth(blend.fractions()) + rng.normal()).round_to(4), shrinkage: none }
+    }),
+  }
+}
