@@ -1,0 +1,111 @@
+// A Scheffé polynomial that's been fitted to one response, and its predictions.
+import math
+import ./blend { Blend, Range }
+import ./distribution { Freedom, critical_t }
+import ./evidence { Evidence }
+import ./least_squares { Triangle }
+import ./sample { Sample }
+import ./selection { choose_terms }
+import ./term { Term }
+
+// A sum of squares, with its degrees of freedom.
+pub data Variation { squares: F64, freedom: Freedom }
+
+pub fn Variation.variance(self) -> F64 { @squares / F64(@freedom) }
+
+pub type Model {
+  pub readonly sample: Sample,
+  pub readonly evidence: Evidence,
+  pub readonly choice: List<Size>,       // positions in evidence.terms
+  pub readonly coefficients: List<F64>,  // one for each chosen term
+  pub readonly noise: Variation?,        // It's none if the terms have used up every tile.
+  pub readonly tested: List<Range>,      // one for each ingredient
+  design: Triangle,
+  margin_scale: F64?,  // the 95% margin of something that's as uncertain as one tile
+}
+  claim @choice.size <= @sample.groups.size
+
+pub type Unfit = no_readings | too_few_blends | too_alike
+
+pub fn Model.new(take sample: Sample) -> Model {
+  claim if succeeds { identical(result.sample, old sample) }
+  claim if succeeds {
+    result.tested.size == (old sample).ingredient_count
+      and every at, range in result.tested { range == (old sample).tested_range(at) }
+  }
+
+  if sample.blend_count() == 0 { fail Unfit.no_readings }
+  if sample.blend_count() < sample.ingredient_count { fail Unfit.too_few_blends }
+  evidence = Evidence(sample)
+  choice = choose_terms(evidence) else fail Unfit.too_alike
+  noise = Freedom.of(evidence.tile_count - choice.size).map(freedom => {
+    Variation { squares: evidence.noise_squares(choice), freedom }
+  })
+
+  regression = evidence.regression(choice)
+  Model {
+    coefficients: regression.coefficients(),
+    design: regression.select(List.filled_by(choice.size, at => at)),
+    margin_scale: noise.map(each => critical_t(0.05, each.freedom) * each.variance().sqrt()),
+    tested: List.filled_by(sample.ingredient_count, at => sample.tested_range(at)),
+    noise,
+    choice,
+    evidence,
+    sample,
+  }
+}
+
+pub fn Model.terms(self) -> List<Term> { @choice.map(at => @evidence.terms[at]) }
+
+// Half the width of a coefficient's 95% confidence interval.
+pub fn Model.coefficient_margin(self, at: Size) -> F64? {
+  @margin_scale.map(scale => scale * @design.coefficient_variance(at).sqrt())
+}
+
+pub data Prediction {
+  value: F64,
+  margin: F64?,      // half the width of the 95% interval for one new tile
+  is_outside: Bool,  // of the tested ranges
+}
+
+pub fn Model.predict(self, blend: Blend) -> Prediction {
+  require blend.shares.size == @tested.size
+  claim result.is_outside == any at, range in @tested { not range.has(blend.shares[at]) }
+
+  fractions = blend.fractions()
+  row = @choice.map(at => @evidence.terms[at].product(fractions))
+  Prediction {
+    value: math.dot(row, @coefficients),
+    margin: @margin_scale.map(scale => scale * (1 + @design.variance_at(copy row)).sqrt()),
+    is_outside: not @outside_ingredients(blend).is_empty(),
+  }
+}
+
+// Returns the ingredients of which this blend has more or less than any tested one.
+pub fn Model.outside_ingredients(self, blend: Blend) -> List<Size> {
+  claim every at, range in @tested { result.has(at) == not range.has(blend.shares[at]) }
+  claim every at in result { at < @tested.size }
+
+  var outside = List<Size>()
+  for at, range in @tested {
+    if not range.has(blend.shares[at]) { outside.push(at) }
+  }
+
+  outside
+}
+
+// The rule for the mark, in terms of the blends that were fired and not of the ranges kept above.
+pub fn marks_what_was_not_tested(sample: Sample, blend: Blend) -> ProofOnly<Bool> {
+  require blend.shares.size == sample.ingredient_count
+  require every fired, _ in sample.groups { fired.shares.size == sample.ingredient_count }
+  claim if succeeds { result }
+
+  prediction = Model(sample).predict(blend)
+  proof_only(
+    prediction.is_outside == any at,
+    share in blend.shares {
+      (every fired, _ in sample.groups { fired.shares[at] < share })
+        or (every fired, _ in sample.groups { fired.shares[at] > share })
+    },
+  )
+}

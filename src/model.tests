@@ -1,0 +1,73 @@
+import random
+import ./examples { IngredientCount, blend_from, fired, random_blend, yarn }
+import ./study { read_study }
+
+fn gloss_model(rows: Str) -> Model {
+  Model(Sample(read_study("a,b,c,gloss,shrinkage\n{rows}"), :gloss))
+}
+
+test "the fit matches the textbook's" {
+  model = Model(Sample(read_study(yarn), :gloss))
+  for at, expected in [11.7, 9.4, 16.4, 19.0, 11.4, -9.6] {
+    expect model.coefficients[at].is_near(expected, 1e-9)
+  }
+
+  noise = model.noise else panic("there are repeats")
+  expect noise.freedom == 9 and noise.variance().is_near(0.729, 0.001)
+
+  // The book's standard errors are 0.60 and 2.61, and t is 2.262.
+  expect model.coefficient_margin(0) is some(linear) and linear.is_near(2.262 * 0.604, 0.01)
+  expect model.coefficient_margin(3) is some(pair) and pair.is_near(2.262 * 2.608, 0.01)
+
+  // Here the fit is the mean of three tiles, and a new tile adds its own variance.
+  prediction = model.predict(blend_from([500_000, 500_000, 0]))
+  expect prediction.value.is_near(15.3, 1e-9)
+  expect prediction.margin is some(margin) and margin.is_near(2.262 * (0.729 * 4 / 3).sqrt(), 0.01)
+}
+
+test "with no tile to spare there's a prediction, but no margin" {
+  model = gloss_model("100,0,0,10,\n0,100,0,20,\n0,0,100,40,")
+  prediction = model.predict(blend_from([500_000, 250_000, 250_000]))
+  expect prediction.value.is_near(20, 1e-9) and prediction.margin is none
+}
+
+test "tiles that can't be fitted say why" {
+  expect gloss_model("100,0,0,,1") fails :no_readings
+  expect gloss_model("100,0,0,1,\n100,0,0,2,\n0,0,100,3,\n0,0,100,4,") fails :too_few_blends
+  expect gloss_model("100,0,0,1,\n50,50,0,2,\n0,100,0,3,") fails :too_alike
+}
+
+test "the mark begins just past the end of a tested range" {
+  model = gloss_model("60,20,20,1,\n20,60,20,2,\n30,30,40,3,")
+  expect not model.predict(blend_from([400_000, 200_000, 400_000])).is_outside
+  expect model.outside_ingredients(blend_from([399_999, 200_000, 400_001])) == [2]
+  expect model.outside_ingredients(blend_from([600_001, 199_999, 200_000])) == [0, 1]
+}
+
+test "the order of the tiles doesn't change a prediction" (seed: u64, count: IngredientCount) {
+  var rng = random.new(seed)
+  blends = List.filled_by(1 + rng.below(25), _ => random_blend(edit rng, count))
+  var study = fired(edit rng, blends, x => 40 * x[0] + 90 * x[1] * x[2])
+  before = Model(Sample(study, :gloss)) catch _ { return }
+  rng.shuffle(edit study.tiles)
+  after = Model(Sample(study, :gloss))
+
+  blend = random_blend(edit rng, count)
+  expect after.predict(blend).value.is_near(before.predict(blend).value, 1e-6)
+  expect blends.all(tested => not after.predict(tested).is_outside)
+}
+
+// The margins take the chosen terms as given, so a little under 950 is to be expected.
+test "about 95% of new tiles fall within the margin" {
+  var rng = random.new(2), hits = 0
+  for _ in 0..1000 {
+    blends = List.filled_by(21, _ => random_blend(edit rng, 3))
+    var study = fired(edit rng, blends, x => 40 * x[0] + 90 * x[1] * x[2])
+    new = study.tiles.pop() else panic("there are 21")
+    prediction = Model(Sample(study, :gloss)).predict(new.blend)
+    (some(reading), some(margin)) = (new.gloss, prediction.margin) else panic("both are known")
+    if prediction.value.is_near(reading, margin) { hits += 1 }
+  }
+
+  expect 920 <= hits <= 970
+}
