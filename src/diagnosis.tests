@@ -1,0 +1,47 @@
+import ./examples { yarn }
+import ./sample { Sample }
+import ./study { read_study }
+
+fn gloss_model(rows: Str) -> Model {
+  Model(Sample(read_study("a,b,c,gloss,shrinkage\n{rows}"), :gloss))
+}
+
+const corners = "100,0,0,9,\n100,0,0,11,\n0,100,0,19,\n0,100,0,21,\n0,0,100,29,\n0,0,100,31,\n"
+
+test "the misfit test matches one worked by hand" {
+  // The new tile is 2 above the plane, and that difference has a variance of 1 + (1/4 + 1/4) / 2.
+  model = gloss_model(corners + "50,50,0,17,")
+  :tested(found) = compare_with_scatter(model) else panic("there are repeats and a spare blend")
+  expect found.misfit.freedom == 1 and found.misfit.squares.is_near(4 / 1.25, 1e-9)
+  expect found.scatter == Variation { squares: 6, freedom: 3 }
+  expect found.ratio().is_near(1.6, 1e-9) and found.chance().is_near(0.2952, 1e-4)
+  expect not found.is_significant()
+}
+
+test "a wave that no Scheffé term can follow is a misfit" {
+  model = gloss_model(corners + "75,25,0,25,\n25,75,0,5,")
+  expect compare_with_scatter(model) is :tested(found) and found.is_significant()
+}
+
+test "the test needs repeats and a spare blend" {
+  expect compare_with_scatter(Model(Sample(read_study(yarn), :gloss))) == :no_spare_blends
+  unrepeated = gloss_model("100,0,0,1,\n0,100,0,2,\n0,0,100,3,\n50,50,0,2,")
+  expect compare_with_scatter(unrepeated) == :no_repeats
+}
+
+test "R squared is the textbook's, and there's none for equal readings" {
+  expect explained_fraction(Model(Sample(read_study(yarn), :gloss))) is some(fraction)
+    and fraction.is_near(0.951, 0.001)
+  expect explained_fraction(gloss_model("100,0,0,0.1,\n0,100,0,0.1,\n0,0,100,0.1,")) is none
+}
+
+test "one center tile shows blending, but not whose" {
+  model = gloss_model(corners + "30,30,40,60,")
+  expect model.choice == [0, 1, 2, 3]
+  expect rivals(model, 3) == [4, 5, 6] and untested_terms(model) == [4, 5, 6]
+}
+
+test "a pair that has its own tile has no rival" {
+  model = gloss_model(corners + "50,50,0,60,\n50,0,50,20,")
+  expect rivals(model, 3).is_empty() and untested_terms(model) == [5, 6]
+}
