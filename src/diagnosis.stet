@@ -37,14 +37,14 @@ fn left_out(model: Model) -> List<Size> {
 
 // The blending terms that are missing because these tiles couldn't test them.
 pub fn untested_terms(model: Model) -> List<Size> {
-  left_out(model).filter(at => not model.evidence.can_test(model.choice + [at]))
+  left_out(model).filter(at => not model.evidence.can_test((copy model.choice) + [at]))
 }
 
 // The terms that could replace a chosen blending term, and fit these blends just as well.
 pub fn rivals(model: Model, chosen: Size) -> List<Size> {
   others = model.choice.filter(at => at != chosen)
   left_out(model).filter(at => {
-    model.evidence.can_measure(others + [at])
-      and not model.evidence.can_measure(model.choice + [at])
+    model.evidence.can_measure((copy others) + [at])
+      and not model.evidence.can_measure((copy model.choice) + [at])
   })
 }

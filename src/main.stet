@@ -2,6 +2,7 @@
 import cli
 import io
 import system
+import ./fit_report
 import ./study { Mistake, Study, read_study }
 
 // Fits mixture models to fired glaze tiles. TILES is a CSV file, with a column of percentages for
@@ -19,10 +20,7 @@ fn load(file: cli.File) -> Study {
 
 fn run(command: Command) -> Text {
   match command {
-    :fit(tiles) => {
-      study = load(tiles)
-      "{study.tiles.size.with_noun("tile", "tiles")} of {study.names().join(", ")}\n"
-    }
+    :fit(tiles) => fit_report.report(load(tiles))
   }
 }
 

@@ -10,9 +10,26 @@ fn refusal(message: Str) -> CommandResult {
   CommandResult { exit_code: 1, stderr: "glaze: {message}\n" }
 }
 
-test "fit reads the tiles" with scenarios {
-  with_tiles("a,b,c,gloss,shrinkage\n100,0,0,1,2\n", () => {
-    expect run_command("fit tiles") == CommandResult { stdout: "1 tile of a, b, c\n" }
+const celadon_file: [u8] = embed "../examples/celadon.csv"
+
+fn with_celadon(scene: fn()) { with_tiles(celadon_file.utf8_lossy(), scene) }
+
+// The example's gloss was made with one blending term, and its shrinkage with none.
+test "fit finds how the example was made" with scenarios {
+  with_celadon(() => {
+    output = run_command("fit tiles").stdout
+    expect output.contains("gloss: 20 tiles, 16 distinct blends, 5 terms")
+    expect output.contains("silica x whiting")
+    expect output.contains("shrinkage: 20 tiles, 16 distinct blends, 4 terms")
+  })
+}
+
+test "fit fails if neither response can be fitted" with scenarios {
+  with_tiles("a,b,c,gloss,shrinkage\n100,0,0,1,\n", () => {
+    expect run_command("fit tiles") == refusal(
+      "gloss can't be fitted: there are fewer distinct blends than ingredients; "
+        + "shrinkage can't be fitted: no tile has a reading"
+    )
   })
 }
 

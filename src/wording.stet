@@ -1,0 +1,41 @@
+// Pieces that several reports share.
+import ./model { Model, Unfit }
+import ./sample { Sample }
+import ./study { Mistake, Response, Study }
+
+// Rounds first, so that a tiny negative number isn't written as -0.0.
+pub fn fixed(number: F64, places: Int) -> Text { number.round_to(places).to_fixed(places) }
+
+// Writes an amount of the response with one decimal more than its readings have, up to 4.
+pub fn amount(model: Model, number: F64) -> Text {
+  fixed(number, min(model.sample.places() + 1, 4))
+}
+
+pub fn indented(text: Str) -> Text { text.lines().map(line => "  {line}\n").join("") }
+
+table explain(reason: Unfit) -> Str {
+  :no_readings    => "no tile has a reading"
+  :too_few_blends => "there are fewer distinct blends than ingredients"
+  :too_alike      => "an ingredient never varies, or varies only in step with others"
+}
+
+pub data Fit { response: Response, model: Model }
+
+// The models that could be fitted, and a line about each response that couldn't be.
+pub data Fits { fitted: List<Fit>, problems: Text }
+
+// Fails only if there's no model at all, since some studies measure just one response.
+pub fn fit_each(study: Study, responses: [Response]) -> Fits {
+  var fitted = List<Fit>(), problems = List<Text>()
+  for response in responses {
+    model = Model(Sample(study, response)) catch reason {
+      problems.push("{response} can't be fitted: {explain(reason)}")
+      continue
+    }
+
+    fitted.push(Fit { response, model })
+  }
+
+  if fitted.is_empty() { fail Mistake { message: problems.join("; ") } }
+  Fits { fitted, problems: problems.map(problem => "\n{problem}\n").join("") }
+}
