@@ -3,12 +3,17 @@ import cli
 import io
 import system
 import ./fit_report
+import ./prediction_report
 import ./study { Mistake, Study, read_study }
 
 // Fits mixture models to fired glaze tiles. TILES is a CSV file, with a column of percentages for
 // each of 3 to 5 ingredients, and the columns gloss and shrinkage.
 type Command =
   | fit(tiles: cli.File)  // fit gloss and shrinkage, and say how well the models fit
+  // predict blends such as 45,30,25, in the columns' order
+  | predict(tiles: cli.File, blend: Blends)
+
+type Blends = List<Text> where it.size > 0
 
 Command is cli.Cli
 
@@ -21,6 +26,7 @@ fn load(file: cli.File) -> Study {
 fn run(command: Command) -> Text {
   match command {
     :fit(tiles) => fit_report.report(load(tiles))
+    :predict(tiles, blends) => prediction_report.report(load(tiles), blends)
   }
 }
 

@@ -33,6 +33,15 @@ test "fit fails if neither response can be fitted" with scenarios {
   })
 }
 
+test "predict marks only the blend that's outside the ranges" with scenarios {
+  with_celadon(() => {
+    lines = run_command("predict tiles 48,30,14,8 60,20,15,5").stdout.lines().map(line => "{line}")
+    expect lines[1].count("*") == 0 and lines[2].count("*") == 2
+    expect lines.has("  gloss was tested with feldspar at 35 to 55%")
+    expect run_command("predict tiles").exit_code == 2
+  })
+}
+
 test "each kind of failure has its exit code" with scenarios {
   with_tiles("a,b,c,gloss,shrinkage\n50,40,0,1,2\n", () => {
     expect run_command("fit tiles") == refusal("tiles: line 2: the ingredients total 90%, not 100%")

@@ -1,4 +1,5 @@
 // Pieces that several reports share.
+import ./diagnosis { compare_with_scatter, untested_terms }
 import ./model { Model, Unfit }
 import ./sample { Sample }
 import ./study { Mistake, Response, Study }
@@ -38,4 +39,19 @@ pub fn fit_each(study: Study, responses: [Response]) -> Fits {
 
   if fitted.is_empty() { fail Mistake { message: problems.join("; ") } }
   Fits { fitted, problems: problems.map(problem => "\n{problem}\n").join("") }
+}
+
+// The reasons to doubt a model's predictions even inside the tested ranges, a line for each.
+pub fn cautions(fit: Fit) -> Text {
+  var text = ""
+  if compare_with_scatter(fit.model) is :tested(found) and found.is_significant() {
+    text += "Caution: the {fit.response} model misses its tiles by more than their scatter.\n"
+  }
+
+  // Few studies can test every trio, so a warning about those would soon be ignored.
+  if untested_terms(fit.model).any(at => fit.model.evidence.terms[at].degree() == 2) {
+    text += "Caution: the {fit.response} model assumes no blending where the tiles can't test it.\n"
+  }
+
+  text
 }

@@ -1,0 +1,43 @@
+import ./study { read_study }
+
+fn study_of(rows: Str) -> Study { read_study("a,b,c,gloss,shrinkage\n{rows}") }
+
+// Gloss is 10a + 20b + 40c, and shrinkage is 5a + 10b + 10c. Only gloss was read with c at 60%.
+const planes = "60,20,20,18,7\n20,60,20,22,9\n40,20,40,24,8\n20,20,60,30,\n"
+
+// The margins were worked out separately, in exact fractions, from the rounding of a reading.
+test "each response is marked by its own tested ranges" {
+  expect report(study_of(planes), ["40,30,30", "25,25,50", "100,0,0"]) == """
+      a   b   c  gloss           shrinkage
+     40  30  30  22.0 +/- 4.2    8.0 +/- unknown
+     25  25  50  27.5 +/- 4.4    8.8 +/- unknown *
+    100   0   0  10.0 +/- 8.3 *  5.0 +/- unknown *
+
+    About 95% of new tiles should fall within the margins.
+    * Outside the tested ranges, where the margin can't be trusted.
+      gloss was tested with a at 20 to 60%, b at 20 to 60%, c at 20 to 60%
+      shrinkage was tested with a at 20 to 60%, b at 20 to 60%, c at 20 to 40%
+    Caution: the gloss model assumes no blending where the tiles can't test it.
+    Caution: the shrinkage model assumes no blending where the tiles can't test it.
+
+    """
+}
+
+test "a blend that isn't one is refused" {
+  study = study_of(planes)
+  expect report(study, ["40,30,30", "40,30,31"]) fails Mistake {
+    message: "40,30,31: the ingredients total 101%, not 100%",
+  }
+
+  expect report(study, ["50,50"]) fails Mistake {
+    message: "50,50: expected a percentage for each of a,b,c",
+  }
+
+  expect report(study, [each("110,-10,0", "50,50,", "a,b,c")]) fails Mistake { .. }
+}
+
+test "a poor fit is repeated beside its predictions" {
+  corners = "100,0,0,9,\n100,0,0,11,\n0,100,0,19,\n0,100,0,21,\n0,0,100,29,\n0,0,100,31,\n"
+  expect report(study_of(corners + "75,25,0,25,\n25,75,0,5,"), ["50,50,0"])
+    .contains("Caution: the gloss model misses its tiles by more than their scatter.")
+}
