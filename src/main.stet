@@ -3,8 +3,9 @@ import cli
 import io
 import system
 import ./fit_report
+import ./map_report
 import ./prediction_report
-import ./study { Mistake, Study, read_study }
+import ./study { Mistake, Response, Study, read_study }
 
 // Fits mixture models to fired glaze tiles. TILES is a CSV file, with a column of percentages for
 // each of 3 to 5 ingredients, and the columns gloss and shrinkage.
@@ -12,10 +13,18 @@ type Command =
   | fit(tiles: cli.File)  // fit gloss and shrinkage, and say how well the models fit
   // predict blends such as 45,30,25, in the columns' order
   | predict(tiles: cli.File, blend: Blends)
+  | map(tiles: cli.File, MapOptions)  // draw triangular maps of the predictions
 
 type Blends = List<Text> where it.size > 0
 
+data MapOptions {
+  only: Response?,           // draw just this response
+  hold: List<(Text, Text)>,  // keep an ingredient at this percentage, and out of the triangle
+  whole: Bool,               // show every blend, and not just those near the tiles
+}
+
 Command is cli.Cli
+MapOptions is cli.Cli { only as "--only", hold as "--hold NAME=PERCENT" }
 
 fn load(file: cli.File) -> Study {
   read_study(io.read_text(file.path())) catch Mistake(e) {
@@ -27,6 +36,10 @@ fn run(command: Command) -> Text {
   match command {
     :fit(tiles) => fit_report.report(load(tiles))
     :predict(tiles, blends) => prediction_report.report(load(tiles), blends)
+    :map(tiles, options) => {
+      responses = Response.all.filter(response => options.only is none or options.only == response)
+      map_report.report(load(tiles), responses, options.hold, options.whole)
+    }
   }
 }
 

@@ -42,6 +42,23 @@ test "predict marks only the blend that's outside the ranges" with scenarios {
   })
 }
 
+test "map takes a response and a hold" with scenarios {
+  with_celadon(() => {
+    both = run_command("map tiles").stdout
+    expect both.starts_with("gloss, kaolin held at 10%\n")
+    expect both.contains("\nshrinkage, kaolin held at 10%\n")
+
+    one = run_command("map tiles --only shrinkage --hold Silica=30 --whole").stdout
+    expect one.starts_with("shrinkage, silica held at 30%\n") and not one.contains("gloss")
+    expect one.contains("A        70      30        0       0\n")
+
+    expect run_command("map tiles --hold zinc=3")
+      == refusal("zinc isn't one of feldspar, silica, whiting, kaolin")
+    expect run_command("map tiles --hold silica=3 --hold silica=4")
+      == refusal("silica is held twice")
+  })
+}
+
 test "each kind of failure has its exit code" with scenarios {
   with_tiles("a,b,c,gloss,shrinkage\n50,40,0,1,2\n", () => {
     expect run_command("fit tiles") == refusal("tiles: line 2: the ingredients total 90%, not 100%")

@@ -1,0 +1,140 @@
+// The output of `glaze map`.
+import unicode
+import ./blend { percent_text }
+import ./model { Model, Prediction }
+import ./section { Cell, Holds, Section, all_cells, steps }
+import ./study { Mistake, Response, Study, read_percentage }
+import ./wording { Fit, cautions, fit_each, fixed, indented }
+
+const key = "3* is outside the tested ranges, o is a fired tile, and - or + is off the scale."
+
+fn read_holds(names: [Text], typed: [(Text, Text)]) -> Holds {
+  var holds: Holds = Map()
+  for (name, percentage) in typed {
+    at = names.find_where(each => unicode.name_key(each) == unicode.name_key(name))
+      else fail Mistake { message: "{name} isn't one of {names.join(", ")}" }
+    if holds.has(at) { fail Mistake { message: "{names[at]} is held twice" } }
+    holds[at] = read_percentage(names[at], percentage)
+  }
+
+  holds
+}
+
+pub fn report(study: Study, responses: [Response], held: [(Text, Text)], is_whole: Bool) -> Text {
+  names = study.names()
+  holds = read_holds(names, held)
+  fits = fit_each(study, responses)
+
+  // The maps share one section, so that they can be compared cell by cell.
+  section = Section(fits.fitted[0].model, holds, is_whole)
+  fits.fitted.map(fit => map_of(names, section, fit)).join("\n") + fits.problems
+}
+
+// Up to ten bands of equal, round width. Band 0 starts at `first` times the width.
+data Scale { width: F64, first: F64, count: Int }
+
+// Rounding first keeps a value that's exactly on a boundary from falling to either side by chance.
+fn widths_in(value: F64, width: F64) -> F64 { (value / width).round_to(6).floor() }
+
+// Returns the finest scale that covers these values, and is no finer than the readings were.
+fn scale_for(values: [F64], places: Int) -> Scale {
+  (some(low), some(high)) =
+    (values.min_by(x => x), values.max_by(x => x)) else panic("a map has cells")
+  var exponent = -places
+  loop {
+    for digit in [1, 2, 5] {
+      width = F64.from_decimal(digit, exponent)
+      first = widths_in(low, width)
+      if (widths_in(high, width) - first + 1).to_int(1, 10) is some(count) {
+        return Scale { width, first, count }
+      }
+    }
+
+    exponent += 1
+  }
+}
+
+fn Scale.symbol(self, value: F64) -> Text {
+  band = widths_in(value, @width) - @first
+  if band < 0 { "-" } else if band >= F64(@count) { "+" } else { band.to_fixed(0) }
+}
+
+fn Scale.legend(self, places: Int) -> List<Text> {
+  List
+    .filled_by(@count, band => {
+      start = (@first + F64(band)) * @width
+      "{band}  {fixed(start, places)} to {fixed(start + @width, places)}"
+    })
+    .reversed()
+}
+
+// A cell is two characters wide, which makes the triangle about equilateral in a terminal.
+fn cell_text(prediction: Prediction, scale: Scale) -> Text {
+  claim result.ends_with("*") == prediction.is_outside
+
+  scale.symbol(prediction.value) + if prediction.is_outside { "*" } else { " " }
+}
+
+// The bands are spent on the tested part, unless there's too little of it to see.
+fn scale_of(model: Model, section: Section) -> Scale {
+  predictions = all_cells().map(cell => model.predict(section.blend_at(cell)))
+  inside = predictions.filter(prediction => not prediction.is_outside)
+  shown = if inside.size >= 3 { inside } else { predictions }
+  scale_for(shown.map(prediction => prediction.value), model.sample.places())
+}
+
+fn picture(model: Model, section: Section) -> Text {
+  scale = scale_of(model, section)
+  legend = scale.legend(model.sample.places())
+  tiles = Set.of(model.sample.groups.filter_map((blend, _) => section.cell_near(blend)))
+  var text = ""
+  for row in 0..=steps {
+    var line = " ".repeat(steps - row)
+    for column in 0..=row {
+      cell = Cell { row, column }
+      prediction = model.predict(section.blend_at(cell))
+      line += if tiles.has(cell) { "o " } else { cell_text(prediction, scale) }
+    }
+
+    if legend.get(row) is some(entry) { line = line.pad_end(2 * steps + 4) + entry }
+    text += "{line.trim_end()}\n"
+  }
+
+  text
+}
+
+fn corner_table(names: [Text], section: Section) -> Text {
+  heading: List<Text> = ["corner"]
+  var rows: List<List<Text>> = [heading + names]
+  for (label, row, column) in [("A", 0, 0), ("B", steps, 0), ("C", steps, steps)] {
+    var cells: List<Text> = [label]
+    for share in section.blend_at(Cell { row, column }).shares { cells.push(percent_text(share)) }
+    rows.push(cells)
+  }
+
+  unicode.format_table(rows, List.filled(names.size + 1, unicode.Align.right))
+}
+
+fn map_of(names: [Text], section: Section, fit: Fit) -> Text {
+  var title = "{fit.response}"
+  for at, name in names {
+    if not section.axes.has(at) {
+      title += ", {name} held at {percent_text(section.base[at])}%"
+    }
+  }
+
+  [top, left, right] = section.axes
+  bottom_left = "B: more {names[left]}"
+  bottom_right = "C: more {names[right]}"
+  gap = max(
+    2 * steps + 1 - unicode.display_width(bottom_left) - unicode.display_width(bottom_right),
+    2,
+  )
+  "{title}\n\n"
+    + indented("{" ".repeat(steps)}A: more {names[top]}\n{picture(fit.model, section)}")
+    + indented("{bottom_left}{" ".repeat(gap)}{bottom_right}")
+    + "\n"
+    + indented(corner_table(names, section))
+    + "\n  {key}\n"
+    + cautions(fit)
+}
