@@ -1,4 +1,6 @@
 tile,feldspar,silica,whiting,kaolin,gloss,shrinkage
+min,35,20,10,5,,
+max,55,35,25,15,,
 T1,55,20,20,5,70,10.2
 T2,55,30,10,5,75,9.0
 T3,35,35,25,5,103,9.6

@@ -96,13 +96,44 @@ fn read_tile(columns: [Column], cells: [Text]) -> Tile {
   Tile { blend: blend_of(shares), gloss, shrinkage }
 }
 
-fn Study.add_row(edit self, columns: [Column], cells: [Text]) {
+// A row with one of these in its tile column gives limits, and isn't a tile.
+type Bound = min | max
+
+fn Study.set_limits(edit self, bound: Bound, columns: [Column], cells: [Text]) {
+  var ingredient = 0
+  for at, column in columns {
+    if column is :reading(response) and not cells[at].is_blank() {
+      fail Mistake { message: "only ingredients can have a {bound}, and {response} isn't one" }
+    }
+
+    :ingredient(name) = column else continue
+    edit limits = @ingredients[ingredient].limits
+    ingredient += 1
+    if cells[at].is_blank() { continue }
+
+    share = read_percentage(name, cells[at])
+    (low, high) = if bound is :min { (share, limits.high) } else { (limits.low, share) }
+    if low > high {
+      fail Mistake { message: "the min of {name} is above its max" }
+    }
+
+    limits = Range { low, high }
+  }
+}
+
+fn Study.add_row(edit self, edit bounds_seen: Set<Bound>, columns: [Column], cells: [Text]) {
   if cells.all(cell => cell.is_blank()) { return }  // Spreadsheets save empty rows as commas.
   if cells.size != columns.size {
     fail Mistake { message: "expected {columns.size} cells, but found {cells.size}" }
   }
 
-  @tiles.push(read_tile(columns, cells))
+  label = columns.find(:label).map(at => unicode.name_key(cells[at])) else ""
+  if Bound.from_name(label) is some(bound) {
+    if not bounds_seen.add(bound) { fail Mistake { message: "there's already a {bound} row" } }
+    @set_limits(bound, columns, cells)
+  } else {
+    @tiles.push(read_tile(columns, cells))
+  }
 }
 
 fn on_line(line: Int, mistake: Mistake) -> Mistake {
@@ -125,8 +156,9 @@ pub fn read_study(text: Str) -> Study {
     }
   }
 
+  var bounds_seen = Set<Bound>()
   while next_row(edit reader) {
-    study.add_row(columns, reader.row) catch e { fail on_line(reader.line, e) }
+    study.add_row(edit bounds_seen, columns, reader.row) catch e { fail on_line(reader.line, e) }
   }
 
   study

@@ -40,8 +40,23 @@ test "a bad tile is explained, with its line" {
     == "line 4: gloss has to be a number within a million of 0, not \"{cell}\""
 }
 
+test "the min and max rows give limits, and a blank cell gives none" {
+  study = read_study("a,tile,b,c,gloss,shrinkage\n60, MAX ,,5,,\n100,T1,0,0,1,2\n20.5,min,,5,,")
+  expect study.tiles.size == 1
+  expect study.ingredients.map(ingredient => "{ingredient.limits}")
+    == ["20.5 to 60%", "0 to 100%", "5 to 5%"]
+}
+
+test "bad limits are explained" {
+  top = "tile,a,b,c,gloss,shrinkage\nmin,30,,,,\n"
+  expect mistake_in(top + "max,20,,,,") == "line 3: the min of a is above its max"
+  expect mistake_in(top + "min,,10,,,") == "line 3: there's already a min row"
+  expect mistake_in(top + "max,,,,80,")
+    == "line 3: only ingredients can have a max, and gloss isn't one"
+}
+
 test "a damaged file is read or refused, and never panics" (position: u8, byte: u8?) {
-  var bytes = copy "tile,a,b,c,gloss,shrinkage\n\"T1\",20,30.5,49.5,71,\n".bytes
+  var bytes = copy "tile,a,b,c,gloss,shrinkage\nmin,5,,1,,\n\"T1\",20,30.5,49.5,71,\n".bytes
   at = Int(position) % bytes.size
   if byte is some(new) { bytes[at] = new } else { bytes.truncate(at) }
   _ = mistake_in(bytes.utf8_lossy())
