@@ -1,0 +1,119 @@
+// Recipes in whole grams. Only this module can make or change one, so a search that goes through
+// it can't leave the limits or lose a gram.
+import ./blend { Blend, Range, Share, whole }
+
+// A thousand tonnes is the most, so that a weight in millionths of a gram fits in an Int.
+pub type BatchWeight = Int where 1 <= it <= 1_000_000_000
+
+pub type Grams = Int where 0 <= it <= 1_000_000_000
+
+// The rule from the spec, in exact arithmetic.
+pub spec fn is_allowed(grams: [Grams], weight: Int, limits: [Range]) -> Bool {
+  grams.size == limits.size and grams.sum() == weight and every at, range in limits {
+    range.low * weight <= grams[at] * whole <= range.high * weight
+  }
+}
+
+pub type Recipe {
+  pub readonly weight: BatchWeight,
+  pub readonly limits: List<Range>,
+  pub readonly grams: List<Grams>,
+}
+  claim is_allowed(@grams, @weight, @limits)
+
+fn least_grams(range: Range, weight: BatchWeight) -> Grams { (range.low * weight).ceil_div(whole) }
+
+fn most_grams(range: Range, weight: BatchWeight) -> Grams { range.high * weight / whole }
+
+pub type Impossible =
+  | no_whole_grams(ingredient: Size)
+  | too_heavy(least: Int)
+  | too_light(most: Int)
+
+// Returns some recipe that keeps the limits.
+pub fn Recipe.new(weight: BatchWeight, limits: [Range]) -> Recipe {
+  claim if succeeds { result.weight == weight and result.limits == limits }
+  claim if fails {
+    every grams: List<Grams> { not is_allowed(grams, weight, limits) }
+  }
+
+  least = limits.map(range => least_grams(range, weight))
+  most = limits.map(range => most_grams(range, weight))
+  for at in 0..limits.size {
+    if least[at] > most[at] { fail Impossible.no_whole_grams(at) }
+  }
+
+  least_total: Int = least.sum()
+  most_total: Int = most.sum()
+  if least_total > weight { fail Impossible.too_heavy(least_total) }
+  if most_total < weight { fail Impossible.too_light(most_total) }
+
+  var grams = List<Grams>(), spare = weight - least_total
+  for at in 0..limits.size {
+    invariant grams.size == at and spare >= 0
+    invariant every done, each in grams { least[done] <= each <= most[done] }
+    invariant grams.sum() + spare + least[at..].sum() == weight
+    invariant spare + least[at..].sum() <= most[at..].sum()
+
+    extra = min(spare, most[at] - least[at])
+    grams.push(least[at] + extra)
+    spare -= extra
+  }
+
+  Recipe { weight, limits, grams }
+}
+
+// Replaces up to this many grams of one ingredient with another, as far as the limits allow.
+pub fn Recipe.shift(edit self, from: Size, to: Size, wanted: Grams) {
+  require from != to
+  claim @weight == old @weight and @limits == old @limits
+
+  available = @grams[from] - least_grams(@limits[from], @weight)
+  room = most_grams(@limits[to], @weight) - @grams[to]
+  moved = min(wanted, min(available, room))
+  @grams[from] -= moved
+  @grams[to] += moved
+}
+
+// Returns the percentages, each within a part per million. It's the running total that's rounded,
+// so that they still total 100%.
+pub fn Recipe.blend(self) -> Blend {
+  claim result.shares.size == @grams.size
+  claim every at, share in result.shares {
+    (share - 1) * @weight < @grams[at] * whole < (share + 1) * @weight
+  }
+
+  claim every at, share in result.shares { @limits[at].has(share) }
+
+  var shares = List<Share>(), carry = 0
+  for at, grams in @grams {
+    invariant shares.size == at and 0 <= carry < @weight
+    invariant shares.sum() * @weight + carry == @grams[..at].sum() * whole
+    invariant every done, share in shares {
+      (share - 1) * @weight < @grams[done] * whole < (share + 1) * @weight
+    }
+
+    due = grams * whole + carry
+    shares.push(due / @weight)
+    carry = due % @weight
+  }
+
+  Blend(shares) catch _ {
+    panic("the grams total the weight, so nothing is carried at the end")
+  }
+}
+
+// Returns the recipe for just this blend in the same batch, if whole grams and the limits allow it.
+pub fn Recipe.matching(self, blend: Blend) -> Recipe? {
+  require blend.shares.size == @limits.size
+  claim if result is some(found) { found.weight == @weight and found.limits == @limits }
+
+  grams = blend.shares.map(share => Grams((share * @weight + whole / 2) / whole))
+  if grams.sum(each => Int(each)) != @weight { return none }
+  for at, range in @limits {
+    if not least_grams(range, @weight) <= grams[at] <= most_grams(range, @weight) { return none }
+  }
+
+  found = Recipe { weight: @weight, limits: @limits, grams }
+  if found.blend() == blend { found } else { none }
+}
