@@ -21,6 +21,10 @@ pub type Recipe {
 }
   claim is_allowed(@grams, @weight, @limits)
 
+pub spec fn Recipe.is_same_batch(self, other: Recipe) -> Bool {
+  @weight == other.weight and @limits == other.limits
+}
+
 fn least_grams(range: Range, weight: BatchWeight) -> Grams { (range.low * weight).ceil_div(whole) }
 
 fn most_grams(range: Range, weight: BatchWeight) -> Grams { range.high * weight / whole }
@@ -66,7 +70,7 @@ pub fn Recipe.new(weight: BatchWeight, limits: [Range]) -> Recipe {
 // Replaces up to this many grams of one ingredient with another, as far as the limits allow.
 pub fn Recipe.shift(edit self, from: Size, to: Size, wanted: Grams) {
   require from != to
-  claim @weight == old @weight and @limits == old @limits
+  claim @is_same_batch(old self)
 
   available = @grams[from] - least_grams(@limits[from], @weight)
   room = most_grams(@limits[to], @weight) - @grams[to]
@@ -106,7 +110,7 @@ pub fn Recipe.blend(self) -> Blend {
 // Returns the recipe for just this blend in the same batch, if whole grams and the limits allow it.
 pub fn Recipe.matching(self, blend: Blend) -> Recipe? {
   require blend.shares.size == @limits.size
-  claim if result is some(found) { found.weight == @weight and found.limits == @limits }
+  claim if result is some(found) { found.is_same_batch(self) }
 
   grams = blend.shares.map(share => Grams((share * @weight + whole / 2) / whole))
   if grams.sum(each => Int(each)) != @weight { return none }

@@ -1,0 +1,95 @@
+// Looks for the recipe that a score likes best. It's a local search from several starts, and isn't
+// sure to find the very best.
+import random
+import ./blend { Blend }
+import ./recipe { Grams, Recipe }
+
+const starts = 24
+
+// Along a narrow ridge, small steps could go on gaining almost nothing for a very long time.
+const sweeps_per_step = 8
+
+// Scores closer than this fraction are a tie, so that rounding doesn't decide between equal
+// recipes.
+const tie = 1e-9
+
+pub data Found { recipe: Recipe, score: F64 }
+
+// Returns the recipe with as much of one ingredient as the limits allow, or with as little.
+pub fn extreme(take recipe: Recipe, ingredient: Size, is_most: Bool) -> Recipe {
+  for other in 0..recipe.grams.size {
+    if other == ingredient { continue }
+    (from, to) = if is_most { (other, ingredient) } else { (ingredient, other) }
+    recipe.shift(from, to, recipe.weight)
+  }
+
+  recipe
+}
+
+// Half of the shifts go as far as they can, because the best recipes are often at the limits.
+fn scrambled(edit rng: random.Rng, take recipe: Recipe) -> Recipe {
+  claim result.is_same_batch(old recipe)
+
+  count = recipe.grams.size
+  for _ in 0..3 * count {
+    from = rng.below(count)
+    to = (from + 1 + rng.below(count - 1)) % count
+    before = recipe.grams[from]
+    recipe.shift(from, to, recipe.weight)
+    if rng.chance(0.5) {
+      recipe.shift(to, from, rng.below(before - recipe.grams[from] + 1))
+    }
+  }
+
+  recipe
+}
+
+// Tries trading `step` grams between each two ingredients, and says whether any trade was kept.
+fn Found.sweep(edit self, step: Grams, score: fn(Blend) -> F64) -> Bool {
+  claim @recipe.is_same_batch(old @recipe)
+
+  var has_gained = false
+  for from in 0..@recipe.grams.size {
+    for to in 0..@recipe.grams.size {
+      if from == to { continue }
+      var trial = copy @recipe
+      trial.shift(from, to, step)
+      if trial.grams == @recipe.grams { continue }
+      rating = score(trial.blend())
+      if rating <= @score * (1 + tie) { continue }
+      self = Found { recipe: trial, score: rating }
+      has_gained = true
+    }
+  }
+
+  has_gained
+}
+
+fn climbed(take recipe: Recipe, score: fn(Blend) -> F64) -> Found {
+  claim result.recipe.is_same_batch(old recipe)
+
+  var step: Grams = recipe.weight, found = Found { score: score(recipe.blend()), recipe }
+  while step > 0 {
+    for _ in 0..sweeps_per_step {
+      if not found.sweep(step, score) { break }
+    }
+
+    step /= 2
+  }
+
+  found
+}
+
+// Searches the batch that `any_recipe` is for. A score must never be negative.
+pub fn best_recipe(any_recipe: Recipe, score: fn(Blend) -> F64) -> Found {
+  claim result.recipe.is_same_batch(any_recipe)
+
+  var rng = random.new(1)  // The seed is fixed, so that the same file gives the same proposals.
+  var best = climbed(any_recipe, score)
+  for _ in 0..starts {
+    found = climbed(scrambled(edit rng, copy any_recipe), score)
+    if found.score > best.score * (1 + tie) { best = found }
+  }
+
+  best
+}
