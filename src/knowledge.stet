@@ -7,8 +7,8 @@ import ./term { Term, all_terms }
 // How much each term is taken to be known before any tile, as a fraction of one tile's worth. This
 // lets a study start from nothing, and has it learn the ingredients first, and the trios last.
 table prior_weight(degree: Int) -> F64 {
-  0..=1 => 1e-8
-  2     => 1e-3
+  0..=1 => 1e-12
+  2     => 1e-6
   else  => 0.05
 }
 
@@ -22,7 +22,10 @@ pub type Knowledge {
 // `ranges` has to cover every blend that will be added or asked about.
 pub fn Knowledge.new(ranges: [Range]) -> Knowledge {
   // With a constant, products of coded amounts span the same models as Scheffé's terms do.
-  terms = all_terms(ranges.size) + [Term { ingredients: [] }]
+  // The squares add nothing to that span, but without them the prior would take the curve of an
+  // ingredient with a narrow range as known, and no tile would try the middle of that range.
+  squares = List.filled_by(ranges.size, at => Term { ingredients: [at, at] })
+  terms = all_terms(ranges.size) + squares + [Term { ingredients: [] }]
   var information = Triangle(terms.size)
   for at, term in terms {
     var row = List.filled(terms.size, 0.0)
@@ -56,17 +59,19 @@ pub fn Knowledge.add(edit self, blend: Blend) {
 // highest shrinks the coefficients' joint uncertainty the most, which is called D-optimal.
 pub fn Knowledge.uncertainty(self, blend: Blend) -> F64 { @information.variance_at(@row(blend)) }
 
-// The square of the coded distance to the nearest tile.
+// About the square of the coded distance to the nearest tile, and 0 at a tile. Other tiles that are
+// almost as near count too, because a search would stall on the creases of a true minimum.
 pub fn Knowledge.gap(self, blend: Blend) -> F64 {
+  if @tiles_of.has(blend) { return 0 }
   here = @coded(blend)
-  var nearest = F64.infinity()
+  var crowding = 0.0
   for other, _ in @tiles_of {
     var squares = 0.0
     for at, amount in @coded(other) { squares += (amount - here[at]).powi(2) }
-    nearest = min(nearest, squares)
+    crowding += 1 / squares.powi(8)
   }
 
-  nearest
+  crowding.pow(-1.0 / 8)
 }
 
 pub fn Knowledge.repeat_count(self) -> Int { @tiles_of.map((_, tiles) => tiles - 1).sum() }

@@ -21,5 +21,5 @@ test "a blend is as certain as the mean of its tiles, and an untried pair is unk
 
 test "the gap is to the nearest tile" {
   expect after_corners().gap(blend(0, 0, 100)) == 0
-  expect after_corners().gap(blend(75, 25, 0)).is_near(0.5, 1e-12)
+  expect after_corners().gap(blend(75, 25, 0)).is_near(0.5, 1e-6)
 }

@@ -4,7 +4,7 @@ import random
 import ./blend { Blend }
 import ./recipe { Grams, Recipe }
 
-const starts = 24
+const starts = 40
 
 // Along a narrow ridge, small steps could go on gaining almost nothing for a very long time.
 const sweeps_per_step = 8
@@ -65,10 +65,10 @@ fn Found.sweep(edit self, step: Grams, score: fn(Blend) -> F64) -> Bool {
   has_gained
 }
 
-fn climbed(take recipe: Recipe, score: fn(Blend) -> F64) -> Found {
+fn climbed(take recipe: Recipe, first_step: Grams, score: fn(Blend) -> F64) -> Found {
   claim result.recipe.is_same_batch(old recipe)
 
-  var step: Grams = recipe.weight, found = Found { score: score(recipe.blend()), recipe }
+  var step = first_step, found = Found { score: score(recipe.blend()), recipe }
   while step > 0 {
     for _ in 0..sweeps_per_step {
       if not found.sweep(step, score) { break }
@@ -85,11 +85,13 @@ pub fn best_recipe(any_recipe: Recipe, score: fn(Blend) -> F64) -> Found {
   claim result.recipe.is_same_batch(any_recipe)
 
   var rng = random.new(1)  // The seed is fixed, so that the same file gives the same proposals.
-  var best = climbed(any_recipe, score)
-  for _ in 0..starts {
-    found = climbed(scrambled(edit rng, copy any_recipe), score)
+  var best = Found { recipe: any_recipe, score: score(any_recipe.blend()) }
+  for start in 0..starts {
+    // Long steps carry most starts to the same few peaks, so some begin with short ones.
+    first_step = any_recipe.weight.ceil_div(1 << (start % 8))
+    found = climbed(scrambled(edit rng, copy any_recipe), first_step, score)
     if found.score > best.score * (1 + tie) { best = found }
   }
 
-  best
+  climbed(best.recipe, any_recipe.weight, score)
 }

@@ -1,7 +1,7 @@
 // The terms of Scheffé's special cubic polynomial. It has no constant and no squares, because in
 // a blend that totals 100% those are combinations of these.
 
-// A product of one, two or three different ingredients, by their positions.
+// A product of ingredients, by their positions.
 pub data Term { ingredients: List<Size> }
 
 // Lists each ingredient alone, so that term i is ingredient i, then the pairs, and then the trios.

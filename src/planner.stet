@@ -1,0 +1,127 @@
+// Chooses the next tiles, one at a time, each as if those before it had been fired.
+import ./blend { Range, whole }
+import ./knowledge { Knowledge }
+import ./recipe { BatchWeight, Grams, Recipe, is_allowed }
+import ./search { Found, best_recipe, extreme }
+import ./study { Response, Study, Tile }
+
+// A prediction that's this much less certain than one tile rests on an ingredient or a pair that
+// nothing measures. The prior keeps the trios from reaching it.
+const unmeasured = 1000.0
+
+// The misfit test needs repeats and spare blends, and has little power with fewer of each.
+const wanted_for_misfit = 3
+
+// A known blend is repeated in place of a new one that would teach barely more.
+const nearly_as_good = 0.98
+
+pub table Purpose | description: Str {
+  explore         | "measures something that no tile does yet"
+  fill_gap        | "fills a gap, to test the misfit"
+  repeat          | "a repeat, to measure the scatter"
+  sharpen         | "where predictions are least certain"
+  confirm         | "a repeat, where predictions are least certain"
+}
+
+pub data Proposal { recipe: Recipe, purpose: Purpose }
+
+// A tile with no readings is waiting to be fired. One with only some of them has to be made again.
+fn counted_tiles(study: Study) -> List<Tile> {
+  measured = Response.all.filter(each => study.tiles.any(tile => tile.reading(each) is not none))
+  study.tiles.filter(tile => {
+    readings = measured.count(each => tile.reading(each) is not none)
+    readings == 0 or readings == measured.size
+  })
+}
+
+// The range of each ingredient among all the recipes for this batch.
+fn reachable(batch: Recipe) -> List<Range> {
+  List.filled_by(batch.grams.size, at => {
+    least = extreme(copy batch, at, false).grams[at]
+    most = extreme(copy batch, at, true).grams[at]
+    Range { low: least * whole / batch.weight, high: (most * whole).ceil_div(batch.weight) }
+  })
+}
+
+fn knowledge_from(tiles: [Tile], take ranges: List<Range>) -> Knowledge {
+  for tile in tiles {
+    for at, edit range in ranges {
+      share = tile.blend.shares[at]
+      range = Range { low: min(range.low, share), high: max(range.high, share) }
+    }
+  }
+
+  var knowledge = Knowledge(ranges)
+  for tile in tiles { knowledge.add(tile.blend) }
+  knowledge
+}
+
+// The least certain of the known blends that this batch can make exactly.
+fn best_repeat(knowledge: Knowledge, batch: Recipe) -> Found? {
+  claim if result is some(found) { found.recipe.is_same_batch(batch) }
+
+  var best: Found? = none
+  for blend, _ in knowledge.tiles_of {
+    recipe = batch.matching(blend) else continue
+    score = knowledge.uncertainty(blend)
+    if best is some(leader) and leader.score >= score { continue }
+    best = Found { recipe, score }
+  }
+
+  best
+}
+
+// `pair_terms` is how many terms a model would have with every pair in it.
+fn next_tile(knowledge: Knowledge, batch: Recipe, pair_terms: Int) -> Proposal {
+  claim result.recipe.is_same_batch(batch)
+
+  least_certain = best_recipe(batch, blend => knowledge.uncertainty(blend))
+  if least_certain.score > unmeasured {
+    return Proposal { recipe: least_certain.recipe, purpose: :explore }
+  }
+
+  // Gaps and repeats take turns, since neither is of use to the misfit test without the other.
+  spare_blends = knowledge.tiles_of.size - pair_terms
+  repeat = best_repeat(knowledge, batch)
+  if repeat is some(found) and knowledge.repeat_count() < min(spare_blends, wanted_for_misfit) {
+    return Proposal { recipe: found.recipe, purpose: :repeat }
+  }
+
+  if spare_blends < wanted_for_misfit {
+    farthest = best_recipe(batch, blend => knowledge.gap(blend) * knowledge.uncertainty(blend))
+    if farthest.score > 0 {
+      return Proposal { recipe: farthest.recipe, purpose: :fill_gap }
+    }
+  }
+
+  if repeat is some(found) and found.score >= nearly_as_good * least_certain.score {
+    return Proposal { recipe: found.recipe, purpose: :confirm }
+  }
+
+  Proposal { recipe: least_certain.recipe, purpose: :sharpen }
+}
+
+// Returns the tiles in order of their use, so that a shorter plan is the start of a longer one.
+pub fn propose(study: Study, weight: BatchWeight, count: Size) -> List<Proposal> {
+  spec limits = study.ingredients.map(ingredient => ingredient.limits)
+  claim if succeeds {
+    result.size == count
+      and every proposal in result { is_allowed(proposal.recipe.grams, weight, limits) }
+  }
+
+  claim if fails {
+    every grams: List<Grams> { not is_allowed(grams, weight, limits) }
+  }
+
+  batch = Recipe(weight, study.ingredients.map(ingredient => ingredient.limits))
+  ranges = reachable(batch)
+  free = ranges.count(range => range.width() > 1)  // Rounding can give a fixed one a width of 1.
+  var knowledge = knowledge_from(counted_tiles(study), ranges), proposals = List<Proposal>()
+  for _ in 0..count {
+    proposal = next_tile(knowledge, batch, free * (free + 1) / 2)
+    knowledge.add(proposal.recipe.blend())
+    proposals.push(proposal)
+  }
+
+  proposals
+}

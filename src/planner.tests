@@ -1,0 +1,117 @@
+import random
+import ./blend { Blend }
+import ./diagnosis { compare_with_scatter }
+import ./examples { IngredientCount, blend_from, fired, random_blend }
+import ./model { Model }
+import ./sample { Sample }
+import ./study { Ingredient, read_study }
+
+fn study_of(rows: Str) -> Study { read_study("tile,a,b,c,gloss,shrinkage\n{rows}") }
+
+fn grams_of(plan: [Proposal]) -> List<List<Grams>> { plan.map(proposal => proposal.recipe.grams) }
+
+test "a new study gets the simplex lattice, and then what the misfit test needs" {
+  plan = propose(study_of(""), 300, 12)
+  grams = grams_of(plan)
+  expect grams[..3].sorted() == [[0, 0, 300], [0, 300, 0], [300, 0, 0]]
+  expect grams[3..6].sorted() == [[0, 150, 150], [150, 0, 150], [150, 150, 0]]
+  expect grams[6] == [100, 100, 100]
+  expect plan[6..].map(proposal => proposal.purpose)
+    == [:fill_gap, :repeat, :fill_gap, :repeat, :fill_gap, :repeat]
+}
+
+const all_but_one_pair = ",100,0,0,1,1\n,0,100,0,1,1\n,0,0,100,1,1\n,50,50,0,1,1\n,50,0,50,1,1\n"
+
+test "the pair that was never mixed comes first, unless it's waiting to be fired" {
+  expect propose(study_of(all_but_one_pair), 100, 1)[0].recipe.grams == [0, 50, 50]
+  expect propose(study_of(all_but_one_pair + ",0,50,50,,"), 100, 1)[0].purpose == :fill_gap
+  expect propose(study_of(all_but_one_pair + ",0,50,50,1,"), 100, 1)[0].recipe.grams == [0, 50, 50]
+}
+
+test "limits that leave one recipe get just that one" {
+  plan = propose(study_of("min,20,30,50,,"), 10, 3)
+  expect grams_of(plan) == [[2, 3, 5], [2, 3, 5], [2, 3, 5]]
+}
+
+// Lists every way to weigh out three ingredients within their limits, the slow way.
+fn every_recipe(weight: Int, limits: [Range]) -> List<List<Grams>> {
+  var recipes = List<List<Grams>>()
+  for a in 0..=weight {
+    for b in 0..=weight - a {
+      grams: List<Grams> = [a, b, weight - a - b]
+      is_kept = [0, 1, 2].all(at => {
+        limits[at].low * weight <= grams[at] * 1_000_000 <= limits[at].high * weight
+      })
+
+      if is_kept { recipes.push(grams) }
+    }
+  }
+
+  recipes
+}
+
+fn with_random_limits(edit rng: random.Rng, count: IngredientCount) -> Study {
+  ingredients = List.filled_by(count, at => {
+    low = rng.below(1_000_000 / count)
+    Ingredient { name: "{at}", limits: Range { low, high: low + rng.below(1_000_001 - low) } }
+  })
+
+  Study { ingredients, tiles: [] }
+}
+
+test "a plan has only allowed recipes, and is refused only if there are none" (seed: u64) {
+  var rng = random.new(seed)
+  var study = with_random_limits(edit rng, 3)
+  for _ in 0..rng.below(8) {
+    study.tiles.push(Tile { blend: random_blend(edit rng, 3), gloss: 1, shrinkage: 1 })
+  }
+
+  weight = 1 + rng.below(40)
+  allowed = every_recipe(weight, study.ingredients.map(ingredient => ingredient.limits))
+  plan = propose(study, weight, 4) catch _ {
+    expect allowed.is_empty()
+    return
+  }
+
+  expect grams_of(plan).all(grams => allowed.has(grams))
+  expect propose(study, weight, 2) == plan[..2]
+}
+
+test "the search comes within 1% of the least certain recipe of all" {
+  var rng = random.new(3), compared = 0
+  for _ in 0..100 {
+    study = with_random_limits(edit rng, 3)
+    limits = study.ingredients.map(ingredient => ingredient.limits)
+    batch = Recipe(50, limits) catch _ { continue }
+    blends = every_recipe(50, limits).map(grams => blend_from(grams.map(each => each * 20_000)))
+    var knowledge = Knowledge(reachable(batch))
+    for proposal in propose(study, 50, 14) {
+      blend = proposal.recipe.blend()
+      if proposal.purpose is :explore | :sharpen {
+        found = knowledge.uncertainty(blend)
+        expect blends.all(other => knowledge.uncertainty(other) <= 1.01 * found)
+        compared += 1
+      }
+
+      knowledge.add(blend)
+    }
+  }
+
+  expect compared > 300
+}
+
+test "once its plan is fired, a study can test every pair and judge its misfit" {
+  count = each(3, 4, 5)
+  var rng = random.new(each(0..3))
+  ingredients = List.filled_by(count, at => {
+    Ingredient { name: "{at}", limits: Range { low: 10_000 * at, high: 800_000 / (1 + at * at) } }
+  })
+
+  pair_terms = count * (count + 1) / 2
+  plan = propose(Study { ingredients, tiles: [] }, 1000, pair_terms + 6)
+  study = fired(edit rng, plan.map(proposal => proposal.recipe.blend()), x => 50 * x[0])
+
+  model = Model(Sample(study, :gloss))
+  expect model.evidence.can_test(List.filled_by(pair_terms, at => at))
+  expect compare_with_scatter(model) is :tested(found) and found.scatter.freedom == 3
+}
