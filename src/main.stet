@@ -4,7 +4,10 @@ import io
 import system
 import ./fit_report
 import ./map_report
+import ./plan_report
+import ./planner { TileCount }
 import ./prediction_report
+import ./recipe { BatchWeight }
 import ./study { Mistake, Response, Study, read_study }
 
 // Fits mixture models to fired glaze tiles. TILES is a CSV file, with a column of percentages for
@@ -13,7 +16,8 @@ type Command =
   | fit(tiles: cli.File)  // fit gloss and shrinkage, and say how well the models fit
   // predict blends such as 45,30,25, in the columns' order
   | predict(tiles: cli.File, blend: Blends)
-  | map(tiles: cli.File, MapOptions)  // draw triangular maps of the predictions
+  | map(tiles: cli.File, MapOptions)    // draw triangular maps of the predictions
+  | next(tiles: cli.File, NextOptions)  // propose the tiles to fire next, as recipes in whole grams
 
 type Blends = List<Text> where it.size > 0
 
@@ -23,7 +27,14 @@ data MapOptions {
   whole: Bool,               // show every blend, and not just those near the tiles
 }
 
+data NextOptions {
+  batch: BatchWeight = 100,  // the weight of each recipe
+  count: TileCount = 5,      // how many tiles to propose
+  csv: Bool,                 // print percentages, as rows to add to TILES
+}
+
 Command is cli.Cli
+NextOptions is cli.Cli { batch as "--batch GRAMS", count as "-n --count" }
 MapOptions is cli.Cli { only as "--only", hold as "--hold NAME=PERCENT" }
 
 fn load(file: cli.File) -> Study {
@@ -39,6 +50,11 @@ fn run(command: Command) -> Text {
     :map(tiles, options) => {
       responses = Response.all.filter(response => options.only is none or options.only == response)
       map_report.report(load(tiles), responses, options.hold, options.whole)
+    }
+    :next(tiles, options) => {
+      study = load(tiles)
+      plan = plan_report.plan_for(study, options.batch, options.count)
+      if options.csv { plan_report.as_rows(study, plan) } else { plan_report.as_table(study, plan) }
     }
   }
 }

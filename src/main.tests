@@ -1,5 +1,5 @@
 // These tests run the real main on a simulated machine.
-import server/scenarios { CommandResult, run_command, start_command }
+import server/scenarios { CommandResult, run_command, start_command, write_file }
 
 // Runs a test's commands on a machine where the file "tiles" holds this text.
 fn with_tiles(text: Str, scene: fn()) {
@@ -56,6 +56,41 @@ test "map takes a response and a hold" with scenarios {
       == refusal("zinc isn't one of feldspar, silica, whiting, kaolin")
     expect run_command("map tiles --hold silica=3 --hold silica=4")
       == refusal("silica is held twice")
+  })
+}
+
+test "next prints recipes that total the batch and keep the file's limits" with scenarios {
+  batch = each(37, 250, 1_000_000_000)
+  with_celadon(() => {
+    lines = run_command("next tiles --batch {batch} -n 4").stdout.lines().map(line => "{line}")
+    expect lines.size == 7
+    for line in lines[3..] {
+      grams = line.words().filter_map(word => word.to_int())[1..5].map(each => each)
+      expect grams.sum() == batch
+      for at, (low, high) in [(35, 55), (20, 35), (10, 25), (5, 15)] {
+        expect low * batch <= 100 * grams[at] <= high * batch
+      }
+    }
+  })
+}
+
+test "rows from next can be appended, and aren't proposed again" with scenarios {
+  top = "tile,a,b,c,gloss,shrinkage\nmin,10,20,5,,\n"
+  with_tiles(top, () => {
+    first = run_command("next tiles --batch 300 -n 4 --csv").stdout
+    all = run_command("next tiles --batch 300 -n 9 --csv").stdout
+    write_file("tiles", top + first)
+    expect first + run_command("next tiles --batch 300 -n 5 --csv").stdout == all
+  })
+}
+
+test "next refuses a batch or a count that makes no sense" with scenarios {
+  with_celadon(() => {
+    option = each("--batch 0", "--batch 12.5", "--batch 1000000001", "-n 0")
+    expect run_command("next tiles {option}").exit_code == 2
+    expect run_command("next tiles --batch 3") == refusal(
+      "no recipe for 3 g keeps the limits: no whole number of grams makes feldspar 35 to 55%"
+    )
   })
 }
 

@@ -23,6 +23,8 @@ pub table Purpose | description: Str {
   confirm         | "a repeat, where predictions are least certain"
 }
 
+pub type TileCount = Int where it >= 1
+
 pub data Proposal { recipe: Recipe, purpose: Purpose }
 
 // A tile with no readings is waiting to be fired. One with only some of them has to be made again.
@@ -102,7 +104,7 @@ fn next_tile(knowledge: Knowledge, batch: Recipe, pair_terms: Int) -> Proposal {
 }
 
 // Returns the tiles in order of their use, so that a shorter plan is the start of a longer one.
-pub fn propose(study: Study, weight: BatchWeight, count: Size) -> List<Proposal> {
+pub fn propose(study: Study, weight: BatchWeight, count: TileCount) -> List<Proposal> {
   spec limits = study.ingredients.map(ingredient => ingredient.limits)
   claim if succeeds {
     result.size == count

@@ -1,7 +1,7 @@
 // A study is what the user's file holds: the ingredients, their limits and the tiles.
 import csv
 import unicode
-import ./blend { Blend, Range, Share, read_share, whole }
+import ./blend { Blend, Range, Share, percent_text, read_share, whole }
 
 pub type Response = gloss | shrinkage
 
@@ -19,14 +19,19 @@ pub fn Tile.reading(self, response: Response) -> Reading? {
 
 pub data Ingredient { name: Text, limits: Range }
 
-pub data Study { ingredients: List<Ingredient>, tiles: List<Tile> }
+pub data Study {
+  ingredients: List<Ingredient>,
+  tiles: List<Tile>,
+  columns: List<Column> = [],  // how the file is laid out
+  ends_in_newline: Bool = true,
+}
 
 pub fn Study.names(self) -> List<Text> { @ingredients.map(ingredient => ingredient.name) }
 
 // A mistake in what the user gave us, in words for the user.
 pub data Mistake { message: Text }
 
-type Column = label | notes | reading(Response) | ingredient(name: Text)
+pub type Column = label | notes | reading(Response) | ingredient(name: Text)
 
 fn column_for(heading: Str) -> Column {
   key = unicode.name_key(heading)
@@ -149,7 +154,7 @@ pub fn read_study(text: Str) -> Study {
   if not next_row(edit reader) { fail Mistake { message: "the file is empty" } }
   columns = read_columns(reader.row) catch e { fail on_line(reader.line, e) }
 
-  var study = Study { ingredients: [], tiles: [] }
+  var study = Study { ingredients: [], tiles: [], columns, ends_in_newline: text.ends_with("\n") }
   for column in columns {
     if column is :ingredient(name) {
       study.ingredients.push(Ingredient { name, limits: Range { low: 0, high: whole } })
@@ -162,4 +167,20 @@ pub fn read_study(text: Str) -> Study {
   }
 
   study
+}
+
+// Returns rows for these blends, with no readings, that can be appended to the study's file.
+pub fn Study.rows_to_append(self, blends: [Blend]) -> Text {
+  var text = if @ends_in_newline { "" } else { "\n" }
+  for blend in blends {
+    var cells: List<Text> = List.filled(@columns.size, "")
+    for at, ingredient in @ingredients {
+      column = @columns.find(:ingredient(ingredient.name)) else panic("each has a column")
+      cells[column] = percent_text(blend.shares[at])
+    }
+
+    text += "{cells.join(",")}\n"
+  }
+
+  text
 }

@@ -55,6 +55,13 @@ test "bad limits are explained" {
     == "line 3: only ingredients can have a max, and gloss isn't one"
 }
 
+test "appended rows read back as tiles with no readings" {
+  text = "gloss,a,tile,b,c,shrinkage\n1,100,T1,0,0,2" + each("", "\n", "\r\n")
+  blend = blend_of([333_333, 1, 666_666])
+  longer = read_study(text + read_study(text).rows_to_append([blend]))
+  expect longer.tiles[1..] == [Tile { blend, gloss: none, shrinkage: none }]
+}
+
 test "a damaged file is read or refused, and never panics" (position: u8, byte: u8?) {
   var bytes = copy "tile,a,b,c,gloss,shrinkage\nmin,5,,1,,\n\"T1\",20,30.5,49.5,71,\n".bytes
   at = Int(position) % bytes.size
