@@ -1,5 +1,8 @@
 // These tests run the real main on a simulated machine.
+import random
 import server/scenarios { CommandResult, run_command, start_command, write_file }
+import ./blend { percent_text }
+import ./examples { IngredientCount }
 
 // Runs a test's commands on a machine where the file "tiles" holds this text.
 fn with_tiles(text: Str, scene: fn()) {
@@ -109,5 +112,42 @@ test "a reader that goes away ends the tool with 141" with scenarios {
     process = start_command("fit tiles")
     process.close_output()
     expect process.wait_for_exit(1m) == 141
+  })
+}
+
+// Shares and readings at the edges of what's accepted, which generated numbers would seldom hit.
+const odd_shares = [0, 1, 2, 100, 10_000, 333_333, 333_334, 500_000, 999_999, 1_000_000]
+const odd_readings = ["", "0", "0", "1", "-1000000", "1000000", "1e-300", "0.000001", "55.5"]
+
+fn odd_blend(edit rng: random.Rng, count: Int) -> Text {
+  var left = 1_000_000, shares = List<Int>()
+  for _ in 1..count {
+    share = min(left, odd_shares[rng.below(odd_shares.size)])
+    shares.push(share)
+    left -= share
+  }
+
+  shares.insert(rng.below(count), left)
+  shares.map(share => percent_text(share)).join(",")
+}
+
+test "odd studies get an answer or a reason, and never a NaN" (seed: u64, count: IngredientCount)
+    with scenarios {
+  var rng = random.new(seed), text = "{"a,b,c,d,e,"[..2 * count]}gloss,shrinkage\n"
+  for _ in 0..rng.below(30) {
+    readings = List.filled_by(2, _ => odd_readings[rng.below(odd_readings.size)])
+    text += "{odd_blend(edit rng, count)},{readings.join(",")}\n"
+  }
+
+  blend = odd_blend(edit rng, count)
+  with_tiles(text, () => {
+    for command in ["fit tiles", "predict tiles {blend}", "map tiles"].map(each => "{each}") {
+      ran = run_command(command)
+      expect not ran.stdout.contains("NaN") and not ran.stdout.contains("Infinity")
+      is_explained = ran.stderr.contains("can't be fitted") or ran.stderr.contains("leave nothing")
+      expect ran.exit_code == 0 or (ran.exit_code == 1 and is_explained)
+    }
+
+    expect run_command("next tiles -n 1 --batch 7").exit_code == 0
   })
 }
