@@ -17,3 +17,25 @@
 4. A model never has more terms than there are distinct blends, however often a tile is repeated.
 5. A blending term is in a model only if the tiles support it.
 6. A prediction is marked exactly when some ingredient is outside the range that was tested.
+
+## Other rules
+- Headings, `min`, `max` and the names in `--hold` ignore case. Rows with only commas are skipped.
+- A reading is within a million of 0, and a batch is at most 1,000,000,000 g.
+- Tiles are repeats only if their percentages are exactly equal. Blends that are almost equal count
+  as distinct, but can't carry a term by their difference.
+- Each response has its own tiles, model and tested ranges. If one can't be fitted, the other is
+  still reported, with exit code 0.
+- The blending terms are pairs and trios of ingredients. A trio can be in without its pairs. A term
+  needs a tile to spare, and if the tiles can't tell terms apart, `fit` names the rivals.
+- Noise and scatter are never taken to be less than the rounding of the readings' last digit.
+- The misfit is called poor at p < 0.05, and `predict` and `map` then carry a caution. So they do if
+  some pair couldn't be tested.
+- Predictions aren't clamped, so one far from the tiles can be negative.
+- Limits only bind proposals. A tile or a predicted blend may be outside them.
+- A map shows a tile, at the nearest cell, only if it has exactly the held percentages.
+- `next` goes by blends and not by readings. It first measures each ingredient and pair, then adds
+  spare blends and repeats until there are three of each, and then goes where predictions are least
+  certain. It repeats only a blend that this batch can make exactly.
+- For `next`, a tile with no readings is waiting to be fired, and counts. So delete the row of one
+  that broke. A tile that has one reading, where others have the second too, doesn't count.
+- The same file and options always give the same proposals.

@@ -1,3 +1,127 @@
 # Glaze Blend Test Model
 
-`glaze` fits mixture models to fired test tiles. SPEC.md says what it's for.
+`glaze` fits Scheffé mixture models to fired test tiles. It predicts gloss and shrinkage for untried
+blends, draws them as triangular maps, and proposes the next tiles to fire.
+
+Build it with `stet build`, which writes tmp/main.
+
+## The tiles
+A study is one CSV file, such as examples/celadon.csv, whose readings are made up:
+
+    tile,feldspar,silica,whiting,kaolin,gloss,shrinkage
+    min,35,20,10,5,,
+    max,55,35,25,15,,
+    T1,55,20,20,5,70,10.2
+    T2,55,30,10,5,75,9.0
+
+- `gloss` and `shrinkage` hold the readings, and are blank where there's none. `tile` and `notes`
+  are optional. Each of the other 3 to 5 columns is an ingredient.
+- A tile's ingredients are percentages, with up to 4 decimals, that total exactly 100.
+- The optional rows `min` and `max` are the limits that proposed recipes keep.
+
+## Fit
+    $ tmp/main fit examples/celadon.csv
+    gloss: 20 tiles, 16 distinct blends, 5 terms
+
+      term              coefficient  95% margin  tested
+      feldspar                126.5        18.1  35 to 55%
+      silica                  -38.6        42.5  20 to 35%
+      whiting                -216.7        74.6  10 to 25%
+      kaolin                 -129.2        26.4  5 to 15%
+      silica x whiting       1526.6       320.4
+
+      A tile typically misses the model by 2.1, and R squared is 0.985.
+      Misfit 1.9 against scatter 2.5 among repeats: F(11, 4) = 0.55, p = 0.803.
+      The misfit is no more than scatter could explain.
+
+    ...
+
+Multiply each coefficient by its ingredients' fractions and add them up to get a prediction. So an
+ingredient's own coefficient is what it would give alone, which can be absurd if it was only tested
+in a narrow range. There, one blending term can also stand in for a similar one.
+
+## Predict
+Give each blend's percentages in the order of the columns.
+
+    $ tmp/main predict examples/celadon.csv 48,30,14,8 60,20,15,5
+    feldspar  silica  whiting  kaolin  gloss           shrinkage
+          48      30       14       8  72.6 +/- 4.6    10.07 +/- 0.32
+          60      20       15       5  75.0 +/- 5.1 *  9.93 +/- 0.34 *
+
+    About 95% of new tiles should fall within the margins.
+    * Outside the tested ranges, where the margin can't be trusted.
+      gloss was tested with feldspar at 35 to 55%
+      shrinkage was tested with feldspar at 35 to 55%
+
+The margins take the chosen terms as right, so they're a little narrow when there are few tiles.
+
+## Map
+    $ tmp/main map examples/celadon.csv --only gloss --hold kaolin=10
+    gloss, kaolin held at 10%
+
+                          A: more feldspar
+                          1*                      5  80 to 85
+                         1*1*                     4  75 to 80
+                        1*1*1*                    3  70 to 75
+                       1*1*1*1*                   2  65 to 70
+                      1 1 1 1 1                   1  60 to 65
+                     1 1 1 1 1 1                  0  55 to 60
+                    1 1 1 1 1 1 1
+                   1 1 1 1 1 1 1 1
+                  o 1 2 2 2 1 1 1 1
+                 1 1 2 2 2 2 2 1 1 0
+                1 1 2 2 2 2 2 2 1 1 0
+               1 1 2 2 2 2 2 2 2 1 1 0
+              1 1 2 2 2 2 o 2 2 2 1 1 0
+             1*1 2 2 2 3 3 2 2 2 2 1 1 0*
+            1*1*2 2 3 3 3 3 3 2 2 2 1 1*0*
+           1*1*2*2 3 3 3 3 3 3 3 2 2 1*1*0*
+          1*1*2*2*3 3 3 3 3 3 3 3 2 2*1*1*0*
+         1*1*2*3*3*3 4 4 4 4 4 3 3 2*2*1*1*0*
+        1*2*2*3*3*4*4 4 4 4 4 4 3 3*3*2*1*0*0*
+       1*2*2*3*3*4*4*4 4 4 4 4 4 4*3*3*2*1*0*0*
+      1*2*2*3*4*4*4*5*o 5 5 5 5 4*4*3*3*2*1*0*-*
+      B: more silica            C: more whiting
+
+      corner  feldspar  silica  whiting  kaolin
+           A        60      20       10      10
+           B        35      45       10      10
+           C        35      20       35      10
+
+      3* is outside the tested ranges, o is a fired tile, and - or + is off the scale.
+
+Three ingredients vary. Unless you `--hold` others, those that varied least are held near their
+averages. The triangle starts from the least that was tested of each, or from 0 with `--whole`.
+
+## Next tiles
+    $ tmp/main next examples/celadon.csv --batch 250 -n 3
+    Grams for a batch of 250 g. For fewer tiles, take them from the top.
+
+    #  feldspar  silica  whiting  kaolin  why
+    1       108      68       37      37  where predictions are least certain
+    2       112      50       62      26  where predictions are least certain
+    3       120      71       46      13  where predictions are least certain
+
+A file with no tiles yet gets a plan from scratch. With `--csv` the proposals are printed as rows of
+percentages, to append to the file and fill in after the firing.
+
+It exits with 1 for a mistake in the tiles or the request, 2 for a wrong option or a file that can't
+be read, and 3 if output was lost. It never writes a file.
+
+## What's proved, and what's only tested
+Proved, for every call that returns:
+- Every proposed recipe totals the batch weight in whole grams and keeps each ingredient's limits.
+  You get as many as you asked for, and limits are refused only if no recipe could keep them.
+- A recipe's percentages keep the limits too, and are within 0.0001 of its exact ones.
+- A model has no more terms than there are distinct blends with a reading.
+- A prediction is flagged exactly when it has more or less of some ingredient than every blend with
+  a reading has.
+
+Checked as each blend is made, by a check that's proved exact: it totals 100%.
+
+Only tested:
+- Reading the file and the options, and all that's printed, including the `*` for a flag.
+- The arithmetic of fits, margins and the misfit test, against a textbook's example and tables.
+- That each blending term in a model passes its F test, and each testable one left out fails it.
+- That proposals teach the most. The search is local, and is compared with trying every recipe on
+  small batches of three ingredients.
