@@ -92,6 +92,8 @@ pub fn Recipe.blend(self) -> Blend {
   var shares = List<Share>(), carry = 0
   for at, grams in @grams {
     invariant shares.size == at and 0 <= carry < @weight
+
+    // What rounding takes from one share is carried to the next, so none of it is lost.
     invariant shares.sum() * @weight + carry == @grams[..at].sum() * whole
     invariant every done, share in shares {
       (share - 1) * @weight < @grams[done] * whole < (share + 1) * @weight

@@ -68,8 +68,6 @@ fn filled(evidence: Evidence, take choice: List<Size>, degree: Int) -> List<Size
   claim result.size <= evidence.blend_count
 
   loop {
-    invariant choice.size <= evidence.blend_count
-
     larger = with_one_more(evidence, choice, degree)
     choice = lowest(larger, each => evidence.noise_squares(each).ln()) else return choice
   }
@@ -81,8 +79,6 @@ fn settled(evidence: Evidence, prices: [F64], take choice: List<Size>) -> List<S
   claim result.size <= evidence.blend_count
 
   loop {
-    invariant choice.size <= evidence.blend_count
-
     staying: List<List<Size>> = [choice]  // It's listed first, so that a tie ends the search.
     choices = staying + with_one_fewer(evidence, choice) + with_one_more(evidence, choice, 3)
     best = lowest(choices, each => score(evidence, prices, each)) else panic("it can stay as it is")
