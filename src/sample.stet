@@ -1,13 +1,26 @@
 // One response's readings, with repeated tiles gathered under their blend.
 import math
 import ./blend { Blend, Range }
-import ./study { Response, Study }
+import ./study { Response, Study, Tile }
 
 pub type Places = Int where 0 <= it <= 6
 
 pub type Sample { pub readonly ingredient_count: Size, pub readonly groups: Map<Blend, List<F64>> }
+  claim every blend, readings in @groups {
+    blend.shares.size == @ingredient_count and readings.size > 0
+  }
+
+// The readings of one blend's tiles, in the order of the file.
+pub spec fn readings_of(tiles: [Tile], response: Response, blend: Blend) -> [F64] {
+  tiles
+    .filter(tile => tile.blend == blend and tile.reading(response) is not none)
+    .map(tile => tile.reading(response) else 0.0)
+}
 
 pub fn Sample.new(study: Study, response: Response) -> Sample {
+  require every tile in study.tiles { tile.blend.shares.size == study.ingredients.size }
+  claim result.ingredient_count == study.ingredients.size
+
   // Each blend that has a reading is there, just once, and no other is.
   claim every tile in study.tiles {
     if tile.reading(response) is not none { result.groups.has(tile.blend) }
@@ -17,8 +30,20 @@ pub fn Sample.new(study: Study, response: Response) -> Sample {
     any tile in study.tiles { tile.blend == blend and tile.reading(response) is not none }
   }
 
+  // It holds all of its own tiles' readings, and no others.
+  claim every blend, readings in result.groups {
+    identical(readings[..], readings_of(study.tiles, response, blend))
+  }
+
+  claim if result.tile_count() returns count {
+    count == study.tiles.count(tile => tile.reading(response) is not none)
+  }
+
   var groups = Map<Blend, List<F64>>()
-  for tile in study.tiles {
+  for at, tile in study.tiles {
+    invariant groups.values().sum(readings => readings.size)
+      == study.tiles[..at].count(done => done.reading(response) is not none)
+
     if tile.reading(response) is some(reading) {
       groups.get_or_insert(tile.blend, []).push(reading)
     }
@@ -29,7 +54,11 @@ pub fn Sample.new(study: Study, response: Response) -> Sample {
 
 pub fn Sample.blend_count(self) -> Size { @groups.size }
 
-pub fn Sample.tile_count(self) -> Size { @groups.map((_, readings) => readings.size).sum() }
+pub fn Sample.tile_count(self) -> Size {
+  claim result == @groups.values().sum(readings => readings.size)
+
+  @groups.map((_, readings) => readings.size).sum()
+}
 
 pub fn mean(readings: [F64]) -> F64 { math.sum(readings) / F64(readings.size) }
 

@@ -26,3 +26,9 @@ test "the finest reading sets the precision" {
   expect Sample(study, :shrinkage).places() == 2
   expect Sample(study, :shrinkage).rounding_variance().is_near(0.0001 / 12, 1e-15)
 }
+
+test "a blend keeps its own readings, though they're equal or far apart in the file" {
+  study = read_study("{tiles}\n10,60,30,31,8\n50,30,20,70,\n10,60,30,,7")
+  expect Sample(study, :gloss).groups.values() == [[70, 74, 70], [31, 31]]
+  expect Sample(study, :shrinkage).groups.values() == [[9.25, 9.5], [11], [8, 7]]
+}
