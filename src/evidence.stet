@@ -3,7 +3,7 @@
 import ./blend { fraction }
 import ./least_squares { Triangle }
 import ./sample { Sample, mean }
-import ./term { Term, all_terms }
+import ./term { Term, all_terms, is_rising, is_scheffe }
 
 // A term has to vary, apart from the other terms, by this much of what its ingredients' ranges
 // allow. Otherwise two blends that differ only in how a third was rounded could carry a term.
@@ -20,10 +20,19 @@ pub type Evidence {
   scatter_squares: F64,
   rounding_variance: F64,
 }
+  claim is_scheffe(@terms, @ingredient_count)
+
+// A choice has every linear term, has no term twice, and has no more than there are blends.
+pub spec fn Evidence.is_choice(self, choice: [Size]) -> Bool {
+  @ingredient_count <= choice.size <= @blend_count
+    and is_rising(choice, @terms.size)
+    and every at in 0..@ingredient_count { choice[at] == at }
+}
 
 pub fn Evidence.new(sample: Sample) -> Evidence {
   require sample.blend_count() > 0
   claim result.blend_count == sample.groups.size
+  claim result.ingredient_count == sample.ingredient_count
 
   terms = all_terms(sample.ingredient_count)
   var by_blend = Triangle(terms.size), by_tile = Triangle(terms.size + 1)

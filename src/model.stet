@@ -6,7 +6,7 @@ import ./evidence { Evidence }
 import ./least_squares { Triangle }
 import ./sample { Sample }
 import ./selection { choose_terms }
-import ./term { Term }
+import ./term { Term, is_scheffe }
 
 // A sum of squares, with its degrees of freedom.
 pub data Variation { squares: F64, freedom: Freedom }
@@ -24,6 +24,7 @@ pub type Model {
   margin_scale: F64?,  // the 95% margin of something that's as uncertain as one tile
 }
   claim @choice.size <= @sample.groups.size
+  claim @evidence.is_choice(@choice) and @evidence.ingredient_count == @sample.ingredient_count
 
 pub type Unfit = no_readings | too_few_blends | too_alike
 
@@ -55,7 +56,12 @@ pub fn Model.new(take sample: Sample) -> Model {
   }
 }
 
-pub fn Model.terms(self) -> List<Term> { @choice.map(at => @evidence.terms[at]) }
+pub fn Model.terms(self) -> List<Term> {
+  claim is_scheffe(result, @sample.ingredient_count)
+  claim result.size <= @sample.groups.size
+
+  @choice.map(at => @evidence.terms[at])
+}
 
 // Half the width of a coefficient's 95% confidence interval.
 pub fn Model.coefficient_margin(self, at: Size) -> F64? {

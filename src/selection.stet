@@ -33,14 +33,23 @@ fn score(evidence: Evidence, prices: [F64], choice: [Size]) -> F64 {
   evidence.noise_squares(choice).ln() + prices[choice.size]
 }
 
+// Keeps the terms in order, so that a set of terms always has the same score.
+fn with_term(choice: [Size], term: Size) -> List<Size> {
+  place = choice.find_where(each => each > term) else choice.size
+  var larger = copy choice
+  larger.insert(place, term)
+  larger
+}
+
 // Returns the choices that have one more term, of at most this degree, and can still be tested.
 fn with_one_more(evidence: Evidence, choice: [Size], degree: Int) -> List<List<Size>> {
-  claim every each in result { each.size <= evidence.blend_count }
+  proved require evidence.is_choice(choice)
+  claim every each in result { evidence.is_choice(each) }
 
   var larger = List<List<Size>>()
   for at, term in evidence.terms {
     if choice.has(at) or term.degree() > degree { continue }
-    added = (choice + [at]).sorted()
+    added = with_term(choice, at)
     if evidence.can_test(added) { larger.push(added) }
   }
 
@@ -49,9 +58,15 @@ fn with_one_more(evidence: Evidence, choice: [Size], degree: Int) -> List<List<S
 
 // Lists the later terms' removals first, so that a tie drops the more complex term.
 fn with_one_fewer(evidence: Evidence, choice: [Size]) -> List<List<Size>> {
-  claim every each in result { each.size <= choice.size }
+  proved require evidence.is_choice(choice)
+  claim every each in result { evidence.is_choice(each) }
 
-  choice[evidence.ingredient_count..].reversed().map(dropped => choice.filter(at => at != dropped))
+  var smaller = List<List<Size>>()
+  for place in reverse evidence.ingredient_count..choice.size {
+    smaller.push(choice[..place] + choice[place + 1..])
+  }
+
+  smaller
 }
 
 fn lowest(choices: [List<Size>], rate: fn([Size]) -> F64) -> List<Size>? {
@@ -64,8 +79,8 @@ fn lowest(choices: [List<Size>], rate: fn([Size]) -> F64) -> List<Size>? {
 
 // Adds the best-fitting terms up to this degree, supported or not, until no more can be tested.
 fn filled(evidence: Evidence, take choice: List<Size>, degree: Int) -> List<Size> {
-  require choice.size <= evidence.blend_count
-  claim result.size <= evidence.blend_count
+  proved require evidence.is_choice(choice)
+  claim evidence.is_choice(result)
 
   loop {
     larger = with_one_more(evidence, choice, degree)
@@ -75,8 +90,8 @@ fn filled(evidence: Evidence, take choice: List<Size>, degree: Int) -> List<Size
 
 // Adds or drops one term at a time, for as long as that lowers the score.
 fn settled(evidence: Evidence, prices: [F64], take choice: List<Size>) -> List<Size> {
-  require choice.size <= evidence.blend_count
-  claim result.size <= evidence.blend_count
+  proved require evidence.is_choice(choice)
+  claim evidence.is_choice(result)
 
   loop {
     staying: List<List<Size>> = [choice]  // It's listed first, so that a tie ends the search.
@@ -90,7 +105,7 @@ fn settled(evidence: Evidence, prices: [F64], take choice: List<Size>) -> List<S
 // Returns the linear terms and the supported blending terms, or none if the blends can't even tell
 // the ingredients apart.
 pub fn choose_terms(evidence: Evidence) -> List<Size>? {
-  claim if result is some(choice) { choice.size <= evidence.blend_count }
+  claim if result is some(choice) { evidence.is_choice(choice) }
 
   linear = evidence.linear_terms()
   if not evidence.can_measure(linear) { return none }
