@@ -29,6 +29,17 @@ pub type Model {
 pub type Unfit = no_readings | too_few_blends | too_alike
 
 pub fn Model.new(take sample: Sample) -> Model {
+  // It's refused only for the reason that it gives.
+  claim if (old sample).groups.size == 0 {
+    fails Unfit.no_readings
+  } else if (old sample).groups.size < (old sample).ingredient_count {
+    fails Unfit.too_few_blends
+  } else if Evidence(old sample).can_measure(Evidence(old sample).linear_terms()) {
+    succeeds
+  } else {
+    fails Unfit.too_alike
+  }
+
   claim if succeeds { identical(result.sample, old sample) }
   claim if succeeds {
     result.tested.size == (old sample).ingredient_count

@@ -71,3 +71,40 @@ test "about 95% of new tiles fall within the margin" {
 
   expect 920 <= hits <= 970
 }
+
+// How many of these blends are independent, by Bareiss's elimination, whose divisions are exact.
+fn exact_rank(blends: [Blend]) -> Int {
+  var rows = blends.map(blend => blend.shares.map(share => Int(share) / 100_000))
+  var rank = 0, divisor = 1
+  for column in 0..rows[0].size {
+    pivot = copy rows.first_where(row => row[column] != 0) else continue
+    rank += 1
+    rows = rows.map(row => {
+      List.filled_by(row.size, at => (row[at] * pivot[column] - pivot[at] * row[column]) / divisor)
+    })
+
+    divisor = pivot[column]
+  }
+
+  rank
+}
+
+test "a study is refused exactly when its blends can't tell the ingredients apart" {
+  count = each(3, 4, 5)
+  var rng = random.new(4), too_alike = 0, fitted = 0
+  for _ in 0..500 {
+    blends = List.filled_by(count + rng.below(2), _ => random_blend(edit rng, count))
+    sample = Sample(fired(edit rng, blends + blends, x => 40 * x[0]), :gloss)
+    if Set.of(blends).size < count {
+      expect Model(sample) fails :too_few_blends
+    } else if exact_rank(blends) < count {
+      expect Model(sample) fails :too_alike
+      too_alike += 1
+    } else {
+      expect Model(sample) succeeds
+      fitted += 1
+    }
+  }
+
+  expect too_alike > 0 and fitted > 0
+}

@@ -106,6 +106,7 @@ fn settled(evidence: Evidence, prices: [F64], take choice: List<Size>) -> List<S
 // the ingredients apart.
 pub fn choose_terms(evidence: Evidence) -> List<Size>? {
   claim if result is some(choice) { evidence.is_choice(choice) }
+  claim (result is not none) == evidence.can_measure(evidence.linear_terms())
 
   linear = evidence.linear_terms()
   if not evidence.can_measure(linear) { return none }
