@@ -22,9 +22,11 @@ pub type Evidence {
 }
   claim is_scheffe(@terms, @ingredient_count)
 
-// A choice has every linear term, has no term twice, and has no more than there are blends.
+// A choice has every linear term, has no term twice, and has no more than there are blends. If it
+// has a blending term, it leaves a tile to spare.
 pub spec fn Evidence.is_choice(self, choice: [Size]) -> Bool {
   @ingredient_count <= choice.size <= @blend_count
+    and (choice.size == @ingredient_count or choice.size < @tile_count)
     and is_rising(choice, @terms.size)
     and every at in 0..@ingredient_count { choice[at] == at }
 }

@@ -5,7 +5,7 @@ import ./distribution { Freedom, critical_t }
 import ./evidence { Evidence }
 import ./least_squares { Triangle }
 import ./sample { Sample }
-import ./selection { choose_terms }
+import ./selection { choose_terms, is_missed, is_supported }
 import ./term { Term, is_scheffe }
 
 // A sum of squares, with its degrees of freedom.
@@ -44,6 +44,20 @@ pub fn Model.new(take sample: Sample) -> Model {
   claim if succeeds {
     result.tested.size == (old sample).ingredient_count
       and every at, range in result.tested { range == (old sample).tested_range(at) }
+  }
+
+  // It has the blending terms that this sample supports.
+  claim if succeeds { identical(result.evidence, Evidence(old sample)) }
+  claim if succeeds {
+    every place in result.sample.ingredient_count..result.choice.size {
+      is_supported(result.evidence, result.choice, place)
+    }
+  }
+
+  claim if succeeds {
+    every term in 0..result.evidence.terms.size {
+      not is_missed(result.evidence, result.choice, term)
+    }
   }
 
   if sample.blend_count() == 0 { fail Unfit.no_readings }

@@ -33,6 +33,22 @@ fn score(evidence: Evidence, prices: [F64], choice: [Size]) -> F64 {
   evidence.noise_squares(choice).ln() + prices[choice.size]
 }
 
+// Whether the tiles favor `other` over `choice`, by more than a tie.
+fn is_beaten(evidence: Evidence, choice: [Size], other: [Size]) -> Bool {
+  score(evidence, prices(evidence), other) + tie < score(evidence, prices(evidence), choice)
+}
+
+// Whether the term at this place in the choice saves at least its price.
+pub fn is_supported(evidence: Evidence, choice: [Size], place: Size) -> Bool {
+  not is_beaten(evidence, choice, without_place(choice, place))
+}
+
+// Whether a term that's left out can be tested, and would save more than its price.
+pub fn is_missed(evidence: Evidence, choice: [Size], term: Size) -> Bool {
+  larger = with_term(choice, term)
+  not choice.has(term) and evidence.can_test(larger) and is_beaten(evidence, choice, larger)
+}
+
 // Keeps the terms in order, so that a set of terms always has the same score.
 fn with_term(choice: [Size], term: Size) -> List<Size> {
   place = choice.find_where(each => each > term) else choice.size
@@ -41,10 +57,19 @@ fn with_term(choice: [Size], term: Size) -> List<Size> {
   larger
 }
 
+fn without_place(choice: [Size], place: Size) -> List<Size> {
+  choice[..place] + choice[place + 1..]
+}
+
 // Returns the choices that have one more term, of at most this degree, and can still be tested.
 fn with_one_more(evidence: Evidence, choice: [Size], degree: Int) -> List<List<Size>> {
   proved require evidence.is_choice(choice)
   claim every each in result { evidence.is_choice(each) }
+  claim every at, term in evidence.terms {
+    if not choice.has(at) and term.degree() <= degree and evidence.can_test(with_term(choice, at)) {
+      result.has(with_term(choice, at))
+    }
+  }
 
   var larger = List<List<Size>>()
   for at, term in evidence.terms {
@@ -60,21 +85,36 @@ fn with_one_more(evidence: Evidence, choice: [Size], degree: Int) -> List<List<S
 fn with_one_fewer(evidence: Evidence, choice: [Size]) -> List<List<Size>> {
   proved require evidence.is_choice(choice)
   claim every each in result { evidence.is_choice(each) }
+  claim every place in evidence.ingredient_count..choice.size {
+    result.has(without_place(choice, place))
+  }
 
   var smaller = List<List<Size>>()
   for place in reverse evidence.ingredient_count..choice.size {
-    smaller.push(choice[..place] + choice[place + 1..])
+    smaller.push(without_place(choice, place))
   }
 
   smaller
 }
 
+fn first_lowest(ratings: [F64]) -> Int? {
+  claim if result is some(at) {
+    0 <= at < ratings.size and every other in ratings { not other + tie < ratings[at] }
+  }
+
+  least = try ratings.min_by(rating => rating)
+  prove every other in ratings { not other < least }
+  prove every other in ratings { not other + tie < least + tie }
+  ratings.find_where(rating => rating <= least + tie)
+}
+
 fn lowest(choices: [List<Size>], rate: fn([Size]) -> F64) -> List<Size>? {
   claim if result is some(chosen) { choices.has(chosen) }
+  claim if result is some(chosen) {
+    every other in choices { not rate(other) + tie < rate(chosen) }
+  }
 
-  ratings = choices.map(choice => rate(choice))
-  least = try ratings.min_by(rating => rating)
-  choices[try ratings.find_where(rating => rating <= least + tie)]
+  choices[try first_lowest(choices.map(choice => rate(choice)))]
 }
 
 // Adds the best-fitting terms up to this degree, supported or not, until no more can be tested.
@@ -92,6 +132,16 @@ fn filled(evidence: Evidence, take choice: List<Size>, degree: Int) -> List<Size
 fn settled(evidence: Evidence, prices: [F64], take choice: List<Size>) -> List<Size> {
   proved require evidence.is_choice(choice)
   claim evidence.is_choice(result)
+  claim every place in evidence.ingredient_count..result.size {
+    not score(evidence, prices, without_place(result, place)) + tie
+      < score(evidence, prices, result)
+  }
+
+  claim every at in 0..evidence.terms.size {
+    if not result.has(at) and evidence.can_test(with_term(result, at)) {
+      not score(evidence, prices, with_term(result, at)) + tie < score(evidence, prices, result)
+    }
+  }
 
   loop {
     staying: List<List<Size>> = [choice]  // It's listed first, so that a tie ends the search.
@@ -107,6 +157,13 @@ fn settled(evidence: Evidence, prices: [F64], take choice: List<Size>) -> List<S
 pub fn choose_terms(evidence: Evidence) -> List<Size>? {
   claim if result is some(choice) { evidence.is_choice(choice) }
   claim (result is not none) == evidence.can_measure(evidence.linear_terms())
+  claim if result is some(choice) {
+    every place in evidence.ingredient_count..choice.size { is_supported(evidence, choice, place) }
+  }
+
+  claim if result is some(choice) {
+    every term in 0..evidence.terms.size { not is_missed(evidence, choice, term) }
+  }
 
   linear = evidence.linear_terms()
   if not evidence.can_measure(linear) { return none }

@@ -1,8 +1,10 @@
+import math
 import random
 import ./distribution { f_tail }
 import ./examples { IngredientCount, fired, random_blend, yarn }
 import ./sample { Sample }
 import ./study { Study, read_study }
+import ./term { Term }
 
 fn blending_terms(study: Study) -> List<Text> {
   evidence = Evidence(Sample(study, :gloss))
@@ -84,4 +86,54 @@ test "each term that's in passes its F test, and each that's out fails it" (
       expect chance_of_gain(evidence, choice, choice + [at]) > level
     }
   }
+}
+
+// The residual sum of squares by Gram-Schmidt, straight from the tiles, with a row for each.
+fn plain_squares(study: Study, terms: [Term]) -> F64 {
+  var columns = terms.map(term => {
+    study.tiles.map(tile => {
+      var product = 1.0
+      for at in term.ingredients { product *= F64(tile.blend.shares[at]) / 1e6 }
+      product
+    })
+  })
+
+  columns.push(study.tiles.map(tile => F64(tile.gloss else panic("each was read"))))
+  for at in 0..terms.size {
+    taken = copy columns[at]
+    for edit later in columns[at + 1..] {
+      part = math.dot(later, taken) / math.dot(taken, taken)
+      for row, edit cell in later { cell -= part * taken[row] }
+    }
+  }
+
+  math.dot(columns[terms.size], columns[terms.size])
+}
+
+// The proofs stop at `is_supported` and `is_missed`, so this ties those to the F test.
+test "a term is worth its price exactly when a plain F test says so" {
+  count = each(3, 4, 5)
+  level = 0.05 / [4.0, 10.0, 20.0][count - 3]
+  var rng = random.new(5), near_passes = 0, near_failures = 0
+  for _ in 0..200 {
+    blends = List.filled_by(12 + rng.below(10), _ => random_blend(edit rng, count))
+    strength = 60 * rng.float()
+    study = fired(edit rng, blends + blends[..3], x => strength * x[0] * x[1])
+    evidence = Evidence(Sample(study, :gloss))
+    others = List.filled_by(evidence.terms.size, at => Size(at))[count + 1..]
+    smaller = evidence.linear_terms() + others.filter(_ => rng.chance(0.15))
+    larger = (smaller + [count]).sorted()  // Term `count` is a x b.
+    if not evidence.can_test(larger) { continue }
+
+    without = plain_squares(study, smaller.map(at => evidence.terms[at]))
+    within = plain_squares(study, larger.map(at => evidence.terms[at]))
+    freedom = study.tiles.size - larger.size
+    chance = f_tail((without - within) / (within / F64(freedom)), 1, freedom)
+    expect is_supported(evidence, larger, count) == (chance < level)
+    expect is_missed(evidence, smaller, count) == (chance < level)
+    if level / 2 < chance < level { near_passes += 1 }
+    if level < chance < 2 * level { near_failures += 1 }
+  }
+
+  expect near_passes > 0 and near_failures > 0
 }

@@ -18,12 +18,12 @@ pub spec fn are_distinct(terms: [Term], ingredient_count: Int) -> Bool {
   }
 }
 
-// Each ingredient has its own term, at its own position, and the terms after those blend several.
+// Each ingredient has its own term, at its own position, and the rest are pairs and trios.
 pub spec fn is_scheffe(terms: [Term], ingredient_count: Int) -> Bool {
   terms.size >= ingredient_count
     and are_distinct(terms, ingredient_count)
     and every at, term in terms {
-      if at < ingredient_count { term.ingredients == [at] } else { term.ingredients.size >= 2 }
+      if at < ingredient_count { term.ingredients == [at] } else { 2 <= term.ingredients.size <= 3 }
     }
 }
 
