@@ -1,6 +1,6 @@
 // The output of `glaze map`.
 import unicode
-import ./blend { percent_text }
+import ./blend { percent_text, read_share }
 import ./model { Model, Prediction }
 import ./section { Cell, Holds, Section, all_cells, steps }
 import ./study { Mistake, Response, Study, read_percentage }
@@ -8,10 +8,24 @@ import ./wording { Fit, cautions, fit_each, fixed, indented }
 
 const key = "3* is outside the tested ranges, o is a fired tile, and - or + is off the scale."
 
+fn position_of(names: [Text], name: Str) -> Size? {
+  claim if result is some(at) { unicode.name_key(names[at]) == unicode.name_key(name) }
+
+  names.find_where(each => unicode.name_key(each) == unicode.name_key(name))
+}
+
 fn read_holds(names: [Text], typed: [(Text, Text)]) -> Holds {
+  claim if succeeds {
+    every (name, percentage) in typed {
+      position_of(names, name) is some(at)
+        and read_share(percentage) is some(share)
+        and result.get(at) == share
+    }
+  }
+
   var holds: Holds = Map()
   for (name, percentage) in typed {
-    at = names.find_where(each => unicode.name_key(each) == unicode.name_key(name))
+    at = position_of(names, name)
       else fail Mistake { message: "{name} isn't one of {names.join(", ")}" }
     if holds.has(at) { fail Mistake { message: "{names[at]} is held twice" } }
     holds[at] = read_percentage(names[at], percentage)
@@ -21,6 +35,15 @@ fn read_holds(names: [Text], typed: [(Text, Text)]) -> Holds {
 }
 
 pub fn report(study: Study, responses: [Response], held: [(Text, Text)], is_whole: Bool) -> Text {
+  // Every blend that a map predicts has each held ingredient at the percentage that was typed.
+  claim before Model.predict(_, blend) {
+    every (name, percentage) in held {
+      position_of(study.names(), name) is some(at)
+        and read_share(percentage) is some(share)
+        and blend.shares.get(at) == share
+    }
+  }
+
   names = study.names()
   holds = read_holds(names, held)
   fits = fit_each(study, responses)
@@ -116,6 +139,10 @@ fn corner_table(names: [Text], section: Section) -> Text {
 }
 
 fn map_of(names: [Text], section: Section, fit: Fit) -> Text {
+  claim before Model.predict(_, blend) {
+    every at, share in section.base { section.axes.has(at) or blend.shares.get(at) == share }
+  }
+
   var title = "{fit.response}"
   for at, name in names {
     if not section.axes.has(at) {

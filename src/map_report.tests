@@ -36,3 +36,41 @@ test "equal readings make one band" {
   text = gloss_map("100,0,0,-0.5,\n0,100,0,-0.5,\n0,0,100,-0.5,\n", false)
   expect text.lines()[3].ends_with("0  -0.5 to -0.4") and text.lines()[4].trim() == "0 0"
 }
+
+// Gloss is 10a + 50b + 90c + 30d + 70e, and each ingredient was tested from 10 to 60%.
+const five = """
+  a,b,c,d,e,gloss,shrinkage
+  60,10,10,10,10,30,
+  10,60,10,10,10,50,
+  10,10,60,10,10,70,
+  10,10,10,60,10,40,
+  10,10,10,10,60,60,
+  """
+
+test "with two ingredients held, each cell still shows its own blend's band and mark" {
+  lines = report(read_study(five), [:gloss], [("D", "20"), ("b", "10%")], true)
+    .lines()
+    .map(line => "{line}")
+  expect lines[0] == "gloss, b held at 10%, d held at 20%" and lines[2].trim() == "A: more a"
+  expect lines[24].words().list().join(" ") == "B: more c C: more e"
+  expect lines[27..30].map(line => line.words().list().join(" "))
+    == ["A 70 10 0 20 0", "B 0 10 70 20 0", "C 0 10 0 20 70"]
+  expect lines.last()
+    == "Caution: the gloss model assumes no blending where the tiles can't test it."
+
+  for row in 0..=20 {
+    for column in 0..=row {
+      (a, c, e) = (35 * (20 - row), 35 * (row - column), 35 * column)  // in tenths of a percent
+      band = (10 * a + 50 * 100 + 90 * c + 30 * 200 + 70 * e) / 5000 - 6
+      symbol = if band < 0 { "-" } else if band > 6 { "+" } else { "{band}" }
+      mark = if [a, c, e].all(share => 100 <= share <= 600) { " " } else { "*" }
+      at = 22 - row + 2 * column
+      expect lines[3 + row].pad_end(50)[at..at + 2] == "{symbol}{mark}"
+    }
+  }
+}
+
+test "a hold outside its tested range marks all 231 cells" {
+  text = report(read_study(five), [:gloss], [("b", "9.9999"), ("d", "20")], false)
+  expect text.count("*") == 231 + 1  // and the one in the key
+}

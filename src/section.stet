@@ -14,6 +14,12 @@ pub type Section {
   pub readonly base: List<Share>,  // the least of each ingredient anywhere in the triangle
   pub readonly span: Share,        // what's left for the axes to share
 }
+  claim @axes[0] < @axes[1] < @axes[2] < @base.size
+  claim @span > 0 and @base.sum() + @span == whole
+
+pub spec fn Section.keeps(self, holds: Holds) -> Bool {
+  every at, share in holds { at < @base.size and not @axes.has(at) and @base[at] == share }
+}
 
 // The ingredients that the user holds, by position.
 pub type Holds = Map<Size, Share>
@@ -33,6 +39,12 @@ fn typical_share(model: Model, ingredient: Size) -> Share {
 
 // Holds the ingredients that varied least, until only three are free.
 fn completed(model: Model, take holds: Holds) -> Holds {
+  claim if succeeds {
+    every at, share in old holds { result.get(at) == share }
+  }
+
+  claim if old holds.size == model.tested.size - 3 { succeeds and identical(result, old holds) }
+
   count = model.tested.size
   if holds.size > count - 3 {
     fail Mistake { message: "a map needs three ingredients that aren't held" }
@@ -48,12 +60,23 @@ fn completed(model: Model, take holds: Holds) -> Holds {
 // Unless `is_whole`, the triangle starts from the least that was tested of each axis, since a
 // glaze study usually covers a small part of all the blends there are.
 pub fn Section.new(model: Model, holds: Holds, is_whole: Bool) -> Section {
+  require every at, _ in holds { at < model.tested.size }
+  claim if succeeds {
+    result.base.size == model.tested.size and result.keeps(holds)
+  }
+
+  // With three ingredients free, it's refused only if nothing is left for them.
+  spec held_total = range_list(0, model.tested.size).sum(at => holds.get(at) else 0)
+  claim if holds.size == model.tested.size - 3 and held_total < whole { succeeds }
+
   held = completed(model, holds)
   count = model.tested.size
   [top, left, right] = List.filled_by(count, at => Size(at)).filter(at => not held.has(at))
     else panic("all but three are held")
 
   unzoomed: List<Share> = List.filled_by(count, at => held.get(at) else 0)
+  prove unzoomed.sum() == range_list(0, count).sum(at => held.get(at) else 0)
+  prove if holds.size == count - 3 { unzoomed.sum() == held_total }
   zoomed: List<Share> = List.filled_by(count, at => held.get(at) else model.tested[at].low)
   base = if is_whole or zoomed.sum(share => Int(share)) >= whole { unzoomed } else { zoomed }
   span = whole - base.sum(share => Int(share))
@@ -65,6 +88,12 @@ pub fn Section.new(model: Model, holds: Holds, is_whole: Bool) -> Section {
 }
 
 pub fn Section.blend_at(self, cell: Cell) -> Blend {
+  claim never panics
+  claim result.shares.sum() == whole and result.shares.size == @base.size
+  claim every at, share in result.shares {
+    if @axes.has(at) { share >= @base[at] } else { share == @base[at] }
+  }
+
   to_top = @span * (steps - cell.row) / steps
   to_right = @span * cell.column / steps
   var shares = copy @base
