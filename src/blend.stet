@@ -49,3 +49,6 @@ pub fn Blend.new(shares: [Share]) -> Blend {
 }
 
 pub fn Blend.fractions(self) -> List<F64> { @shares.map(share => fraction(share)) }
+
+// A blend has none of an ingredient that it doesn't list.
+pub spec fn Blend.share(self, ingredient: Int) -> Int { @shares.get(ingredient) else 0 }

@@ -106,19 +106,41 @@ fn scale_of(model: Model, section: Section) -> Scale {
   scale_for(shown.map(prediction => prediction.value), model.sample.places())
 }
 
+fn row_cells(
+  model: Model,
+  section: Section,
+  scale: Scale,
+  tiles: Set<Cell>,
+  row: Size,
+) -> List<Text> {
+  require row <= steps
+  claim result.size == row + 1
+  claim every column in 0..=row {
+    if tiles.has(Cell { row, column }) {
+      result[column] == "o "
+    } else {
+      result[column].ends_with("*")
+        == model.sample.is_untested(section.blend_at(Cell { row, column }))
+    }
+  }
+
+  var cells = List<Text>()
+  for column in 0..=row {
+    cell = Cell { row, column }
+    prediction = model.predict(section.blend_at(cell))
+    cells.push(if tiles.has(cell) { "o " } else { cell_text(prediction, scale) })
+  }
+
+  cells
+}
+
 fn picture(model: Model, section: Section) -> Text {
   scale = scale_of(model, section)
   legend = scale.legend(model.sample.places())
   tiles = Set.of(model.sample.groups.filter_map((blend, _) => section.cell_near(blend)))
   var text = ""
   for row in 0..=steps {
-    var line = " ".repeat(steps - row)
-    for column in 0..=row {
-      cell = Cell { row, column }
-      prediction = model.predict(section.blend_at(cell))
-      line += if tiles.has(cell) { "o " } else { cell_text(prediction, scale) }
-    }
-
+    var line = " ".repeat(steps - row) + row_cells(model, section, scale, tiles, row).join("")
     if legend.get(row) is some(entry) { line = line.pad_end(2 * steps + 4) + entry }
     text += "{line.trim_end()}\n"
   }

@@ -25,6 +25,13 @@ pub type Model {
 }
   claim @choice.size <= @sample.groups.size
   claim @evidence.is_choice(@choice) and @evidence.ingredient_count == @sample.ingredient_count
+  // Each tested range runs from the least that was fired to the most.
+  claim @tested.size == @sample.ingredient_count
+  claim every at, range in @tested {
+    (every fired, _ in @sample.groups { range.low <= fired.share(at) <= range.high })
+      and (any fired, _ in @sample.groups { fired.share(at) == range.low })
+      and (any fired, _ in @sample.groups { fired.share(at) == range.high })
+  }
 
 pub type Unfit = no_readings | too_few_blends | too_alike
 
@@ -102,6 +109,7 @@ pub data Prediction {
 pub fn Model.predict(self, blend: Blend) -> Prediction {
   require blend.shares.size == @tested.size
   claim result.is_outside == any at, range in @tested { not range.has(blend.shares[at]) }
+  claim result.is_outside == @sample.is_untested(blend)
 
   fractions = blend.fractions()
   row = @choice.map(at => @evidence.terms[at].product(fractions))
@@ -123,20 +131,4 @@ pub fn Model.outside_ingredients(self, blend: Blend) -> List<Size> {
   }
 
   outside
-}
-
-// The rule for the mark, in terms of the blends that were fired and not of the ranges kept above.
-pub fn marks_what_was_not_tested(sample: Sample, blend: Blend) -> ProofOnly<Bool> {
-  require blend.shares.size == sample.ingredient_count
-  require every fired, _ in sample.groups { fired.shares.size == sample.ingredient_count }
-  claim if succeeds { result }
-
-  prediction = Model(sample).predict(blend)
-  proof_only(
-    prediction.is_outside == any at,
-    share in blend.shares {
-      (every fired, _ in sample.groups { fired.shares[at] < share })
-        or (every fired, _ in sample.groups { fired.shares[at] > share })
-    },
-  )
 }

@@ -3,10 +3,12 @@ import unicode
 import ./blend { Blend, Share, percent_text }
 import ./model { Model }
 import ./study { Mistake, Response, Study, blend_of, read_percentage }
-import ./wording { Fit, amount, cautions, fit_each }
+import ./wording { Fit, Fits, amount, cautions, fit_each }
 
 // Reads a percentage for each ingredient, as in "45,30,25".
 fn read_blend(names: [Text], text: Str) -> Blend {
+  claim if succeeds { result.shares.size == names.size }
+
   cells = text.split(',').list()
   if cells.size != names.size {
     fail Mistake { message: "expected a percentage for each of {names.join(",")}" }
@@ -17,23 +19,100 @@ fn read_blend(names: [Text], text: Str) -> Blend {
   blend_of(shares)
 }
 
-pub fn report(study: Study, typed: [Text]) -> Text {
-  names = study.names()
+fn read_blends(names: [Text], typed: [Text]) -> List<Blend> {
+  claim if succeeds {
+    result.size == typed.size and every blend in result { blend.shares.size == names.size }
+  }
+
   var blends = List<Blend>()
   for text in typed {
     blend = read_blend(names, text) catch e { fail Mistake { message: "{text}: {e.message}" } }
     blends.push(blend)
   }
 
-  fits = fit_each(study, Response.all)
-  var rows: List<List<Text>> = [names + fits.fitted.map(fit => "{fit.response}")]
-  for blend in blends {
-    shares = blend.shares.map(share => percent_text(share))
-    rows.push(shares + fits.fitted.map(fit => cell(fit.model, blend)))
+  blends
+}
+
+// The row begins with the blend's percentages. Each cell after those ends in a * exactly when the
+// blend is outside what was tested for the response that heads its column.
+spec fn is_row_for(row: [Text], heading: [Text], study: Study, blend: Blend) -> Bool {
+  row.size == heading.size
+    and row.size > blend.shares.size
+    and (every at, share in blend.shares { row[at] == percent_text(share) })
+    and every column in blend.shares.size..row.size {
+      any response: Response {
+        heading[column] == response.name
+          and row[column].ends_with("*") == study.is_untested(response, blend)
+      }
+    }
+}
+
+pub fn report(study: Study, typed: [Text]) -> Text {
+  // It begins with a table that has a heading, and a row for each blend that was typed.
+  claim if succeeds {
+    any unicode.format_table(rows, _) returned table {
+      result.starts_with(table)
+        and rows.size == typed.size + 1
+        and read_blends(study.names(), typed) returns blends
+        and every at, blend in blends { is_row_for(rows[at + 1], rows[0], study, blend) }
+    }
   }
 
-  var text = unicode.format_table(rows, List.filled(names.size, unicode.Align.right))
-  text += "\nAbout 95% of new tiles should fall within the margins.\n"
+  names = study.names()
+  blends = read_blends(names, typed)
+  fits = fit_each(study, Response.all)
+  rows = table_rows(study, fits.fitted, blends)
+  unicode.format_table(rows, List.filled(names.size, unicode.Align.right))
+    + remarks(names, fits, blends)
+}
+
+fn table_rows(study: Study, fits: [Fit], blends: [Blend]) -> List<List<Text>> {
+  proved require fits.size > 0 and every fit in fits { fit.marks_by(study) }
+  proved require every blend in blends { blend.shares.size == study.ingredients.size }
+  claim result.size == blends.size + 1
+  claim every at, blend in blends { is_row_for(result[at + 1], result[0], study, blend) }
+
+  var rows: List<List<Text>> = [study.names() + fits.map(fit => Text(fit.response.name))]
+  spec heading = rows[0]
+  for at, blend in blends {
+    invariant rows.size == at + 1 and rows[0] == heading
+    invariant every done in 0..at { is_row_for(rows[done + 1], heading, study, blends[done]) }
+
+    row = row_for(fits, blend)
+    spec first = blend.shares.size
+    prove every column in first..row.size {
+      heading[column] == fits[column - first].response.name
+        and row[column].ends_with("*") == study.is_untested(fits[column - first].response, blend)
+    }
+
+    prove is_row_for(row, heading, study, blend)
+    rows.push(row)
+  }
+
+  rows
+}
+
+fn row_for(fits: [Fit], blend: Blend) -> List<Text> {
+  claim result.size == blend.shares.size + fits.size
+  claim every at, share in blend.shares { result[at] == percent_text(share) }
+  claim every at, fit in fits {
+    result[blend.shares.size + at].ends_with("*") == fit.model.sample.is_untested(blend)
+  }
+
+  blend.shares.map(share => percent_text(share)) + fits.map(fit => cell(fit.model, blend))
+}
+
+fn cell(model: Model, blend: Blend) -> Text {
+  claim result.ends_with("*") == model.sample.is_untested(blend)
+
+  prediction = model.predict(blend)
+  margin = prediction.margin.map(each => amount(model, each)) else "unknown"
+  mark = if prediction.is_outside { " *" } else { "" }
+  "{amount(model, prediction.value)} +/- {margin}{mark}"
+}
+
+fn remarks(names: [Text], fits: Fits, blends: [Blend]) -> Text {
+  var text = "\nAbout 95% of new tiles should fall within the margins.\n"
   reasons = fits.fitted.filter_map(fit => ranges_left(names, fit, blends))
   if not reasons.is_empty() {
     text += "* Outside the tested ranges, where the margin can't be trusted.\n"
@@ -41,13 +120,6 @@ pub fn report(study: Study, typed: [Text]) -> Text {
   }
 
   text + fits.fitted.map(fit => cautions(fit)).join("") + fits.problems
-}
-
-fn cell(model: Model, blend: Blend) -> Text {
-  prediction = model.predict(blend)
-  margin = prediction.margin.map(each => amount(model, each)) else "unknown"
-  mark = if prediction.is_outside { " *" } else { "" }
-  "{amount(model, prediction.value)} +/- {margin}{mark}"
 }
 
 // Names the tested ranges that any of these blends is outside.

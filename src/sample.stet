@@ -39,6 +39,10 @@ pub fn Sample.new(study: Study, response: Response) -> Sample {
     count == study.tiles.count(tile => tile.reading(response) is not none)
   }
 
+  claim every blend: Blend {
+    result.is_untested(blend) == study.is_untested(response, blend)
+  }
+
   var groups = Map<Blend, List<F64>>()
   for at, tile in study.tiles {
     invariant groups.values().sum(readings => readings.size)
@@ -50,6 +54,13 @@ pub fn Sample.new(study: Study, response: Response) -> Sample {
   }
 
   Sample { ingredient_count: study.ingredients.size, groups }
+}
+
+pub spec fn Sample.is_untested(self, blend: Blend) -> Bool {
+  any at, share in blend.shares {
+    (every fired, _ in @groups { fired.share(at) < share })
+      or (every fired, _ in @groups { fired.share(at) > share })
+  }
 }
 
 pub fn Sample.blend_count(self) -> Size { @groups.size }

@@ -28,6 +28,19 @@ pub data Study {
 
 pub fn Study.names(self) -> List<Text> { @ingredients.map(ingredient => ingredient.name) }
 
+// The rule for the mark: the blend has more of some ingredient than every tile with a reading has,
+// or less.
+pub spec fn Study.is_untested(self, response: Response, blend: Blend) -> Bool {
+  any at, share in blend.shares {
+    (every tile in @tiles {
+      tile.reading(response) is none or tile.blend.share(at) < share
+    })
+      or (every tile in @tiles {
+        tile.reading(response) is none or tile.blend.share(at) > share
+      })
+  }
+}
+
 // A mistake in what the user gave us, in words for the user.
 pub data Mistake { message: Text }
 

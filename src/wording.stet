@@ -1,14 +1,18 @@
 // Pieces that several reports share.
+import ./blend { Blend }
 import ./diagnosis { compare_with_scatter, untested_terms }
 import ./model { Model, Unfit }
 import ./sample { Sample }
 import ./study { Mistake, Response, Study }
 
+// A number as it's printed, which can't be taken for a marked one.
+pub type Figure = Text where not it.is_empty() and not it.ends_with("*")
+
 // Rounds first, so that a tiny negative number isn't written as -0.0.
-pub fn fixed(number: F64, places: Int) -> Text { number.round_to(places).to_fixed(places) }
+pub fn fixed(number: F64, places: Int) -> Figure { number.round_to(places).to_fixed(places) }
 
 // Writes an amount of the response with one decimal more than its readings have, up to 4.
-pub fn amount(model: Model, number: F64) -> Text {
+pub fn amount(model: Model, number: F64) -> Figure {
   fixed(number, min(model.sample.places() + 1, 4))
 }
 
@@ -22,11 +26,35 @@ table explain(reason: Unfit) -> Str {
 
 pub data Fit { response: Response, model: Model }
 
+// The model takes as untested just the blends that the study leaves untested for this response.
+pub spec fn Fit.marks_by(self, study: Study) -> Bool {
+  every blend: Blend {
+    @model.sample.is_untested(blend) == study.is_untested(@response, blend)
+  }
+}
+
 // The models that could be fitted, and a line about each response that couldn't be.
 pub data Fits { fitted: List<Fit>, problems: Text }
 
 // Fails only if there's no model at all, since some studies measure just one response.
 pub fn fit_each(study: Study, responses: [Response]) -> Fits {
+  // Each model is fitted to its own response's readings, and none that can be fitted is left out.
+  claim if succeeds {
+    result.fitted.size > 0 and every fit in result.fitted {
+      responses.has(fit.response) and identical(fit.model.sample, Sample(study, fit.response))
+    }
+  }
+
+  claim if succeeds {
+    every fit in result.fitted { fit.marks_by(study) }
+  }
+
+  claim every response in responses {
+    if Model(Sample(study, response)) succeeds {
+      succeeds and any fit in result.fitted { fit.response == response }
+    }
+  }
+
   var fitted = List<Fit>(), problems = List<Text>()
   for response in responses {
     model = Model(Sample(study, response)) catch reason {
