@@ -8,8 +8,10 @@ test "what isn't a percentage is refused" {
   expect read_share(each("", "-1", "100.0001", "0.00001", "NaN", "ten", "1,5")) is none
 }
 
-test "a share reads back as it was written" (share: Share) {
-  expect read_share(percent_text(share)) == share
+// The proofs about what's printed stop at `percent_text`, so this tries all that it can be given.
+test "every share reads back as it was written" {
+  set_time_limit(120s)
+  for share in 0..=whole { expect read_share(percent_text(share)) == share }
 }
 
 test "a blend has to total exactly 100%" {

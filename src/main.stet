@@ -53,8 +53,11 @@ fn run(command: Command) -> Text {
     }
     :next(tiles, options) => {
       study = load(tiles)
-      plan = plan_report.plan_for(study, options.batch, options.count)
-      if options.csv { plan_report.as_rows(study, plan) } else { plan_report.as_table(study, plan) }
+      if options.csv {
+        return plan_report.as_rows(study, options.batch, options.count)
+      }
+
+      plan_report.as_table(study, options.batch, options.count)
     }
   }
 }

@@ -1,8 +1,11 @@
 // The output of `glaze next`.
 import unicode
+import ./blend { Blend, whole }
 import ./planner { Proposal, TileCount, propose }
-import ./recipe { BatchWeight, Impossible }
+import ./recipe { BatchWeight, Grams, Impossible, Recipe, is_allowed }
 import ./study { Mistake, Study }
+
+const advice = "For fewer tiles, take them from the top."
 
 fn explain(study: Study, reason: Impossible) -> Text {
   match reason {
@@ -15,26 +18,98 @@ fn explain(study: Study, reason: Impossible) -> Text {
   }
 }
 
-pub fn plan_for(study: Study, weight: BatchWeight, count: TileCount) -> List<Proposal> {
+fn plan_for(study: Study, weight: BatchWeight, count: TileCount) -> List<Proposal> {
   propose(study, weight, count) catch reason {
     fail Mistake { message: "no recipe for {weight} g keeps the limits: {explain(study, reason)}" }
   }
 }
 
-pub fn as_table(study: Study, plan: [Proposal]) -> Text {
+// Between its number and its purpose, the row has the grams of a recipe that's allowed.
+spec fn is_allowed_in_grams(row: [Text], study: Study, weight: Int) -> Bool {
+  any grams: List<Grams> {
+    is_allowed(grams, weight, study.limits())
+      and row.size == grams.size + 2
+      and every at, each in grams { row[at + 1] == "{each}" }
+  }
+}
+
+// The row has a blend that keeps the limits, and is within 0.0001% of a recipe that's allowed.
+spec fn is_allowed_in_percent(row: [Text], study: Study, weight: Int) -> Bool {
+  any recipe: Recipe {
+    is_allowed(recipe.grams, weight, study.limits()) and any blend: Blend {
+      study.is_row_of(row, blend)
+        and blend.shares.size == recipe.grams.size
+        and every at, share in blend.shares {
+          study.ingredients[at].limits.has(share)
+            and (share - 1) * weight < recipe.grams[at] * whole < (share + 1) * weight
+        }
+    }
+  }
+}
+
+pub fn as_table(study: Study, weight: BatchWeight, count: TileCount) -> Text {
+  claim if succeeds {
+    any unicode.format_table(rows, _) returned table {
+      result == "Grams for a batch of {weight} g. {advice}\n\n{table}"
+        and rows.size == count + 1
+        and rows[0][1..study.ingredients.size + 1] == study.names()
+        and every row in rows[1..] { is_allowed_in_grams(row, study, weight) }
+    }
+  }
+
+  claim if fails {
+    every grams: List<Grams> { not is_allowed(grams, weight, study.limits()) }
+  }
+
   heading: List<Text> = ["#"]
   var rows: List<List<Text>> = [heading + study.names() + ["why"]]
+  spec top = rows[0]
+  plan = plan_for(study, weight, count)
   for at, proposal in plan {
-    var row: List<Text> = ["{at + 1}"]
-    for grams in proposal.recipe.grams { row.push("{grams}") }
-    row.push(proposal.purpose.description)
+    invariant rows.size == at + 1 and rows[0] == top
+    invariant every row in rows[1..] { is_allowed_in_grams(row, study, weight) }
+
+    row = row_for(at + 1, proposal)
+    prove is_allowed_in_grams(row, study, weight)
     rows.push(row)
   }
 
-  "Grams for a batch of {plan[0].recipe.weight} g. For fewer tiles, take them from the top.\n\n"
-    + unicode.format_table(rows, List.filled(study.ingredients.size + 1, unicode.Align.right))
+  table = unicode.format_table(rows, List.filled(study.ingredients.size + 1, unicode.Align.right))
+  "Grams for a batch of {weight} g. {advice}\n\n{table}"
 }
 
-pub fn as_rows(study: Study, plan: [Proposal]) -> Text {
-  study.rows_to_append(plan.map(proposal => proposal.recipe.blend()))
+fn row_for(number: Int, proposal: Proposal) -> List<Text> {
+  claim result.size == proposal.recipe.grams.size + 2
+  claim every at, grams in proposal.recipe.grams { result[at + 1] == "{grams}" }
+
+  var row: List<Text> = ["{number}"]
+  for grams in proposal.recipe.grams { row.push("{grams}") }
+  row.push(proposal.purpose.description)
+  row
+}
+
+pub fn as_rows(study: Study, weight: BatchWeight, count: TileCount) -> Text {
+  claim if succeeds {
+    any Study.rows_to_append(_, rows) returned text {
+      result == text
+        and rows.size == count
+        and every row in rows { is_allowed_in_percent(row, study, weight) }
+    }
+  }
+
+  claim if fails {
+    every grams: List<Grams> { not is_allowed(grams, weight, study.limits()) }
+  }
+
+  var rows = List<List<Text>>()
+  plan = plan_for(study, weight, count)
+  for at, proposal in plan {
+    invariant rows.size == at and every row in rows { is_allowed_in_percent(row, study, weight) }
+
+    row = study.cells_for(proposal.recipe.blend())
+    prove is_allowed_in_percent(row, study, weight)
+    rows.push(row)
+  }
+
+  study.rows_to_append(rows)
 }

@@ -4,15 +4,14 @@ fn study_of(rows: Str) -> Study { read_study("tile,a,b,c,gloss,shrinkage\n{rows}
 
 test "a plan is shown in grams, or as rows in percent" {
   study = study_of("min,10,20,5,,\n,75,20,5,1,1\n,10,85,5,1,1\n")
-  plan = plan_for(study, 250, 1)
-  expect as_table(study, plan) == """
+  expect as_table(study, 250, 1) == """
     Grams for a batch of 250 g. For fewer tiles, take them from the top.
 
     #   a   b    c  why
     1  25  50  175  measures something that no tile does yet
 
     """
-  expect as_rows(study, plan) == ",10,20,70,,\n"
+  expect as_rows(study, 250, 1) == ",10,20,70,,\n"
 }
 
 fn refusal_for(limits: Str) -> Text {
@@ -24,4 +23,10 @@ test "limits that can't be kept are explained" {
   start = "no recipe for 100 g keeps the limits: in whole grams, the"
   expect refusal_for("min,50,40,20,,") == "{start} minimums come to 110 g"
   expect refusal_for("max,33.4,33.4,33.4,,") == "{start} maximums come to only 99 g"
+}
+
+test "rows follow the file's own columns, and thirds still total 100%" {
+  study = read_study("gloss,c,tile,a,notes,b,shrinkage\n,33,min,33,,33,")
+  expect as_rows(study, 3, 2) == "\n,33.3333,,33.3333,,33.3334,\n,33.3333,,33.3333,,33.3334,\n"
+  expect as_table(study, 3, 1).contains("#  c  a  b  why\n1  1  1  1  ")
 }

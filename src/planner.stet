@@ -105,10 +105,16 @@ fn next_tile(knowledge: Knowledge, batch: Recipe, pair_terms: Int) -> Proposal {
 
 // Returns the tiles in order of their use, so that a shorter plan is the start of a longer one.
 pub fn propose(study: Study, weight: BatchWeight, count: TileCount) -> List<Proposal> {
-  spec limits = study.ingredients.map(ingredient => ingredient.limits)
+  spec limits = study.limits()
   claim if succeeds {
     result.size == count
       and every proposal in result { is_allowed(proposal.recipe.grams, weight, limits) }
+  }
+
+  claim if succeeds {
+    every proposal in result {
+      proposal.recipe.weight == weight and proposal.recipe.limits == limits
+    }
   }
 
   claim if fails {

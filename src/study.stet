@@ -28,6 +28,8 @@ pub data Study {
 
 pub fn Study.names(self) -> List<Text> { @ingredients.map(ingredient => ingredient.name) }
 
+pub spec fn Study.limits(self) -> [Range] { @ingredients.map(ingredient => ingredient.limits) }
+
 // The rule for the mark: the blend has more of some ingredient than every tile with a reading has,
 // or less.
 pub spec fn Study.is_untested(self, response: Response, blend: Blend) -> Bool {
@@ -45,6 +47,10 @@ pub spec fn Study.is_untested(self, response: Response, blend: Blend) -> Bool {
 pub data Mistake { message: Text }
 
 pub type Column = label | notes | reading(Response) | ingredient(name: Text)
+
+spec fn ingredient_count(columns: [Column]) -> Int {
+  columns.count(column => column is :ingredient(_))
+}
 
 fn column_for(heading: Str) -> Column {
   key = unicode.name_key(heading)
@@ -182,18 +188,48 @@ pub fn read_study(text: Str) -> Study {
   study
 }
 
-// Returns rows for these blends, with no readings, that can be appended to the study's file.
-pub fn Study.rows_to_append(self, blends: [Blend]) -> Text {
-  var text = if @ends_in_newline { "" } else { "\n" }
-  for blend in blends {
-    var cells: List<Text> = List.filled(@columns.size, "")
-    for at, ingredient in @ingredients {
-      column = @columns.find(:ingredient(ingredient.name)) else panic("each has a column")
-      cells[column] = percent_text(blend.shares[at])
+// The cells have each of the blend's percentages in its ingredient's column, and are otherwise
+// blank.
+pub spec fn Study.is_row_of(self, cells: [Text], blend: Blend) -> Bool {
+  cells.size == @columns.size
+    and ingredient_count(@columns) == blend.shares.size
+    and every at, column in @columns {
+      if column is :ingredient(_) {
+        blend.shares.get(ingredient_count(@columns[..at])) is some(share)
+          and cells[at] == percent_text(share)
+      } else {
+        cells[at] == ""
+      }
     }
+}
 
-    text += "{cells.join(",")}\n"
+// Returns a row for this blend, with no readings.
+pub fn Study.cells_for(self, blend: Blend) -> List<Text> {
+  require @columns.count(column => column is :ingredient(_)) == blend.shares.size
+  claim @is_row_of(result, blend)
+
+  var cells = List<Text>(), ingredient = 0
+  for at, column in @columns {
+    invariant cells.size == at and ingredient == ingredient_count(@columns[..at])
+
+    if column is :ingredient(_) {
+      cells.push(percent_text(blend.shares[ingredient]))
+      ingredient += 1
+    } else {
+      cells.push("")
+    }
   }
 
+  cells
+}
+
+// Returns these rows as text that can be appended to the study's file.
+pub fn Study.rows_to_append(self, rows: [List<Text>]) -> Text {
+  claim result
+    == (if @ends_in_newline { "" } else { "\n" }).bytes
+      + rows.flat_map(cells => "{cells.join(",")}\n".bytes)
+
+  var text = if @ends_in_newline { "" } else { "\n" }
+  for cells in rows { text += "{cells.join(",")}\n" }
   text
 }

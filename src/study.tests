@@ -58,7 +58,8 @@ test "bad limits are explained" {
 test "appended rows read back as tiles with no readings" {
   text = "gloss,a,tile,b,c,shrinkage\n1,100,T1,0,0,2" + each("", "\n", "\r\n")
   blend = blend_of([333_333, 1, 666_666])
-  longer = read_study(text + read_study(text).rows_to_append([blend]))
+  study = read_study(text)
+  longer = read_study(text + study.rows_to_append([study.cells_for(blend)]))
   expect longer.tiles[1..] == [Tile { blend, gloss: none, shrinkage: none }]
 }
 
