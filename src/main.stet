@@ -43,13 +43,37 @@ fn load(file: cli.File) -> Study {
   }
 }
 
+fn responses_for(options: MapOptions) -> List<Response> {
+  Response.all.filter(response => options.only is none or options.only == response)
+}
+
 fn run(command: Command) -> Text {
+  // Each report is passed on as it is, and is for the file and the options that were given.
+  claim if succeeds {
+    any load(file) returned study {
+      match command {
+        :fit(tiles) => file == tiles and result == fit_report.report(study)
+        :predict(tiles, blends) =>
+          file == tiles and result == prediction_report.report(study, blends)
+        :map(tiles, options) => file == tiles
+          and result
+            == map_report.report(study, responses_for(options), options.hold, options.whole)
+        :next(tiles, options) => file == tiles
+          and result
+            == if options.csv {
+              plan_report.as_rows(study, options.batch, options.count)
+            } else {
+              plan_report.as_table(study, options.batch, options.count)
+            }
+      }
+    }
+  }
+
   match command {
     :fit(tiles) => fit_report.report(load(tiles))
     :predict(tiles, blends) => prediction_report.report(load(tiles), blends)
     :map(tiles, options) => {
-      responses = Response.all.filter(response => options.only is none or options.only == response)
-      map_report.report(load(tiles), responses, options.hold, options.whole)
+      map_report.report(load(tiles), responses_for(options), options.hold, options.whole)
     }
     :next(tiles, options) => {
       study = load(tiles)
@@ -63,6 +87,9 @@ fn run(command: Command) -> Text {
 }
 
 fn main() -> u8 {
+  // It prints the report and nothing else, unless it says that output was lost.
+  claim every run(_) returned output { result == 3 or io.printed() == output }
+
   command = cli.read<Command>("glaze") catch e { return cli.report(e) }
   output = run(command) catch e {
     return match e {

@@ -22,6 +22,11 @@ printf 'a,b,c,gloss,shrinkage\n100,0,0,80,9\n0,100,0,20,5\n0,0,100,40,14\n' > ti
 expect_exit 0 "$PROGRAM" fit tiles.csv
 expect_text out '3 tiles'
 
+if [ -c /dev/full ]; then
+  expect_exit 3 sh -c '"$PROGRAM" fit tiles.csv > /dev/full'
+  expect_text err 'output was lost'
+fi
+
 expect_exit 2 "$PROGRAM" fit missing
 expect_text err 'no such file or folder'
 
