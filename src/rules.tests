@@ -1,0 +1,179 @@
+// The proofs begin after the file is read, and end before a table is laid out. These tests cover
+// both ends, by running the real main on files whose numbers they chose, and reading what it
+// prints.
+import random
+import server/scenarios { run_command }
+import ./examples { IngredientCount }
+import ./main
+
+// Percentages are in tenths here, so that nothing is shared with the program's own arithmetic.
+data Row { tenths: List<Int>, gloss: Int?, shrinkage: Int? }
+
+data Sheet { columns: List<Text>, lows: List<Int>, highs: List<Int>, rows: List<Row> }
+
+fn percent(tenths: Int) -> Text { "{tenths / 10}.{tenths % 10}" }
+
+fn random_tenths(edit rng: random.Rng, count: Int) -> List<Int> {
+  cuts = (List.filled_by(count - 1, _ => 125 * rng.below(9)) + [0, 1000]).sorted()
+  List.filled_by(count, at => cuts[at + 1] - cuts[at])
+}
+
+fn random_reading(edit rng: random.Rng) -> Int? {
+  if rng.chance(0.2) { none } else { rng.below(100) }
+}
+
+fn random_sheet(edit rng: random.Rng, count: IngredientCount) -> Sheet {
+  var columns: List<Text> = ["tile", "notes", "gloss", "shrinkage"]
+  columns += List.filled_by(count, at => "i{at}")
+  rng.shuffle(edit columns)
+
+  blends = List.filled_by(count + rng.below(10), _ => random_tenths(edit rng, count))
+  rows = List.filled_by(2 * blends.size, _ => Row {
+    tenths: blends[rng.below(blends.size)],
+    gloss: random_reading(edit rng),
+    shrinkage: random_reading(edit rng),
+  })
+
+  lows = List.filled_by(count, _ => rng.below(1200 / count))
+  Sheet { columns, highs: lows.map(low => low + rng.below(1001 - low)), lows, rows }
+}
+
+fn Sheet.names(self) -> List<Text> { @columns.filter(column => column.starts_with("i")) }
+
+fn Sheet.line(self, label: Str, row: Row) -> Text {
+  cells = @columns.map(column => match column {
+    "tile" => "{label}"
+    "notes" => "\"thin, 12%\""
+    "gloss" => row.gloss.map(reading => "{reading}") else ""
+    "shrinkage" => row.shrinkage.map(reading => "{reading}") else ""
+    else => percent(row.tenths[@names().find(column) else panic("it's an ingredient")])
+  })
+
+  "{cells.join(",")}\n"
+}
+
+// Runs a test's commands on a machine where the file "tiles" holds this sheet.
+fn with_sheet(edit rng: random.Rng, sheet: Sheet, scene: fn()) {
+  var lines = sheet.rows.map(row => sheet.line("T", row))
+  lines.push(sheet.line("min", Row { tenths: sheet.lows, gloss: none, shrinkage: none }))
+  lines.push(sheet.line("max", Row { tenths: sheet.highs, gloss: none, shrinkage: none }))
+  rng.shuffle(edit lines)
+  text = "{sheet.columns.join(",")}\n{lines.join("")}"
+  scenarios.run(main.main, autostart: false, files: [("tiles", text)], scene)
+}
+
+fn Sheet.fired(self, response: Str) -> List<List<Int>> {
+  @rows
+    .filter(row => (if response == "gloss" { row.gloss } else { row.shrinkage }) is not none)
+    .map(row => row.tenths)
+}
+
+fn printed(command: Str) -> List<Text> { run_command(command).stdout.lines().map(line => "{line}") }
+
+fn is_unfitted(response: Str) -> Bool {
+  ran = run_command("fit tiles")
+  (ran.stdout + ran.stderr).contains("{response} can't be fitted")
+}
+
+fn words_of(line: Str) -> List<Text> { line.words().map(word => "{word}") }
+
+test "fit counts a repeat once, and lists each ingredient and no term twice" (
+  seed: u64,
+  count: IngredientCount,
+) with scenarios {
+  var rng = random.new(seed)
+  sheet = random_sheet(edit rng, count)
+  with_sheet(edit rng, sheet, () => {
+    lines = printed("fit tiles")
+    for response in ["gloss", "shrinkage"] {
+      at = lines.find_where(line => line.starts_with("{response}: ")) else {
+        expect is_unfitted(response)
+        continue
+      }
+
+      table = lines[at + 3..].split_where(line => line.is_empty())[0]
+      terms = table.map(line => "{line.trim().cut_text("  ").0}")
+      fired = sheet.fired(response)
+      distinct = Set.of(fired).size
+      expect lines[at]
+        == "{response}: {fired.size} tiles, {distinct} distinct blends, {terms.size} terms"
+      expect terms[..count] == sheet.names() and Set.of(terms).size == terms.size <= distinct
+    }
+  })
+}
+
+test "predict marks just the blends that are outside the file's tiles" (
+  seed: u64,
+  count: IngredientCount,
+) with scenarios {
+  var rng = random.new(seed)
+  sheet = random_sheet(edit rng, count)
+  blends = List.filled_by(8, _ => random_tenths(edit rng, count))
+  typed = blends.map(blend => blend.map(tenths => percent(tenths)).join(","))
+  with_sheet(edit rng, sheet, () => {
+    lines = printed("predict tiles {typed.join(" ")}")
+    heading = lines.first() else {
+      expect is_unfitted("gloss") and is_unfitted("shrinkage")
+      return
+    }
+
+    for at, blend in blends {
+      line = lines[at + 1]
+      expect words_of(line)[..count].map(word => word.to_float())
+        == blend.map(tenths => some(F64(tenths) / 10))
+
+      // A cell's mark comes after its own +/-, and before the next one.
+      for column, response in words_of(heading)[count..] {
+        fired = sheet.fired(response)
+        is_inside = every ingredient, tenths in blend {
+          fired.any(tile => tile[ingredient] <= tenths)
+            and fired.any(tile => tile[ingredient] >= tenths)
+        }
+
+        expect line.split_text("+/-").list()[column + 1].contains("*") == not is_inside
+      }
+    }
+  })
+}
+
+test "next prints grams and rows that keep the file's limits, if any can" (
+  seed: u64,
+  count: IngredientCount,
+) with scenarios {
+  var rng = random.new(seed)
+  sheet = random_sheet(edit rng, count)
+  batch = 1 + rng.below([20, 1000, 1_000_000_000][rng.below(3)])
+  least = sheet.lows.map(low => (low * batch + 999) / 1000)
+  most = sheet.highs.map(high => high * batch / 1000)
+  is_possible = least.sum() <= batch <= most.sum()
+    and every at in 0..count { least[at] <= most[at] }
+  with_sheet(edit rng, sheet, () => {
+    command = "next tiles -n 2 --batch {batch}"
+    if not is_possible {
+      for refused in [run_command(command), run_command("{command} --csv")] {
+        expect refused.exit_code == 1 and refused.stdout == ""
+      }
+
+      return
+    }
+
+    table = printed(command)
+    rows = printed("{command} --csv")
+    expect table.size == 5 and rows.size == 2 and words_of(table[2])[1..=count] == sheet.names()
+    for at, row in rows {
+      grams = words_of(table[at + 3])[1..=count].filter_map(word => word.to_int())
+      expect grams.size == count and grams.sum() == batch
+
+      var total = 0.0
+      for ingredient, name in sheet.names() {
+        expect least[ingredient] <= grams[ingredient] <= most[ingredient]
+        column = sheet.columns.find(name) else panic("it has a column")
+        share = row.split(',').list()[column].to_float() else panic("it's a number")
+        expect share.is_near(100 * F64(grams[ingredient]) / F64(batch), 0.0001)
+        total += share
+      }
+
+      expect total.is_near(100, 1e-9)
+    }
+  })
+}
