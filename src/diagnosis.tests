@@ -45,3 +45,25 @@ test "a pair that has its own tile has no rival" {
   model = gloss_model(corners + "50,50,0,60,\n50,0,50,20,")
   expect rivals(model, 3).is_empty() and untested_terms(model) == [5, 6]
 }
+
+test "R squared counts the misfit as well as the scatter" {
+  // The seven readings have a sum of 137, and their squares one of 3095.
+  expect explained_fraction(gloss_model(corners + "50,50,0,17,")) is some(fraction)
+    and fraction.is_near(1 - (4 / 1.25 + 6) / (3095 - 137.0 * 137 / 7), 1e-9)
+}
+
+fn is_poor(model: Model) -> Bool {
+  :tested(found) = compare_with_scatter(model) else panic("there are repeats and a spare blend")
+  found.is_significant()
+}
+
+// Tables give 10.13 for F(1, 3) at 5%, and a tile that's d above the plane gives d * d / 2.5.
+test "a misfit is poor from p = 0.05" {
+  expect not is_poor(gloss_model(corners + "50,50,0,20.0,"))
+  expect is_poor(gloss_model(corners + "50,50,0,20.1,"))
+}
+
+test "repeats that read alike don't turn a rounding into a misfit" {
+  tiles = "100,0,0,10,\n0,100,0,21,\n0,0,100,40,\n50,50,0,15,\n"
+  expect not is_poor(gloss_model(tiles + tiles))
+}

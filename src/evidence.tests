@@ -42,3 +42,15 @@ test "a narrow region can carry every term" {
   ])
   expect evidence.can_measure([0, 1, 2, 3, 4, 5])
 }
+
+test "blends that leave a line only by a rounding can't tell the ingredients apart" {
+  expect not evidence_from(["10,20,70", "20,30,50", "30,40.0001,29.9999"]).can_measure([0, 1, 2])
+  expect evidence_from(["10,20,70", "20,30,50", "30,41,29"]).can_measure([0, 1, 2])
+}
+
+test "a tiny region can carry every pair, though it says little about pure ingredients" {
+  evidence = evidence_from([
+    "60.1,30,9.9", "60,30.1,9.9", "60,30,10", "60.05,30.05,9.9", "60.05,30,9.95", "60,30.05,9.95",
+  ])
+  expect evidence.can_measure([0, 1, 2, 3, 4, 5])
+}

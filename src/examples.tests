@@ -1,7 +1,9 @@
 // Studies that several modules' tests share.
+import math
 import random
 import ./blend { Blend, Range, Share, whole }
 import ./study { Ingredient, Study, Tile }
+import ./term { Term }
 
 // The yarn experiment in Cornell's "Experiments with Mixtures", with its elongation as our gloss.
 // The book fits 11.7a + 9.4b + 16.4c + 19.0ab + 11.4ac - 9.6bc, with a variance of 0.73.
@@ -47,4 +49,26 @@ pub fn fired(edit rng: random.Rng, blends: [Blend], truth: fn([F64]) -> F64) -> 
       Tile { blend, gloss: (truth(blend.fractions()) + rng.normal()).round_to(4), shrinkage: none }
     }),
   }
+}
+
+// The residual sum of squares by Gram-Schmidt, straight from the tiles, with a row for each.
+pub fn plain_squares(study: Study, terms: [Term]) -> F64 {
+  var columns = terms.map(term => {
+    study.tiles.map(tile => {
+      var product = 1.0
+      for at in term.ingredients { product *= F64(tile.blend.shares[at]) / 1e6 }
+      product
+    })
+  })
+
+  columns.push(study.tiles.map(tile => F64(tile.gloss else panic("each was read"))))
+  for at in 0..terms.size {
+    taken = copy columns[at]
+    for edit later in columns[at + 1..] {
+      part = math.dot(later, taken) / math.dot(taken, taken)
+      for row, edit cell in later { cell -= part * taken[row] }
+    }
+  }
+
+  math.dot(columns[terms.size], columns[terms.size])
 }

@@ -1,6 +1,6 @@
 import random
-import ./examples { IngredientCount, blend_from, fired, random_blend, yarn }
-import ./study { read_study }
+import ./examples { IngredientCount, blend_from, fired, plain_squares, random_blend, yarn }
+import ./study { Study, Tile, read_study }
 
 fn gloss_model(rows: Str) -> Model {
   Model(Sample(read_study("a,b,c,gloss,shrinkage\n{rows}"), :gloss))
@@ -107,4 +107,44 @@ test "a study is refused exactly when its blends can't tell the ingredients apar
   }
 
   expect too_alike > 0 and fitted > 0
+}
+
+fn is_close(found: F64, expected: F64) -> Bool {
+  found.is_near(expected, 1e-6 * (1 + expected.abs()))
+}
+
+fn with_tile(take study: Study, blend: Blend, gloss: F64) -> Study {
+  study.tiles.push(Tile { blend, gloss, shrinkage: none })
+  study
+}
+
+test "the fit and its margins agree with plain least squares" (seed: u64, count: IngredientCount) {
+  var rng = random.new(seed)
+  blends = List.filled_by(15 + rng.below(10), _ => random_blend(edit rng, count))
+  study = fired(edit rng, blends + blends[..4] + blends[..2], x => 40 * x[0] + 90 * x[1] * x[2])
+  model = Model(Sample(study, :gloss))
+  terms = model.terms()
+  least = plain_squares(study, terms)
+  misses = study.tiles.map(
+    tile => model.predict(tile.blend).value - (tile.gloss else panic("each was read"))
+  )
+  expect is_close(math.dot(misses, misses), least)
+
+  freedom = study.tiles.size - terms.size
+  expect model.noise is some(noise) and noise.freedom == freedom and is_close(noise.squares, least)
+
+  // Dropping a term costs its squared coefficient, divided by that coefficient's relative variance.
+  scale = critical_t(0.05, freedom) * (least / F64(freedom)).sqrt()
+  for at, coefficient in model.coefficients {
+    margin = model.coefficient_margin(at) else panic("there are repeats")
+    cost = plain_squares(study, terms[..at] + terms[at + 1..]) - least
+    expect is_close((coefficient * scale / margin).powi(2), cost)
+  }
+
+  // So does adding a tile that misses its prediction, here by 10.
+  blend = random_blend(edit rng, count)
+  prediction = model.predict(blend)
+  margin = prediction.margin else panic("there are repeats")
+  cost = plain_squares(with_tile(study, blend, prediction.value + 10), terms) - least
+  expect is_close((10 * scale / margin).powi(2), cost)
 }

@@ -32,3 +32,9 @@ test "a blend keeps its own readings, though they're equal or far apart in the f
   expect Sample(study, :gloss).groups.values() == [[70, 74, 70], [31, 31]]
   expect Sample(study, :shrinkage).groups.values() == [[9.25, 9.5], [11], [8, 7]]
 }
+
+test "readings count to six decimals at most" {
+  (reading, places) =
+    each(("1.001", 3), ("1.0001", 4), ("1.00001", 5), ("1.000001", 6), ("1e-9", 6))
+  expect Sample(read_study("{tiles}\n0,0,100,{reading},"), :gloss).places() == places
+}

@@ -1,10 +1,8 @@
-import math
 import random
 import ./distribution { f_tail }
-import ./examples { IngredientCount, fired, random_blend, yarn }
+import ./examples { IngredientCount, fired, plain_squares, random_blend, yarn }
 import ./sample { Sample }
 import ./study { Study, read_study }
-import ./term { Term }
 
 fn blending_terms(study: Study) -> List<Text> {
   evidence = Evidence(Sample(study, :gloss))
@@ -88,28 +86,6 @@ test "each term that's in passes its F test, and each that's out fails it" (
   }
 }
 
-// The residual sum of squares by Gram-Schmidt, straight from the tiles, with a row for each.
-fn plain_squares(study: Study, terms: [Term]) -> F64 {
-  var columns = terms.map(term => {
-    study.tiles.map(tile => {
-      var product = 1.0
-      for at in term.ingredients { product *= F64(tile.blend.shares[at]) / 1e6 }
-      product
-    })
-  })
-
-  columns.push(study.tiles.map(tile => F64(tile.gloss else panic("each was read"))))
-  for at in 0..terms.size {
-    taken = copy columns[at]
-    for edit later in columns[at + 1..] {
-      part = math.dot(later, taken) / math.dot(taken, taken)
-      for row, edit cell in later { cell -= part * taken[row] }
-    }
-  }
-
-  math.dot(columns[terms.size], columns[terms.size])
-}
-
 // The proofs stop at `is_supported` and `is_missed`, so this ties those to the F test.
 test "a term is worth its price exactly when a plain F test says so" {
   count = each(3, 4, 5)
@@ -136,4 +112,15 @@ test "a term is worth its price exactly when a plain F test says so" {
   }
 
   expect near_passes > 0 and near_failures > 0
+}
+
+test "strong terms that hide each other are found" {
+  set_time_limit(120s)
+  expect times_found(4, 16, ["a x b", "a x c", "a x d", "b x c", "b x d", "c x d"], x => {
+    400 * (x[0] * x[1] - x[0] * x[2] + x[0] * x[3] + x[1] * x[2] - x[1] * x[3] + x[2] * x[3])
+  }) >= 88
+
+  expect times_found(4, 22, ["a x b x c", "a x b x d", "a x c x d", "b x c x d"], x => {
+    3000 * (x[0] * x[1] * (x[2] - x[3]) + x[2] * x[3] * (x[0] - x[1]))
+  }) >= 88
 }
