@@ -45,3 +45,10 @@ test "a term's rivals are named" {
   expect report_on(corners + "30,30,40,60,")
     .contains("a x b could just as well be any of: a x c, b x c, a x b x c.")
 }
+
+test "each ingredient is shown with its own tested range" {
+  lines = report_on("60,30,10,1,\n20,75,5,2,\n35,40,25,3,").lines().map(line => "{line}")
+  for at, range in ["20 to 60%", "30 to 75%", "5 to 25%"] {
+    expect lines[3 + at].ends_with("  {range}")
+  }
+}

@@ -44,6 +44,9 @@ pub fn report(study: Study, responses: [Response], held: [(Text, Text)], is_whol
     }
   }
 
+  // Each map is drawn from its own response's model.
+  claim before map_of(_, _, fit) { fit.marks_by(study) }
+
   names = study.names()
   holds = read_holds(names, held)
   fits = fit_each(study, responses)
@@ -161,6 +164,7 @@ fn corner_table(names: [Text], section: Section) -> Text {
 }
 
 fn map_of(names: [Text], section: Section, fit: Fit) -> Text {
+  claim before row_cells(model, drawn, _, _, _) { identical(model, fit.model) and drawn == section }
   claim before Model.predict(_, blend) {
     every at, share in section.base { section.axes.has(at) or blend.shares.get(at) == share }
   }

@@ -74,3 +74,20 @@ test "a hold outside its tested range marks all 231 cells" {
   text = report(read_study(five), [:gloss], [("b", "9.9999"), ("d", "20")], false)
   expect text.count("*") == 231 + 1  // and the one in the key
 }
+
+test "each response's map has its own bands and marks" {
+  // Shrinkage is 5a + 10b + 10c, and was only read with c up to 40%.
+  study =
+    read_study("a,b,c,gloss,shrinkage\n60,20,20,34,7\n20,60,20,50,9\n40,20,40,50,8\n20,20,60,66,")
+  gloss = report(study, [:gloss], [], false)
+  shrinkage = report(study, [:shrinkage], [], false)
+  expect report(study, Response.all, [], false) == "{gloss}\n{shrinkage}"
+
+  // c passes 40% in the last 55 cells, and each key has a * too.
+  expect gloss.count("*") == 1 and shrinkage.count("*") == 55 + 1
+}
+
+test "a response that can't be mapped is named" {
+  expect report(read_study(five), Response.all, [], false)
+    .ends_with("\nshrinkage can't be fitted: no tile has a reading\n")
+}

@@ -1,3 +1,4 @@
+import ./examples { yarn }
 import ./study { read_study }
 
 fn study_of(rows: Str) -> Study { read_study("a,b,c,gloss,shrinkage\n{rows}") }
@@ -40,4 +41,20 @@ test "a poor fit is repeated beside its predictions" {
   corners = "100,0,0,9,\n100,0,0,11,\n0,100,0,19,\n0,100,0,21,\n0,0,100,29,\n0,0,100,31,\n"
   expect report(study_of(corners + "75,25,0,25,\n25,75,0,5,"), ["50,50,0"])
     .contains("Caution: the gloss model misses its tiles by more than their scatter.")
+}
+
+test "a good fit that tested every pair has no caution, though it couldn't test the trio" {
+  text = report(read_study("{yarn}\n25,75,0,13.5,"), ["50,50,0"])
+  expect not text.contains("Caution") and not text.contains("*")
+  expect text.ends_with("\nshrinkage can't be fitted: no tile has a reading\n")
+}
+
+test "a prediction isn't clamped" {
+  expect report(study_of("60,20,20,10,\n20,60,20,50,\n20,20,60,50,"), ["100,0,0"])
+    .contains("  -30.0 +/- unknown *\n")
+}
+
+test "a prediction has at most four decimals, and is never minus zero" {
+  study = study_of("100,0,0,-0.00001,\n0,100,0,1,\n0,0,100,1,")
+  expect report(study, ["100,0,0"]).contains("  0.0000 +/- unknown\n")
 }

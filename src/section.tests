@@ -45,3 +45,14 @@ test "a blend off the triangle has no cell" {
   expect section.cell_near(blend_from([400_000, 300_000, 30_000, 270_000])) is none
   expect section.cell_near(blend_from([200_000, 400_000, 20_000, 380_000])) is none
 }
+
+test "an ingredient is held within its tested range, though its average rounds to outside it" {
+  // c is 2.3% in 99 blends and 12.3% in one, so its average of 2.4% would round to 2%.
+  var text = "a,b,c,d,gloss,shrinkage\n40,40,12.3,7.7,1,\n"
+  for a in 0..11 {
+    for b in 0..9 { text += "{5 * a},{5 * b},2.3,{97 - 5 * a - 5 * b}.7,1,\n" }
+  }
+
+  expect Section(Model(Sample(read_study(text), :gloss)), holding([]), true).base
+    == [0, 0, 24_000, 0]
+}

@@ -35,7 +35,7 @@ test "a bad tile is explained, with its line" {
   expect mistake_in(top + "-10,60,50,1,2")
     == "line 4: a has to be a percentage from 0 to 100 with at most 4 decimals, not \"-10\""
 
-  cell = each("NaN", "inf", "1e7", "matte")
+  cell = each("NaN", "inf", "1e7", "1000000.1", "-1000000.1", "matte")
   expect mistake_in(top + "50,50,0,{cell},2")
     == "line 4: gloss has to be a number within a million of 0, not \"{cell}\""
 }
