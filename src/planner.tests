@@ -115,3 +115,44 @@ test "once its plan is fired, a study can test every pair and judge its misfit" 
   expect model.evidence.can_test(List.filled_by(pair_terms, at => at))
   expect compare_with_scatter(model) is :tested(found) and found.scatter.freedom == 3
 }
+
+test "a study that never reads shrinkage still counts its tiles" {
+  gloss_only = all_but_one_pair.replace(",1,1\n", ",1,\n")
+  expect propose(study_of(gloss_only), 100, 4) == propose(study_of(all_but_one_pair), 100, 4)
+}
+
+test "an ingredient that's fixed costs no extra tiles" {
+  fixed = read_study("tile,a,b,c,d,gloss,shrinkage\nmin,,,,25,,\nmax,,,,25,,")
+  expect propose(fixed, 400, 12).map(proposal => proposal.purpose)
+    == propose(study_of(""), 300, 12).map(proposal => proposal.purpose)
+}
+
+test "a repeat is of the least certain known blend, and is chosen if a new one is barely better" {
+  var rng = random.new(6), purposes = Set<Purpose>()
+  for _ in 0..20 {
+    study = with_random_limits(edit rng, 3)
+    batch = Recipe(50, study.ingredients.map(ingredient => ingredient.limits)) catch _ { continue }
+    blends =
+      every_recipe(50, batch.limits).map(grams => blend_from(grams.map(each => each * 20_000)))
+    var knowledge = Knowledge(reachable(batch))
+    for proposal in propose(study, 50, 20) {
+      blend = proposal.recipe.blend()
+      found = knowledge.uncertainty(blend)
+      known = knowledge.tiles_of.keys().map(other => knowledge.uncertainty(other))
+      if proposal.purpose is :repeat | :confirm {
+        expect knowledge.tiles_of.has(blend) and known.all(other => other <= found)
+      }
+
+      // The search may itself be 1% short of the best.
+      if proposal.purpose is :confirm {
+        expect blends.all(other => 0.98 * knowledge.uncertainty(other) <= 1.01 * found)
+      }
+
+      if proposal.purpose is :sharpen { expect known.all(other => other < 0.98 * found) }
+      purposes.add(proposal.purpose)
+      knowledge.add(blend)
+    }
+  }
+
+  expect purposes.size == Purpose.all.size
+}

@@ -112,7 +112,7 @@ pub fn Recipe.blend(self) -> Blend {
 // Returns the recipe for just this blend in the same batch, if whole grams and the limits allow it.
 pub fn Recipe.matching(self, blend: Blend) -> Recipe? {
   require blend.shares.size == @limits.size
-  claim if result is some(found) { found.is_same_batch(self) }
+  claim if result is some(found) { found.is_same_batch(self) and found.blend() == blend }
 
   grams = blend.shares.map(share => Grams((share * @weight + whole / 2) / whole))
   if grams.sum(each => Int(each)) != @weight { return none }

@@ -26,6 +26,7 @@ test "a blend is matched only if whole grams make exactly it" {
   blend = blend_from([125_000, 375_000, 500_000])
   expect unlimited(200).matching(blend)?.grams == [25, 75, 100]
   expect unlimited(100).matching(blend) is none
+  expect unlimited(100).matching(blend_from([124_000, 376_000, 500_000])) is none
   expect Recipe(200, List.filled(3, percent(13, 100))).matching(blend) is none
 }
 
