@@ -54,3 +54,9 @@ test "a tiny region can carry every pair, though it says little about pure ingre
   ])
   expect evidence.can_measure([0, 1, 2, 3, 4, 5])
 }
+
+test "a thousand repeats don't make up for blends that are too alike" {
+  blends: List<Str> = ["10,20,70", "20,30,50", "30,40.01,29.99"]
+  repeats = each(1, 1000)
+  expect not evidence_from(List.filled_by(3 * repeats, at => blends[at % 3])).can_measure([0, 1, 2])
+}
