@@ -82,6 +82,7 @@ pub fn Recipe.shift(edit self, from: Size, to: Size, wanted: Grams) {
 // Returns the percentages, each within a part per million. It's the running total that's rounded,
 // so that they still total 100%.
 pub fn Recipe.blend(self) -> Blend {
+  claim never panics
   claim result.shares.size == @grams.size
   claim every at, share in result.shares {
     (share - 1) * @weight < @grams[at] * whole < (share + 1) * @weight
@@ -104,6 +105,8 @@ pub fn Recipe.blend(self) -> Blend {
     carry = due % @weight
   }
 
+  prove (whole - shares.sum()) * @weight == carry
+  prove shares.sum() == whole
   Blend(shares) catch _ {
     panic("the grams total the weight, so nothing is carried at the end")
   }
