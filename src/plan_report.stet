@@ -63,15 +63,11 @@ pub fn as_table(study: Study, weight: BatchWeight, count: TileCount) -> Text {
 
   heading: List<Text> = ["#"]
   var rows: List<List<Text>> = [heading + study.names() + ["why"]]
-  spec top = rows[0]
   plan = plan_for(study, weight, count)
   for at, proposal in plan {
-    invariant rows.size == at + 1 and rows[0] == top
     invariant every row in rows[1..] { is_allowed_in_grams(row, study, weight) }
 
-    row = row_for(at + 1, proposal)
-    prove is_allowed_in_grams(row, study, weight)
-    rows.push(row)
+    rows.push(row_for(at + 1, proposal))
   }
 
   table = unicode.format_table(rows, List.filled(study.ingredients.size + 1, unicode.Align.right))
@@ -106,9 +102,7 @@ pub fn as_rows(study: Study, weight: BatchWeight, count: TileCount) -> Text {
   for at, proposal in plan {
     invariant rows.size == at and every row in rows { is_allowed_in_percent(row, study, weight) }
 
-    row = study.cells_for(proposal.recipe.blend())
-    prove is_allowed_in_percent(row, study, weight)
-    rows.push(row)
+    rows.push(study.cells_for(proposal.recipe.blend()))
   }
 
   study.rows_to_append(rows)

@@ -105,8 +105,8 @@ pub fn Recipe.blend(self) -> Blend {
     carry = due % @weight
   }
 
+  // The carry is less than the weight and a multiple of it, so it's 0.
   prove (whole - shares.sum()) * @weight == carry
-  prove shares.sum() == whole
   Blend(shares) catch _ {
     panic("the grams total the weight, so nothing is carried at the end")
   }

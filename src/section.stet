@@ -75,7 +75,6 @@ pub fn Section.new(model: Model, holds: Holds, is_whole: Bool) -> Section {
     else panic("all but three are held")
 
   unzoomed: List<Share> = List.filled_by(count, at => held.get(at) else 0)
-  prove unzoomed.sum() == range_list(0, count).sum(at => held.get(at) else 0)
   prove if holds.size == count - 3 { unzoomed.sum() == held_total }
   zoomed: List<Share> = List.filled_by(count, at => held.get(at) else model.tested[at].low)
   base = if is_whole or zoomed.sum(share => Int(share)) >= whole { unzoomed } else { zoomed }

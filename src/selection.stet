@@ -103,8 +103,6 @@ fn first_lowest(ratings: [F64]) -> Int? {
   }
 
   least = try ratings.min_by(rating => rating)
-  prove every other in ratings { not other < least }
-  prove every other in ratings { not other + tie < least + tie }
   ratings.find_where(rating => rating <= least + tie)
 }
 

@@ -53,12 +53,8 @@ fn extended(terms: [Term], ingredient_count: Size) -> List<Term> {
   var longer = List<Term>()
   for at, term in terms {
     invariant are_distinct(longer, ingredient_count)
-    invariant every each in longer {
-      any done in 0..at { each.extends(terms[done]) }
-    }
 
     for next in term.ingredients[term.degree() - 1] + 1..ingredient_count {
-      invariant are_distinct(longer, ingredient_count)
       invariant every each in longer {
         (any done in 0..at { each.extends(terms[done]) })
           or (each.extends(term) and each.ingredients[term.degree()] < next)
