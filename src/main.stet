@@ -87,7 +87,8 @@ fn run(command: Command) -> Text {
 }
 
 fn main() -> u8 {
-  // It prints the report and nothing else, unless it says that output was lost.
+  // It runs the command, and prints just its report, unless it says that output was lost.
+  claim after cli.read<Command>(_, _, _, _, _) returned asked { run(asked) called }
   claim every run(_) returned output { result == 3 or io.printed() == output }
 
   command = cli.read<Command>("glaze") catch e { return cli.report(e) }
