@@ -109,19 +109,43 @@ It exits with 1 for a mistake in the tiles or the request, 2 for a wrong option 
 be read, and 3 if output was lost. It never writes a file.
 
 ## What's proved, and what's only tested
-Proved, for every call that returns:
-- Every proposed recipe totals the batch weight in whole grams and keeps each ingredient's limits.
-  You get as many as you asked for, and limits are refused only if no recipe could keep them.
-- A recipe's percentages keep the limits too, and are within 0.0001 of its exact ones.
-- A model has no more terms than there are distinct blends with a reading.
-- A prediction is flagged exactly when it has more or less of some ingredient than every blend with
-  a reading has.
+The proofs are about calls that return, so they don't rule out a crash. They begin once the file and
+the options have been read, and end at the cells of a table or a map.
 
-Checked as each blend is made, by a check that's proved exact: it totals 100%.
+### Proved
+- **Blends.** Every blend that's fitted, predicted, mapped or proposed totals exactly 100%.
+- **Readings.** Each distinct blend is counted once, with all of its tiles' readings and no others.
+  Each model is made from its own response's readings.
+- **Terms.** A model has each ingredient's own term, no term twice, and no more terms than there are
+  distinct blends with a reading.
+- **Blending terms.** Each one that's in a model saves at least a set price in misfit, and no
+  testable one that's left out would save more, apart from ties. Working out the misfit, the price
+  and what's testable is only tested, and so is that the price amounts to the F test.
+- **Refusals to fit.** A response goes unfitted only if it has no readings, has fewer distinct
+  blends than ingredients, or its blends are judged too alike. That judgment is only tested.
+- **Marks.** A cell of `predict`'s table ends in `*` exactly when its row's blend has more or less
+  of some ingredient than every tile with a reading of that response. So does a cell of a map,
+  unless it's drawn as a tile. Finding the cells that have tiles is only tested.
+- **Holds.** Every blend that a map predicts has each `--hold` ingredient at the given percentage.
+- **Recipes.** Each row of `next`'s table totals the batch weight in whole grams and keeps the
+  limits. Each row of `--csv` keeps the limits too, and is within 0.0001 of such a recipe's exact
+  percentages. You get as many as you asked for, and are refused only if no recipe could keep the
+  limits.
+- **Output.** A report that's been made is printed unchanged, or else the exit code isn't 0.
 
-Only tested:
-- Reading the file and the options, and all that's printed, including the `*` for a flag.
-- The arithmetic of fits, margins and the misfit test, against a textbook's example and tables.
-- That each blending term in a model passes its F test, and each testable one left out fails it.
+### Checked as it runs
+- A typed blend or a tile is refused unless it totals 100%, by a check that's proved exact.
+- Every tile that's fitted has a share of each ingredient, and no number is printed with a `*` of
+  its own.
+
+### Only tested
+- Reading the file and the options, and laying out tables and maps. Generated files, with their
+  columns and rows in any order, go through `fit`, `predict` and `next`, and the rules are checked
+  on what's printed. Maps are compared cell by cell with known planes.
+- Writing a percentage. All 1,000,001 of them read back as they were.
+- The arithmetic of fits, margins and F tests, against a textbook's example, tables, and a second
+  method of least squares. Whether blends are too alike is compared with exact arithmetic.
+- The rest of what's printed: `fit`'s report, the predicted numbers, the cautions, and a map's
+  bands, corners and choice of what else to hold.
 - That proposals teach the most. The search is local, and is compared with trying every recipe on
   small batches of three ingredients.
