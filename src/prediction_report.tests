@@ -58,3 +58,32 @@ test "a prediction has at most four decimals, and is never minus zero" {
   study = study_of("100,0,0,-0.00001,\n0,100,0,1,\n0,0,100,1,")
   expect report(study, ["100,0,0"]).contains("  0.0000 +/- unknown\n")
 }
+
+// Each pair has its own tile, but only the center has three ingredients, and it's 15 too glossy.
+const raised_center = """
+  a,b,c,d,gloss,shrinkage
+  100,0,0,0,40,
+  0,100,0,0,40,
+  0,0,100,0,40,
+  0,0,0,100,40,
+  50,50,0,0,40,
+  50,0,50,0,41,
+  50,0,0,50,40,
+  0,50,50,0,39,
+  0,50,0,50,40,
+  0,0,50,50,40,
+  25,25,25,25,55,
+  25,25,25,25,56,
+  """
+
+test "a term that could as well be another carries a caution" {
+  expect report(read_study(raised_center), ["34,33,33,0"])
+    .contains("Caution: the gloss model has a blending term that could just as well be another.")
+}
+
+// If a made b glossier and c duller, the two would cancel in the only tile that mixes them.
+test "one center tile can't rule out three pairs" {
+  tiles = "100,0,0,40,\n0,100,0,40,\n0,0,100,40,\n34,33,33,40,\n"
+  expect report(study_of(tiles + tiles.replace("40", "41")), ["50,50,0"])
+    .contains("Caution: the gloss model assumes no blending where the tiles can't test it.")
+}
