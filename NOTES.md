@@ -29,7 +29,8 @@
   needs a tile to spare, and if the tiles can't tell terms apart, `fit` names the rivals.
 - Noise and scatter are never taken to be less than the rounding of the readings' last digit.
 - The misfit is called poor at p < 0.05, and `predict` and `map` then carry a caution. So they do if
-  some pair couldn't be tested.
+  some pair couldn't be tested, if the blends can't tell all the pairs apart at once, or if a term
+  in the model has a rival. Telling the pairs apart takes three percentages of each ingredient.
 - Predictions aren't clamped, so one far from the tiles can be negative.
 - Limits only bind proposals. A tile or a predicted blend may be outside them.
 - A map shows a tile, at the nearest cell, only if it has exactly the held percentages.

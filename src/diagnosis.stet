@@ -40,6 +40,19 @@ pub fn untested_terms(model: Model) -> List<Size> {
   left_out(model).filter(at => not model.evidence.can_test((copy model.choice) + [at]))
 }
 
+fn pairs_among(model: Model, terms: [Size]) -> List<Size> {
+  terms.filter(at => model.evidence.terms[at].degree() == 2)
+}
+
+// Pairs that can each be tested alone may still cancel each other at every tile.
+pub type PairCoverage = all_together | one_at_a_time | some_untested
+
+pub fn pair_coverage(model: Model) -> PairCoverage {
+  if not pairs_among(model, untested_terms(model)).is_empty() { return :some_untested }
+  with_every_pair = (copy model.choice) + pairs_among(model, left_out(model))
+  if model.evidence.can_measure(with_every_pair) { :all_together } else { :one_at_a_time }
+}
+
 // The terms that could replace a chosen blending term, and fit these blends just as well.
 pub fn rivals(model: Model, chosen: Size) -> List<Size> {
   others = model.choice.filter(at => at != chosen)

@@ -1,6 +1,8 @@
 // The output of `glaze fit`.
 import unicode
-import ./diagnosis { compare_with_scatter, explained_fraction, rivals, untested_terms }
+import ./diagnosis {
+  compare_with_scatter, explained_fraction, pair_coverage, rivals, untested_terms,
+}
 import ./model { Model }
 import ./study { Response, Study }
 import ./wording { Fit, amount, fit_each, fixed, indented }
@@ -37,7 +39,7 @@ fn listed(names: [Text], model: Model, terms: [Size]) -> Text {
 
 fn term_remarks(names: [Text], model: Model) -> Text {
   var text = ""
-  blending = model.choice[names.size..]
+  blending = model.blending_terms()
   if blending.is_empty() { text += "The tiles support no blending term.\n" }
   for chosen in blending {
     others = rivals(model, chosen)
@@ -49,6 +51,10 @@ fn term_remarks(names: [Text], model: Model) -> Text {
   untested = untested_terms(model)
   if not untested.is_empty() {
     text += "More tiles are needed to test: {listed(names, model, untested)}.\n"
+  }
+
+  if pair_coverage(model) is :one_at_a_time {
+    text += "More distinct blends are needed to test all the pairs together.\n"
   }
 
   text

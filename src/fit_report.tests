@@ -46,6 +46,12 @@ test "a term's rivals are named" {
     .contains("a x b could just as well be any of: a x c, b x c, a x b x c.")
 }
 
+test "pairs that could only be tested one at a time are owned up to" {
+  remark = "  More distinct blends are needed to test all the pairs together.\n"
+  expect report_on(corners + "30,30,40,21,").contains(remark)
+  expect not report_on(corners + "50,50,0,15,\n50,0,50,20,\n0,50,50,25,").contains(remark)
+}
+
 test "each ingredient is shown with its own tested range" {
   lines = report_on("60,30,10,1,\n20,75,5,2,\n35,40,25,3,").lines().map(line => "{line}")
   for at, range in ["20 to 60%", "30 to 75%", "5 to 25%"] {

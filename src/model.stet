@@ -95,6 +95,9 @@ pub fn Model.terms(self) -> List<Term> {
   @choice.map(at => @evidence.terms[at])
 }
 
+// The chosen pairs and trios, as positions in `evidence.terms`.
+pub fn Model.blending_terms(self) -> [Size] { @choice[@sample.ingredient_count..] }
+
 // Half the width of a coefficient's 95% confidence interval.
 pub fn Model.coefficient_margin(self, at: Size) -> F64? {
   @margin_scale.map(scale => scale * @design.coefficient_variance(at).sqrt())

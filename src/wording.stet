@@ -1,6 +1,6 @@
 // Pieces that several reports share.
 import ./blend { Blend }
-import ./diagnosis { compare_with_scatter, untested_terms }
+import ./diagnosis { compare_with_scatter, pair_coverage, rivals }
 import ./model { Model, Unfit }
 import ./sample { Sample }
 import ./study { Mistake, Response, Study }
@@ -77,8 +77,13 @@ pub fn cautions(fit: Fit) -> Text {
   }
 
   // Few studies can test every trio, so a warning about those would soon be ignored.
-  if untested_terms(fit.model).any(at => fit.model.evidence.terms[at].degree() == 2) {
+  if pair_coverage(fit.model) is not :all_together {
     text += "Caution: the {fit.response} model assumes no blending where the tiles can't test it.\n"
+  }
+
+  if fit.model.blending_terms().any(chosen => not rivals(fit.model, chosen).is_empty()) {
+    text += "Caution: the {fit.response} model has a blending term that could just as well be "
+    text += "another.\n"
   }
 
   text
