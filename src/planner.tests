@@ -121,6 +121,11 @@ test "a study that never reads shrinkage still counts its tiles" {
   expect propose(study_of(gloss_only), 100, 4) == propose(study_of(all_but_one_pair), 100, 4)
 }
 
+test "gloss from one tile and shrinkage from another measure their blend" {
+  apart = all_but_one_pair.replace(",1,1\n", ",1,\n") + all_but_one_pair.replace(",1,1\n", ",,1\n")
+  expect propose(study_of(apart), 100, 1)[0].recipe.grams == [0, 50, 50]
+}
+
 test "an ingredient that's fixed costs no extra tiles" {
   fixed = read_study("tile,a,b,c,d,gloss,shrinkage\nmin,,,,25,,\nmax,,,,25,,")
   expect propose(fixed, 400, 12).map(proposal => proposal.purpose)
