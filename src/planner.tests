@@ -126,6 +126,26 @@ test "gloss from one tile and shrinkage from another measure their blend" {
   expect propose(study_of(apart), 100, 1)[0].recipe.grams == [0, 50, 50]
 }
 
+test "a plan goes by what was read of each blend, however the rows share it out" (seed: u64) {
+  var rng = random.new(seed), together = study_of(""), apart = study_of("")
+  blends = List.filled_by(1 + rng.below(8), _ => random_blend(edit rng, 3))
+  for _ in 0..1 + rng.below(12) {
+    blend = blends[rng.below(blends.size)]
+    tile = Tile { blend, gloss: 1, shrinkage: 1 }
+    together.tiles.push(tile)
+    halves: List<Tile> = [Tile { ..tile, gloss: none }, Tile { ..tile, shrinkage: none }]
+    var rows = List<Tile>()
+    if rng.chance(0.5) { rows += halves } else { rows.push(tile) }
+
+    // A further reading with no partner adds nothing. Each blend's are all of one response.
+    if rng.chance(0.3) { rows.push(halves[blend.shares[0] / 100_000 % 2]) }
+    rng.shuffle(edit rows)
+    apart.tiles += rows
+  }
+
+  expect propose(apart, 50, 3) == propose(together, 50, 3)
+}
+
 test "an ingredient that's fixed costs no extra tiles" {
   fixed = read_study("tile,a,b,c,d,gloss,shrinkage\nmin,,,,25,,\nmax,,,,25,,")
   expect propose(fixed, 400, 12).map(proposal => proposal.purpose)
