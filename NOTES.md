@@ -38,5 +38,6 @@
   spare blends and repeats until there are three of each, and then goes where predictions are least
   certain. It repeats only a blend that this batch can make exactly.
 - For `next`, a tile with no readings is waiting to be fired, and counts. So delete the row of one
-  that broke. A tile that has one reading, where others have the second too, doesn't count.
+  that broke. If the study reads both responses, a tile with just one counts only when another of
+  the same blend gives the second.
 - The same file and options always give the same proposals.

@@ -1,9 +1,9 @@
 // Chooses the next tiles, one at a time, each as if those before it had been fired.
-import ./blend { Range, whole }
+import ./blend { Blend, Range, whole }
 import ./knowledge { Knowledge }
 import ./recipe { BatchWeight, Grams, Recipe, is_allowed }
 import ./search { Found, best_recipe, extreme }
-import ./study { Response, Study, Tile }
+import ./study { Response, Study }
 
 // A prediction that's this much less certain than one tile rests on an ingredient or a pair that
 // nothing measures. The prior keeps the trios from reaching it.
@@ -27,13 +27,29 @@ pub type TileCount = Int where it >= 1
 
 pub data Proposal { recipe: Recipe, purpose: Purpose }
 
-// A tile with no readings is waiting to be fired. One with only some of them has to be made again.
-fn counted_tiles(study: Study) -> List<Tile> {
+// Lists a blend once for each tile that's waiting to be fired, and once for each full set of its
+// readings, which may come from different tiles.
+fn counted_blends(study: Study) -> List<Blend> {
   measured = Response.all.filter(each => study.tiles.any(tile => tile.reading(each) is not none))
-  study.tiles.filter(tile => {
-    readings = measured.count(each => tile.reading(each) is not none)
-    readings == 0 or readings == measured.size
-  })
+  var counted = List<Blend>(), unpaired = Map<Blend, List<Int>>()
+  for tile in study.tiles {
+    if measured.all(each => tile.reading(each) is none) {
+      counted.push(tile.blend)
+      continue
+    }
+
+    edit counts = unpaired.get_or_insert(tile.blend, List.filled(measured.size, 0))
+    for at, response in measured {
+      if tile.reading(response) is not none { counts[at] += 1 }
+    }
+
+    if counts.all(count => count > 0) {
+      counted.push(tile.blend)
+      for edit count in counts { count -= 1 }
+    }
+  }
+
+  counted
 }
 
 // The range of each ingredient among all the recipes for this batch.
@@ -45,16 +61,16 @@ fn reachable(batch: Recipe) -> List<Range> {
   })
 }
 
-fn knowledge_from(tiles: [Tile], take ranges: List<Range>) -> Knowledge {
-  for tile in tiles {
+fn knowledge_from(blends: [Blend], take ranges: List<Range>) -> Knowledge {
+  for blend in blends {
     for at, edit range in ranges {
-      share = tile.blend.shares[at]
+      share = blend.shares[at]
       range = Range { low: min(range.low, share), high: max(range.high, share) }
     }
   }
 
   var knowledge = Knowledge(ranges)
-  for tile in tiles { knowledge.add(tile.blend) }
+  for blend in blends { knowledge.add(blend) }
   knowledge
 }
 
@@ -124,7 +140,7 @@ pub fn propose(study: Study, weight: BatchWeight, count: TileCount) -> List<Prop
   batch = Recipe(weight, study.ingredients.map(ingredient => ingredient.limits))
   ranges = reachable(batch)
   free = ranges.count(range => range.width() > 1)  // Rounding can give a fixed one a width of 1.
-  var knowledge = knowledge_from(counted_tiles(study), ranges), proposals = List<Proposal>()
+  var knowledge = knowledge_from(counted_blends(study), ranges), proposals = List<Proposal>()
   for _ in 0..count {
     proposal = next_tile(knowledge, batch, free * (free + 1) / 2)
     knowledge.add(proposal.recipe.blend())

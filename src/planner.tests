@@ -1,10 +1,9 @@
 import random
-import ./blend { Blend }
 import ./diagnosis { compare_with_scatter }
 import ./examples { IngredientCount, blend_from, fired, random_blend }
 import ./model { Model }
 import ./sample { Sample }
-import ./study { Ingredient, read_study }
+import ./study { Ingredient, Tile, read_study }
 
 fn study_of(rows: Str) -> Study { read_study("tile,a,b,c,gloss,shrinkage\n{rows}") }
 
