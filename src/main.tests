@@ -87,6 +87,18 @@ test "rows from next can be appended, and aren't proposed again" with scenarios 
   })
 }
 
+test "next says if the batch leaves an ingredient no room to vary" with scenarios {
+  with_tiles("tile,a,b,c,cobalt,gloss,shrinkage\nmax,,,,0.5,,\n", () => {
+    command = each("next tiles", "next tiles --csv")
+    ran = run_command(command)
+    expect ran.exit_code == 0 and not ran.stdout.contains("caution")
+    expect ran.stderr
+      == "glaze: caution: the limits allow only 0 g of cobalt in 100 g, "
+        + "and a study can't be fitted unless its tiles vary every ingredient\n"
+    expect run_command("{command} --batch 200").stderr == ""
+  })
+}
+
 test "next refuses a batch or a count that makes no sense" with scenarios {
   with_celadon(() => {
     option = each("--batch 0", "--batch 12.5", "--batch 1000000001", "-n 0")
