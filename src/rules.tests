@@ -2,7 +2,7 @@
 // both ends, by running the real main on files whose numbers they chose, and reading what it
 // prints.
 import random
-import server/scenarios { run_command }
+import server/scenarios { run_command, write_file }
 import ./examples { IngredientCount }
 import ./main
 
@@ -175,5 +175,41 @@ test "next prints grams and rows that keep the file's limits, if any can" (
 
       expect total.is_near(100, 1e-9)
     }
+  })
+}
+
+test "a plan from scratch can be fitted once it's fired, or else next names what never varies" (
+  seed: u64,
+  count: IngredientCount,
+) with scenarios {
+  var rng = random.new(seed), sheet = random_sheet(edit rng, count)
+  center = random_tenths(edit rng, count)
+  reach = List.filled_by(count, _ => rng.below([5, 50, 500, 500][rng.below(4)]))
+  sheet.rows = []
+  sheet.lows = List.filled_by(count, at => max(center[at] - reach[at], 0))
+  sheet.highs = List.filled_by(count, at => min(center[at] + reach[at], 1000))
+  batch = 8 * (1 + rng.below(125))  // It can weigh out the center, which is in eighths.
+  with_sheet(edit rng, sheet, () => {
+    command = "next tiles -n {count} --batch {batch}"
+    planned = run_command(command)
+    expect planned.exit_code == 0
+
+    recipes = planned.stdout.lines()[3..].map(line => copy words_of(line)[1..=count])
+    for at, name in sheet.names() {
+      is_fixed = recipes.all(grams => grams[at] == recipes[0][at])
+      expect planned.stderr.contains(" {recipes[0][at]} g of {name} ") == is_fixed
+    }
+
+    if not planned.stderr.is_empty() { return }
+    gloss = sheet.columns.find("gloss") else panic("it has a column")
+    var text = "{sheet.columns.join(",")}\n"
+    for row in printed("{command} --csv") {
+      var cells = row.split(',').map(cell => Text(cell))
+      cells[gloss] = "50"
+      text += "{cells.join(",")}\n"
+    }
+
+    write_file("tiles", text)
+    expect not is_unfitted("gloss")
   })
 }
