@@ -105,6 +105,9 @@ averages. The triangle starts from the least that was tested of each, or from 0 
 A file with no tiles yet gets a plan from scratch. With `--csv` the proposals are printed as rows of
 percentages, to append to the file and fill in after the firing.
 
+A study can only be fitted if every ingredient varies. So `next` prints a caution on standard error
+if the limits allow just one weight of some ingredient, as up to 0.5% does in a batch of 100 g.
+
 It exits with 1 for a mistake in the tiles or the request, 2 for a wrong option or a file that can't
 be read, and 3 if output was lost. It never writes a file.
 

@@ -77,6 +77,12 @@ fn run(command: Command) -> Text {
     }
     :next(tiles, options) => {
       study = load(tiles)
+
+      // These go to standard error, so that they're seen when --csv is appended to the file.
+      for caution in plan_report.cautions(study, options.batch) {
+        io.print_error("glaze: caution: {caution}")
+      }
+
       if options.csv {
         return plan_report.as_rows(study, options.batch, options.count)
       }

@@ -3,6 +3,7 @@ import unicode
 import ./blend { Blend, whole }
 import ./planner { Proposal, TileCount, propose }
 import ./recipe { BatchWeight, Grams, Impossible, Recipe, is_allowed }
+import ./search { extreme }
 import ./study { Mistake, Study }
 
 const advice = "For fewer tiles, take them from the top."
@@ -22,6 +23,24 @@ fn plan_for(study: Study, weight: BatchWeight, count: TileCount) -> List<Proposa
   propose(study, weight, count) catch reason {
     fail Mistake { message: "no recipe for {weight} g keeps the limits: {explain(study, reason)}" }
   }
+}
+
+// A line for each ingredient that's the same in every recipe for this batch. It's no reason to
+// refuse, since other tiles may vary it.
+pub fn cautions(study: Study, weight: BatchWeight) -> List<Text> {
+  limits = study.ingredients.map(ingredient => ingredient.limits)
+  batch = Recipe(weight, limits) catch _ { return [] }  // The plan's refusal says why there's none.
+  var lines = List<Text>()
+  for at, name in study.names() {
+    least = extreme(copy batch, at, false).grams[at]
+    if least < extreme(copy batch, at, true).grams[at] { continue }
+    lines.push(
+      "the limits allow only {least} g of {name} in {weight} g, "
+        + "and a study can't be fitted unless its tiles vary every ingredient"
+    )
+  }
+
+  lines
 }
 
 // Between its number and its purpose, the row has the grams of a recipe that's allowed.
