@@ -32,6 +32,14 @@ test "a map zooms to the tiles, and says what its corners are" {
   expect text.count("*") == 1  // the one in the key
 }
 
+// Row 11 has 45% of a, and its column 6 has 25% of b and 30% of c.
+test "a tile between cells is drawn at the nearest" {
+  lines = gloss_map("100,0,0,1,\n0,100,0,2,\n0,0,100,3,\n47,25.6,27.4,2,", true)
+    .lines()
+    .map(line => "{line}")
+  expect lines[3 + 11].find('o') == 22 - 11 + 2 * 6
+}
+
 test "equal readings make one band" {
   text = gloss_map("100,0,0,-0.5,\n0,100,0,-0.5,\n0,0,100,-0.5,\n", false)
   expect text.lines()[3].ends_with("0  -0.5 to -0.4") and text.lines()[4].trim() == "0 0"
