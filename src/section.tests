@@ -1,3 +1,4 @@
+import random
 import ./examples { blend_from }
 import ./sample { Sample }
 import ./study { read_study }
@@ -38,6 +39,22 @@ test "every cell keeps the hold, and is the nearest to its own blend" (held: Hel
     expect blend.shares[1] == held
     if section.span >= 100 { expect section.cell_near(blend) == cell }
   }
+}
+
+fn distance(one: Blend, other: Blend) -> F64 {
+  List.filled_by(4, at => F64(one.shares[at] - other.shares[at]).powi(2)).sum().sqrt()
+}
+
+test "no cell is nearer to a blend than its own" (seed: u64, is_whole: Bool) {
+  section = Section(model(), holding([]), is_whole)
+  var rng = random.new(seed), shares = copy section.base
+  cuts = [0, rng.below(section.span + 1), rng.below(section.span + 1), section.span].sorted()
+  for at, axis in section.axes { shares[axis] += cuts[at + 1] - cuts[at] }
+
+  blend = blend_from(shares)
+  cell = section.cell_near(blend) else panic("it's in the triangle")
+  least = distance(blend, section.blend_at(cell))
+  expect all_cells().all(other => distance(blend, section.blend_at(other)) >= least)
 }
 
 test "a blend off the triangle has no cell" {
