@@ -108,12 +108,12 @@ pub fn Section.cell_near(self, blend: Blend) -> Cell? {
     if share < @base[at] or (share > @base[at] and not @axes.has(at)) { return none }
   }
 
-  to_left = blend.shares[@axes[1]] - @base[@axes[1]]
-  to_right = blend.shares[@axes[2]] - @base[@axes[2]]
-  Cell {
-    row: ((to_left + to_right) * steps + @span / 2) / @span,
-    column: (to_right * steps + @span / 2) / @span,
-  }
+  // Each axis gets its whole steps, and any that are left go to those with the most over.
+  parts = @axes.map(axis => (Int(blend.shares[axis]) - @base[axis]) * steps)
+  var taken = parts.map(part => part / @span)
+  by_remainder = [0, 1, 2].sorted_by(at => -(parts[at] % @span))
+  for at in by_remainder[..steps - taken.sum()] { taken[at] += 1 }
+  Cell { row: taken[1] + taken[2], column: taken[2] }
 }
 
 pub fn all_cells() -> List<Cell> {
