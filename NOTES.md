@@ -8,6 +8,20 @@
 - **What "would teach the most"?** We take it to mean the blend whose prediction is least certain,
   along with the few repeats and spare blends that the misfit test needs. It doesn't look for the
   glossiest glaze.
+- **Should a study with a fixed ingredient be fitted?** Today `fit` refuses one, such as a study
+  with 2% bentonite in every tile, and `next` cautions before planning it. The other way is to fit
+  the rest, and mark any other amount of the fixed one.
+- **Should an untested trio carry a caution?** Today only `fit` names it, since few studies can test
+  every trio. So with only pure and half-and-half tiles, `predict` gives 34,33,33 a tight margin and
+  no mark, though no tile had three ingredients.
+- **Is a misfit that's only rounding a poor fit?** Today it can be. If three or more repeats read
+  exactly alike, a model that meets every reading to its last digit is often called poor, and may
+  gain a tiny term. We could ignore any misfit under half a digit, and would miss some real ones.
+- **Should a slip that's still valid CSV be refused?** Today rows that are pasted twice count as
+  repeats even with the same tile names, which narrows the margins and can make a fit look poor. And
+  two ditto marks (`"`) typed in `notes` quote all that's between them, so a tile is lost unnoticed.
+- **Must every blend have both readings?** `next` takes it so. If shrinkage was read on just one
+  tile, it plans almost from scratch. The other way is an option to plan for one response.
 
 ## Rules that must always hold
 1. Every blend that's fitted, predicted or mapped totals exactly 100%.
@@ -33,6 +47,7 @@
   in the model has a rival. Telling the pairs apart takes three percentages of each ingredient.
 - Predictions aren't clamped, so one far from the tiles can be negative.
 - Limits only bind proposals. A tile or a predicted blend may be outside them.
+- Maps that are drawn together share one triangle, which is chosen from the tiles with a gloss.
 - A map shows a tile, at the nearest cell, only if it has exactly the held percentages.
 - `next` goes by blends and not by readings. It first measures each ingredient and pair, then adds
   spare blends and repeats until there are three of each, and then goes where predictions are least

@@ -53,7 +53,9 @@ Give each blend's percentages in the order of the columns.
       gloss was tested with feldspar at 35 to 55%
       shrinkage was tested with feldspar at 35 to 55%
 
-The margins take the chosen terms as right, so they're a little narrow when there are few tiles.
+The margins take the chosen terms as right, so they're too narrow if the tiles missed a term. In
+simulated studies of 6 to 26 tiles, they held 88 to 95% of new tiles. `predict` and `map` add a
+caution if the model fits poorly, or if the tiles can't tell which blending terms it should have.
 
 ## Map
     $ tmp/main map examples/celadon.csv --only gloss --hold kaolin=10
@@ -122,8 +124,9 @@ the options have been read, and end at the cells of a table or a map.
 - **Terms.** A model has each ingredient's own term, no term twice, and no more terms than there are
   distinct blends with a reading.
 - **Blending terms.** Each one that's in a model saves at least a set price in misfit, and no
-  testable one that's left out would save more, apart from ties. Working out the misfit, the price
-  and what's testable is only tested, and so is that the price amounts to the F test.
+  testable one that's left out would save more if it alone were added, apart from ties. Working out
+  the misfit, the price and what's testable is only tested, and so is that the price amounts to the
+  F test.
 - **Refusals to fit.** A response goes unfitted only if it has no readings, has fewer distinct
   blends than ingredients, or its blends are judged too alike. That judgment is only tested.
 - **Marks.** A cell of `predict`'s table ends in `*` exactly when its row's blend has more or less
@@ -148,7 +151,9 @@ the options have been read, and end at the cells of a table or a map.
 - Writing a percentage. All 1,000,001 of them read back as they were.
 - The arithmetic of fits, margins and F tests, against a textbook's example, tables, and a second
   method of least squares. Whether blends are too alike is compared with exact arithmetic.
-- The rest of what's printed: `fit`'s report, the predicted numbers, the cautions, and a map's
-  bands, corners and choice of what else to hold.
+- The cautions. On drawn designs, a model that has none gives the same predictions with its columns
+  reversed, and its tiles tell all the pairs apart. A plan from scratch that has none can be fitted.
+- The rest of what's printed: `fit`'s report, the predicted numbers, and a map's bands, corners and
+  choice of what else to hold.
 - That proposals teach the most. The search is local, and is compared with trying every recipe on
   small batches of three ingredients.
