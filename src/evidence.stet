@@ -11,7 +11,7 @@ const least_variation = 1e-3
 
 pub type Evidence {
   pub readonly terms: List<Term>,
-  pub readonly ingredient_count: Size,
+  pub readonly varying: List<Size>,  // the ingredients that have terms
   pub readonly blend_count: Size,
   pub readonly tile_count: Size,
   widths: List<F64>,   // of each ingredient's tested range
@@ -20,23 +20,25 @@ pub type Evidence {
   scatter_squares: F64,
   rounding_variance: F64,
 }
-  claim is_scheffe(@terms, @ingredient_count)
+  claim is_scheffe(@terms, @varying)
 
 // A choice has every linear term, has no term twice, and has no more than there are blends. If it
 // has a blending term, it leaves a tile to spare.
 pub spec fn Evidence.is_choice(self, choice: [Size]) -> Bool {
-  @ingredient_count <= choice.size <= @blend_count
-    and (choice.size == @ingredient_count or choice.size < @tile_count)
-    and is_rising(choice, @terms.size)
-    and every at in 0..@ingredient_count { choice[at] == at }
+  @varying.size <= choice.size <= @blend_count
+    and (choice.size == @varying.size or choice.size < @tile_count)
+    and is_rising(choice)
+    and (every at in choice { at < @terms.size })
+    and every at in 0..@varying.size { choice[at] == at }
 }
 
 pub fn Evidence.new(sample: Sample) -> Evidence {
   require sample.blend_count() > 0
   claim result.blend_count == sample.groups.size
-  claim result.ingredient_count == sample.ingredient_count
+  claim result.varying == sample.varying()
 
-  terms = all_terms(sample.ingredient_count)
+  varying = sample.varying()
+  terms = all_terms(varying)
   var by_blend = Triangle(terms.size), by_tile = Triangle(terms.size + 1)
   for blend, readings in sample.groups {
     fractions = blend.fractions()
@@ -48,7 +50,7 @@ pub fn Evidence.new(sample: Sample) -> Evidence {
 
   Evidence {
     terms,
-    ingredient_count: sample.ingredient_count,
+    varying,
     blend_count: sample.blend_count(),
     tile_count: sample.tile_count(),
     widths: List.filled_by(
@@ -62,7 +64,7 @@ pub fn Evidence.new(sample: Sample) -> Evidence {
   }
 }
 
-pub fn Evidence.linear_terms(self) -> List<Size> { List.filled_by(@ingredient_count, at => at) }
+pub fn Evidence.linear_terms(self) -> List<Size> { List.filled_by(@varying.size, at => at) }
 
 // Whether the distinct blends tell these terms apart. Repeats and readings play no part in this.
 pub fn Evidence.can_measure(self, choice: [Size]) -> Bool {
@@ -74,7 +76,7 @@ pub fn Evidence.can_measure(self, choice: [Size]) -> Bool {
 
   // Beside blending terms, a linear coefficient describes a pure ingredient, which may be far from
   // every tile. It can be poorly known then without harming predictions, so it isn't judged.
-  first_judged = if choice.size > @ingredient_count { @ingredient_count } else { 0 }
+  first_judged = if choice.size > @varying.size { @varying.size } else { 0 }
   for at in first_judged..choice.size {
     variation = 1 / triangle.coefficient_variance(at).sqrt()
     if variation < least_variation * @terms[choice[at]].product(@widths) { return false }

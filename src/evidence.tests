@@ -26,7 +26,12 @@ test "a term that uses up the last tile can't be tested" {
 
 test "blends on one line can't tell the ingredients apart" {
   expect not evidence_from(["10,20,70", "20,30,50", "30,40,30", "40,50,10"]).can_measure([0, 1, 2])
-  expect not evidence_from(["10,85,5", "20,75,5", "60,35,5"]).can_measure([0, 1, 2])
+}
+
+test "blends on one line are enough if only two ingredients vary" {
+  evidence = evidence_from(["10,85,5", "20,75,5", "60,35,5"])
+  expect evidence.terms.map(term => term.name(["a", "b", "c"])) == ["a", "b", "a x b"]
+  expect evidence.can_measure([0, 1, 2])
 }
 
 test "two roundings of a third don't carry a term of their own" {

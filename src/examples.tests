@@ -26,6 +26,19 @@ pub const yarn = """
   50,0,50,16.6,
   """
 
+// Every tile has 20% kaolin.
+pub const fixed_kaolin = """
+  tile,spar,silica,whiting,kaolin,gloss,shrinkage
+  T1,80,0,0,20,80,10.1
+  T2,0,80,0,20,40,8.0
+  T3,0,0,80,20,20,12.1
+  T4,40,40,0,20,61,9.0
+  T5,40,0,40,20,49,11.0
+  T6,0,40,40,20,30,9.9
+  T7,40,40,0,20,59,9.2
+  T8,40,20,20,20,56,10.0
+  """
+
 pub type IngredientCount = Int where 3 <= it <= 5
 
 pub fn blend_from(shares: [Share]) -> Blend {

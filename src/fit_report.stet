@@ -1,5 +1,6 @@
 // The output of `glaze fit`.
 import unicode
+import ./blend { percent_text }
 import ./diagnosis {
   compare_with_scatter, explained_fraction, pair_coverage, rivals, untested_terms,
 }
@@ -39,6 +40,11 @@ fn listed(names: [Text], model: Model, terms: [Size]) -> Text {
 
 fn term_remarks(names: [Text], model: Model) -> Text {
   var text = ""
+  for at, name in names {
+    share = model.fixed_share(at) else continue
+    text += "{name} is fixed at {percent_text(share)}%, so it has no term.\n"
+  }
+
   blending = model.blending_terms()
   if blending.is_empty() { text += "The tiles support no blending term.\n" }
   for chosen in blending {

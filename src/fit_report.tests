@@ -1,5 +1,6 @@
-import ./examples { yarn }
-import ./study { read_study }
+import random
+import ./examples { blend_from, fired, fixed_kaolin, random_blend, yarn }
+import ./study { Ingredient, read_study }
 
 fn report_on(rows: Str) -> Text { report(read_study("a,b,c,gloss,shrinkage\n{rows}")) }
 
@@ -57,4 +58,92 @@ test "each ingredient is shown with its own tested range" {
   for at, range in ["20 to 60%", "30 to 75%", "5 to 25%"] {
     expect lines[3 + at].ends_with("  {range}")
   }
+}
+
+test "a fixed ingredient is named, and the others are fitted" {
+  expect report(read_study(fixed_kaolin)) == """
+    gloss: 8 tiles, 7 distinct blends, 3 terms
+
+      term     coefficient  95% margin  tested
+      spar           100.0         2.2  0 to 80%
+      silica          50.2         2.3  0 to 80%
+      whiting         24.8         2.3  0 to 80%
+
+      kaolin is fixed at 20%, so it has no term.
+      The tiles support no blending term.
+      A tile typically misses the model by 0.9, and R squared is 0.998.
+      Misfit 0.7 against scatter 1.4 among repeats: F(4, 1) = 0.24, p = 0.890.
+      The misfit is no more than scatter could explain.
+
+    shrinkage: 8 tiles, 7 distinct blends, 3 terms
+
+      term     coefficient  95% margin  tested
+      spar           12.63        0.24  0 to 80%
+      silica          9.99        0.25  0 to 80%
+      whiting        15.01        0.26  0 to 80%
+
+      kaolin is fixed at 20%, so it has no term.
+      The tiles support no blending term.
+      A tile typically misses the model by 0.10, and R squared is 0.995.
+      Misfit 0.09 against scatter 0.14 among repeats: F(4, 1) = 0.37, p = 0.824.
+      The misfit is no more than scatter could explain.
+
+    """
+}
+
+test "two ingredients that vary can have their blending term" {
+  tiles = """
+    tile,talc,spar,bentonite,silica,gloss,shrinkage
+    L1,0,78,2,20,61,
+    L2,0,68,2,30,72,
+    L3,0,58,2,40,77,
+    L4,0,48,2,50,71,
+    L5,0,38,2,60,56,
+    L6,0,58,2,40,75,
+    L7,0,78,2,20,63,
+    """
+  expect report(read_study(tiles)) == """
+    gloss: 7 tiles, 5 distinct blends, 3 terms
+
+      term           coefficient  95% margin  tested
+      spar                  14.4        10.3  38 to 78%
+      silica               -74.7        25.6  20 to 60%
+      spar x silica        419.9        73.2
+
+      talc is fixed at 0%, so it has no term.
+      bentonite is fixed at 2%, so it has no term.
+      A tile typically misses the model by 1.2, and R squared is 0.985.
+      Misfit 0.9 against scatter 1.4 among repeats: F(2, 2) = 0.44, p = 0.692.
+      The misfit is no more than scatter could explain.
+
+    shrinkage can't be fitted: no tile has a reading
+
+    """
+}
+
+test "an ingredient that's 0 in every tile adds its own remark, and changes nothing else" (
+  seed: u64,
+) {
+  var rng = random.new(seed)
+  count = 3 + rng.below(2)
+  blends = List.filled_by(1 + rng.below(20), _ => random_blend(edit rng, count))
+  strength = 60 * rng.float()
+  study = fired(edit rng, blends + blends.first_items(3), x => {
+    strength * (x[0] * x[1] + x[2].powi(3))
+  })
+
+  at = rng.below(count + 1)
+  var wider = copy study
+  wider.ingredients.insert(at, Ingredient { ..study.ingredients[0], name: "talc" })
+  for edit tile in wider.tiles {
+    tile.blend = blend_from(tile.blend.shares[..at] + [0] + tile.blend.shares[at..])
+  }
+
+  before = report(study) catch e {
+    expect (report(wider) catch other { other.message }) == e.message
+    return
+  }
+
+  (table, remarks) = report(wider).cut_text("  talc is fixed at 0%, so it has no term.\n")
+  expect remarks is some(rest) and table + rest == before
 }

@@ -25,7 +25,7 @@ pub fn Knowledge.new(ranges: [Range]) -> Knowledge {
   // The squares add nothing to that span, but without them the prior would take the curve of an
   // ingredient with a narrow range as known, and no tile would try the middle of that range.
   squares = List.filled_by(ranges.size, at => Term { ingredients: [at, at] })
-  terms = all_terms(ranges.size) + squares + [Term { ingredients: [] }]
+  terms = all_terms(List.filled_by(ranges.size, at => at)) + squares + [Term { ingredients: [] }]
   var information = Triangle(terms.size)
   for at, term in terms {
     var row = List.filled(terms.size, 0.0)

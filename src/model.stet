@@ -1,6 +1,6 @@
 // A Scheffé polynomial that's been fitted to one response, and its predictions.
 import math
-import ./blend { Blend, Range }
+import ./blend { Blend, Range, Share }
 import ./distribution { Freedom, critical_t }
 import ./evidence { Evidence }
 import ./least_squares { Triangle }
@@ -24,7 +24,11 @@ pub type Model {
   margin_scale: F64?,  // the 95% margin of something that's as uncertain as one tile
 }
   claim @choice.size <= @sample.groups.size
-  claim @evidence.is_choice(@choice) and @evidence.ingredient_count == @sample.ingredient_count
+  claim @evidence.is_choice(@choice)
+    and every at in @evidence.varying { at < @sample.ingredient_count }
+  claim every at in 0..@sample.ingredient_count {
+    @evidence.varying.has(at) == not @sample.is_fixed(at)
+  }
   // Each tested range runs from the least that was fired to the most.
   claim @tested.size == @sample.ingredient_count
   claim every at, range in @tested {
@@ -39,7 +43,7 @@ pub fn Model.new(take sample: Sample) -> Model {
   // It's refused only for the reason that it gives.
   claim if (old sample).groups.size == 0 {
     fails Unfit.no_readings
-  } else if (old sample).groups.size < (old sample).ingredient_count {
+  } else if (old sample).groups.size < max((old sample).varying().size, 2) {
     fails Unfit.too_few_blends
   } else if Evidence(old sample).can_measure(Evidence(old sample).linear_terms()) {
     succeeds
@@ -56,7 +60,7 @@ pub fn Model.new(take sample: Sample) -> Model {
   // It has the blending terms that this sample supports.
   claim if succeeds { identical(result.evidence, Evidence(old sample)) }
   claim if succeeds {
-    every place in result.sample.ingredient_count..result.choice.size {
+    every place in result.evidence.varying.size..result.choice.size {
       is_supported(result.evidence, result.choice, place)
     }
   }
@@ -68,8 +72,10 @@ pub fn Model.new(take sample: Sample) -> Model {
   }
 
   if sample.blend_count() == 0 { fail Unfit.no_readings }
-  if sample.blend_count() < sample.ingredient_count { fail Unfit.too_few_blends }
   evidence = Evidence(sample)
+
+  // Nothing varies in a single blend, so it would have no terms at all.
+  if sample.blend_count() < max(evidence.varying.size, 2) { fail Unfit.too_few_blends }
   choice = choose_terms(evidence) else fail Unfit.too_alike
   noise = Freedom.of(evidence.tile_count - choice.size).map(freedom => {
     Variation { squares: evidence.noise_squares(choice), freedom }
@@ -89,14 +95,24 @@ pub fn Model.new(take sample: Sample) -> Model {
 }
 
 pub fn Model.terms(self) -> List<Term> {
-  claim is_scheffe(result, @sample.ingredient_count)
+  claim is_scheffe(result, @evidence.varying)
+  claim every term in result {
+    every at in term.ingredients { not @sample.is_fixed(at) }
+  }
+
   claim result.size <= @sample.groups.size
 
   @choice.map(at => @evidence.terms[at])
 }
 
 // The chosen pairs and trios, as positions in `evidence.terms`.
-pub fn Model.blending_terms(self) -> [Size] { @choice[@sample.ingredient_count..] }
+pub fn Model.blending_terms(self) -> [Size] { @choice[@evidence.varying.size..] }
+
+// Returns the share that every tile had of an ingredient, or none if it varied.
+pub fn Model.fixed_share(self, ingredient: Size) -> Share? {
+  range = @tested[ingredient]
+  if range.width() == 0 { range.low } else { none }
+}
 
 // Half the width of a coefficient's 95% confidence interval.
 pub fn Model.coefficient_margin(self, at: Size) -> F64? {

@@ -33,8 +33,19 @@ test "with no tile to spare there's a prediction, but no margin" {
 
 test "tiles that can't be fitted say why" {
   expect gloss_model("100,0,0,,1") fails :no_readings
-  expect gloss_model("100,0,0,1,\n100,0,0,2,\n0,0,100,3,\n0,0,100,4,") fails :too_few_blends
-  expect gloss_model("100,0,0,1,\n50,50,0,2,\n0,100,0,3,") fails :too_alike
+  expect gloss_model("50,30,20,1,\n50,30,20,2,") fails :too_few_blends
+  expect gloss_model("100,0,0,1,\n100,0,0,2,\n0,50,50,3,\n0,50,50,4,") fails :too_few_blends
+  expect gloss_model("100,0,0,1,\n50,25,25,2,\n0,50,50,3,") fails :too_alike
+}
+
+fn term_names(rows: Str) -> List<Text> {
+  gloss_model(rows).terms().map(term => term.name(["a", "b", "c"]))
+}
+
+test "an ingredient has no term if the tiles with the reading have exactly the same amount" {
+  expect term_names("100,0,0,1,\n100,0,0,2,\n0,0,100,3,\n0,0,100,4,") == ["a", "c"]
+  expect term_names("100,0,0,1,\n50,50,0,2,\n0,100,0,3,\n0,0,100,,4") == ["a", "b"]
+  expect term_names("100,0,0,1,\n50,49.9999,0.0001,2,\n0,100,0,3,") == ["a", "b", "c"]
 }
 
 test "the mark begins just past the end of a tested range" {
@@ -95,9 +106,12 @@ test "a study is refused exactly when its blends can't tell the ingredients apar
   for _ in 0..500 {
     blends = List.filled_by(count + rng.below(2), _ => random_blend(edit rng, count))
     sample = Sample(fired(edit rng, blends + blends, x => 40 * x[0]), :gloss)
-    if Set.of(blends).size < count {
+    varying = List
+      .filled_by(count, at => Set.of(blends.map(blend => blend.shares[at])))
+      .count(shares => shares.size > 1)
+    if varying == 0 or Set.of(blends).size < varying {
       expect Model(sample) fails :too_few_blends
-    } else if exact_rank(blends) < count {
+    } else if exact_rank(blends) < varying {
       expect Model(sample) fails :too_alike
       too_alike += 1
     } else {

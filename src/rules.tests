@@ -18,6 +18,14 @@ fn random_tenths(edit rng: random.Rng, count: Int) -> List<Int> {
   List.filled_by(count, at => cuts[at + 1] - cuts[at])
 }
 
+// Shares out again what the free ingredients have, and leaves the others as they are.
+fn remixed(edit rng: random.Rng, take tenths: List<Int>, free: [Int]) -> List<Int> {
+  eighths = free.sum(at => tenths[at]) / 125
+  for at in free { tenths[at] = 0 }
+  for _ in 0..eighths { tenths[free[rng.below(free.size)]] += 125 }
+  tenths
+}
+
 fn random_reading(edit rng: random.Rng) -> Int? {
   if rng.chance(0.2) { none } else { rng.below(100) }
 }
@@ -28,11 +36,22 @@ fn random_sheet(edit rng: random.Rng, count: IngredientCount) -> Sheet {
   rng.shuffle(edit columns)
 
   blends = List.filled_by(count + rng.below(10), _ => random_tenths(edit rng, count))
-  rows = List.filled_by(2 * blends.size, _ => Row {
+  var rows = List.filled_by(2 * blends.size, _ => Row {
     tenths: blends[rng.below(blends.size)],
     gloss: random_reading(edit rng),
     shrinkage: random_reading(edit rng),
   })
+
+  // Some sheets fix ingredients, in every row or just in those with a gloss.
+  if rng.chance(0.4) {
+    is_for_both = rng.chance(0.5)
+    var free = List.filled_by(count, at => at)
+    rng.shuffle(edit free)
+    free.truncate(2 + rng.below(count - 2))
+    for edit row in rows {
+      if is_for_both or row.gloss is not none { row.tenths = remixed(edit rng, blends[0], free) }
+    }
+  }
 
   lows = List.filled_by(count, _ => rng.below(1200 / count))
   Sheet { columns, highs: lows.map(low => low + rng.below(1001 - low)), lows, rows }
@@ -68,6 +87,10 @@ fn Sheet.fired(self, response: Str) -> List<List<Int>> {
     .map(row => row.tenths)
 }
 
+fn fixed_in(fired: [List<Int>]) -> List<Int> {
+  List.filled_by(fired[0].size, at => at).filter(at => fired.all(tile => tile[at] == fired[0][at]))
+}
+
 fn printed(command: Str) -> List<Text> { run_command(command).stdout.lines().map(line => "{line}") }
 
 fn is_unfitted(response: Str) -> Bool {
@@ -77,7 +100,7 @@ fn is_unfitted(response: Str) -> Bool {
 
 fn words_of(line: Str) -> List<Text> { line.words().map(word => "{word}") }
 
-test "fit counts a repeat once, and lists each ingredient and no term twice" (
+test "fit counts a repeat once, and lists each ingredient that varies and no term twice" (
   seed: u64,
   count: IngredientCount,
 ) with scenarios {
@@ -97,7 +120,14 @@ test "fit counts a repeat once, and lists each ingredient and no term twice" (
       distinct = Set.of(fired).size
       expect lines[at]
         == "{response}: {fired.size} tiles, {distinct} distinct blends, {terms.size} terms"
-      expect terms[..count] == sheet.names() and Set.of(terms).size == terms.size <= distinct
+      expect Set.of(terms).size == terms.size <= distinct
+
+      fixed = fixed_in(fired).map(ingredient => sheet.names()[ingredient])
+      expect terms[..count - fixed.size] == sheet.names().filter(name => not fixed.has(name))
+      for place, name in fixed {
+        expect not terms.any(term => term.contains(name))
+        expect lines[at + 4 + table.size + place].starts_with("  {name} is fixed at ")
+      }
     }
   })
 }

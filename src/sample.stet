@@ -2,6 +2,7 @@
 import math
 import ./blend { Blend, Range }
 import ./study { Response, Study, Tile }
+import ./term { is_rising }
 
 pub type Places = Int where 0 <= it <= 6
 
@@ -61,6 +62,26 @@ pub spec fn Sample.is_untested(self, blend: Blend) -> Bool {
     (every fired, _ in @groups { fired.share(at) < share })
       or (every fired, _ in @groups { fired.share(at) > share })
   }
+}
+
+pub spec fn Sample.is_fixed(self, ingredient: Int) -> Bool {
+  every one, _ in @groups {
+    every other, _ in @groups { one.share(ingredient) == other.share(ingredient) }
+  }
+}
+
+// Returns the ingredients that aren't fixed.
+pub fn Sample.varying(self) -> List<Size> {
+  claim is_rising(result) and every at in result { at < @ingredient_count }
+  claim every at in 0..@ingredient_count { result.has(at) == not @is_fixed(at) }
+
+  blends = @groups.keys()
+  var varying = List<Size>()
+  for at in 0..@ingredient_count {
+    if blends.any(blend => blend.shares[at] != blends[0].shares[at]) { varying.push(at) }
+  }
+
+  varying
 }
 
 pub fn Sample.blend_count(self) -> Size { @groups.size }

@@ -14,12 +14,12 @@ const tie = 1e-9
 
 // The chance that a blending term's F test has to beat.
 pub fn test_level(evidence: Evidence) -> F64 {
-  false_alarm_chance / F64(evidence.terms.size - evidence.ingredient_count)
+  false_alarm_chance / F64(evidence.terms.size - evidence.varying.size)
 }
 
 // Returns the total price of each number of terms, for as many as leave a tile to spare.
 fn prices(evidence: Evidence) -> List<F64> {
-  var totals = List.filled(evidence.ingredient_count + 1, 0.0)
+  var totals = List.filled(evidence.varying.size + 1, 0.0)
   for count in totals.size..min(evidence.terms.size + 1, evidence.tile_count) {
     freedom = evidence.tile_count - count
     t = critical_t(test_level(evidence), freedom)
@@ -85,12 +85,12 @@ fn with_one_more(evidence: Evidence, choice: [Size], degree: Int) -> List<List<S
 fn with_one_fewer(evidence: Evidence, choice: [Size]) -> List<List<Size>> {
   proved require evidence.is_choice(choice)
   claim every each in result { evidence.is_choice(each) }
-  claim every place in evidence.ingredient_count..choice.size {
+  claim every place in evidence.varying.size..choice.size {
     result.has(without_place(choice, place))
   }
 
   var smaller = List<List<Size>>()
-  for place in reverse evidence.ingredient_count..choice.size {
+  for place in reverse evidence.varying.size..choice.size {
     smaller.push(without_place(choice, place))
   }
 
@@ -130,7 +130,7 @@ fn filled(evidence: Evidence, take choice: List<Size>, degree: Int) -> List<Size
 fn settled(evidence: Evidence, prices: [F64], take choice: List<Size>) -> List<Size> {
   proved require evidence.is_choice(choice)
   claim evidence.is_choice(result)
-  claim every place in evidence.ingredient_count..result.size {
+  claim every place in evidence.varying.size..result.size {
     not score(evidence, prices, without_place(result, place)) + tie
       < score(evidence, prices, result)
   }
@@ -156,7 +156,7 @@ pub fn choose_terms(evidence: Evidence) -> List<Size>? {
   claim if result is some(choice) { evidence.is_choice(choice) }
   claim (result is not none) == evidence.can_measure(evidence.linear_terms())
   claim if result is some(choice) {
-    every place in evidence.ingredient_count..choice.size { is_supported(evidence, choice, place) }
+    every place in evidence.varying.size..choice.size { is_supported(evidence, choice, place) }
   }
 
   claim if result is some(choice) {

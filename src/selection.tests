@@ -73,11 +73,12 @@ test "each term that's in passes its F test, and each that's out fails it" (
   strength = 100 * rng.float()
   study = fired(edit rng, blends, x => strength * (x[0] * x[1] - x[1] * x[2] + x[2].powi(3)))
   evidence = Evidence(Sample(study, :gloss))
+  if Set.of(blends).size == 1 { return }  // A model refuses it before it chooses terms.
   choice = choose_terms(evidence) else return
   expect choice.size <= Set.of(blends).size
 
-  level = 0.05 / [4.0, 10.0, 20.0][count - 3]
-  for at in count..evidence.terms.size {
+  level = 0.05 / [1.0, 4.0, 10.0, 20.0][evidence.varying.size - 2]
+  for at in evidence.varying.size..evidence.terms.size {
     if choice.has(at) {
       expect chance_of_gain(evidence, choice.filter(other => other != at), choice) < level
     } else if evidence.can_test(choice + [at]) {

@@ -20,7 +20,7 @@ fn random_study(edit rng: random.Rng, count: IngredientCount) -> Study {
   chances = [1.0, 0.7 + 0.3 * rng.float(), 0.3 * rng.float(), 0.5, 0.5]
   blends = centroids(count)
     .filter(blend => rng.chance(chances[blend.shares.count(share => share > 0) - 1]))
-  terms = all_terms(count)
+  terms = all_terms(List.filled_by(count, at => at))
   term = terms[rng.below(terms.size)]
   fired(edit rng, blends + blends, x => 40 * x[0] + 2000 * term.product(x))
 }
@@ -55,7 +55,7 @@ test "without a caution, no prediction depends on the order of the columns" {
 // If a pair read like some mix of the others at every tile, the two could cancel there unseen.
 test "without a caution, no blending of pairs can hide from the tiles" {
   count = each(3, 4, 5)
-  terms = all_terms(count).filter(term => term.degree() <= 2)
+  terms = all_terms(List.filled_by(count, at => at)).filter(term => term.degree() <= 2)
   var rng = random.new(8), trusted = 0
   for _ in 0..300 {
     var study = random_study(edit rng, count)
