@@ -125,6 +125,15 @@ pub data Prediction {
   is_outside: Bool,  // of the tested ranges
 }
 
+// The tiles say nothing about another amount of a fixed ingredient.
+pub fn Model.can_predict(self, blend: Blend) -> Bool {
+  require blend.shares.size == @tested.size
+  claim result == not @sample.changes_fixed(blend)
+  claim result or @sample.is_untested(blend)
+
+  @outside_ingredients(blend).all(at => @fixed_share(at) is none)
+}
+
 pub fn Model.predict(self, blend: Blend) -> Prediction {
   require blend.shares.size == @tested.size
   claim result.is_outside == any at, range in @tested { not range.has(blend.shares[at]) }

@@ -34,7 +34,8 @@ fn read_blends(names: [Text], typed: [Text]) -> List<Blend> {
 }
 
 // The row begins with the blend's percentages. Each cell after those ends in a * exactly when the
-// blend is outside what was tested for the response that heads its column.
+// blend is outside what was tested for the response that heads its column, and has no number
+// exactly when the blend changes an ingredient that's fixed for that response.
 spec fn is_row_for(row: [Text], heading: [Text], study: Study, blend: Blend) -> Bool {
   row.size == heading.size
     and row.size > blend.shares.size
@@ -43,6 +44,7 @@ spec fn is_row_for(row: [Text], heading: [Text], study: Study, blend: Blend) -> 
       any response: Response {
         heading[column] == response.name
           and row[column].ends_with("*") == study.is_untested(response, blend)
+          and (row[column] == "unknown *") == study.changes_fixed(response, blend)
       }
     }
 }
@@ -88,6 +90,7 @@ fn row_for(fits: [Fit], blend: Blend) -> List<Text> {
   claim every at, share in blend.shares { result[at] == percent_text(share) }
   claim every at, fit in fits {
     result[blend.shares.size + at].ends_with("*") == fit.model.sample.is_untested(blend)
+      and (result[blend.shares.size + at] == "unknown *") == fit.model.sample.changes_fixed(blend)
   }
 
   blend.shares.map(share => percent_text(share)) + fits.map(fit => cell(fit.model, blend))
@@ -95,7 +98,9 @@ fn row_for(fits: [Fit], blend: Blend) -> List<Text> {
 
 fn cell(model: Model, blend: Blend) -> Text {
   claim result.ends_with("*") == model.sample.is_untested(blend)
+  claim (result == "unknown *") == model.sample.changes_fixed(blend)
 
+  if not model.can_predict(blend) { return "unknown *" }
   prediction = model.predict(blend)
   margin = prediction.margin.map(each => amount(model, each)) else "unknown"
   mark = if prediction.is_outside { " *" } else { "" }
@@ -117,6 +122,10 @@ fn remarks(names: [Text], fits: Fits, blends: [Blend]) -> Text {
 fn ranges_left(names: [Text], fit: Fit, blends: [Blend]) -> Text? {
   outside = Set.of(blends.flat_map(blend => fit.model.outside_ingredients(blend)))
   if outside.is_empty() { return none }
-  ranges = outside.keys().sorted().map(at => "{names[at]} at {fit.model.tested[at]}")
+  ranges = outside.keys().sorted().map(at => {
+    share = fit.model.fixed_share(at) else return "{names[at]} at {fit.model.tested[at]}"
+    "{names[at]} at {percent_text(share)}%"
+  })
+
   "{fit.response} was tested with {ranges.join(", ")}"
 }

@@ -1,4 +1,4 @@
-import ./examples { yarn }
+import ./examples { fixed_kaolin, yarn }
 import ./study { read_study }
 
 fn study_of(rows: Str) -> Study { read_study("a,b,c,gloss,shrinkage\n{rows}") }
@@ -86,4 +86,30 @@ test "one center tile can't rule out three pairs" {
   tiles = "100,0,0,40,\n0,100,0,40,\n0,0,100,40,\n34,33,33,40,\n"
   expect report(study_of(tiles + tiles.replace("40", "41")), ["50,50,0"])
     .contains("Caution: the gloss model assumes no blending where the tiles can't test it.")
+}
+
+test "another amount of a fixed ingredient gets no number" {
+  expect report(read_study(fixed_kaolin), ["20,40,20,20", "20,40,15,25"]) == """
+    spar  silica  whiting  kaolin  gloss         shrinkage
+      20      40       20      20  45.0 +/- 2.4  9.52 +/- 0.28
+      20      40       15      25  unknown *     unknown *
+
+    About 95% of new tiles should fall within the margins.
+    * Outside the tested ranges, where the margin can't be trusted.
+      gloss was tested with kaolin at 20%
+      shrinkage was tested with kaolin at 20%
+
+    """
+}
+
+test "an ingredient can be fixed for one response alone, and the least change of it counts" {
+  study = study_of("60,20,20,18,7\n20,60,20,22,9\n20,20,60,30,\n")
+  text = report(study, ["40,40,20", "40,39.9999,20.0001", "80,0,20"])
+  expect text.lines()[1..4].map(line => line.words().list()[3..].join(" ")) == [
+    "20.0 +/- unknown 8.0 +/- unknown",
+    "20.0 +/- unknown unknown *",
+    "16.0 +/- unknown * 6.0 +/- unknown *",
+  ]
+
+  expect text.contains("shrinkage was tested with a at 20 to 60%, b at 20 to 60%, c at 20%\n")
 }

@@ -132,13 +132,14 @@ test "fit counts a repeat once, and lists each ingredient that varies and no ter
   })
 }
 
-test "predict marks just the blends that are outside the file's tiles" (
+test "predict marks just the blends outside the file's tiles, and gives numbers where it can" (
   seed: u64,
   count: IngredientCount,
 ) with scenarios {
   var rng = random.new(seed)
   sheet = random_sheet(edit rng, count)
   blends = List.filled_by(8, _ => random_tenths(edit rng, count))
+    + sheet.rows[..4].map(row => remixed(edit rng, row.tenths, [0, 1 + rng.below(count - 1)]))
   typed = blends.map(blend => blend.map(tenths => percent(tenths)).join(","))
   with_sheet(edit rng, sheet, () => {
     lines = printed("predict tiles {typed.join(" ")}")
@@ -152,7 +153,7 @@ test "predict marks just the blends that are outside the file's tiles" (
       expect words_of(line)[..count].map(word => word.to_float())
         == blend.map(tenths => some(F64(tenths) / 10))
 
-      // A cell's mark comes after its own +/-, and before the next one.
+      cells = line.split_text("  ").map(cell => Text(cell.trim())).filter(cell => cell != "")
       for column, response in words_of(heading)[count..] {
         fired = sheet.fired(response)
         is_inside = every ingredient, tenths in blend {
@@ -160,7 +161,13 @@ test "predict marks just the blends that are outside the file's tiles" (
             and fired.any(tile => tile[ingredient] >= tenths)
         }
 
-        expect line.split_text("+/-").list()[column + 1].contains("*") == not is_inside
+        cell = cells[count + column]
+        expect cell.contains("*") == not is_inside
+        if fixed_in(fired).all(ingredient => blend[ingredient] == fired[0][ingredient]) {
+          expect cell.cut_text(" +/- ").0.to_float() is not none
+        } else {
+          expect cell == "unknown *"
+        }
       }
     }
   })

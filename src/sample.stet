@@ -44,6 +44,10 @@ pub fn Sample.new(study: Study, response: Response) -> Sample {
     result.is_untested(blend) == study.is_untested(response, blend)
   }
 
+  claim every blend: Blend {
+    result.changes_fixed(blend) == study.changes_fixed(response, blend)
+  }
+
   var groups = Map<Blend, List<F64>>()
   for at, tile in study.tiles {
     invariant groups.values().sum(readings => readings.size)
@@ -67,6 +71,12 @@ pub spec fn Sample.is_untested(self, blend: Blend) -> Bool {
 pub spec fn Sample.is_fixed(self, ingredient: Int) -> Bool {
   every one, _ in @groups {
     every other, _ in @groups { one.share(ingredient) == other.share(ingredient) }
+  }
+}
+
+pub spec fn Sample.changes_fixed(self, blend: Blend) -> Bool {
+  any at, share in blend.shares {
+    @is_fixed(at) and every fired, _ in @groups { fired.share(at) != share }
   }
 }
 

@@ -43,6 +43,19 @@ pub spec fn Study.is_untested(self, response: Response, blend: Blend) -> Bool {
   }
 }
 
+// The rule for giving no number: every tile with a reading has the same amount of some ingredient,
+// and the blend has another.
+pub spec fn Study.changes_fixed(self, response: Response, blend: Blend) -> Bool {
+  any at, share in blend.shares {
+    every one in @tiles {
+      one.reading(response) is none
+        or (one.blend.share(at) != share and every other in @tiles {
+          other.reading(response) is none or other.blend.share(at) == one.blend.share(at)
+        })
+    }
+  }
+}
+
 // A mistake in what the user gave us, in words for the user.
 pub data Mistake { message: Text }
 

@@ -26,10 +26,12 @@ table explain(reason: Unfit) -> Str {
 
 pub data Fit { response: Response, model: Model }
 
-// The model takes as untested just the blends that the study leaves untested for this response.
+// For this response, the model and the study agree on which blends are untested, and on which of
+// them change a fixed ingredient.
 pub spec fn Fit.marks_by(self, study: Study) -> Bool {
   every blend: Blend {
     @model.sample.is_untested(blend) == study.is_untested(@response, blend)
+      and @model.sample.changes_fixed(blend) == study.changes_fixed(@response, blend)
   }
 }
 
