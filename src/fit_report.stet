@@ -6,11 +6,11 @@ import ./diagnosis {
 }
 import ./model { Model }
 import ./study { Response, Study }
-import ./wording { Fit, amount, fit_each, fixed, indented }
+import ./wording { Fit, amount, fit_each, fixed, indented, paragraphs }
 
 pub fn report(study: Study) -> Text {
   fits = fit_each(study, Response.all)
-  fits.fitted.map(fit => section(study.names(), fit)).join("\n") + fits.problems
+  fits.fitted.map(fit => section(study.names(), fit)).join("\n") + paragraphs(fits.problems)
 }
 
 fn section(names: [Text], fit: Fit) -> Text {

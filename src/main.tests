@@ -2,7 +2,7 @@
 import random
 import server/scenarios { CommandResult, run_command, start_command, write_file }
 import ./blend { percent_text }
-import ./examples { IngredientCount }
+import ./examples { IngredientCount, fixed_kaolin }
 
 // Runs a test's commands on a machine where the file "tiles" holds this text.
 fn with_tiles(text: Str, scene: fn()) {
@@ -59,6 +59,13 @@ test "map takes a response and a hold" with scenarios {
       == refusal("zinc isn't one of feldspar, silica, whiting, kaolin")
     expect run_command("map tiles --hold silica=3 --hold silica=4")
       == refusal("silica is held twice")
+  })
+}
+
+test "map fails if it's told to move a fixed ingredient" with scenarios {
+  with_tiles(fixed_kaolin, () => {
+    ran = run_command("map tiles --hold kaolin=25")
+    expect ran.exit_code == 1 and ran.stdout == "" and ran.stderr.contains("kaolin at 20%")
   })
 }
 
@@ -156,7 +163,9 @@ test "odd studies get an answer or a reason, and never a NaN" (seed: u64, count:
     for command in ["fit tiles", "predict tiles {blend}", "map tiles"].map(each => "{each}") {
       ran = run_command(command)
       expect not ran.stdout.contains("NaN") and not ran.stdout.contains("Infinity")
-      is_explained = ran.stderr.contains("can't be fitted") or ran.stderr.contains("leave nothing")
+      is_explained = ran.stderr.contains("can't be fitted")
+        or ran.stderr.contains("leave nothing")
+        or (command == "map tiles" and ran.stderr.contains("can't be mapped"))
       expect ran.exit_code == 0 or (ran.exit_code == 1 and is_explained)
     }
 

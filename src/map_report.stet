@@ -4,7 +4,7 @@ import ./blend { percent_text, read_share }
 import ./model { Model, Prediction }
 import ./section { Cell, Holds, Section, all_cells, steps }
 import ./study { Mistake, Response, Study, read_percentage }
-import ./wording { Fit, cautions, fit_each, fixed, indented }
+import ./wording { Fit, cautions, fit_each, fixed, indented, paragraphs, refusal }
 
 const key = "3* is outside the tested ranges, o is a fired tile, and - or + is off the scale."
 
@@ -51,9 +51,40 @@ pub fn report(study: Study, responses: [Response], held: [(Text, Text)], is_whol
   holds = read_holds(names, held)
   fits = fit_each(study, responses)
 
-  // The maps share one section, so that they can be compared cell by cell.
-  section = Section(fits.fitted[0].model, holds, is_whole)
-  fits.fitted.map(fit => map_of(names, section, fit)).join("\n") + fits.problems
+  // The maps share the first one's section, so that they can be compared cell by cell.
+  var first: Section? = none, maps = List<Text>(), problems = List<Text>()
+  for fit in fits.fitted {
+    section = first else Section(fit.model, holds, is_whole)
+    unheld = unheld_fixed(names, section, fit.model)
+    if unheld.is_empty() {
+      maps.push(map_of(names, section, fit))
+      first = section
+    } else {
+      problems.push(
+        "{fit.response} can't be mapped: it was only tested with {unheld.join(", ")}, "
+          + "and the triangle would have another amount"
+      )
+    }
+  }
+
+  problems += fits.problems
+  if maps.is_empty() { fail refusal(problems) }
+  maps.join("\n") + paragraphs(problems)
+}
+
+// Names each of the model's fixed ingredients that the section doesn't hold at its amount.
+fn unheld_fixed(names: [Text], section: Section, model: Model) -> List<Text> {
+  require section.base.size == model.tested.size
+  claim result.is_empty() == section.keeps_fixed(model)
+
+  var unheld = List<Text>()
+  for at in 0..model.tested.size {
+    if model.fixed_share(at) is some(share) and not section.holds_at(at, share) {
+      unheld.push("{names[at]} at {percent_text(share)}%")
+    }
+  }
+
+  unheld
 }
 
 // Up to ten bands of equal, round width. Band 0 starts at `first` times the width.
@@ -103,6 +134,8 @@ fn cell_text(prediction: Prediction, scale: Scale) -> Text {
 
 // The bands are spent on the tested part, unless there's too little of it to see.
 fn scale_of(model: Model, section: Section) -> Scale {
+  proved require section.keeps_fixed(model)
+
   predictions = all_cells().map(cell => model.predict(section.blend_at(cell)))
   inside = predictions.filter(prediction => not prediction.is_outside)
   shown = if inside.size >= 3 { inside } else { predictions }
@@ -117,6 +150,7 @@ fn row_cells(
   row: Size,
 ) -> List<Text> {
   require row <= steps
+  proved require section.keeps_fixed(model)
   claim result.size == row + 1
   claim every column in 0..=row {
     if tiles.has(Cell { row, column }) {
@@ -138,6 +172,8 @@ fn row_cells(
 }
 
 fn picture(model: Model, section: Section) -> Text {
+  proved require section.keeps_fixed(model)
+
   scale = scale_of(model, section)
   legend = scale.legend(model.sample.places())
   tiles = Set.of(model.sample.groups.filter_map((blend, _) => section.cell_near(blend)))
@@ -164,6 +200,7 @@ fn corner_table(names: [Text], section: Section) -> Text {
 }
 
 fn map_of(names: [Text], section: Section, fit: Fit) -> Text {
+  proved require section.keeps_fixed(fit.model)
   claim before row_cells(model, drawn, _, _, _) { identical(model, fit.model) and drawn == section }
   claim before Model.predict(_, blend) {
     every at, share in section.base { section.axes.has(at) or blend.shares.get(at) == share }

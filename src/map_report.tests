@@ -1,3 +1,4 @@
+import ./examples { fixed_kaolin }
 import ./study { read_study }
 
 fn gloss_map(rows: Str, is_whole: Bool) -> Text {
@@ -98,4 +99,46 @@ test "each response's map has its own bands and marks" {
 test "a response that can't be mapped is named" {
   expect report(read_study(five), Response.all, [], false)
     .ends_with("\nshrinkage can't be fitted: no tile has a reading\n")
+}
+
+fn unmapped(response: Response, amounts: Str) -> Text {
+  "{response} can't be mapped: it was only tested with {amounts}, "
+    + "and the triangle would have another amount"
+}
+
+fn map_or_refusal(tiles: Str, held: [(Text, Text)]) -> Text {
+  report(read_study(tiles), Response.all, held, false) catch e { e.message }
+}
+
+test "a fixed ingredient is held at its amount" {
+  text = map_or_refusal(fixed_kaolin, [])
+  expect text.starts_with("gloss, kaolin held at 20%\n")
+  expect text.contains("\nshrinkage, kaolin held at 20%\n")
+  expect text.count("*") == 2  // those in the keys
+  expect map_or_refusal(fixed_kaolin, [("kaolin", "20.0")]) == text
+}
+
+test "a hold that moves a fixed ingredient, or makes it a corner, leaves no map" {
+  (name, percentage) = each(("kaolin", "25"), ("kaolin", "19.9999"), ("spar", "20"))
+  expect map_or_refusal(fixed_kaolin, [(name, percentage)])
+    == "{unmapped(:gloss, "kaolin at 20%")}; {unmapped(:shrinkage, "kaolin at 20%")}"
+}
+
+test "two ingredients that vary don't make a triangle" {
+  expect map_or_refusal("a,b,c,gloss,shrinkage\n100,0,0,1,\n0,100,0,2,", [])
+    == "{unmapped(:gloss, "c at 0%")}; shrinkage can't be fitted: no tile has a reading"
+}
+
+test "a response that isn't drawn has no say in the other's triangle" {
+  study = read_study("a,b,c,gloss,shrinkage\n60,20,20,34,7\n20,60,20,50,9\n45,45,10,,8")
+  expect report(study, Response.all, [], false)
+    == "{report(study, [:shrinkage], [], false)}\n{unmapped(:gloss, "c at 20%")}\n"
+}
+
+test "an ingredient that's fixed only for shrinkage doesn't move the map of gloss" {
+  tiles = "{fixed_kaolin}\nT9,20,20,20,40,50,"
+  gloss = report(read_study(tiles), [:gloss], [], false)
+  expect gloss.starts_with("gloss, kaolin held at 23%\n")
+  expect map_or_refusal(tiles, []) == "{gloss}\n{unmapped(:shrinkage, "kaolin at 20%")}\n"
+  expect map_or_refusal(tiles, [("kaolin", "20")]).count("kaolin held at 20%") == 2
 }

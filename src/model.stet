@@ -136,6 +136,7 @@ pub fn Model.can_predict(self, blend: Blend) -> Bool {
 
 pub fn Model.predict(self, blend: Blend) -> Prediction {
   require blend.shares.size == @tested.size
+  proved require not @sample.changes_fixed(blend)
   claim result.is_outside == any at, range in @tested { not range.has(blend.shares[at]) }
   claim result.is_outside == @sample.is_untested(blend)
 

@@ -3,7 +3,7 @@ import unicode
 import ./blend { Blend, Share, percent_text }
 import ./model { Model }
 import ./study { Mistake, Response, Study, blend_of, read_percentage }
-import ./wording { Fit, Fits, amount, cautions, fit_each }
+import ./wording { Fit, Fits, amount, cautions, fit_each, paragraphs }
 
 // Reads a percentage for each ingredient, as in "45,30,25".
 fn read_blend(names: [Text], text: Str) -> Blend {
@@ -115,7 +115,7 @@ fn remarks(names: [Text], fits: Fits, blends: [Blend]) -> Text {
     for reason in reasons { text += "  {reason}\n" }
   }
 
-  text + fits.fitted.map(fit => cautions(fit)).join("") + fits.problems
+  text + fits.fitted.map(fit => cautions(fit)).join("") + paragraphs(fits.problems)
 }
 
 // Names the tested ranges that any of these blends is outside.

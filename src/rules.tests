@@ -173,6 +173,37 @@ test "predict marks just the blends outside the file's tiles, and gives numbers 
   })
 }
 
+test "each map holds its response's fixed ingredients, or else a line names one" (
+  seed: u64,
+  count: IngredientCount,
+) with scenarios {
+  var rng = random.new(seed)
+  sheet = random_sheet(edit rng, count)
+  names = sheet.names()
+  holds = names[..rng.below(count - 2)].map(name => " --hold {name}={percent(125 * rng.below(2))}")
+  with_sheet(edit rng, sheet, () => {
+    ran = run_command("map tiles{holds.join("")}")
+    expect ran.exit_code == if ran.stdout.contains("A: more") { 0 } else { 1 }
+    if ran.stderr.contains("leave nothing") { return }
+
+    for response in ["gloss", "shrinkage"] {
+      if is_unfitted(response) { continue }
+      fired = sheet.fired(response)
+      fixed = fixed_in(fired).map(at => (names[at], F64(fired[0][at]) / 10))
+      if (ran.stdout + ran.stderr).cut_text("{response} can't be mapped").1 is some(rest) {
+        reason = rest.lines()[0].cut(';').0
+        expect fixed.any(((name, share)) => reason.contains("{name} at {share}%"))
+        expect not ran.stdout.lines().any(line => line.cut(',').0 == response)
+      } else {
+        expect ran.stdout.lines().any(line => {
+          line.cut(',').0 == response
+            and fixed.all(((name, share)) => line.contains("{name} held at {share}%"))
+        })
+      }
+    }
+  })
+}
+
 test "next prints grams and rows that keep the file's limits, if any can" (
   seed: u64,
   count: IngredientCount,

@@ -37,7 +37,8 @@ fn typical_share(model: Model, ingredient: Size) -> Share {
   average
 }
 
-// Holds the ingredients that varied least, until only three are free.
+// Holds the ingredients that varied least, until only three are free. So fixed ones come first, and
+// are held at their own amounts.
 fn completed(model: Model, take holds: Holds) -> Holds {
   claim if succeeds {
     every at, share in old holds { result.get(at) == share }
@@ -84,6 +85,16 @@ pub fn Section.new(model: Model, holds: Holds, is_whole: Bool) -> Section {
   }
 
   Section { axes: [top, left, right], base, span }
+}
+
+// Whether every blend in the triangle has just this share of an ingredient.
+pub fn Section.holds_at(self, ingredient: Size, share: Share) -> Bool {
+  not @axes.has(ingredient) and @base.get(ingredient) == share
+}
+
+pub spec fn Section.keeps_fixed(self, model: Model) -> Bool {
+  @base.size == model.tested.size
+    and every at, range in model.tested { range.low < range.high or @holds_at(at, range.low) }
 }
 
 pub fn Section.blend_at(self, cell: Cell) -> Blend {

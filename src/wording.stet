@@ -36,7 +36,12 @@ pub spec fn Fit.marks_by(self, study: Study) -> Bool {
 }
 
 // The models that could be fitted, and a line about each response that couldn't be.
-pub data Fits { fitted: List<Fit>, problems: Text }
+pub data Fits { fitted: List<Fit>, problems: List<Text> }
+
+// The problems follow a report, or are its refusal if there's nothing to report.
+pub fn paragraphs(problems: [Text]) -> Text { problems.map(problem => "\n{problem}\n").join("") }
+
+pub fn refusal(problems: [Text]) -> Mistake { Mistake { message: problems.join("; ") } }
 
 // Fails only if there's no model at all, since some studies measure just one response.
 pub fn fit_each(study: Study, responses: [Response]) -> Fits {
@@ -67,8 +72,8 @@ pub fn fit_each(study: Study, responses: [Response]) -> Fits {
     fitted.push(Fit { response, model })
   }
 
-  if fitted.is_empty() { fail Mistake { message: problems.join("; ") } }
-  Fits { fitted, problems: problems.map(problem => "\n{problem}\n").join("") }
+  if fitted.is_empty() { fail refusal(problems) }
+  Fits { fitted, problems }
 }
 
 // The reasons to doubt a model's predictions even inside the tested ranges, a line for each.
