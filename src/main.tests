@@ -101,7 +101,7 @@ test "next says if the batch leaves an ingredient no room to vary" with scenario
     expect ran.exit_code == 0 and not ran.stdout.contains("caution")
     expect ran.stderr
       == "glaze: caution: the limits allow only 0 g of cobalt in 100 g, "
-        + "and a study can't be fitted unless its tiles vary every ingredient\n"
+        + "so these tiles won't vary it\n"
     expect run_command("{command} --batch 200").stderr == ""
   })
 }

@@ -26,7 +26,7 @@ fn plan_for(study: Study, weight: BatchWeight, count: TileCount) -> List<Proposa
 }
 
 // A line for each ingredient that's the same in every recipe for this batch. It's no reason to
-// refuse, since other tiles may vary it.
+// refuse, since it may be meant to be fixed.
 pub fn cautions(study: Study, weight: BatchWeight) -> List<Text> {
   limits = study.ingredients.map(ingredient => ingredient.limits)
   batch = Recipe(weight, limits) catch _ { return [] }  // The plan's refusal says why there's none.
@@ -35,8 +35,7 @@ pub fn cautions(study: Study, weight: BatchWeight) -> List<Text> {
     least = extreme(copy batch, at, false).grams[at]
     if least < extreme(copy batch, at, true).grams[at] { continue }
     lines.push(
-      "the limits allow only {least} g of {name} in {weight} g, "
-        + "and a study can't be fitted unless its tiles vary every ingredient"
+      "the limits allow only {least} g of {name} in {weight} g, so these tiles won't vary it"
     )
   }
 
