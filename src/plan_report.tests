@@ -30,3 +30,16 @@ test "rows follow the file's own columns, and thirds still total 100%" {
   expect as_rows(study, 3, 2) == "\n,33.3333,,33.3333,,33.3334,\n,33.3333,,33.3333,,33.3334,\n"
   expect as_table(study, 3, 1).contains("#  c  a  b  why\n1  1  1  1  ")
 }
+
+// In 300 g, these limits allow just 1 g of cobalt.
+const cobalt_limits = """
+  tile,spar,silica,cobalt,whiting,gloss,shrinkage
+  min,30,20,0.2,10,,
+  max,60,40,0.5,30,,
+
+  """
+
+test "1 g of cobalt is one percentage" {
+  rows = as_rows(read_study(cobalt_limits), 300, 10)
+  expect rows.count(",0.3333,") == 10
+}
