@@ -1,3 +1,6 @@
+import random
+import ./blend { percent_text }
+import ./examples { IngredientCount }
 import ./study { read_study }
 
 fn study_of(rows: Str) -> Study { read_study("tile,a,b,c,gloss,shrinkage\n{rows}") }
@@ -42,4 +45,37 @@ const cobalt_limits = """
 test "1 g of cobalt is one percentage" {
   rows = as_rows(read_study(cobalt_limits), 300, 10)
   expect rows.count(",0.3333,") == 10
+}
+
+// Returns a file whose limits allow some recipe, and often just its weight of an ingredient.
+fn narrow_limits(edit rng: random.Rng, count: IngredientCount, weight: BatchWeight) -> Text {
+  cuts = (List.filled_by(count - 1, _ => rng.below(weight + 1)) + [0, weight]).sorted()
+  var lows = "min", highs = "max"
+  for at in 0..count {
+    grams = cuts[at + 1] - cuts[at]
+    reach = if rng.chance(0.4) { 0 } else { rng.below(weight) }
+    lows += ",{percent_text(max(grams - reach, 0) * whole / weight)}"
+    highs += ",{percent_text((min(grams + reach, weight) * whole).ceil_div(weight))}"
+  }
+
+  "tile,{"a,b,c,d,e,"[..2 * count]}gloss,shrinkage\n{lows},,\n{highs},,\n"
+}
+
+test "what a batch can't vary has one percentage, in a plan and in the one that carries it on" (
+  seed: u64,
+  count: IngredientCount,
+) {
+  var rng = random.new(seed)
+  weight = 1 + rng.below(1000)
+  top = narrow_limits(edit rng, count, weight)
+  study = read_study(top)
+  first = as_rows(study, weight, 4)
+  later = as_rows(read_study(top + first), weight, 3)
+  expect first + later == as_rows(study, weight, 7)
+
+  tiles = read_study(top + first + later).tiles
+  for at, name in study.names() {
+    is_cautioned = cautions(study, weight).any(line => line.contains(" of {name} in "))
+    expect (Set.of(tiles.map(tile => tile.blend.shares[at])).size == 1) == is_cautioned
+  }
 }
