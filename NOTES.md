@@ -51,4 +51,7 @@
 - For `next`, a tile with no readings is waiting to be fired, and counts. So delete the row of one
   that broke. If the study reads both responses, a tile with just one counts only when another of
   the same blend gives the second.
+- Where the limits allow an ingredient just one weight, `--csv` writes it as one percentage, which
+  depends only on the limits, the order of the columns and the batch. The others take up the
+  rounding, and a later plan counts such a row as the recipe that it was written for.
 - The same file and options always give the same proposals.

@@ -120,7 +120,7 @@ pub fn as_rows(study: Study, weight: BatchWeight, count: TileCount) -> Text {
   for at, proposal in plan {
     invariant rows.size == at and every row in rows { is_allowed_in_percent(row, study, weight) }
 
-    rows.push(study.cells_for(proposal.recipe.blend()))
+    rows.push(study.cells_for(proposal.recipe.written_blend()))
   }
 
   study.rows_to_append(rows)

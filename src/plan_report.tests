@@ -1,6 +1,7 @@
 import random
 import ./blend { percent_text }
 import ./examples { IngredientCount }
+import ./fit_report
 import ./study { read_study }
 
 fn study_of(rows: Str) -> Study { read_study("tile,a,b,c,gloss,shrinkage\n{rows}") }
@@ -45,6 +46,31 @@ const cobalt_limits = """
 test "1 g of cobalt is one percentage" {
   rows = as_rows(read_study(cobalt_limits), 300, 10)
   expect rows.count(",0.3333,") == 10
+}
+
+test "the rounding of a row moves no gram, and is changed only where cobalt needs it" {
+  study = read_study(cobalt_limits)
+  expect plan_for(study, 300, 6).map(proposal => proposal.recipe.grams) == [
+    [90, 120, 1, 89],
+    [149, 120, 1, 30],
+    [149, 60, 1, 90],
+    [180, 60, 1, 59],
+    [90, 119, 1, 90],
+    [148, 120, 1, 31],
+  ]
+
+  expect as_rows(study, 300, 2) == ",30,40,0.3333,29.6667,,\n,49.6667,40,0.3333,10,,\n"
+}
+
+test "a later plan repeats earlier rows exactly, and fit finds their cobalt fixed" {
+  first = as_rows(read_study(cobalt_limits), 300, 9)
+  repeats = as_rows(read_study(cobalt_limits + first), 300, 3)
+  expect repeats.lines().all(row => first.contains("{row}\n"))
+  expect as_table(read_study(cobalt_limits + first), 300, 3).count("a repeat") == 3
+
+  text = fit_report.report(read_study(cobalt_limits + (first + repeats).replace(",,\n", ",50,\n")))
+  expect text.starts_with("gloss: 12 tiles, 9 distinct blends, 3 terms\n")
+  expect text.contains("cobalt is fixed at 0.3333%, so it has no term.")
 }
 
 // Returns a file whose limits allow some recipe, and often just its weight of an ingredient.

@@ -140,7 +140,10 @@ pub fn propose(study: Study, weight: BatchWeight, count: TileCount) -> List<Prop
   batch = Recipe(weight, study.ingredients.map(ingredient => ingredient.limits))
   ranges = reachable(batch)
   free = ranges.count(range => range.width() > 1)  // Rounding can give a fixed one a width of 1.
-  var knowledge = knowledge_from(counted_blends(study), ranges), proposals = List<Proposal>()
+
+  // A row that we wrote counts as its recipe, or the rounding would look like something to measure.
+  known = counted_blends(study).map(blend => batch.matching(blend)?.blend() else blend)
+  var knowledge = knowledge_from(known, ranges), proposals = List<Proposal>()
   for _ in 0..count {
     proposal = next_tile(knowledge, batch, free * (free + 1) / 2)
     knowledge.add(proposal.recipe.blend())

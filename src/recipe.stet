@@ -79,31 +79,43 @@ pub fn Recipe.shift(edit self, from: Size, to: Size, wanted: Grams) {
   @grams[to] += moved
 }
 
+// The share is within a part per million of these grams.
+spec fn is_near(share: Int, grams: Int, weight: Int) -> Bool {
+  (share - 1) * weight < grams * whole < (share + 1) * weight
+}
+
+// What rounding takes from one share is carried to the next, so none of it is lost.
+fn rounded(parts: [Grams], weight: BatchWeight, edit carry: Int) -> List<Share> {
+  proved require 0 <= carry < weight and every grams in parts { grams <= weight }
+  claim never panics
+  claim 0 <= carry < weight and result.sum() * weight + carry == parts.sum() * whole + old carry
+  claim result.size == parts.size
+  claim every at, share in result { is_near(share, parts[at], weight) }
+
+  var shares = List<Share>()
+  for at, grams in parts {
+    invariant shares.size == at and 0 <= carry < weight
+    invariant shares.sum() * weight + carry == parts[..at].sum() * whole + old carry
+    invariant every done, share in shares { is_near(share, parts[done], weight) }
+
+    due = grams * whole + carry
+    shares.push(due / weight)
+    carry = due % weight
+  }
+
+  shares
+}
+
 // Returns the percentages, each within a part per million. It's the running total that's rounded,
 // so that they still total 100%.
 pub fn Recipe.blend(self) -> Blend {
   claim never panics
   claim result.shares.size == @grams.size
-  claim every at, share in result.shares {
-    (share - 1) * @weight < @grams[at] * whole < (share + 1) * @weight
-  }
-
+  claim every at, share in result.shares { is_near(share, @grams[at], @weight) }
   claim every at, share in result.shares { @limits[at].has(share) }
 
-  var shares = List<Share>(), carry = 0
-  for at, grams in @grams {
-    invariant shares.size == at and 0 <= carry < @weight
-
-    // What rounding takes from one share is carried to the next, so none of it is lost.
-    invariant shares.sum() * @weight + carry == @grams[..at].sum() * whole
-    invariant every done, share in shares {
-      (share - 1) * @weight < @grams[done] * whole < (share + 1) * @weight
-    }
-
-    due = grams * whole + carry
-    shares.push(due / @weight)
-    carry = due % @weight
-  }
+  var carry = 0
+  shares = rounded(@grams, @weight, edit carry)
 
   // The carry is less than the weight and a multiple of it, so it's 0.
   prove (whole - shares.sum()) * @weight == carry
@@ -112,10 +124,44 @@ pub fn Recipe.blend(self) -> Blend {
   }
 }
 
+// Returns the percentages to write in the file, where an ingredient that the limits allow just one
+// weight always has the same share. In `blend`, which plans are worked out on, that share can move
+// with the carry from the ingredients before it.
+pub fn Recipe.written_blend(self) -> Blend {
+  claim never panics
+  claim result.shares.size == @grams.size
+  claim every at, share in result.shares { is_near(share, @grams[at], @weight) }
+  claim every at, share in result.shares { @limits[at].has(share) }
+
+  // Such ingredients are rounded first. Those after the last free one needn't be, since the total
+  // before them is the same in every recipe.
+  count = @grams.size
+  is_free = @limits.map(range => least_grams(range, @weight) < most_grams(range, @weight))
+  goes_first = List.filled_by(count, at => not is_free[at] and is_free[at..].has(true))
+  first_grams: List<Grams> =
+    List.filled_by(count, at => if goes_first[at] { @grams[at] } else { 0 })
+  other_grams: List<Grams> =
+    List.filled_by(count, at => if goes_first[at] { 0 } else { @grams[at] })
+  var carry = 0
+  first = rounded(first_grams, @weight, edit carry)
+  others = rounded(other_grams, @weight, edit carry)
+
+  // Files may hold rows in `blend`'s rounding, so it's kept where it can be, for exact repeats.
+  plain = @blend()
+  if every at in 0..count { not goes_first[at] or plain.shares[at] == first[at] } { return plain }
+
+  shares: List<Share> = List.filled_by(count, at => first[at] + others[at])
+  Blend(shares) catch _ {
+    panic("the grams total the weight, so nothing is carried at the end")
+  }
+}
+
 // Returns the recipe for just this blend in the same batch, if whole grams and the limits allow it.
 pub fn Recipe.matching(self, blend: Blend) -> Recipe? {
   require blend.shares.size == @limits.size
-  claim if result is some(found) { found.is_same_batch(self) and found.blend() == blend }
+  claim if result is some(found) {
+    found.is_same_batch(self) and (found.blend() == blend or found.written_blend() == blend)
+  }
 
   grams = blend.shares.map(share => Grams((share * @weight + whole / 2) / whole))
   if grams.sum(each => Int(each)) != @weight { return none }
@@ -124,5 +170,5 @@ pub fn Recipe.matching(self, blend: Blend) -> Recipe? {
   }
 
   found = Recipe { weight: @weight, limits: @limits, grams }
-  if found.blend() == blend { found } else { none }
+  if found.blend() == blend or found.written_blend() == blend { found } else { none }
 }

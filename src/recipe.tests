@@ -38,3 +38,14 @@ test "a recipe's own percentages lead back to it" (weight: Small, first: u16, se
   recipe.shift(0, 2, Int(second))
   expect recipe.matching(recipe.blend()) == recipe
 }
+
+test "a row keeps the plain rounding if that already gives an ingredient its one share" {
+  (free, cobalt) = (percent(0, 100), Range { low: 2000, high: 5000 })
+  var middle = Recipe(300, [free, free, cobalt, free]), last = Recipe(300, [free, free, cobalt])
+  middle.shift(0, 1, 2)
+  middle.shift(0, 3, 1)
+  expect middle.written_blend().shares == [986_666, 6667, 3333, 3334]
+
+  last.shift(0, 1, each(0..3))
+  expect last.written_blend() == last.blend() and last.blend().shares[2] == 3334
+}
