@@ -172,3 +172,25 @@ test "odd studies get an answer or a reason, and never a NaN" (seed: u64, count:
     expect run_command("next tiles -n 1 --batch 7").exit_code == 0
   })
 }
+
+test "a row that's pasted twice is refused" with scenarios {
+  tiles = """
+    tile,spar,silica,whiting,gloss,shrinkage
+    T1,100,0,0,80,10.1
+    T2,0,100,0,40,8.0
+    T3,0,0,100,20,12.1
+    T4,50,50,0,61,9.0
+    T5,50,0,50,49,11.0
+    T6,0,50,50,30,9.9
+    T7,50,50,0,59,9.2
+    T8,50,25,25,56,10.0
+    T2,0,100,0,40,8
+    """
+  with_tiles(tiles, () => {
+    command = each("fit tiles", "predict tiles 50,25,25", "map tiles", "next tiles")
+    expect run_command(command) == refusal(
+      "tiles: line 10: tile T2 has the same blend and readings as on line 3, "
+        + "and a true repeat needs its own name"
+    )
+  })
+}
