@@ -1,3 +1,5 @@
+import random
+
 fn mistake_in(text: Str) -> Text {
   _ = read_study(text) catch e { return e.message }
   "no mistake"
@@ -68,4 +70,34 @@ test "a damaged file is read or refused, and never panics" (position: u8, byte: 
   at = Int(position) % bytes.size
   if byte is some(new) { bytes[at] = new } else { bytes.truncate(at) }
   _ = mistake_in(bytes.utf8_lossy())
+}
+
+// Each inner list has spellings of one value. The first name and the first reading are none.
+const name_spellings: List<List<Text>> = [["", " "], ["T1", "t1", " T1"], ["É2", "é2"]]
+const blend_spellings: List<List<Text>> = [["50,50,0", "50.0,50%,0"], ["50,49.9999,0.0001"]]
+const reading_spellings: List<List<Text>> = [["", " "], ["0", "-0", "0.0"], ["8", "8.0", "8e0"]]
+
+test "a file is refused just at the first row that gives a named tile's readings again" {
+  kinds = [name_spellings, blend_spellings, reading_spellings, reading_spellings]
+  var rng = random.new(9), refused = 0
+  for _ in 0..500 {
+    var text = "tile,a,b,c,gloss,shrinkage,notes\n", rows = List<List<Int>>()
+    for line in 2..14 {
+      row = kinds.map(values => Int(rng.below(values.size)))
+      cells = List.filled_by(4, at => kinds[at][row[at]][rng.below(kinds[at][row[at]].size)])
+      text += "{cells.join(",")},note {line}\n"
+      if row[0] > 0 and row[2] + row[3] > 0 and rows.find(row) is some(earlier) {
+        message = mistake_in(text)
+        expect message.starts_with("line {line}: tile {cells[0].trim()} ")
+        expect message.contains("on line {earlier + 2},")
+        refused += 1
+        break
+      }
+
+      rows.push(row)
+      expect read_study(text).tiles.size == rows.size
+    }
+  }
+
+  expect 100 < refused < 400
 }
