@@ -23,6 +23,9 @@
 - A reading is within a million of 0, and a batch is at most 1,000,000,000 g.
 - Tiles are repeats only if their percentages are exactly equal. Blends that are almost equal count
   as distinct, but can't carry a term by their difference.
+- Every command refuses a row that has a reading, and the same tile name, blend and readings as an
+  earlier row, whatever its notes. Names ignore case and outer spaces, and numbers go by their
+  values. A row with no name is never refused for this.
 - Each response has its own tiles, model and tested ranges. If one can't be fitted, the other is
   still reported, with exit code 0.
 - An ingredient is fixed for a response if every tile with that reading has exactly the same

@@ -73,7 +73,7 @@ fn Sheet.line(self, label: Str, row: Row) -> Text {
 
 // Runs a test's commands on a machine where the file "tiles" holds this sheet.
 fn with_sheet(edit rng: random.Rng, sheet: Sheet, scene: fn()) {
-  var lines = sheet.rows.map(row => sheet.line("T", row))
+  var lines = List.filled_by(sheet.rows.size, at => sheet.line("T{at}", sheet.rows[at]))
   lines.push(sheet.line("min", Row { tenths: sheet.lows, gloss: none, shrinkage: none }))
   lines.push(sheet.line("max", Row { tenths: sheet.highs, gloss: none, shrinkage: none }))
   rng.shuffle(edit lines)

@@ -158,18 +158,48 @@ fn Study.set_limits(edit self, bound: Bound, columns: [Column], cells: [Text]) {
   }
 }
 
-fn Study.add_row(edit self, edit bounds_seen: Set<Bound>, columns: [Column], cells: [Text]) {
+// Floats can't be keys, so the readings are kept as their bits.
+data TileKey { name: Text, blend: Blend, gloss: u64?, shrinkage: u64? }
+
+// Adding 0 turns -0 into 0.
+fn bits_of(reading: Reading?) -> u64? { reading.map(number => (number + 0.0).bits()) }
+
+// What the earlier rows gave, which a later one can't give again.
+data Seen { bounds: Set<Bound> = Set(), tile_lines: Map<TileKey, Int> = Map() }
+
+fn Seen.add_tile(edit self, name: Str, tile: Tile, line: Int) {
+  if name.is_empty() or (tile.gloss is none and tile.shrinkage is none) { return }
+  key = TileKey {
+    name: unicode.name_key(name),
+    blend: tile.blend,
+    gloss: bits_of(tile.gloss),
+    shrinkage: bits_of(tile.shrinkage),
+  }
+
+  if @tile_lines.get(key) is some(earlier) {
+    fail Mistake {
+      message: "tile {name} has the same blend and readings as on line {earlier}, "
+        + "and a true repeat needs its own name",
+    }
+  }
+
+  @tile_lines[key] = line
+}
+
+fn Study.add_row(edit self, edit seen: Seen, columns: [Column], cells: [Text], line: Int) {
   if cells.all(cell => cell.is_blank()) { return }  // Spreadsheets save empty rows as commas.
   if cells.size != columns.size {
     fail Mistake { message: "expected {columns.size} cells, but found {cells.size}" }
   }
 
-  label = columns.find(:label).map(at => unicode.name_key(cells[at])) else ""
-  if Bound.from_name(label) is some(bound) {
-    if not bounds_seen.add(bound) { fail Mistake { message: "there's already a {bound} row" } }
+  label = columns.find(:label).map(at => Text(unicode.trim(cells[at]))) else ""
+  if Bound.from_name(unicode.name_key(label)) is some(bound) {
+    if not seen.bounds.add(bound) { fail Mistake { message: "there's already a {bound} row" } }
     @set_limits(bound, columns, cells)
   } else {
-    @tiles.push(read_tile(columns, cells))
+    tile = read_tile(columns, cells)
+    seen.add_tile(label, tile, line)
+    @tiles.push(tile)
   }
 }
 
@@ -193,9 +223,11 @@ pub fn read_study(text: Str) -> Study {
     }
   }
 
-  var bounds_seen = Set<Bound>()
+  var seen = Seen {}
   while next_row(edit reader) {
-    study.add_row(edit bounds_seen, columns, reader.row) catch e { fail on_line(reader.line, e) }
+    study.add_row(edit seen, columns, reader.row, reader.line) catch e {
+      fail on_line(reader.line, e)
+    }
   }
 
   study
