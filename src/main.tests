@@ -194,3 +194,71 @@ test "a row that's pasted twice is refused" with scenarios {
     )
   })
 }
+
+test "two ditto marks don't swallow a tile" with scenarios {
+  tiles = """
+    tile,spar,silica,whiting,gloss,shrinkage,notes
+    T1,100,0,0,80,10.1,crazed
+    T2,0,100,0,40,8.0,"
+    T3,0,0,100,20,12.1,"
+    T4,50,50,0,61,9.0,
+    T5,50,0,50,49,11.0,
+    T6,0,50,50,30,9.9,
+    T7,50,50,0,59,9.2,
+    T8,50,25,25,56,10.0,
+    """
+  with_tiles(tiles, () => {
+    expect run_command("fit tiles") == refusal(
+      "tiles: line 3: a cell has a line break and a whole row's commas, "
+        + "so look for a stray quote mark"
+    )
+  })
+}
+
+test "a note of two lines is read, and so are rows that are only partly alike" with scenarios {
+  tiles = """
+    tile,spar,silica,whiting,gloss,shrinkage,notes
+    T1,100,0,0,80,,"crazed, thin
+    at the rim"
+    T1,100,0,0,,10.1,
+    T2,0,100,0,40,8.0,
+    T3,0,0,100,20,12.1,
+    T4,50,50,0,61,9.0,
+    T4,50,50,0,59,9.2,
+    ,50,0,50,49,11.0,
+    ,50,0,50,49,11.0,
+    T6,0,50,50,30,9.9,
+    T8,50,25,25,56,10.0,
+    T9,25,25,50,,,
+    T9,25,25,50,,,
+    """
+  stdout = """
+    gloss: 9 tiles, 7 distinct blends, 3 terms
+
+      term     coefficient  95% margin  tested
+      spar            79.8         1.6  0 to 100%
+      silica          40.3         1.7  0 to 100%
+      whiting         19.6         1.7  0 to 100%
+
+      The tiles support no blending term.
+      A tile typically misses the model by 0.9, and R squared is 0.998.
+      Misfit 0.8 against scatter 1.0 among repeats: F(4, 2) = 0.64, p = 0.687.
+      The misfit is no more than scatter could explain.
+
+    shrinkage: 9 tiles, 7 distinct blends, 3 terms
+
+      term     coefficient  95% margin  tested
+      spar           10.09        0.17  0 to 100%
+      silica          8.00        0.18  0 to 100%
+      whiting        12.00        0.18  0 to 100%
+
+      The tiles support no blending term.
+      A tile typically misses the model by 0.09, and R squared is 0.996.
+      Misfit 0.09 against scatter 0.10 among repeats: F(4, 2) = 0.80, p = 0.620.
+      The misfit is no more than scatter could explain.
+
+    """
+  with_tiles(tiles, () => {
+    expect run_command("fit tiles") == CommandResult { exit_code: 0, stdout }
+  })
+}
