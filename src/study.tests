@@ -101,3 +101,24 @@ test "a file is refused just at the first row that gives a named tile's readings
 
   expect 100 < refused < 400
 }
+
+test "quote marks that would swallow rows are refused, in any column" {
+  var rng = random.new(10)
+  for _ in 0..2000 {
+    var columns: List<Text> = ["tile", "notes", "a", "b", "c", "d", "gloss", "shrinkage"]
+    rng.shuffle(edit columns)
+    var rows =
+      List.filled_by(4, row => columns.map(name => if name == "tile" { "T{row}" } else { "25" }))
+
+    // The first mark opens a cell, and the second closes one in the same column of a later row.
+    column = rng.below(columns.size)
+    opened = rng.below(3)
+    closed = opened + 1 + rng.below(3 - opened)
+    rows[opened][column] = if rng.chance(0.5) { "\"" } else { "\"thin" }
+    rows[closed][column] = if rng.chance(0.5) { "\"" } else { "2\"" }
+    ending = if rng.chance(0.5) { "\n" } else { "\r\n" }
+    text = "{columns.join(",")}{ending}{rows.map(row => row.join(",")).join(ending)}"
+    message = mistake_in(text)
+    expect message.starts_with("line {opened + 2}: ") and message.contains("stray quote mark")
+  }
+}
