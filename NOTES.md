@@ -26,6 +26,8 @@
 - Every command refuses a row that has a reading, and the same tile name, blend and readings as an
   earlier row, whatever its notes. Names ignore case and outer spaces, and numbers go by their
   values. A row with no name is never refused for this.
+- A cell in any column is refused, as a stray quote mark, if it has a line break (LF or CR) and at
+  least as many commas as separate the headings.
 - Each response has its own tiles, model and tested ranges. If one can't be fitted, the other is
   still reported, with exit code 0.
 - An ingredient is fixed for a response if every tile with that reading has exactly the same

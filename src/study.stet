@@ -75,7 +75,19 @@ fn column_for(heading: Str) -> Column {
   }
 }
 
+// Two ditto marks quote all that's between them, which has at least one row's worth of commas.
+fn check_quotes(cells: [Text], column_count: Size) {
+  for cell in cells {
+    if (cell.has('\n') or cell.has('\r')) and cell.count(",") >= column_count - 1 {
+      fail Mistake {
+        message: "a cell has a line break and a whole row's commas, so look for a stray quote mark",
+      }
+    }
+  }
+}
+
 fn read_columns(headings: [Text]) -> List<Column> {
+  check_quotes(headings, headings.size)
   var seen = Set<Text>()
   for heading in headings {
     key = unicode.name_key(heading)
@@ -188,6 +200,7 @@ fn Seen.add_tile(edit self, name: Str, tile: Tile, line: Int) {
 
 fn Study.add_row(edit self, edit seen: Seen, columns: [Column], cells: [Text], line: Int) {
   if cells.all(cell => cell.is_blank()) { return }  // Spreadsheets save empty rows as commas.
+  check_quotes(cells, columns.size)
   if cells.size != columns.size {
     fail Mistake { message: "expected {columns.size} cells, but found {cells.size}" }
   }

@@ -122,3 +122,15 @@ test "quote marks that would swallow rows are refused, in any column" {
     expect message.starts_with("line {opened + 2}: ") and message.contains("stray quote mark")
   }
 }
+
+test "a note is refused only if it has both a line break and a row's commas" {
+  top = "a,b,c,gloss,shrinkage,notes\n100,0,0,1,2,\"two\nlines\"\n0,100,0,1,2,"
+  expect mistake_in(top + each("\",,\n,,\"", "\",,,,,,\"")) == "no mistake"
+  expect mistake_in(top + each("\",,\n,,,\"", "\",,\r,,,\"")).starts_with("line 4: a cell has a")
+}
+
+test "stray quote marks are suggested in a heading too, or if they change the count of cells" {
+  expect mistake_in("a,b,c,gloss,shrinkage,\"\n100,0,0,1,2,\"").starts_with("line 1: a cell has a")
+  expect mistake_in("a,b,c,gloss,shrinkage\n100,0,0,\",2\n0,100,0,1,\"")
+    .starts_with("line 2: a cell has a")
+}
