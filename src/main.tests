@@ -262,3 +262,39 @@ test "a note of two lines is read, and so are rows that are only partly alike" w
     expect run_command("fit tiles") == CommandResult { exit_code: 0, stdout }
   })
 }
+
+test "rounding isn't called a poor fit" with scenarios {
+  blends = """
+    100,0,0,,10
+    0,100,0,,8
+    0,0,100,,13
+    50,50,0,,9
+    50,0,50,,12
+    0,50,50,,11
+    60,20,20,,10
+    20,60,20,,10
+    20,20,60,,11
+    40,30,30,,10
+
+    """
+  with_tiles("spar,silica,whiting,gloss,shrinkage\n{blends.repeat(3)}", () => {
+    expect run_command("fit tiles").stdout == """
+      shrinkage: 30 tiles, 10 distinct blends, 3 terms
+
+        term     coefficient  95% margin  tested
+        spar             9.9         0.3  0 to 100%
+        silica           8.2         0.3  0 to 100%
+        whiting         13.1         0.3  0 to 100%
+
+        The tiles support no blending term.
+        A tile typically misses the model by 0.3, and R squared is 0.943.
+        Misfit 0.7 against scatter 0.3 among repeats: F(7, 20) = 5.43, p = 0.001.
+        The misfit is less than the readings' last digit.
+
+      gloss can't be fitted: no tile has a reading
+
+      """
+    ran = run_command(each("predict tiles 50,25,25", "map tiles"))
+    expect ran.exit_code == 0 and not ran.stdout.contains("Caution")
+  })
+}
