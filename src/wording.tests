@@ -1,7 +1,9 @@
 // What a user may take from a model that has no caution.
+import math
 import random
 import ./blend { Share }
-import ./examples { IngredientCount, blend_from, fired, plain_squares }
+import ./examples { IngredientCount, blend_from, fired, plain_squares, random_blend }
+import ./fit_report
 import ./study { Tile }
 import ./term { all_terms }
 
@@ -70,4 +72,35 @@ test "without a caution, no blending of pairs can hide from the tiles" {
   }
 
   expect trusted > 50
+}
+
+// Returns whether fit's report says that the fit is poor, and whether a caution does.
+fn is_called_poor(study: Study) -> (Bool, Bool) {
+  (fit_report.report(study).contains("POOR FIT"), cautions(gloss_fit(study)).contains("misses its"))
+}
+
+test "a plane that's only been rounded is never a poor fit, and one with a bump is" {
+  places = each(0, 1, 3)
+  var rng = random.new(11)
+  for _ in 0..200 {
+    plane = List.filled_by(3, _ => 8 + 5 * rng.float())
+    blends = centroids(3) + List.filled_by(6, _ => random_blend(edit rng, 3))
+    repeats = 2 + rng.below(5)
+    var study = fired(edit rng, blends.flat_map(blend => List.filled(repeats, blend)), _ => 0)
+    for edit tile in study.tiles {
+      tile.gloss = math.dot(plane, tile.blend.fractions()).round_to(places)
+    }
+
+    expect is_called_poor(study) == (false, false)
+
+    // This is almost pure a, so no term can follow it.
+    bump = Tile {
+      blend: blend_from([999_999, 1, 0]),
+      gloss: (plane[0] + 6 * 0.1.powi(places)).round_to(places),
+      shrinkage: none,
+    }
+
+    study.tiles += List.filled(repeats, bump)
+    expect is_called_poor(study) == (true, true)
+  }
 }
