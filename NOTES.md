@@ -38,9 +38,13 @@
 - The blending terms are pairs and trios of ingredients. A trio can be in without its pairs. A term
   needs a tile to spare, and if the tiles can't tell terms apart, `fit` names the rivals.
 - Noise and scatter are never taken to be less than the rounding of the readings' last digit.
-- The misfit is called poor at p < 0.05, and `predict` and `map` then carry a caution. So they do if
-  some pair couldn't be tested, if the blends can't tell all the pairs apart at once, or if a term
-  in the model has a rival. Telling the pairs apart takes three percentages of each ingredient.
+- The last digit is the finest decimal that any of a response's readings needs, from 1 to 0.000001.
+  Trailing zeros don't count.
+- The misfit is called poor at p < 0.05, unless the model misses every blend's mean reading by less
+  than one unit of the last digit.
+- `predict` and `map` carry a caution if the fit is poor, if some pair couldn't be tested, if the
+  blends can't tell all the pairs apart at once, or if a term in the model has a rival. Telling the
+  pairs apart takes three percentages of each ingredient that varies.
 - An untested trio carries no caution, since few studies can test every trio. Only `fit` names it.
 - Predictions aren't clamped, so one far from the tiles can be negative.
 - Limits only bind proposals. A tile or a predicted blend may be outside them.

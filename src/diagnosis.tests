@@ -52,18 +52,35 @@ test "R squared counts the misfit as well as the scatter" {
     and fraction.is_near(1 - (4 / 1.25 + 6) / (3095 - 137.0 * 137 / 7), 1e-9)
 }
 
-fn is_poor(model: Model) -> Bool {
+fn verdict_on(rows: Str) -> Verdict {
+  model = gloss_model(rows)
   :tested(found) = compare_with_scatter(model) else panic("there are repeats and a spare blend")
-  found.is_significant()
+  verdict(model, found)
 }
 
 // Tables give 10.13 for F(1, 3) at 5%, and a tile that's d above the plane gives d * d / 2.5.
 test "a misfit is poor from p = 0.05" {
-  expect not is_poor(gloss_model(corners + "50,50,0,20.0,"))
-  expect is_poor(gloss_model(corners + "50,50,0,20.1,"))
+  expect verdict_on(corners + "50,50,0,20.0,") == :within_scatter
+  expect verdict_on(corners + "50,50,0,20.1,") == :poor
 }
 
 test "repeats that read alike don't turn a rounding into a misfit" {
   tiles = "100,0,0,10,\n0,100,0,21,\n0,0,100,40,\n50,50,0,15,\n"
-  expect not is_poor(gloss_model(tiles + tiles))
+  expect verdict_on(tiles + tiles) == :within_scatter
+}
+
+// The best line misses the ends by half a unit, and the other two blends by exactly one.
+test "a miss of one unit of the last digit is poor, and a little less isn't" {
+  (base, places) = (each(0..20), each(0, 1, 4))
+  readings = [0, 2, 1, 3].map(units => F64.from_decimal(base + units, -places))
+  ends = "100,0,0,{readings[0]},\n0,100,0,{readings[3]},\n"
+  between = "75,25,0,{readings[1]},\n25,75,0,{readings[2]},\n"
+  expect verdict_on((ends + between).repeat(20)) == :poor
+  expect verdict_on((ends + between).repeat(20) + between) == :within_last_digit
+}
+
+test "it's a blend's mean that has to be within the last digit, and not each reading" {
+  tiles =
+    "100,0,0,10,\n0,100,0,10,\n75,25,0,10,\n75,25,0,10,\n75,25,0,12,\n25,75,0,9,\n25,75,0,10,\n"
+  expect verdict_on(tiles.repeat(20)) == :within_last_digit
 }

@@ -2,7 +2,7 @@
 import unicode
 import ./blend { percent_text }
 import ./diagnosis {
-  compare_with_scatter, explained_fraction, pair_coverage, rivals, untested_terms,
+  compare_with_scatter, explained_fraction, pair_coverage, rivals, untested_terms, verdict,
 }
 import ./model { Model }
 import ./study { Response, Study }
@@ -85,11 +85,12 @@ fn misfit_remark(model: Model) -> Text {
   scatter = amount(model, found.scatter.variance().sqrt())
   ratio = "F({found.misfit.freedom}, {found.scatter.freedom}) = {fixed(found.ratio(), 2)}"
   chance = if found.chance() < 0.001 { "p < 0.001" } else { "p = {fixed(found.chance(), 3)}" }
-  verdict = if found.is_significant() {
-    "POOR FIT: the misfit is more than scatter explains, so treat predictions with caution."
-  } else {
-    "The misfit is no more than scatter could explain."
+  judgment = match verdict(model, found) {
+    :within_scatter => "The misfit is no more than scatter could explain."
+    :within_last_digit => "The misfit is less than the readings' last digit."
+    :poor =>
+      "POOR FIT: the misfit is more than scatter explains, so treat predictions with caution."
   }
 
-  "Misfit {misfit} against scatter {scatter} among repeats: {ratio}, {chance}.\n{verdict}\n"
+  "Misfit {misfit} against scatter {scatter} among repeats: {ratio}, {chance}.\n{judgment}\n"
 }

@@ -113,3 +113,10 @@ test "an ingredient can be fixed for one response alone, and the least change of
 
   expect text.contains("shrinkage was tested with a at 20 to 60%, b at 20 to 60%, c at 20%\n")
 }
+
+test "a misfit under the last digit drops its own caution, and no other" {
+  tiles =
+    "100,0,0,10,\n0,100,0,10,\n0,0,100,10,\n75,25,0,11,\n75,25,0,10,\n25,75,0,9,\n25,75,0,10,\n"
+  text = report(study_of(tiles.repeat(20)), ["50,50,0"])
+  expect not text.contains("misses its tiles") and text.contains("assumes no blending")
+}

@@ -1,6 +1,6 @@
 // Pieces that several reports share.
 import ./blend { Blend }
-import ./diagnosis { compare_with_scatter, pair_coverage, rivals }
+import ./diagnosis { compare_with_scatter, pair_coverage, rivals, verdict }
 import ./model { Model, Unfit }
 import ./sample { Sample }
 import ./study { Mistake, Response, Study }
@@ -79,7 +79,7 @@ pub fn fit_each(study: Study, responses: [Response]) -> Fits {
 // The reasons to doubt a model's predictions even inside the tested ranges, a line for each.
 pub fn cautions(fit: Fit) -> Text {
   var text = ""
-  if compare_with_scatter(fit.model) is :tested(found) and found.is_significant() {
+  if compare_with_scatter(fit.model) is :tested(found) and verdict(fit.model, found) is :poor {
     text += "Caution: the {fit.response} model misses its tiles by more than their scatter.\n"
   }
 
