@@ -1,7 +1,6 @@
 // How far a fitted model can be trusted.
 import ./distribution { Freedom, f_tail }
 import ./model { Model, Variation }
-import ./sample { mean }
 
 pub data MisfitTest { misfit: Variation, scatter: Variation }
 
@@ -31,13 +30,8 @@ pub fn verdict(model: Model, found: MisfitTest) -> Verdict {
   if not found.is_significant() { return :within_scatter }
 
   // Rounding first keeps a miss of exactly one unit from falling to either side by chance.
-  unit = 0.1.powi(model.sample.places())
-  for blend, readings in model.sample.groups {
-    miss = (model.predict(blend).value - mean(readings)).abs()
-    if (miss / unit).round_to(6) >= 1 { return :poor }
-  }
-
-  :within_last_digit
+  units = (model.largest_miss() * 10.0.powi(model.sample.places())).round_to(6)
+  if units < 1 { :within_last_digit } else { :poor }
 }
 
 // R squared, about the mean as a mixture model needs. It's none if the readings are all alike.

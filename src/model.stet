@@ -4,7 +4,7 @@ import ./blend { Blend, Range, Share }
 import ./distribution { Freedom, critical_t }
 import ./evidence { Evidence }
 import ./least_squares { Triangle }
-import ./sample { Sample }
+import ./sample { Sample, mean }
 import ./selection { choose_terms, is_missed, is_supported }
 import ./term { Term, is_scheffe }
 
@@ -119,6 +119,22 @@ pub fn Model.coefficient_margin(self, at: Size) -> F64? {
   @margin_scale.map(scale => scale * @design.coefficient_variance(at).sqrt())
 }
 
+// The value of each chosen term in this blend.
+fn Model.row(self, blend: Blend) -> List<F64> {
+  fractions = blend.fractions()
+  @choice.map(at => @evidence.terms[at].product(fractions))
+}
+
+// Returns the most by which the model misses any blend's mean reading.
+pub fn Model.largest_miss(self) -> F64 {
+  var largest = 0.0
+  for blend, readings in @sample.groups {
+    largest = max(largest, (math.dot(@row(blend), @coefficients) - mean(readings)).abs())
+  }
+
+  largest
+}
+
 pub data Prediction {
   value: F64,
   margin: F64?,      // half the width of the 95% interval for one new tile
@@ -140,8 +156,7 @@ pub fn Model.predict(self, blend: Blend) -> Prediction {
   claim result.is_outside == any at, range in @tested { not range.has(blend.shares[at]) }
   claim result.is_outside == @sample.is_untested(blend)
 
-  fractions = blend.fractions()
-  row = @choice.map(at => @evidence.terms[at].product(fractions))
+  row = @row(blend)
   Prediction {
     value: math.dot(row, @coefficients),
     margin: @margin_scale.map(scale => scale * (1 + @design.variance_at(copy row)).sqrt()),
