@@ -54,6 +54,8 @@ pub fn report(study: Study, responses: [Response], held: [(Text, Text)], is_whol
   // The maps share the first one's section, so that they can be compared cell by cell.
   var first: Section? = none, maps = List<Text>(), problems = List<Text>()
   for fit in fits.fitted {
+    invariant if first is some(drawn) { drawn.keeps(holds) }
+
     section = first else Section(fit.model, holds, is_whole)
     unheld = unheld_fixed(names, section, fit.model)
     if unheld.is_empty() {

@@ -124,6 +124,17 @@ pub fn Recipe.blend(self) -> Blend {
   }
 }
 
+fn is_free(range: Range, weight: BatchWeight) -> Bool {
+  least_grams(range, weight) < most_grams(range, weight)
+}
+
+// An ingredient that's allowed just one weight is rounded before those that are free. After the
+// last free one it needn't be, since the total before it is the same in every recipe.
+fn Recipe.is_rounded_first(self, ingredient: Size) -> Bool {
+  not is_free(@limits[ingredient], @weight)
+    and @limits[ingredient..].any(range => is_free(range, @weight))
+}
+
 // Returns the percentages to write in the file, where an ingredient that the limits allow just one
 // weight always has the same share. In `blend`, which plans are worked out on, that share can move
 // with the carry from the ingredients before it.
@@ -133,24 +144,40 @@ pub fn Recipe.written_blend(self) -> Blend {
   claim every at, share in result.shares { is_near(share, @grams[at], @weight) }
   claim every at, share in result.shares { @limits[at].has(share) }
 
-  // Such ingredients are rounded first. Those after the last free one needn't be, since the total
-  // before them is the same in every recipe.
-  count = @grams.size
-  is_free = @limits.map(range => least_grams(range, @weight) < most_grams(range, @weight))
-  goes_first = List.filled_by(count, at => not is_free[at] and is_free[at..].has(true))
-  first_grams: List<Grams> =
-    List.filled_by(count, at => if goes_first[at] { @grams[at] } else { 0 })
-  other_grams: List<Grams> =
-    List.filled_by(count, at => if goes_first[at] { 0 } else { @grams[at] })
+  var first_grams = List<Grams>(), other_grams = List<Grams>()
+  for at, grams in @grams {
+    invariant first_grams.size == other_grams.size == at
+    invariant first_grams.sum() + other_grams.sum() == @grams[..at].sum()
+    invariant every done in 0..at {
+      (first_grams[done] == @grams[done] and other_grams[done] == 0)
+        or (first_grams[done] == 0 and other_grams[done] == @grams[done])
+    }
+
+    part = if @is_rounded_first(at) { grams } else { 0 }
+    first_grams.push(part)
+    other_grams.push(grams - part)
+  }
+
   var carry = 0
   first = rounded(first_grams, @weight, edit carry)
   others = rounded(other_grams, @weight, edit carry)
 
   // Files may hold rows in `blend`'s rounding, so it's kept where it can be, for exact repeats.
   plain = @blend()
-  if every at in 0..count { not goes_first[at] or plain.shares[at] == first[at] } { return plain }
+  if every at, share in first { not @is_rounded_first(at) or plain.shares[at] == share } {
+    return plain
+  }
 
-  shares: List<Share> = List.filled_by(count, at => first[at] + others[at])
+  var shares = List<Share>()
+  for at, share in first {
+    invariant shares.size == at and shares.sum() == first[..at].sum() + others[..at].sum()
+    invariant every done, each in shares { is_near(each, @grams[done], @weight) }
+
+    prove share == 0 or others[at] == 0
+    shares.push(share + others[at])
+  }
+
+  prove (whole - shares.sum()) * @weight == carry
   Blend(shares) catch _ {
     panic("the grams total the weight, so nothing is carried at the end")
   }

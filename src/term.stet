@@ -50,7 +50,7 @@ spec fn Term.extends(self, shorter: Term) -> Bool {
 
 // Returns each of these terms times each ingredient that comes after its own.
 fn extended(terms: [Term], ingredients: [Size]) -> List<Term> {
-  proved require are_distinct(terms, ingredients)
+  proved require is_rising(ingredients) and are_distinct(terms, ingredients)
   claim are_distinct(result, ingredients)
   claim every each in result {
     any term in terms { each.extends(term) }
