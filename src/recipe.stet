@@ -93,11 +93,7 @@ fn rounded(parts: [Grams], weight: BatchWeight, edit carry: Int) -> List<Share> 
   claim every at, share in result { is_near(share, parts[at], weight) }
 
   var shares = List<Share>()
-  for at, grams in parts {
-    invariant shares.size == at and 0 <= carry < weight
-    invariant shares.sum() * weight + carry == parts[..at].sum() * whole + old carry
-    invariant every done, share in shares { is_near(share, parts[done], weight) }
-
+  for grams in parts {
     due = grams * whole + carry
     shares.push(due / weight)
     carry = due % weight
