@@ -246,7 +246,7 @@ test "next prints grams and rows that keep the file's limits, if any can" (
   })
 }
 
-test "a plan from scratch can be fitted once it's fired, or else next names what never varies" (
+test "a plan from scratch can be fitted once it's fired, and next names what never varies" (
   seed: u64,
   count: IngredientCount,
 ) with scenarios {
@@ -268,7 +268,7 @@ test "a plan from scratch can be fitted once it's fired, or else next names what
       expect planned.stderr.contains(" {recipes[0][at]} g of {name} ") == is_fixed
     }
 
-    if not planned.stderr.is_empty() { return }
+    if planned.stderr.lines().size == count { return }  // There's just one recipe.
     gloss = sheet.columns.find("gloss") else panic("it has a column")
     var text = "{sheet.columns.join(",")}\n"
     for row in printed("{command} --csv") {
@@ -279,5 +279,6 @@ test "a plan from scratch can be fitted once it's fired, or else next names what
 
     write_file("tiles", text)
     expect not is_unfitted("gloss")
+    expect run_command("fit tiles").stdout.count(" is fixed at ") == planned.stderr.lines().size
   })
 }

@@ -25,3 +25,19 @@ test "$(grep -c 'A: more' out)" = 2
 
 "$PROGRAM" next tiles.csv --batch 1000000000 -n 20 > out
 test "$(awk 'NR > 3 && $2 + $3 + $4 + $5 + $6 == 1000000000' out | wc -l)" -eq 20
+
+# Here d and e are fixed, and every tile has one name, so only its readings tell it from the rest.
+awk 'BEGIN {
+  print "tile,a,b,c,d,e,gloss,shrinkage"
+  for (i = 0; i < 100000; i++) {
+    a = 20 * (i % 2); b = 20 * (i % 3)
+    printf "T,%d,%d,%d,20,0,%.5f,\n", a, b, 80 - a - b, a + i / 100000
+  }
+}' > tiles.csv
+
+"$PROGRAM" map tiles.csv > out
+grep -q '^gloss, d held at 20%, e held at 0%' out
+
+echo 't,0,0,80,20,0,0,' >> tiles.csv
+if "$PROGRAM" fit tiles.csv 2> err; then exit 1; fi
+grep -q 'line 100002: tile t .* on line 2,' err
