@@ -4,6 +4,8 @@
 - **Should an ingredient that's fixed only for shrinkage move gloss's map?** We say no, since gloss
   has to keep its numbers, and the two share a triangle. So shrinkage may need `--only` or `--hold`
   to be drawn. The other way is to hold it at shrinkage's amount in both maps.
+- **Should the refusal of blends that are too alike be reworded?** It says "an ingredient never
+  varies, or varies only in step with others", though only the second half can be the reason.
 
 ## Rules that must always hold
 1. Every blend that's fitted, predicted or mapped totals exactly 100%.
@@ -50,7 +52,7 @@
 - Limits only bind proposals. A tile or a predicted blend may be outside them.
 - Maps that are drawn together share one triangle, which is chosen from the tiles of the first
   response that's drawn, and holds its fixed ingredients unless told otherwise. A response isn't
-  drawn if the triangle has any other amount of one of its own. With no map left, the exit code is 1.
+  drawn if the triangle has any other amount of one of its own.
 - A map shows a tile, at the nearest cell, only if it has exactly the held percentages.
 - The tiles that teach the most are those whose predictions are least certain, along with the
   repeats and spare blends that the misfit test needs. `next` doesn't look for the glossiest glaze.

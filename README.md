@@ -19,6 +19,14 @@ A study is one CSV file, such as examples/celadon.csv, whose readings are made u
 - A tile's ingredients are percentages, with up to 4 decimals, that total exactly 100.
 - The optional rows `min` and `max` are the limits that proposed recipes keep.
 
+Two slips that are still valid CSV are refused:
+- **A row pasted twice,** which has a reading, and the same tile name, blend and readings as an
+  earlier one. A true repeat needs its own name. A pasted row isn't caught if it has no name, or if
+  its name or a reading was changed.
+- **Two ditto marks (`"`),** which quote all that's between them. Any cell is refused if it has a
+  line break and at least as many commas as separate a row's cells, even a real note. Other notes
+  of several lines are read, so a swallowed row that was short of commas can be missed.
+
 ## Fit
     $ tmp/main fit examples/celadon.csv
     gloss: 20 tiles, 16 distinct blends, 5 terms
@@ -40,6 +48,15 @@ Multiply each coefficient by its ingredients' fractions and add them up to get a
 ingredient's own coefficient is what it would give alone, which can be absurd if it was only tested
 in a narrow range. There, one blending term can also stand in for a similar one.
 
+An ingredient is *fixed* for a response if every tile with that reading has exactly the same
+percentage of it, even 0. It gets no term, and `fit` says so. The others' coefficients still
+multiply their fractions of the whole blend.
+
+A fit is poor at p < 0.05, unless the model misses every blend's mean reading by less than one unit
+of the readings' last digit. So a real misfit that small isn't called poor either, and rounding can
+still earn a tiny blending term. The finest reading sets the digit, and trailing zeros don't count:
+a column of 10.0 and 8.0 is taken as whole numbers.
+
 ## Predict
 Give each blend's percentages in the order of the columns.
 
@@ -56,6 +73,10 @@ Give each blend's percentages in the order of the columns.
 The margins take the chosen terms as right, so they're too narrow if the tiles missed a term. In
 simulated studies of 6 to 26 tiles, they held 88 to 95% of new tiles. `predict` and `map` add a
 caution if the model fits poorly, or if the tiles can't tell which blending terms it should have.
+An untested trio gets no caution, and only `fit` names it. So 34,33,33 can get a tight margin though
+no tile had three ingredients.
+
+At any other amount of a fixed ingredient, the cell is `unknown *`.
 
 ## Map
     $ tmp/main map examples/celadon.csv --only gloss --hold kaolin=10
@@ -95,6 +116,11 @@ caution if the model fits poorly, or if the tiles can't tell which blending term
 Three ingredients vary. Unless you `--hold` others, those that varied least are held near their
 averages. The triangle starts from the least that was tested of each, or from 0 with `--whole`.
 
+A fixed ingredient is held at its amount. A response isn't drawn if the triangle would have any
+other amount, and a line names the ingredient. If no map is left, the exit code is 1. Both maps
+share the first one's triangle, so if an ingredient is fixed only for shrinkage, `--hold` it or use
+`--only shrinkage`.
+
 ## Next tiles
     $ tmp/main next examples/celadon.csv --batch 250 -n 3
     Grams for a batch of 250 g. For fewer tiles, take them from the top.
@@ -107,8 +133,13 @@ averages. The triangle starts from the least that was tested of each, or from 0 
 A file with no tiles yet gets a plan from scratch. With `--csv` the proposals are printed as rows of
 percentages, to append to the file and fill in after the firing.
 
-A study can only be fitted if every ingredient varies. So `next` prints a caution on standard error
-if the limits allow just one weight of some ingredient, as up to 0.5% does in a batch of 100 g.
+`next` plans for both readings, unless the study has none of one. So if shrinkage was read on just
+one tile, it plans almost from scratch.
+
+It prints a caution on standard error if the limits allow just one weight of some ingredient, as up
+to 0.5% does in a batch of 100 g. `--csv` writes that weight as the same percentage in every plan
+with those limits and that batch, so that `fit` finds it fixed. If your file already has it another
+way, such as 0.3334 beside 0.3333, make them agree, or `fit` takes the ingredient to vary.
 
 It exits with 1 for a mistake in the tiles or the request, 2 for a wrong option or a file that can't
 be read, and 3 if output was lost. It never writes a file.
@@ -121,14 +152,18 @@ the options have been read, and end at the cells of a table or a map.
 - **Blends.** Every blend that's fitted, predicted, mapped or proposed totals exactly 100%.
 - **Readings.** Each distinct blend is counted once, with all of its tiles' readings and no others.
   Each model is made from its own response's readings.
-- **Terms.** A model has each ingredient's own term, no term twice, and no more terms than there are
-  distinct blends with a reading.
+- **Terms.** A model has its own term for each ingredient that varies, no term with a fixed one, no
+  term twice, and no more terms than there are distinct blends with a reading.
 - **Blending terms.** Each one that's in a model saves at least a set price in misfit, and no
   testable one that's left out would save more if it alone were added, apart from ties. Working out
   the misfit, the price and what's testable is only tested, and so is that the price amounts to the
   F test.
-- **Refusals to fit.** A response goes unfitted only if it has no readings, has fewer distinct
-  blends than ingredients, or its blends are judged too alike. That judgment is only tested.
+- **Refusals to fit.** A response goes unfitted only if it has no readings, has just one distinct
+  blend or fewer than the ingredients that vary, or its blends are judged too alike. That judgment
+  is only tested.
+- **Fixed ingredients.** No number is predicted, for a table or a map, at another amount of a fixed
+  ingredient. A cell of `predict`'s table is `unknown *` exactly then. That every other map is
+  drawn is only tested.
 - **Marks.** A cell of `predict`'s table ends in `*` exactly when its row's blend has more or less
   of some ingredient than every tile with a reading of that response. So does a cell of a map,
   unless it's drawn as a tile. Finding the cells that have tiles is only tested.
@@ -148,11 +183,16 @@ the options have been read, and end at the cells of a table or a map.
 - Reading the file and the options, and laying out tables and maps. Generated files, with their
   columns and rows in any order, go through `fit`, `predict` and `next`, and the rules are checked
   on what's printed. Maps are compared cell by cell with known planes.
+- Refusing pasted rows and stray quote marks, on drawn files.
+- That an ingredient that's 0 in every tile adds only its own remark to `fit`'s report.
+- That a weight which the batch can't vary is one percentage, on drawn limits and batches.
+- The verdict on the misfit, on drawn planes that are rounded, with and without a bump.
 - Writing a percentage. All 1,000,001 of them read back as they were.
 - The arithmetic of fits, margins and F tests, against a textbook's example, tables, and a second
   method of least squares. Whether blends are too alike is compared with exact arithmetic.
 - The cautions. On drawn designs, a model that has none gives the same predictions with its columns
-  reversed, and its tiles tell all the pairs apart. A plan from scratch that has none can be fitted.
+  reversed, and its tiles tell all the pairs apart. A plan from scratch can be fitted, unless the
+  limits allow just one recipe.
 - The rest of what's printed: `fit`'s report, the predicted numbers, and a map's bands, corners and
   choice of what else to hold.
 - That proposals teach the most. The search is local, and is compared with trying every recipe on
