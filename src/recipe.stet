@@ -180,6 +180,7 @@ pub fn Recipe.written_blend(self) -> Blend {
 }
 
 // Returns the recipe for just this blend in the same batch, if whole grams and the limits allow it.
+// The blend may be in either rounding.
 pub fn Recipe.matching(self, blend: Blend) -> Recipe? {
   require blend.shares.size == @limits.size
   claim if result is some(found) {
