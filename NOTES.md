@@ -1,22 +1,24 @@
 # Notes
 
 ## Open questions about the spec
-- **Should an ingredient that's fixed only for shrinkage move gloss's map?** We say no, since gloss
-  has to keep its numbers, and the two share a triangle. So shrinkage may need `--only` or `--hold`
-  to be drawn. The other way is to hold it at shrinkage's amount in both maps.
-- **Should the refusal of blends that are too alike be reworded?** It says "an ingredient never
-  varies, or varies only in step with others", though only the second half can be the reason.
+- **May a weight pass a limit because it counts as a fixed or held percentage?** We say no, by rule
+  3. So with cobalt fixed at 0.3333% and a `max` of 0.3333, `find` refuses 1 g in 300 g, as `next`
+  does, and names cobalt. The other way is to judge the limit by the percentage that it counts as.
 
 ## Rules that must always hold
 1. Every blend that's fitted, predicted or mapped totals exactly 100%.
 2. Every proposed recipe totals exactly the batch weight, in whole grams.
-3. No proposed recipe breaks an ingredient's limits, and a batch is refused only if no recipe could
-   keep them.
+3. No proposed recipe breaks an ingredient's limits, and `next` refuses a batch only if no recipe
+   could keep them.
 4. A model never has more terms than there are distinct blends, however often a tile is repeated.
 5. A blending term is in a model only if the tiles support it.
 6. A prediction is marked exactly when some ingredient is outside the range that was tested.
 7. No number is predicted or drawn for another amount of a fixed ingredient.
 8. Adding an ingredient that's 0 in every tile changes no term, coefficient, margin or verdict.
+9. Every recipe that `find` lists keeps rules 2 and 3 and the holds, and is inside the tested ranges
+   of each response with a target.
+10. `predict`, given a `--csv` row from `find`, prints the same cells, and they meet every target.
+11. With up to 1,000,000 candidates, `find` never says that none is on target when one is.
 
 ## Other rules
 - Headings, `min`, `max` and the names in `--hold` ignore case. Rows with only commas are skipped.
@@ -66,3 +68,16 @@
   depends only on the limits, the order of the columns and the batch. The others take up the
   rounding, and a later plan counts such a row as the recipe that it was written for.
 - The same file and options always give the same proposals.
+- A target is refused if it can be read in two ways, as `0...5` can.
+- For `find`, a weight that's less than 0.0001 from a held or fixed percentage counts as it. That
+  includes one that's fixed for a response with no target, if the holds and the other ranges let it.
+- Holds and fixed percentages have to agree exactly with each other, and to allow a total of exactly
+  100%. So `find` refuses three holds of 33.3333.
+- `find` predicts a recipe from its `--csv` row. That's the row `next` would write, except that the
+  other ingredients take up the difference to a fixed or held percentage.
+- A chance comes from the prediction and margin before they're rounded for printing. Chances tie if
+  they're equal as fractions rounded to six decimals, and a tie goes to more of the first
+  ingredient, then the second, and so on.
+- With over 1,000,000 candidates, `find` always says that not every recipe was tried, even beside a
+  refusal, whose least and greatest predictions are then those it found. It tries a fixed or held
+  ingredient only at the nearest weight that it can have.
