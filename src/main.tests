@@ -36,6 +36,15 @@ test "fit fails if neither response can be fitted" with scenarios {
   })
 }
 
+test "blends that are too alike are refused" with scenarios {
+  with_tiles("a,b,c,gloss,shrinkage\n100,0,0,1,\n50,25,25,2,\n0,50,50,3,\n", () => {
+    expect run_command("fit tiles") == refusal(
+      "gloss can't be fitted: an ingredient varies only in step with others; "
+        + "shrinkage can't be fitted: no tile has a reading"
+    )
+  })
+}
+
 test "predict marks only the blend that's outside the ranges" with scenarios {
   with_celadon(() => {
     lines = run_command("predict tiles 48,30,14,8 60,20,15,5").stdout.lines().map(line => "{line}")

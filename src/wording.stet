@@ -21,7 +21,7 @@ pub fn indented(text: Str) -> Text { text.lines().map(line => "  {line}\n").join
 table explain(reason: Unfit) -> Str {
   :no_readings    => "no tile has a reading"
   :too_few_blends => "there are fewer distinct blends than ingredients"
-  :too_alike      => "an ingredient never varies, or varies only in step with others"
+  :too_alike      => "an ingredient varies only in step with others"
 }
 
 pub data Fit { response: Response, model: Model }
