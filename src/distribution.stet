@@ -49,6 +49,12 @@ pub fn f_tail(f: F64, numerator: Freedom, denominator: Freedom) -> F64 {
   incomplete_beta(bottom / (bottom + top * f), bottom / 2, top / 2)
 }
 
+// Returns the chance that Student's t is below this.
+pub fn t_below(t: F64, freedom: Freedom) -> F64 {
+  within = incomplete_beta(t * t / (F64(freedom) + t * t), 0.5, F64(freedom) / 2)
+  if t < 0 { (1 - within) / 2 } else { (1 + within) / 2 }
+}
+
 // Returns the size that Student's t exceeds, in either direction, with this chance.
 pub fn critical_t(chance: F64, freedom: Freedom) -> F64 {
   require 1e-6 <= chance < 1

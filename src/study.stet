@@ -118,12 +118,12 @@ pub fn read_percentage(name: Str, cell: Str) -> Share {
   }
 }
 
+// Reads a number that's written as a reading is.
+pub fn read_number(text: Str) -> Reading? { Reading.of(try text.trim().to_float()) }
+
 fn read_reading(response: Response, cell: Str) -> Reading? {
   if cell.is_blank() { return none }
-  if cell.trim().to_float() is some(number) and Reading.of(number) is some(reading) {
-    return reading
-  }
-
+  if read_number(cell) is some(reading) { return reading }
   fail Mistake { message: "{response} has to be a number within a million of 0, not \"{cell}\"" }
 }
 

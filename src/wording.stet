@@ -11,10 +11,10 @@ pub type Figure = Text where not it.is_empty() and not it.ends_with("*")
 // Rounds first, so that a tiny negative number isn't written as -0.0.
 pub fn fixed(number: F64, places: Int) -> Figure { number.round_to(places).to_fixed(places) }
 
-// Writes an amount of the response with one decimal more than its readings have, up to 4.
-pub fn amount(model: Model, number: F64) -> Figure {
-  fixed(number, min(model.sample.places() + 1, 4))
-}
+// An amount of the response is written with one decimal more than its readings have, up to 4.
+pub fn amount_places(model: Model) -> Int { min(model.sample.places() + 1, 4) }
+
+pub fn amount(model: Model, number: F64) -> Figure { fixed(number, amount_places(model)) }
 
 pub fn indented(text: Str) -> Text { text.lines().map(line => "  {line}\n").join("") }
 
