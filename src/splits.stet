@@ -1,0 +1,104 @@
+// The ways to split a total into whole parts, each between its own least and most. The parts may be
+// the grams of a batch, or the shares of a blend.
+
+pub type Part = Int where 0 <= it <= 1_000_000_000
+
+// There's always at least one way.
+pub type Splits {
+  pub readonly total: Part,
+  pub readonly least: List<Part>,
+  pub readonly most: List<Part>,
+}
+  claim @least.size == @most.size and every at, low in @least { low <= @most[at] }
+  claim @least.sum() <= @total <= @most.sum()
+
+pub spec fn is_split(parts: [Part], total: Int, least: [Part], most: [Part]) -> Bool {
+  parts.size == least.size == most.size
+    and parts.sum() == total
+    and every at, part in parts { least[at] <= part <= most[at] }
+}
+
+pub spec fn Splits.has(self, parts: [Part]) -> Bool { is_split(parts, @total, @least, @most) }
+
+pub type NoSplit = empty(at: Size) | too_much(least: Int) | too_little(most: Int)
+
+pub fn Splits.new(total: Part, least: [Part], most: [Part]) -> Splits {
+  require least.size == most.size
+  claim if succeeds {
+    result.total == total and result.least == least and result.most == most
+  }
+
+  claim if fails {
+    every parts: List<Part> { not is_split(parts, total, least, most) }
+  }
+
+  for at, low in least {
+    if low > most[at] { fail NoSplit.empty(at) }
+  }
+
+  least_total: Int = least.sum()
+  most_total: Int = most.sum()
+  if least_total > total { fail NoSplit.too_much(least_total) }
+  if most_total < total { fail NoSplit.too_little(most_total) }
+  Splits { total, least, most }
+}
+
+// These first parts can be followed by others that complete a split.
+spec fn Splits.can_start(self, start: [Part]) -> Bool {
+  start.size <= @least.size
+    and (every at, part in start { @least[at] <= part <= @most[at] })
+    and @least[start.size..].sum() <= @total - start.sum() <= @most[start.size..].sum()
+}
+
+// Returns the least and the most that can come next.
+fn Splits.next_range(self, start: [Part]) -> (Part, Part) {
+  proved require start.size < @least.size and @can_start(start)
+  claim result.0 <= result.1
+  claim every part: Part { @can_start(start + [part]) == (result.0 <= part <= result.1) }
+
+  at = start.size
+  left: Int = @total - start.sum()
+  (max(@least[at], left - @most[at + 1..].sum()), min(@most[at], left - @least[at + 1..].sum()))
+}
+
+// Returns the wanted parts if they're a split. Otherwise the earlier ones change as little as they
+// can, and the later ones take up the difference.
+pub fn Splits.nearest(self, wanted: [Int]) -> List<Part> {
+  require wanted.size == @least.size
+  claim @has(result)
+
+  var parts = List<Part>()
+  for at, part in wanted {
+    invariant parts.size == at and @can_start(parts)
+
+    (low, high) = @next_range(parts)
+    parts.push(part.clamp(low, high))
+  }
+
+  parts
+}
+
+// Returns every split, or none if there are more than `limit`.
+pub fn Splits.all(self, limit: Size) -> List<List<Part>>? {
+  claim if result is some(found) {
+    (every parts in found { @has(parts) }) and every parts: List<Part> {
+      if @has(parts) { found.has(parts) }
+    }
+  }
+
+  // Every start leads to a split, so there are never more starts than splits.
+  var starts: List<List<Part>> = [[]]
+  for _ in 0..@least.size { starts = try @extended(starts, limit) }
+  starts
+}
+
+fn Splits.extended(self, starts: [List<Part>], limit: Size) -> List<List<Part>>? {
+  var longer = List<List<Part>>()
+  for start in starts {
+    (low, high) = @next_range(start)
+    if longer.size + (high - low + 1) > limit { return none }
+    for part in low..=high { longer.push(start + [part]) }
+  }
+
+  longer
+}

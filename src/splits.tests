@@ -1,0 +1,44 @@
+type Few = Int where 0 <= it <= 6
+
+fn unbounded(total: Part, count: Size) -> Splits {
+  Splits(total, List.filled(count, 0), List.filled(count, total))
+}
+
+test "bounds that allow no split say why" {
+  expect Splits(10, [0, 4, 0], [9, 3, 9]) fails :empty(1)
+  expect Splits(10, [4, 4, 4], [9, 9, 9]) fails :too_much(12)
+  expect Splits(10, [0, 0, 0], [3, 3, 3]) fails :too_little(9)
+}
+
+test "all the splits are those that plain loops find" (total: Few, one: [Few; 3], other: [Few; 3]) {
+  least: List<Part> = List.filled_by(3, at => min(one[at], other[at]))
+  most: List<Part> = List.filled_by(3, at => max(one[at], other[at]))
+  var expected = List<List<Part>>()
+  for a in least[0]..=most[0] {
+    for b in least[1]..=most[1] {
+      for c in least[2]..=most[2] {
+        if a + b + c == total { expected.push([a, b, c]) }
+      }
+    }
+  }
+
+  if expected.is_empty() {
+    expect Splits(total, least, most) fails
+    return
+  }
+
+  splits = Splits(total, least, most)
+  expect splits.all(expected.size) == expected
+  expect splits.all(expected.size - 1) is none
+  for parts in expected { expect splits.nearest(parts.map(part => Int(part))) == parts }
+}
+
+test "too many splits are noticed at once" {
+  expect unbounded(1_000_000_000, 5).all(1_000_000) is none
+}
+
+test "the later parts take up a difference" {
+  expect unbounded(10, 3).nearest([4, 4, 4]) == [4, 4, 2]
+  expect unbounded(10, 3).nearest([-5, 20, 1]) == [0, 10, 0]
+  expect Splits(10, [0, 0, 3], [9, 4, 3]).nearest([0, 0, 0]) == [3, 4, 3]
+}
