@@ -26,6 +26,41 @@ pub const yarn = """
   50,0,50,16.6,
   """
 
+const celadon_file: [u8] = embed "../examples/celadon.csv"
+
+pub fn celadon() -> Text { celadon_file.utf8_lossy() }
+
+// Every tile has 1 g of cobalt in 300 g.
+pub const fixed_cobalt = """
+  tile,spar,silica,cobalt,whiting,gloss,shrinkage
+  min,30,20,0.2,10,,
+  max,70,35,0.5,30,,
+  T1,30,40,0.3333,29.6667,51,12.0
+  T2,49.6667,40,0.3333,10,70,7.9
+  T3,49.6667,20,0.3333,30,59,12.1
+  T4,60,20,0.3333,19.6667,71,9.8
+  T5,60,29.6667,0.3333,10,74,8.1
+  T6,42,28,0.3333,29.6667,55,11.8
+  T7,42.3333,37.3334,0.3333,20,62,10.1
+  T8,50,30,0.3333,19.6667,66,10.0
+  T9,50,30,0.3333,19.6667,64,9.8
+  T10,60,20,0.3333,19.6667,69,10.0
+
+  """
+
+// Only spar and silica vary.
+pub const line_blend = """
+  tile,talc,spar,bentonite,silica,gloss,shrinkage
+  L1,0,78,2,20,61,
+  L2,0,68,2,30,72,
+  L3,0,58,2,40,77,
+  L4,0,48,2,50,71,
+  L5,0,38,2,60,56,
+  L6,0,58,2,40,75,
+  L7,0,78,2,20,63,
+
+  """
+
 // Every tile has 20% kaolin.
 pub const fixed_kaolin = """
   tile,spar,silica,whiting,kaolin,gloss,shrinkage

@@ -2,7 +2,7 @@
 import random
 import server/scenarios { CommandResult, run_command, start_command, write_file }
 import ./blend { percent_text }
-import ./examples { IngredientCount, fixed_kaolin }
+import ./examples { IngredientCount, celadon, fixed_kaolin }
 
 // Runs a test's commands on a machine where the file "tiles" holds this text.
 fn with_tiles(text: Str, scene: fn()) {
@@ -13,9 +13,7 @@ fn refusal(message: Str) -> CommandResult {
   CommandResult { exit_code: 1, stderr: "glaze: {message}\n" }
 }
 
-const celadon_file: [u8] = embed "../examples/celadon.csv"
-
-fn with_celadon(scene: fn()) { with_tiles(celadon_file.utf8_lossy(), scene) }
+fn with_celadon(scene: fn()) { with_tiles(celadon(), scene) }
 
 // The example's gloss was made with one blending term, and its shrinkage with none.
 test "fit finds how the example was made" with scenarios {

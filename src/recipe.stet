@@ -25,9 +25,11 @@ pub spec fn Recipe.is_same_batch(self, other: Recipe) -> Bool {
   @weight == other.weight and @limits == other.limits
 }
 
-fn least_grams(range: Range, weight: BatchWeight) -> Grams { (range.low * weight).ceil_div(whole) }
+pub fn least_grams(range: Range, weight: BatchWeight) -> Grams {
+  (range.low * weight).ceil_div(whole)
+}
 
-fn most_grams(range: Range, weight: BatchWeight) -> Grams { range.high * weight / whole }
+pub fn most_grams(range: Range, weight: BatchWeight) -> Grams { range.high * weight / whole }
 
 pub type Impossible =
   | no_whole_grams(ingredient: Size)
@@ -67,6 +69,12 @@ pub fn Recipe.new(weight: BatchWeight, limits: [Range]) -> Recipe {
   Recipe { weight, limits, grams }
 }
 
+pub fn recipe_of(grams: [Grams], weight: BatchWeight, limits: [Range]) -> Recipe {
+  proved require is_allowed(grams, weight, limits)
+
+  Recipe { weight, limits, grams }
+}
+
 // Replaces up to this many grams of one ingredient with another, as far as the limits allow.
 pub fn Recipe.shift(edit self, from: Size, to: Size, wanted: Grams) {
   require from != to
@@ -80,7 +88,7 @@ pub fn Recipe.shift(edit self, from: Size, to: Size, wanted: Grams) {
 }
 
 // The share is within a part per million of these grams.
-spec fn is_near(share: Int, grams: Int, weight: Int) -> Bool {
+pub spec fn is_near(share: Int, grams: Int, weight: Int) -> Bool {
   (share - 1) * weight < grams * whole < (share + 1) * weight
 }
 

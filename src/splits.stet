@@ -1,7 +1,9 @@
 // The ways to split a total into whole parts, each between its own least and most. The parts may be
 // the grams of a batch, or the shares of a blend.
+import ./recipe { Grams }
 
-pub type Part = Int where 0 <= it <= 1_000_000_000
+// No share is too large to be a weight.
+pub type Part = Grams
 
 // There's always at least one way.
 pub type Splits {

@@ -1,0 +1,179 @@
+// The recipes that `find` may list, and the percentages that each is predicted from.
+import ./blend { Blend, Range, Share, percent_text, whole }
+import ./recipe { BatchWeight, Grams, is_allowed, is_near, least_grams, most_grams, recipe_of }
+import ./section { Holds }
+import ./splits { NoSplit, Part, Splits }
+import ./study { Mistake, Response, Study }
+import ./wording { Fit }
+
+// What's asked of one ingredient.
+data Allowance {
+  range: Range,    // within its limits, its hold and the tested ranges
+  pinned: Share?,  // a held or fixed percentage in that range
+  least: Grams,
+  most: Grams,
+}
+
+pub type Candidates {
+  pub readonly grams: Splits,
+  pub readonly shares: Splits,  // the blends that they may be written as
+  pub readonly limits: List<Range>,
+  pins: List<Share?>,
+}
+  claim @grams.total >= 1 and @shares.total == whole
+  claim @limits.size == @pins.size == @grams.least.size == @shares.least.size
+
+fn range_text(range: Range) -> Text {
+  if range.width() == 0 { "{percent_text(range.low)}%" } else { "{range}" }
+}
+
+// A range that an ingredient has to be in, with the words that lead up to it in a refusal.
+data Demand { reason: Text, range: Range }
+
+Demand is Shown {
+  fn text(self) -> Text { "{@reason} {range_text(@range)}" }
+}
+
+fn common_range(name: Str, demands: [Demand]) -> Range {
+  (some(floor), some(ceiling)) = (
+    demands.max_by(demand => demand.range.low),
+    demands.min_by(demand => demand.range.high),
+  ) else panic("there are always the limits")
+  if floor.range.low > ceiling.range.high {
+    fail Mistake { message: "{name} is {floor}, but {ceiling}" }
+  }
+
+  Range { low: floor.range.low, high: ceiling.range.high }
+}
+
+// Returns the least and the most grams that are less than 0.0001% from a share.
+fn grams_near(share: Share, weight: BatchWeight) -> (Int, Int) {
+  (((share - 1) * weight).floor_div(whole) + 1, ((share + 1) * weight).ceil_div(whole) - 1)
+}
+
+fn counts_as(share: Share, grams: Grams, weight: BatchWeight) -> Bool {
+  (share - 1) * weight < grams * whole < (share + 1) * weight
+}
+
+fn allowance_for(
+  study: Study,
+  at: Size,
+  weight: BatchWeight,
+  held: Share?,
+  fits: [Fit],
+  targeted: [Response],
+) -> Allowance {
+  (name, limits) = (study.ingredients[at].name, study.ingredients[at].limits)
+  var demands: List<Demand> = [Demand { reason: "limited to", range: limits }]
+  if held is some(share) {
+    demands.push(Demand { reason: "held at", range: Range { low: share, high: share } })
+  }
+
+  for fit in fits {
+    if not targeted.has(fit.response) { continue }
+    demands.push(Demand { reason: "tested for {fit.response} at", range: fit.model.tested[at] })
+  }
+
+  range = common_range(name, demands)
+  pinned = held
+    else fits.filter_map(fit => fit.model.fixed_share(at)).first_where(share => range.has(share))
+  var least: Int = least_grams(range, weight), most: Int = most_grams(range, weight)
+  if pinned == range.low { least = grams_near(range.low, weight).0 }
+  if pinned == range.high { most = grams_near(range.high, weight).1 }
+  if least > most {
+    fail Mistake { message: "no whole number of grams makes {name} {range_text(range)}" }
+  }
+
+  // The limits are kept exactly, even by a weight that counts as a percentage within them.
+  least = max(least, least_grams(limits, weight))
+  most = min(most, most_grams(limits, weight))
+  if least > most {
+    fail Mistake {
+      message: "the grams that make {name} {range_text(range)} are just outside its limits",
+    }
+  }
+
+  Allowance { range, pinned, least, most }
+}
+
+// Says why the ingredients can't reach a total together, though each could be weighed alone.
+fn wrong_total(reason: NoSplit, study: Study, holds: Holds, amount: fn(Int) -> Text) -> Mistake {
+  held = holds.map((at, share) => "{study.ingredients[at].name} held at {percent_text(share)}%, ")
+  start = if held.is_empty() { "" } else { "with {held.join("")}" }
+  total = match reason {
+    :too_much(least) => "at least {amount(least)}"
+    :too_little(most) => "at most {amount(most)}"
+    :empty(_) => panic("each ingredient has an allowance")
+  }
+
+  Mistake {
+    message: "{start}the ingredients come to {total} within their limits and tested ranges",
+  }
+}
+
+// Only the fits of the targeted responses confine a candidate to their tested ranges.
+pub fn Candidates.new(
+  study: Study,
+  weight: BatchWeight,
+  holds: Holds,
+  fits: [Fit],
+  targeted: [Response],
+) -> Candidates {
+  var allowances = List<Allowance>()
+  for at in 0..study.ingredients.size {
+    allowances.push(allowance_for(study, at, weight, holds.get(at), fits, targeted))
+  }
+
+  least: List<Part> = allowances.map(each => each.least)
+  most: List<Part> = allowances.map(each => each.most)
+  grams = Splits(weight, least, most) catch reason {
+    fail wrong_total(reason, study, holds, total => "{total} g")
+  }
+
+  lows: List<Part> = allowances.map(each => Part(each.range.low))
+  highs: List<Part> = allowances.map(each => Part(each.range.high))
+  shares = Splits(whole, lows, highs) catch reason {
+    fail wrong_total(reason, study, holds, total => "{percent_text(total)}%")
+  }
+
+  Candidates {
+    grams,
+    shares,
+    limits: study.ingredients.map(ingredient => ingredient.limits),
+    pins: allowances.map(each => each.pinned),
+  }
+}
+
+// Returns the least and the most share that these grams of an ingredient can be written as. A share
+// that isn't pinned may stray from them by `slack` more than rounding would.
+fn Candidates.shares_for(self, at: Size, grams: Grams, slack: Share) -> (Part, Part) {
+  weight = @grams.total
+  if @pins[at] is some(share) and counts_as(share, grams, weight) { return (share, share) }
+  (
+    max(grams * whole / weight - slack, @shares.least[at]),
+    min((grams * whole).ceil_div(weight) + slack, @shares.most[at]),
+  )
+}
+
+// Returns a candidate's percentages. They're what `next` would write, unless that misses a pinned
+// share, and then the other ingredients take up the difference.
+pub fn Candidates.blend_of(self, grams: [Grams]) -> Blend {
+  proved require @grams.has(grams)
+
+  written = recipe_of(grams, @grams.total, @limits).written_blend()
+  if every at, share in written.shares {
+    @shares_for(at, grams[at], 0).0 <= share <= @shares_for(at, grams[at], 0).1
+  } {
+    return written
+  }
+
+  // Several pinned shares can leave more over than rounding the others the other way makes up for.
+  splits = @writings(grams, 0) else @writings(grams, whole) else @shares
+  shares = splits.nearest(written.shares.map(share => Int(share)))
+  Blend(shares.map(share => Share(share))) catch _ { panic("the shares split 100%") }
+}
+
+fn Candidates.writings(self, grams: [Grams], slack: Share) -> Splits? {
+  ends = List.filled_by(grams.size, at => @shares_for(at, grams[at], slack))
+  Splits(whole, ends.map(end => end.0), ends.map(end => end.1)) catch _ { return none }
+}
