@@ -2,8 +2,11 @@
 import math
 import random
 import ./blend { Blend, Range, Share, whole }
-import ./study { Ingredient, Study, Tile }
+import ./candidates { Candidates }
+import ./study { Ingredient, Response, Study, Tile, read_study }
+import ./target { Goal, Target, goal_for }
 import ./term { Term }
+import ./wording { fit_each }
 
 // The yarn experiment in Cornell's "Experiments with Mixtures", with its elongation as our gloss.
 // The book fits 11.7a + 9.4b + 16.4c + 19.0ab + 11.4ac - 9.6bc, with a variance of 0.73.
@@ -119,4 +122,18 @@ pub fn plain_squares(study: Study, terms: [Term]) -> F64 {
   }
 
   math.dot(columns[terms.size], columns[terms.size])
+}
+
+// Returns the candidates and goals for these targets, of which one may be blank.
+pub fn quest_in(tiles: Str, gloss: Str, shrinkage: Str, weight: Int) -> (Candidates, List<Goal>) {
+  study = read_study(tiles)
+  fits = fit_each(study, Response.all).fitted
+  var goals = List<Goal>(), targeted = List<Response>()
+  for fit in fits {
+    target = Target.read(if fit.response is :gloss { gloss } else { shrinkage }) else continue
+    goals.push(goal_for(target, fit.model) else panic("it has margins"))
+    targeted.push(fit.response)
+  }
+
+  (Candidates(study, weight, Map(), fits, targeted), goals)
 }

@@ -1,0 +1,59 @@
+// Which of the recipes that were tried `find` lists, and in what order.
+import ./blend { Blend }
+import ./candidates { Candidates }
+import ./planner { TileCount }
+import ./recipe { BatchWeight, Grams }
+import ./target { Goal }
+
+// Returns the chance that one new tile meets every target, or none if the blend isn't on target.
+pub fn chance_of(goals: [Goal], blend: Blend) -> F64? {
+  var chance = 1.0
+  for goal in goals {
+    prediction = goal.model.predict(blend)
+    if not goal.is_met(prediction) { return none }
+    chance *= goal.chance(prediction)
+  }
+
+  chance
+}
+
+// Chances tie if they're equal to six decimals.
+pub fn score_of(chance: F64) -> F64 { chance.round_to(6) }
+
+pub data Trial { grams: List<Grams>, score: F64 }
+
+// A tie goes to more of the first ingredient, then the second, and so on.
+pub fn Trial.beats(self, other: Trial) -> Bool {
+  @score > other.score or (@score == other.score and @grams > other.grams)
+}
+
+// Whether two recipes differ by at least 5% of the batch in some ingredient.
+pub fn are_apart(one: [Grams], other: [Grams], weight: BatchWeight) -> Bool {
+  any at, grams in one { 20 * (grams - other[at]).abs() >= weight }
+}
+
+// Returns the likeliest of these recipes that are on target, each apart from those before it.
+pub fn likeliest(
+  candidates: Candidates,
+  goals: [Goal],
+  tried: [List<Grams>],
+  count: TileCount,
+) -> List<List<Grams>> {
+  var ranked = List<Trial>()
+  for grams in tried {
+    if chance_of(goals, candidates.blend_of(grams)) is some(chance) {
+      ranked.push(Trial { grams, score: score_of(chance) })
+    }
+  }
+
+  ranked.sort_with((one, other) => one.beats(other))
+  var listed = List<List<Grams>>()
+  for trial in ranked {
+    if listed.size == count { break }
+    if listed.all(grams => are_apart(grams, trial.grams, candidates.grams.total)) {
+      listed.push(trial.grams)
+    }
+  }
+
+  listed
+}
