@@ -144,6 +144,17 @@ pub fn Candidates.new(
   }
 }
 
+// Returns the candidates that have each held or fixed ingredient at its nearest weight. In a batch
+// of over 500 kg, several weights can count as one percentage.
+pub fn Candidates.nearest_weights(self) -> Splits {
+  var grams = copy @grams
+  for at, low in @shares.least {
+    if low == @shares.most[at] { grams.narrow(at, (low * grams.total + whole / 2) / whole) }
+  }
+
+  grams
+}
+
 // Returns the least and the most share that these grams of an ingredient can be written as. A share
 // that isn't pinned may stray from them by `slack` more than rounding would.
 fn Candidates.shares_for(self, at: Size, grams: Grams, slack: Share) -> (Part, Part) {

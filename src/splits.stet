@@ -45,6 +45,20 @@ pub fn Splits.new(total: Part, least: [Part], most: [Part]) -> Splits {
   Splits { total, least, most }
 }
 
+// Returns the least and the most that one part is in any split.
+pub fn Splits.range_of(self, at: Size) -> (Part, Part) {
+  others_least: Int = @least.sum() - @least[at]
+  others_most: Int = @most.sum() - @most[at]
+  (max(@least[at], @total - others_most), min(@most[at], @total - others_least))
+}
+
+// Keeps just the splits in which one part is as near as it can be to what's wanted.
+pub fn Splits.narrow(edit self, at: Size, wanted: Int) {
+  (low, high) = @range_of(at)
+  @least[at] = wanted.clamp(low, high)
+  @most[at] = wanted.clamp(low, high)
+}
+
 // These first parts can be followed by others that complete a split.
 spec fn Splits.can_start(self, start: [Part]) -> Bool {
   start.size <= @least.size

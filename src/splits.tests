@@ -31,6 +31,14 @@ test "all the splits are those that plain loops find" (total: Few, one: [Few; 3]
   expect splits.all(expected.size) == expected
   expect splits.all(expected.size - 1) is none
   for parts in expected { expect splits.nearest(parts.map(part => Int(part))) == parts }
+  for at in 0..3 {
+    parts = expected.map(each => each[at]).sorted()
+    expect splits.range_of(at) == (parts[0], parts[parts.size - 1])
+
+    var narrowed = copy splits
+    narrowed.narrow(at, -1)
+    expect narrowed.all(expected.size) == expected.filter(each => each[at] == parts[0])
+  }
 }
 
 test "too many splits are noticed at once" {

@@ -80,3 +80,10 @@ pub fn Goal.chance(self, prediction: Prediction) -> F64 {
   below_low = @target.low.map(low => t_below(@t_of(low, prediction), @freedom)) else 0.0
   below_high - below_low
 }
+
+// Returns how far the prediction is outside the target, in units of t.
+pub fn Goal.miss(self, prediction: Prediction) -> F64 {
+  under = @target.low.map(low => @t_of(low, prediction)) else 0.0
+  over = @target.high.map(high => -@t_of(high, prediction)) else 0.0
+  max(max(under, over), 0.0)
+}

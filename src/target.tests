@@ -44,3 +44,12 @@ test "a model with no margins gives no goal" {
   tiles = "a,b,c,gloss,shrinkage\n100,0,0,1,\n0,100,0,2,\n0,0,100,3,\n"
   expect goal_in(tiles, Target { low: 1, high: 2 }) is none
 }
+
+test "a miss is 0 on target, and grows with the distance from it" {
+  goal = yarn_goal(10, 12.5)
+  misses = [8.0, 9.0, 10.0, 12.0, 13.5].map(value => {
+    goal.miss(Prediction { value, margin: 1, is_outside: false })
+  })
+
+  expect misses[1] > 0 and misses == [2 * misses[1], misses[1], 0, 0, misses[1]]
+}

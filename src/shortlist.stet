@@ -1,0 +1,47 @@
+// The recipes that `find` tries when there are too many candidates to try them all.
+import math
+import ./blend { Blend }
+import ./candidates { Candidates }
+import ./evolution { highest }
+import ./planner { TileCount }
+import ./ranking { are_apart, chance_of, score_of }
+import ./recipe { Grams }
+import ./target { Goal }
+
+const first_runs = 150
+const later_runs = 12
+
+// A blend that's off target scores below 0, and less the further off it is.
+fn promise(goals: [Goal], blend: Blend) -> F64 {
+  if chance_of(goals, blend) is some(chance) { return score_of(chance) }
+  -1 - math.sum_of(goals, goal => goal.miss(goal.model.predict(blend)).powi(2))
+}
+
+// Returns the likeliest recipes that it finds, each apart from the others. If it finds none that's
+// on target, it returns those with the least and the greatest predictions.
+pub fn shortlist(candidates: Candidates, goals: [Goal], count: TileCount) -> List<List<Grams>> {
+  splits = candidates.nearest_weights()
+  var found = List<List<Grams>>()
+  while found.size < count {
+    best = highest(splits, if found.is_empty() { first_runs } else { later_runs }, grams => {
+      if not found.all(other => are_apart(grams, other, splits.total)) { return -F64.infinity() }
+      promise(goals, candidates.blend_of(grams))
+    })
+
+    if best.score < 0 { break }
+    found.push(best.grams)
+  }
+
+  if not found.is_empty() { return found }
+  for goal in goals {
+    for sign in [-1.0, 1.0] {
+      extreme = highest(splits, later_runs, grams => {
+        sign * goal.model.predict(candidates.blend_of(grams)).value
+      })
+
+      found.push(extreme.grams)
+    }
+  }
+
+  found
+}
