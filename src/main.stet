@@ -2,13 +2,17 @@
 import cli
 import io
 import system
+import ./find_report
 import ./fit_report
 import ./map_report
 import ./plan_report
 import ./planner { TileCount }
 import ./prediction_report
+import ./quest { Quest, Targets }
 import ./recipe { BatchWeight }
 import ./study { Mistake, Response, Study, read_study }
+import ./target { Target }
+import ./wording { cautions }
 
 // Fits mixture models to fired glaze tiles. TILES is a CSV file, with a column of percentages for
 // each of 3 to 5 ingredients, and the columns gloss and shrinkage.
@@ -18,6 +22,7 @@ type Command =
   | predict(tiles: cli.File, blend: Blends)
   | map(tiles: cli.File, MapOptions)    // draw triangular maps of the predictions
   | next(tiles: cli.File, NextOptions)  // propose the tiles to fire next, as recipes in whole grams
+  | find(tiles: cli.File, FindOptions)  // list the recipes that are likeliest to hit a target
 
 type Blends = List<Text> where it.size > 0
 
@@ -33,9 +38,26 @@ data NextOptions {
   csv: Bool,                 // print percentages, as rows to add to TILES
 }
 
+data FindOptions {
+  gloss: Target?,            // the gloss to aim for: LOW..HIGH, LOW.. or ..HIGH
+  shrinkage: Target?,        // the shrinkage to aim for
+  hold: List<(Text, Text)>,  // keep an ingredient at this percentage
+  batch: BatchWeight = 100,  // the weight of each recipe
+  count: TileCount = 5,      // how many recipes to list
+  csv: Bool,                 // print percentages, as rows to add to TILES
+} where gloss is not none or shrinkage is not none, "find needs --gloss or --shrinkage"
+
 Command is cli.Cli
 NextOptions is cli.Cli { batch as "--batch GRAMS", count as "-n --count" }
 MapOptions is cli.Cli { only as "--only", hold as "--hold NAME=PERCENT" }
+
+FindOptions is cli.Cli {
+  gloss as "--gloss TARGET",
+  shrinkage as "--shrinkage TARGET",
+  hold as "--hold NAME=PERCENT",
+  batch as "--batch GRAMS",
+  count as "-n --count"
+}
 
 fn load(file: cli.File) -> Study {
   read_study(io.read_text(file.path())) catch Mistake(e) {
@@ -45,6 +67,26 @@ fn load(file: cli.File) -> Study {
 
 fn responses_for(options: MapOptions) -> List<Response> {
   Response.all.filter(response => options.only is none or options.only == response)
+}
+
+fn quest_for(study: Study, options: FindOptions) -> Quest {
+  var targets: Targets = Map()
+  if options.gloss is some(target) { targets[:gloss] = target }
+  if options.shrinkage is some(target) { targets[:shrinkage] = target }
+  Quest(study, targets, map_report.read_holds(study.names(), options.hold), options.batch)
+}
+
+fn find(study: Study, options: FindOptions) -> Text {
+  quest = quest_for(study, options)
+  if not quest.is_exhaustive() { io.print_error("Not every recipe was tried.") }
+  if not options.csv { return find_report.as_table(study, quest, options.count) }
+
+  rows = find_report.as_rows(study, quest, options.count)
+  for fit in quest.fits.fitted {
+    for caution in cautions(fit).lines() { io.print_error(caution) }
+  }
+
+  rows
 }
 
 fn run(command: Command) -> Text {
@@ -65,6 +107,9 @@ fn run(command: Command) -> Text {
             } else {
               plan_report.as_table(study, options.batch, options.count)
             }
+        :find(tiles, options) => file == tiles and any find(searched, asked) returned report {
+          identical(searched, study) and identical(asked, options) and result == report
+        }
       }
     }
   }
@@ -89,6 +134,7 @@ fn run(command: Command) -> Text {
 
       plan_report.as_table(study, options.batch, options.count)
     }
+    :find(tiles, options) => find(load(tiles), options)
   }
 }
 

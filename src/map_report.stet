@@ -8,13 +8,13 @@ import ./wording { Fit, cautions, fit_each, fixed, indented, paragraphs, refusal
 
 const key = "3* is outside the tested ranges, o is a fired tile, and - or + is off the scale."
 
-fn position_of(names: [Text], name: Str) -> Size? {
+pub fn position_of(names: [Text], name: Str) -> Size? {
   claim if result is some(at) { unicode.name_key(names[at]) == unicode.name_key(name) }
 
   names.find_where(each => unicode.name_key(each) == unicode.name_key(name))
 }
 
-fn read_holds(names: [Text], typed: [(Text, Text)]) -> Holds {
+pub fn read_holds(names: [Text], typed: [(Text, Text)]) -> Holds {
   claim if succeeds {
     every (name, percentage) in typed {
       position_of(names, name) is some(at)

@@ -96,7 +96,7 @@ fn row_for(fits: [Fit], blend: Blend) -> List<Text> {
   blend.shares.map(share => percent_text(share)) + fits.map(fit => cell(fit.model, blend))
 }
 
-fn cell(model: Model, blend: Blend) -> Text {
+pub fn cell(model: Model, blend: Blend) -> Text {
   claim result.ends_with("*") == model.sample.is_untested(blend)
   claim (result == "unknown *") == model.sample.changes_fixed(blend)
 
@@ -107,7 +107,7 @@ fn cell(model: Model, blend: Blend) -> Text {
   "{amount(model, prediction.value)} +/- {margin}{mark}"
 }
 
-fn remarks(names: [Text], fits: Fits, blends: [Blend]) -> Text {
+pub fn remarks(names: [Text], fits: Fits, blends: [Blend]) -> Text {
   var text = "\nAbout 95% of new tiles should fall within the margins.\n"
   reasons = fits.fitted.filter_map(fit => ranges_left(names, fit, blends))
   if not reasons.is_empty() {

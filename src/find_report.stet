@@ -1,0 +1,38 @@
+// The output of `glaze find`.
+import unicode
+import ./planner { TileCount }
+import ./prediction_report { cell, remarks }
+import ./quest { Quest }
+import ./ranking { chance_of }
+import ./recipe { Grams }
+import ./study { Study }
+
+// No tile is certain, so it's never 100%. The first rounding keeps 0.95 from coming out as 94%.
+fn chance_text(chance: F64) -> Text { "{min((100 * chance).round_to(6).floor(), 99.0)}%" }
+
+fn row_for(quest: Quest, number: Int, grams: [Grams]) -> List<Text> {
+  blend = quest.candidates.blend_of(grams)
+  var row: List<Text> = ["{number}"]
+  for each in grams { row.push("{each}") }
+  row.push(chance_text(chance_of(quest.goals, blend) else panic("it's on target")))
+  row + quest.fits.fitted.map(fit => cell(fit.model, blend))
+}
+
+pub fn as_table(study: Study, quest: Quest, count: TileCount) -> Text {
+  names = study.names()
+  heading: List<Text> = ["#"]
+  responses = quest.fits.fitted.map(fit => Text(fit.response.name))
+  var rows: List<List<Text>> = [heading + names + ["chance"] + responses]
+  recipes = quest.recipes(count)
+  for at, grams in recipes { rows.push(row_for(quest, at + 1, grams)) }
+
+  table = unicode.format_table(rows, List.filled(names.size + 2, unicode.Align.right))
+  blends = recipes.map(grams => quest.candidates.blend_of(grams))
+  "Grams for a batch of {quest.candidates.grams.total} g, likeliest first.\n\n{table}"
+    + remarks(names, quest.fits, blends)
+}
+
+pub fn as_rows(study: Study, quest: Quest, count: TileCount) -> Text {
+  rows = quest.recipes(count).map(grams => study.cells_for(quest.candidates.blend_of(grams)))
+  study.rows_to_append(rows)
+}

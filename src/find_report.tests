@@ -1,0 +1,188 @@
+// These tests run the real main on a simulated machine.
+import server/scenarios { CommandResult, run_command }
+import ./examples { celadon, fixed_cobalt, line_blend }
+import ./main
+
+fn with_tiles(text: Str, scene: fn()) {
+  scenarios.run(main.main, autostart: false, files: [("tiles", text)], scene)
+}
+
+// Returns the output of a command that has to succeed, with nothing on standard error.
+fn printed(command: Str) -> Text {
+  ran = run_command(command)
+  expect ran.exit_code == 0 and ran.stderr == ""
+  ran.stdout
+}
+
+// Shrinkage was read only on the tiles with 5% kaolin.
+fn celadon_with_less_shrinkage() -> Text {
+  lines = celadon().lines().map(line => {
+    is_kept = not line.starts_with("T") or line.split(',').get(4) == "5"
+    if is_kept { "{line}\n" } else { "{line.cut_last(',').0},\n" }
+  })
+
+  lines.join("")
+}
+
+test "it lists the likeliest recipes for two targets" with scenarios {
+  with_tiles(celadon(), () => {
+    command = "find tiles --gloss 70..80 --shrinkage ..10.5 --batch 250 -n 3"
+    expect printed(command) == """
+      Grams for a batch of 250 g, likeliest first.
+
+      #  feldspar  silica  whiting  kaolin  chance  gloss         shrinkage
+      1       116      79       36      19     96%  75.0 +/- 4.6  9.92 +/- 0.32
+      2       129      73       32      16     96%  75.1 +/- 4.7  9.71 +/- 0.32
+      3       103      87       38      22     95%  75.1 +/- 4.7  10.06 +/- 0.32
+
+      About 95% of new tiles should fall within the margins.
+
+      """
+  })
+}
+
+test "--csv prints rows to append, which keep a hold" with scenarios {
+  with_tiles(celadon(), () => {
+    command = "find tiles --gloss 72.. --shrinkage ..10.8 --hold KAOLIN=10 --batch 250 --csv"
+    expect printed(command) == """
+      ,36.8,34.8,18.4,10,,
+      ,40.4,29.6,20,10,,
+
+      """
+  })
+}
+
+test "a response with no target has predict's cells and remarks" with scenarios {
+  with_tiles(celadon_with_less_shrinkage(), () => {
+    command = "find tiles --gloss 78..84 -n 4"
+    expect printed(command) == """
+      Grams for a batch of 100 g, likeliest first.
+
+      #  feldspar  silica  whiting  kaolin  chance  gloss         shrinkage
+      1        44      30       19       7     81%  80.9 +/- 4.6  unknown *
+      2        50      26       19       5     80%  81.0 +/- 4.7  9.78 +/- 0.32
+      3        40      35       17       8     80%  80.8 +/- 4.7  unknown *
+      4        44      26       24       6     80%  81.1 +/- 4.7  unknown *
+
+      About 95% of new tiles should fall within the margins.
+      * Outside the tested ranges, where the margin can't be trusted.
+        shrinkage was tested with kaolin at 5%
+
+      """
+  })
+}
+
+test "1 g in 300 g counts as a fixed 0.3333%" with scenarios {
+  with_tiles(fixed_cobalt, () => {
+    command = "find tiles --gloss 62..68 --shrinkage ..9.5 --batch 300 -n 3"
+    expect printed(command) == """
+      Grams for a batch of 300 g, likeliest first.
+
+      #  spar  silica  cobalt  whiting  chance  gloss         shrinkage
+      1   145     105       1       49     88%  66.1 +/- 2.5  9.27 +/- 0.32
+      2   158      90       1       51     48%  67.6 +/- 2.4  9.40 +/- 0.31
+
+      About 95% of new tiles should fall within the margins.
+
+      """
+  })
+}
+
+test "a sure thing is 99%, and ties go to the first ingredients" with scenarios {
+  with_tiles(fixed_cobalt, () => {
+    command = "find tiles --shrinkage ..30 --batch 300 -n 3"
+    expect printed(command) == """
+      Grams for a batch of 300 g, likeliest first.
+
+      #  spar  silica  cobalt  whiting  chance  gloss         shrinkage
+      1   180      89       1       30     99%  74.7 +/- 2.7  7.99 +/- 0.34
+      2   180      74       1       45     99%  72.0 +/- 2.6  8.99 +/- 0.32
+      3   179      60       1       60     99%  69.1 +/- 2.6  9.99 +/- 0.33
+
+      About 95% of new tiles should fall within the margins.
+
+      """
+  })
+}
+
+test "a response that can't be fitted is only remarked on, if it has no target" with scenarios {
+  with_tiles(line_blend, () => {
+    command = "find tiles --gloss 74.."
+    expect printed(command) == """
+      Grams for a batch of 100 g, likeliest first.
+
+      #  talc  spar  bentonite  silica  chance  gloss
+      1     0    60          2      38     88%  76.0 +/- 3.8
+      2     0    55          2      43     76%  75.1 +/- 3.8
+      3     0    65          2      33     69%  74.8 +/- 3.8
+
+      About 95% of new tiles should fall within the margins.
+
+      shrinkage can't be fitted: no tile has a reading
+
+      """
+  })
+}
+
+test "a refusal exits with 1, and gives the reason" with scenarios {
+  (tiles, options, reason) = each(
+    (Text(line_blend), "--gloss 74.. --batch 125", "bentonite"),
+    (celadon(), "--gloss 90.. --shrinkage 11..", "103.7"),
+    (Text(line_blend), "--gloss 74.. --shrinkage ..9", "shrinkage can't be fitted"),
+    (celadon(), "--gloss 70.. --hold zinc=3", "zinc isn't one of"),
+    (celadon(), "--gloss 70.. --hold silica=30 --hold Silica=30", "silica is held twice"),
+  )
+
+  with_tiles(tiles, () => {
+    ran = run_command("find tiles {options}{each("", " --csv")}")
+    expect ran.exit_code == 1 and ran.stdout == "" and ran.stderr.contains(reason)
+  })
+}
+
+test "a missing or malformed target exits with 2, before the file is read" with scenarios {
+  options =
+    each("", "--batch 250", "--gloss 80..70", "--gloss 70..70", "--shrinkage 9", "--gloss ..")
+  with_tiles("not a study", () => {
+    expect run_command("find tiles {options}").exit_code == 2
+    expect run_command("find tiles --gloss 70.. {each("-n 0", "--batch 0")}").exit_code == 2
+  })
+}
+
+test "a target can begin with a minus sign" with scenarios {
+  with_tiles(line_blend, () => {
+    expect printed("find tiles --gloss -5..70") == printed("find tiles --gloss ..70")
+  })
+}
+
+test "any number of ingredients can be held" with scenarios {
+  holds = "--hold feldspar=45 --hold silica=28 --hold whiting=17 --hold kaolin=10"
+  with_tiles(celadon(), () => {
+    expect printed("find tiles --gloss 60.. {holds} --csv") == ",45,28,17,10,,\n"
+  })
+}
+
+test "cautions follow the table, or go to standard error with --csv" with scenarios {
+  caution = "Caution: the gloss model assumes no blending where the tiles can't test it.\n"
+  with_tiles("a,b,c,gloss,shrinkage\n100,0,0,9,\n0,100,0,2,\n0,0,100,3,\n0,0,100,4,\n", () => {
+    expect printed("find tiles --gloss 8..").contains("margins.\n{caution}")
+    expect run_command("find tiles --gloss 8.. -n 1 --csv")
+      == CommandResult { exit_code: 0, stdout: "100,0,0,,\n", stderr: caution }
+  })
+}
+
+test "it says so if not every recipe was tried" with scenarios {
+  set_time_limit(120s)
+  with_tiles(line_blend, () => {
+    found = run_command("find tiles --gloss 74.. --batch 1000000000 -n 1")
+    expect found.exit_code == 0 and found.stderr == "Not every recipe was tried.\n"
+    expect found.stdout.contains(" 88% ")
+
+    refused = run_command("find tiles --gloss 90.. --batch 1000000000")
+    expect refused.exit_code == 1 and refused.stderr.starts_with("Not every recipe was tried.\n")
+  })
+}
+
+test "a chance is rounded down, and is 99% at most" {
+  expect [0, 0.0099, 0.29, 0.57, 0.95 - 1e-12, 0.9599, 0.999, 1].map(each => chance_text(each))
+    == ["0%", "0%", "29%", "57%", "95%", "95%", "99%", "99%"]
+}
