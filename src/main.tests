@@ -166,6 +166,7 @@ test "odd studies get an answer or a reason, and never a NaN" (seed: u64, count:
   }
 
   blend = odd_blend(edit rng, count)
+  target = ["..0", "0..1e-300", "-1000000..1000000", "1000000.."][rng.below(4)]
   with_tiles(text, () => {
     for command in ["fit tiles", "predict tiles {blend}", "map tiles"].map(each => "{each}") {
       ran = run_command(command)
@@ -177,6 +178,10 @@ test "odd studies get an answer or a reason, and never a NaN" (seed: u64, count:
     }
 
     expect run_command("next tiles -n 1 --batch 7").exit_code == 0
+
+    found = run_command("find tiles --batch 6 --gloss {target}")
+    expect not found.stdout.contains("NaN") and not found.stderr.contains("NaN")
+    expect found.exit_code == if found.stdout.contains("likeliest first") { 0 } else { 1 }
   })
 }
 

@@ -26,6 +26,15 @@ test "$(grep -c 'A: more' out)" = 2
 "$PROGRAM" next tiles.csv --batch 1000000000 -n 20 > out
 test "$(awk 'NR > 3 && $2 + $3 + $4 + $5 + $6 == 1000000000' out | wc -l)" -eq 20
 
+"$PROGRAM" find tiles.csv --gloss 40..41 --shrinkage 9..10 --batch 1000000000 > out 2> err
+test "$(awk '$2 + $3 + $4 + $5 + $6 == 1000000000 && $7 ~ /^8[234]%$/' out | wc -l)" -eq 5
+test "$(cat err)" = 'Not every recipe was tried.'
+
+# There are 923,521 candidates, and all of them tie.
+"$PROGRAM" find tiles.csv --gloss 0..100 --batch 160 > out 2> err
+grep -Eq '^1 +38 +38 +38 +38 +8 +99% ' out
+test ! -s err
+
 # Here d and e are fixed, and every tile has one name, so only its readings tell it from the rest.
 awk 'BEGIN {
   print "tile,a,b,c,d,e,gloss,shrinkage"
