@@ -6,7 +6,7 @@ import ./splits { NoSplit, Part, Splits }
 import ./study { Mistake, Response, Study }
 import ./wording { Fit }
 
-// What's asked of one ingredient.
+// What one ingredient may be.
 data Allowance {
   range: Range,    // within its limits, its hold and the tested ranges
   pinned: Share?,  // a held or fixed percentage in that range
@@ -22,6 +22,45 @@ pub type Candidates {
 }
   claim @grams.total >= 1 and @shares.total == whole
   claim @limits.size == @pins.size == @grams.least.size == @shares.least.size
+  claim every at, range in @limits {
+    is_within(range, @grams.least[at], @grams.total)
+      and is_within(range, @grams.most[at], @grams.total)
+  }
+  claim every at, pin in @pins {
+    if pin is some(share) { @shares.least[at] <= share <= @shares.most[at] }
+  }
+
+spec fn is_within(range: Range, grams: Int, weight: Int) -> Bool {
+  range.low * weight <= grams * whole <= range.high * weight
+}
+
+// What's asked of one ingredient, apart from its limits. A weight has to count as the held
+// percentage. With no hold it's inside the tested ranges, or counts as one that's a single point.
+pub spec fn is_wanted(
+  at: Int,
+  grams: Int,
+  weight: Int,
+  held: Share?,
+  fits: [Fit],
+  targeted: [Response],
+) -> Bool {
+  if held is some(share) { return is_near(share, grams, weight) }
+  (every fit in fits {
+    if targeted.has(fit.response) {
+      fit.model.tested.get(at) is some(range) and is_within(range, grams, weight)
+    }
+  })
+    or any fit in fits {
+      targeted.has(fit.response)
+        and fit.model.tested.get(at) is some(range)
+        and range.low == range.high
+        and is_near(range.low, grams, weight)
+    }
+}
+
+pub spec fn is_inside(low: Int, high: Int, fit: Fit, at: Int) -> Bool {
+  fit.model.tested.get(at) is some(range) and range.low <= low and high <= range.high
+}
 
 fn range_text(range: Range) -> Text {
   if range.width() == 0 { "{percent_text(range.low)}%" } else { "{range}" }
@@ -34,7 +73,57 @@ Demand is Shown {
   fn text(self) -> Text { "{@reason} {range_text(@range)}" }
 }
 
+fn demands_on(
+  at: Size,
+  limits: Range,
+  held: Share?,
+  fits: [Fit],
+  targeted: [Response],
+) -> List<Demand> {
+  claim any demand in result { demand.range == limits }
+  claim if held is some(share) {
+    any demand in result { demand.range.low == share == demand.range.high }
+  }
+
+  claim every fit in fits {
+    if targeted.has(fit.response) {
+      at < fit.model.tested.size and any demand in result { demand.range == fit.model.tested[at] }
+    }
+  }
+
+  claim every demand in result {
+    demand.range == limits
+      or (held is some(share) and demand.range.low == share == demand.range.high)
+      or any fit in fits {
+        targeted.has(fit.response) and fit.model.tested.get(at) == demand.range
+      }
+  }
+
+  var demands: List<Demand> = [Demand { reason: "limited to", range: limits }]
+  if held is some(share) {
+    demands.push(Demand { reason: "held at", range: Range { low: share, high: share } })
+  }
+
+  for fit in fits {
+    if not targeted.has(fit.response) { continue }
+    demands.push(Demand { reason: "tested for {fit.response} at", range: fit.model.tested[at] })
+  }
+
+  demands
+}
+
 fn common_range(name: Str, demands: [Demand]) -> Range {
+  claim if succeeds {
+    every demand in demands {
+      demand.range.low <= result.low and result.high <= demand.range.high
+    }
+  }
+
+  claim if succeeds {
+    (any demand in demands { demand.range.low == result.low })
+      and any demand in demands { demand.range.high == result.high }
+  }
+
   (some(floor), some(ceiling)) = (
     demands.max_by(demand => demand.range.low),
     demands.min_by(demand => demand.range.high),
@@ -48,6 +137,10 @@ fn common_range(name: Str, demands: [Demand]) -> Range {
 
 // Returns the least and the most grams that are less than 0.0001% from a share.
 fn grams_near(share: Share, weight: BatchWeight) -> (Int, Int) {
+  claim every grams: Int {
+    (result.0 <= grams <= result.1) == is_near(share, grams, weight)
+  }
+
   (((share - 1) * weight).floor_div(whole) + 1, ((share + 1) * weight).ceil_div(whole) - 1)
 }
 
@@ -63,18 +156,32 @@ fn allowance_for(
   fits: [Fit],
   targeted: [Response],
 ) -> Allowance {
+  claim if succeeds {
+    is_within(study.ingredients[at].limits, result.least, weight)
+      and is_within(study.ingredients[at].limits, result.most, weight)
+      and (result.range.low - 1) * weight < result.least * whole
+      and result.most * whole < (result.range.high + 1) * weight
+  }
+
+  claim if succeeds and result.pinned is some(share) { result.range.has(share) }
+  claim if succeeds and held is some(share) { result.range.low == share == result.range.high }
+  claim if succeeds {
+    every fit in fits {
+      if targeted.has(fit.response) { is_inside(result.range.low, result.range.high, fit, at) }
+    }
+  }
+
+  claim if succeeds {
+    every grams: Grams {
+      if is_within(study.ingredients[at].limits, grams, weight)
+          and is_wanted(at, grams, weight, held, fits, targeted) {
+        result.least <= grams <= result.most
+      }
+    }
+  }
+
   (name, limits) = (study.ingredients[at].name, study.ingredients[at].limits)
-  var demands: List<Demand> = [Demand { reason: "limited to", range: limits }]
-  if held is some(share) {
-    demands.push(Demand { reason: "held at", range: Range { low: share, high: share } })
-  }
-
-  for fit in fits {
-    if not targeted.has(fit.response) { continue }
-    demands.push(Demand { reason: "tested for {fit.response} at", range: fit.model.tested[at] })
-  }
-
-  range = common_range(name, demands)
+  range = common_range(name, demands_on(at, limits, held, fits, targeted))
   pinned = held
     else fits.filter_map(fit => fit.model.fixed_share(at)).first_where(share => range.has(share))
   var least: Int = least_grams(range, weight), most: Int = most_grams(range, weight)
@@ -119,6 +226,42 @@ pub fn Candidates.new(
   fits: [Fit],
   targeted: [Response],
 ) -> Candidates {
+  claim if succeeds {
+    result.grams.total == weight and result.limits == study.limits()
+  }
+
+  claim if succeeds {
+    every at in 0..study.ingredients.size {
+      if holds.get(at) is some(share) {
+        result.shares.least[at] == share == result.shares.most[at]
+          and is_near(share, result.grams.least[at], weight)
+          and is_near(share, result.grams.most[at], weight)
+      }
+    }
+  }
+
+  claim if succeeds {
+    every fit in fits {
+      if targeted.has(fit.response) {
+        every at in 0..study.ingredients.size {
+          is_inside(result.shares.least[at], result.shares.most[at], fit, at)
+        }
+      }
+    }
+  }
+
+  // No recipe that the user could want is left out.
+  claim if succeeds {
+    every grams: List<Grams> {
+      if is_allowed(grams, weight, study.limits())
+          and (every at, each in grams {
+            is_wanted(at, each, weight, holds.get(at), fits, targeted)
+          }) {
+        result.grams.has(grams)
+      }
+    }
+  }
+
   var allowances = List<Allowance>()
   for at in 0..study.ingredients.size {
     allowances.push(allowance_for(study, at, weight, holds.get(at), fits, targeted))
@@ -147,6 +290,8 @@ pub fn Candidates.new(
 // Returns the candidates that have each held or fixed ingredient at its nearest weight. In a batch
 // of over 500 kg, several weights can count as one percentage.
 pub fn Candidates.nearest_weights(self) -> Splits {
+  claim result.is_among(@grams)
+
   var grams = copy @grams
   for at, low in @shares.least {
     if low == @shares.most[at] { grams.narrow(at, (low * grams.total + whole / 2) / whole) }
@@ -170,6 +315,7 @@ fn Candidates.shares_for(self, at: Size, grams: Grams, slack: Share) -> (Part, P
 // share, and then the other ingredients take up the difference.
 pub fn Candidates.blend_of(self, grams: [Grams]) -> Blend {
   proved require @grams.has(grams)
+  claim @shares.has(result.shares)
 
   written = recipe_of(grams, @grams.total, @limits).written_blend()
   if every at, share in written.shares {
@@ -185,6 +331,9 @@ pub fn Candidates.blend_of(self, grams: [Grams]) -> Blend {
 }
 
 fn Candidates.writings(self, grams: [Grams], slack: Share) -> Splits? {
+  proved require grams.size == @limits.size
+  claim if result is some(splits) { splits.is_among(@shares) }
+
   ends = List.filled_by(grams.size, at => @shares_for(at, grams[at], slack))
   Splits(whole, ends.map(end => end.0), ends.map(end => end.1)) catch _ { return none }
 }

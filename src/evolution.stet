@@ -32,6 +32,8 @@ fn stepped(
   to: [Part],
   scale: F64,
 ) -> List<Part> {
+  claim splits.has(result)
+
   var wanted = List.filled_by(base.size, at => {
     step = (scale * F64(to[at] - from[at]) + rng.float()).floor()
     (F64(base[at]) + step).to_int_clamped(splits.least[at], splits.most[at])

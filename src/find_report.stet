@@ -10,7 +10,20 @@ import ./study { Study }
 // No tile is certain, so it's never 100%. The first rounding keeps 0.95 from coming out as 94%.
 fn chance_text(chance: F64) -> Text { "{min((100 * chance).round_to(6).floor(), 99.0)}%" }
 
+// After its number, the row has these grams, and after the chance, predict's cells for their blend.
+spec fn is_row_for(row: [Text], quest: Quest, grams: [Grams]) -> Bool {
+  quest.candidates.grams.has(grams)
+    and row.size == grams.size + 2 + quest.fits.fitted.size
+    and (every at, each in grams { row[at + 1] == "{each}" })
+    and every at, fit in quest.fits.fitted {
+      row[grams.size + 2 + at] == cell(fit.model, quest.candidates.blend_of(grams))
+    }
+}
+
 fn row_for(quest: Quest, number: Int, grams: [Grams]) -> List<Text> {
+  proved require quest.candidates.grams.has(grams)
+  claim is_row_for(result, quest, grams)
+
   blend = quest.candidates.blend_of(grams)
   var row: List<Text> = ["{number}"]
   for each in grams { row.push("{each}") }
@@ -19,6 +32,18 @@ fn row_for(quest: Quest, number: Int, grams: [Grams]) -> List<Text> {
 }
 
 pub fn as_table(study: Study, quest: Quest, count: TileCount) -> Text {
+  claim fails == (quest.recipes(count) fails)
+  claim if succeeds {
+    any unicode.format_table(rows, _) returned table {
+      result.starts_with(
+        "Grams for a batch of {quest.candidates.grams.total} g, likeliest first.\n\n{table}"
+      )
+        and quest.recipes(count) returns recipes
+        and rows.size == recipes.size + 1
+        and every at, grams in recipes { is_row_for(rows[at + 1], quest, grams) }
+    }
+  }
+
   names = study.names()
   heading: List<Text> = ["#"]
   responses = quest.fits.fitted.map(fit => Text(fit.response.name))
@@ -33,6 +58,18 @@ pub fn as_table(study: Study, quest: Quest, count: TileCount) -> Text {
 }
 
 pub fn as_rows(study: Study, quest: Quest, count: TileCount) -> Text {
+  claim fails == (quest.recipes(count) fails)
+  claim if succeeds {
+    any Study.rows_to_append(_, rows) returned text {
+      result == text
+        and quest.recipes(count) returns recipes
+        and rows.size == recipes.size
+        and every at, grams in recipes {
+          study.is_row_of(rows[at], quest.candidates.blend_of(grams))
+        }
+    }
+  }
+
   rows = quest.recipes(count).map(grams => study.cells_for(quest.candidates.blend_of(grams)))
   study.rows_to_append(rows)
 }

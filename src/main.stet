@@ -70,6 +70,17 @@ fn responses_for(options: MapOptions) -> List<Response> {
 }
 
 fn quest_for(study: Study, options: FindOptions) -> Quest {
+  claim if succeeds {
+    any Quest.new(searched, wanted, holds, weight) returned quest {
+      identical(result, quest)
+        and identical(searched, study)
+        and identical(wanted.get(:gloss), options.gloss)
+        and identical(wanted.get(:shrinkage), options.shrinkage)
+        and holds == map_report.read_holds(study.names(), options.hold)
+        and weight == options.batch
+    }
+  }
+
   var targets: Targets = Map()
   if options.gloss is some(target) { targets[:gloss] = target }
   if options.shrinkage is some(target) { targets[:shrinkage] = target }
@@ -77,6 +88,16 @@ fn quest_for(study: Study, options: FindOptions) -> Quest {
 }
 
 fn find(study: Study, options: FindOptions) -> Text {
+  claim if succeeds {
+    quest_for(study, options) returns quest
+      and result
+        == if options.csv {
+          find_report.as_rows(study, quest, options.count)
+        } else {
+          find_report.as_table(study, quest, options.count)
+        }
+  }
+
   quest = quest_for(study, options)
   if not quest.is_exhaustive() { io.print_error("Not every recipe was tried.") }
   if not options.csv { return find_report.as_table(study, quest, options.count) }

@@ -1,12 +1,13 @@
 // One request to `find`: its goals, its candidates, and the recipes that answer it.
-import ./candidates { Candidates }
+import ./blend { Blend }
+import ./candidates { Candidates, is_wanted }
 import ./planner { TileCount }
-import ./ranking { likeliest }
-import ./recipe { BatchWeight, Grams }
+import ./ranking { chance_of, likeliest }
+import ./recipe { BatchWeight, Grams, is_allowed, is_near }
 import ./section { Holds }
 import ./shortlist { shortlist }
 import ./study { Mistake, Response, Study }
-import ./target { Goal, Target, goal_for }
+import ./target { Goal, Target, covered_is_tested, goal_for }
 import ./wording { Fit, Fits, amount, fit_each, refusal }
 
 // With up to this many candidates, every one is tried.
@@ -21,33 +22,119 @@ pub type Quest {
   pub readonly candidates: Candidates,
   all: List<List<Grams>>?,  // It's none if there are too many candidates.
 }
+  claim every goal in @goals { goal.covers(@candidates.shares) }
+  claim if @all is some(all) {
+    (every grams in all { @candidates.grams.has(grams) }) and every grams: List<Grams> {
+      if @candidates.grams.has(grams) { all.has(grams) }
+    }
+  }
+
+// The goal has this target, and the model that `predict` uses for its response.
+spec fn is_goal_for(goal: Goal, response: Response, target: Target, fits: Fits) -> Bool {
+  identical(goal.target, target) and any fit in fits.fitted {
+    fit.response == response and identical(fit.model, goal.model)
+  }
+}
+
+fn goal_among(fits: Fits, response: Response, target: Target) -> Goal {
+  claim if succeeds { is_goal_for(result, response, target, fits) }
+
+  fit = fits.fitted.first_where(each => each.response == response)
+    else fail refusal(fits.problems.filter(problem => problem.starts_with(response.name)))
+  goal_for(target, fit.model)
+    else fail Mistake { message: "{response} has no margins: its model has as many terms as tiles" }
+}
 
 fn goals_for(fits: Fits, targets: Targets) -> List<Goal> {
+  claim if succeeds {
+    every response, target in targets {
+      any goal in result { is_goal_for(goal, response, target, fits) }
+    }
+  }
+
+  claim if succeeds {
+    every goal in result {
+      any response, target in targets { is_goal_for(goal, response, target, fits) }
+    }
+  }
+
   var goals = List<Goal>(), problems = List<Text>()
   for response, target in targets {
-    fit = fits.fitted.first_where(each => each.response == response) else {
-      problems += fits.problems.filter(problem => problem.starts_with(response.name))
-      continue
-    }
-
-    goal = goal_for(target, fit.model) else {
-      problems.push("{response} has no margins: its model has as many terms as tiles")
+    goal = goal_among(fits, response, target) catch e {
+      problems.push(e.message)
       continue
     }
 
     goals.push(goal)
   }
 
-  if goals.size < targets.size { fail refusal(problems) }
+  if not problems.is_empty() { fail refusal(problems) }
   goals
 }
 
 pub fn Quest.new(study: Study, targets: Targets, holds: Holds, weight: BatchWeight) -> Quest {
+  claim if succeeds { identical(result.fits, fit_each(study, Response.all)) }
+
+  // There's a goal for each target, and no other.
+  claim if succeeds {
+    (every response, target in targets {
+      any goal in result.goals { is_goal_for(goal, response, target, result.fits) }
+    })
+      and every goal in result.goals {
+        any response, target in targets { is_goal_for(goal, response, target, result.fits) }
+      }
+  }
+
+  // Each candidate totals the batch, and keeps the limits and holds.
+  claim if succeeds {
+    result.candidates.grams.total == weight and every grams: List<Grams> {
+      if result.candidates.grams.has(grams) {
+        is_allowed(grams, weight, study.limits()) and every at, each in grams {
+          if holds.get(at) is some(share) { is_near(share, each, weight) }
+        }
+      }
+    }
+  }
+
+  // Its blend has just the held percentages, and is inside what was tested for each target.
+  claim if succeeds {
+    every blend: Blend {
+      if result.candidates.shares.has(blend.shares) {
+        (every at, each in blend.shares {
+          if holds.get(at) is some(share) { each == share }
+        }) and every response, _ in targets { not study.is_untested(response, blend) }
+      }
+    }
+  }
+
+  // No recipe that the user could want is left out.
+  claim if succeeds {
+    every grams: List<Grams> {
+      if is_allowed(grams, weight, study.limits())
+          and (every at, each in grams {
+            is_wanted(at, each, weight, holds.get(at), result.fits.fitted, targets.keys())
+          }) {
+        result.candidates.grams.has(grams)
+      }
+    }
+  }
+
   fits = fit_each(study, Response.all)
   goals = goals_for(fits, targets)
   targeted = targets.keys()
   candidates = Candidates(study, weight, holds, fits.fitted, targeted) catch e {
     fail Mistake { message: "there's no recipe for {weight} g: {e.message}" }
+  }
+
+  prove every fit in fits.fitted { fit.model.tested.size == study.ingredients.size }
+  prove candidates.shares.least.size == study.ingredients.size
+  prove every goal in goals { goal.covers(candidates.shares) }
+  prove every goal in goals {
+    every blend: Blend {
+      if candidates.shares.has(blend.shares) { not goal.model.sample.is_untested(blend) }
+    }
+  } by {
+    covered_is_tested(goal, candidates.shares)
   }
 
   Quest { all: candidates.grams.all(most_tried), fits, targeted, goals, candidates }
@@ -57,11 +144,25 @@ pub fn Quest.is_exhaustive(self) -> Bool { @all is not none }
 
 // Returns the recipes to list. If none is on target, its refusal says what's within reach.
 pub fn Quest.recipes(self, count: TileCount) -> List<List<Grams>> {
+  claim if succeeds {
+    1 <= result.size <= count and every grams in result {
+      @candidates.grams.has(grams) and chance_of(@goals, @candidates.blend_of(grams)) is not none
+    }
+  }
+
+  claim if fails and @is_exhaustive() {
+    every grams: List<Grams> {
+      if @candidates.grams.has(grams) { chance_of(@goals, @candidates.blend_of(grams)) is none }
+    }
+  }
+
   if @all is some(all) { return @best_of(all, count) }
   @best_of(shortlist(@candidates, @goals, count), count)
 }
 
 fn Quest.best_of(self, tried: [List<Grams>], count: TileCount) -> List<List<Grams>> {
+  proved require every grams in tried { @candidates.grams.has(grams) }
+
   listed = likeliest(@candidates, @goals, tried, count)
   if not listed.is_empty() { return listed }
 
@@ -73,7 +174,10 @@ fn Quest.best_of(self, tried: [List<Grams>], count: TileCount) -> List<List<Gram
 }
 
 fn Quest.reach(self, goal: Goal, tried: [List<Grams>]) -> Text {
-  values = tried.map(grams => goal.model.predict(@candidates.blend_of(grams)).value)
+  proved require goal.covers(@candidates.shares)
+  proved require every grams in tried { @candidates.grams.has(grams) }
+
+  values = tried.map(grams => goal.predict(@candidates.blend_of(grams)).value)
   (some(least), some(greatest)) = (values.min(), values.max()) else panic("some were tried")
   "is predicted from {amount(goal.model, least)} to {amount(goal.model, greatest)}"
 }

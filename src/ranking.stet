@@ -7,9 +7,12 @@ import ./target { Goal }
 
 // Returns the chance that one new tile meets every target, or none if the blend isn't on target.
 pub fn chance_of(goals: [Goal], blend: Blend) -> F64? {
+  proved require every goal in goals { goal.is_tested(blend) }
+  claim (result is not none) == every goal in goals { goal.is_met(goal.predict(blend)) }
+
   var chance = 1.0
   for goal in goals {
-    prediction = goal.model.predict(blend)
+    prediction = goal.predict(blend)
     if not goal.is_met(prediction) { return none }
     chance *= goal.chance(prediction)
   }
@@ -39,8 +42,27 @@ pub fn likeliest(
   tried: [List<Grams>],
   count: TileCount,
 ) -> List<List<Grams>> {
+  proved require every goal in goals { goal.covers(candidates.shares) }
+  proved require every grams in tried { candidates.grams.has(grams) }
+  claim result.size <= count
+  claim every grams in result {
+    tried.has(grams) and chance_of(goals, candidates.blend_of(grams)) is not none
+  }
+
+  claim if result.is_empty() {
+    every grams in tried { chance_of(goals, candidates.blend_of(grams)) is none }
+  }
+
   var ranked = List<Trial>()
-  for grams in tried {
+  for at, grams in tried {
+    invariant every trial in ranked {
+      tried.has(trial.grams) and chance_of(goals, candidates.blend_of(trial.grams)) is not none
+    }
+
+    invariant if ranked.is_empty() {
+      every done in tried[..at] { chance_of(goals, candidates.blend_of(done)) is none }
+    }
+
     if chance_of(goals, candidates.blend_of(grams)) is some(chance) {
       ranked.push(Trial { grams, score: score_of(chance) })
     }
@@ -48,7 +70,12 @@ pub fn likeliest(
 
   ranked.sort_with((one, other) => one.beats(other))
   var listed = List<List<Grams>>()
-  for trial in ranked {
+  for at, trial in ranked {
+    invariant at == 0 or not listed.is_empty()
+    invariant every grams in listed {
+      any each in ranked { each.grams == grams }
+    }
+
     if listed.size == count { break }
     if listed.all(grams => are_apart(grams, trial.grams, candidates.grams.total)) {
       listed.push(trial.grams)

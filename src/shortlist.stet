@@ -13,13 +13,18 @@ const later_runs = 12
 
 // A blend that's off target scores below 0, and less the further off it is.
 fn promise(goals: [Goal], blend: Blend) -> F64 {
+  proved require every goal in goals { goal.is_tested(blend) }
+
   if chance_of(goals, blend) is some(chance) { return score_of(chance) }
-  -1 - math.sum_of(goals, goal => goal.miss(goal.model.predict(blend)).powi(2))
+  -1 - math.sum_of(goals, goal => goal.miss(goal.predict(blend)).powi(2))
 }
 
 // Returns the likeliest recipes that it finds, each apart from the others. If it finds none that's
 // on target, it returns those with the least and the greatest predictions.
 pub fn shortlist(candidates: Candidates, goals: [Goal], count: TileCount) -> List<List<Grams>> {
+  proved require every goal in goals { goal.covers(candidates.shares) }
+  claim every grams in result { candidates.grams.has(grams) }
+
   splits = candidates.nearest_weights()
   var found = List<List<Grams>>()
   while found.size < count {
@@ -32,16 +37,18 @@ pub fn shortlist(candidates: Candidates, goals: [Goal], count: TileCount) -> Lis
     found.push(best.grams)
   }
 
-  if not found.is_empty() { return found }
-  for goal in goals {
-    for sign in [-1.0, 1.0] {
-      extreme = highest(splits, later_runs, grams => {
-        sign * goal.model.predict(candidates.blend_of(grams)).value
-      })
+  if found.is_empty() {
+    for goal in goals {
+      for sign in [-1.0, 1.0] {
+        extreme = highest(splits, later_runs, grams => {
+          sign * goal.predict(candidates.blend_of(grams)).value
+        })
 
-      found.push(extreme.grams)
+        found.push(extreme.grams)
+      }
     }
   }
 
+  if not found.all(grams => candidates.grams.allows(grams)) { panic("the search keeps to splits") }
   found
 }

@@ -22,6 +22,20 @@ pub spec fn is_split(parts: [Part], total: Int, least: [Part], most: [Part]) -> 
 
 pub spec fn Splits.has(self, parts: [Part]) -> Bool { is_split(parts, @total, @least, @most) }
 
+pub fn Splits.allows(self, parts: [Part]) -> Bool {
+  claim result == @has(parts)
+
+  parts.size == @least.size
+    and parts.sum(part => Int(part)) == @total
+    and every at, part in parts { @least[at] <= part <= @most[at] }
+}
+
+pub spec fn Splits.is_among(self, other: Splits) -> Bool {
+  @total == other.total and @least.size == other.least.size and every at in 0..@least.size {
+    other.least[at] <= @least[at] and @most[at] <= other.most[at]
+  }
+}
+
 pub type NoSplit = empty(at: Size) | too_much(least: Int) | too_little(most: Int)
 
 pub fn Splits.new(total: Part, least: [Part], most: [Part]) -> Splits {
@@ -47,6 +61,8 @@ pub fn Splits.new(total: Part, least: [Part], most: [Part]) -> Splits {
 
 // Returns the least and the most that one part is in any split.
 pub fn Splits.range_of(self, at: Size) -> (Part, Part) {
+  claim @least[at] <= result.0 <= result.1 <= @most[at]
+
   others_least: Int = @least.sum() - @least[at]
   others_most: Int = @most.sum() - @most[at]
   (max(@least[at], @total - others_most), min(@most[at], @total - others_least))
@@ -54,6 +70,8 @@ pub fn Splits.range_of(self, at: Size) -> (Part, Part) {
 
 // Keeps just the splits in which one part is as near as it can be to what's wanted.
 pub fn Splits.narrow(edit self, at: Size, wanted: Int) {
+  claim @is_among(old self)
+
   (low, high) = @range_of(at)
   @least[at] = wanted.clamp(low, high)
   @most[at] = wanted.clamp(low, high)
@@ -104,16 +122,53 @@ pub fn Splits.all(self, limit: Size) -> List<List<Part>>? {
 
   // Every start leads to a split, so there are never more starts than splits.
   var starts: List<List<Part>> = [[]]
-  for _ in 0..@least.size { starts = try @extended(starts, limit) }
+  for size in 0..@least.size {
+    invariant @are_starts(starts, size)
+
+    starts = try @extended(starts, size, limit)
+  }
+
   starts
 }
 
-fn Splits.extended(self, starts: [List<Part>], limit: Size) -> List<List<Part>>? {
+// These are all the starts of one size.
+spec fn Splits.are_starts(self, starts: [List<Part>], size: Int) -> Bool {
+  (every start in starts { start.size == size and @can_start(start) }) and every start: List<Part> {
+    if start.size == size and @can_start(start) { starts.has(start) }
+  }
+}
+
+fn Splits.extended(self, starts: [List<Part>], size: Size, limit: Size) -> List<List<Part>>? {
+  proved require size < @least.size and @are_starts(starts, size)
+  claim if result is some(found) { @are_starts(found, size + 1) }
+
   var longer = List<List<Part>>()
-  for start in starts {
+  for at, start in starts {
+    invariant every each in longer { each.size == size + 1 and @can_start(each) }
+    invariant every each: List<Part> {
+      if each.size == size + 1 and @can_start(each) and starts[..at].has(each[..size]) {
+        longer.has(each)
+      }
+    }
+
     (low, high) = @next_range(start)
     if longer.size + (high - low + 1) > limit { return none }
-    for part in low..=high { longer.push(start + [part]) }
+    spec before = longer
+    for part in low..high + 1 {
+      invariant every each in before { longer.has(each) }
+      invariant every done: Part {
+        if low <= done < part { longer.has(start + [done]) }
+      }
+
+      longer.push(start + [part])
+    }
+
+    prove every each: List<Part> {
+      if each.size == size + 1 and @can_start(each) and each[..size] == start { longer.has(each) }
+    } by {
+      prove each == start + [each[size]]
+      prove @can_start(start + [each[size]])
+    }
   }
 
   longer

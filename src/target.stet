@@ -1,6 +1,8 @@
 // What the user wants of a response, and how a blend's prediction measures up to it.
+import ./blend { Blend }
 import ./distribution { Freedom, critical_t, t_below }
 import ./model { Model, Prediction }
+import ./splits { Splits }
 import ./study { Reading, read_number }
 import ./wording { amount_places }
 
@@ -63,8 +65,40 @@ pub fn goal_for(target: Target, take model: Model) -> Goal? {
   Goal { target, places: amount_places(model), freedom, margin_t: critical_t(0.05, freedom), model }
 }
 
+// Every one of these blends is inside the tested ranges.
+pub spec fn Goal.covers(self, shares: Splits) -> Bool {
+  @model.tested.size == shares.least.size and every at, range in @model.tested {
+    range.low <= shares.least[at] and shares.most[at] <= range.high
+  }
+}
+
+pub spec fn Goal.is_tested(self, blend: Blend) -> Bool {
+  blend.shares.size == @model.tested.size
+    and every at, range in @model.tested { range.has(blend.shares[at]) }
+}
+
+pub proof fn covered_is_tested(goal: Goal, shares: Splits) {
+  require goal.covers(shares)
+  claim every blend: Blend {
+    if shares.has(blend.shares) { not goal.model.sample.is_untested(blend) }
+  }
+}
+
+pub fn Goal.predict(self, blend: Blend) -> Prediction {
+  proved require @is_tested(blend)
+  claim not @model.sample.is_untested(blend) and not @model.sample.changes_fixed(blend)
+  claim identical(result, @model.predict(blend))
+
+  @model.predict(blend)
+}
+
 // Whether the prediction meets the target, once it's rounded as it's printed.
 pub fn Goal.is_met(self, prediction: Prediction) -> Bool {
+  spec printed = prediction.value.round_to(amount_places(@model))
+  claim result
+    == ((@target.low is not some(low) or low <= printed)
+      and (@target.high is not some(high) or printed <= high))
+
   @target.has(prediction.value.round_to(@places))
 }
 
