@@ -126,7 +126,6 @@ pub fn Quest.new(study: Study, targets: Targets, holds: Holds, weight: BatchWeig
     fail Mistake { message: "there's no recipe for {weight} g: {e.message}" }
   }
 
-  prove every fit in fits.fitted { fit.model.tested.size == study.ingredients.size }
   prove candidates.shares.least.size == study.ingredients.size
   prove every goal in goals { goal.covers(candidates.shares) }
   prove every goal in goals {

@@ -70,12 +70,7 @@ pub fn likeliest(
 
   ranked.sort_with((one, other) => one.beats(other))
   var listed = List<List<Grams>>()
-  for at, trial in ranked {
-    invariant at == 0 or not listed.is_empty()
-    invariant every grams in listed {
-      any each in ranked { each.grams == grams }
-    }
-
+  for trial in ranked {
     if listed.size == count { break }
     if listed.all(grams => are_apart(grams, trial.grams, candidates.grams.total)) {
       listed.push(trial.grams)

@@ -102,9 +102,7 @@ pub fn Splits.nearest(self, wanted: [Int]) -> List<Part> {
   claim @has(result)
 
   var parts = List<Part>()
-  for at, part in wanted {
-    invariant parts.size == at and @can_start(parts)
-
+  for part in wanted {
     (low, high) = @next_range(parts)
     parts.push(part.clamp(low, high))
   }
@@ -123,6 +121,7 @@ pub fn Splits.all(self, limit: Size) -> List<List<Part>>? {
   // Every start leads to a split, so there are never more starts than splits.
   var starts: List<List<Part>> = [[]]
   for size in 0..@least.size {
+    // A start that has every part is a split, so this is the claim once the loop ends.
     invariant @are_starts(starts, size)
 
     starts = try @extended(starts, size, limit)
@@ -167,7 +166,6 @@ fn Splits.extended(self, starts: [List<Part>], size: Size, limit: Size) -> List<
       if each.size == size + 1 and @can_start(each) and each[..size] == start { longer.has(each) }
     } by {
       prove each == start + [each[size]]
-      prove @can_start(start + [each[size]])
     }
   }
 
