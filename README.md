@@ -1,7 +1,8 @@
 # Glaze Blend Test Model
 
 `glaze` fits Scheffé mixture models to fired test tiles. It predicts gloss and shrinkage for untried
-blends, draws them as triangular maps, and proposes the next tiles to fire.
+blends, draws them as triangular maps, proposes the next tiles to fire, and finds the recipes that
+are likeliest to hit a target.
 
 Build it with `stet build`, which writes tmp/main.
 
@@ -141,6 +142,37 @@ to 0.5% does in a batch of 100 g. `--csv` writes that weight as the same percent
 with those limits and that batch, so that `fit` finds it fixed. If your file already has it another
 way, such as 0.3334 beside 0.3333, make them agree, or `fit` takes the ingredient to vary.
 
+## Find a recipe
+    $ tmp/main find examples/celadon.csv --gloss 70..80 --shrinkage ..10.5 --batch 250 -n 3
+    Grams for a batch of 250 g, likeliest first.
+
+    #  feldspar  silica  whiting  kaolin  chance  gloss         shrinkage
+    1       116      79       36      19     96%  75.0 +/- 4.6  9.92 +/- 0.32
+    2       129      73       32      16     96%  75.1 +/- 4.7  9.71 +/- 0.32
+    3       103      87       38      22     95%  75.1 +/- 4.7  10.06 +/- 0.32
+
+    About 95% of new tiles should fall within the margins.
+
+A target is `LOW..HIGH`, `LOW..` or `..HIGH`, and one is enough. Each recipe keeps the limits and
+any `--hold NAME=PERCENT`, and is inside the tested ranges of each response with a target. Its
+predictions, as they're printed, meet every target. It differs from each one above it by at least 5%
+of the batch in some ingredient, so you may get fewer than `-n`. If none is on target, the refusal
+gives the least and greatest predictions that are within reach.
+
+The chance is that of one new tile meeting every target, rounded down, and 99% at most. **It takes
+the model as right, and the two responses as independent.** So heed the cautions, and don't trust it
+far if a firing that dulls the gloss also changes the shrinkage.
+
+A weight that's less than 0.0001 from a fixed or held percentage counts as it, so 1 g in 300 g is
+0.3333%. `--csv` prints rows to append, with just that percentage, and cautions go to standard
+error.
+
+With up to 1,000,000 recipes to choose from, every one is tried. With more, `find` searches, and
+says `Not every recipe was tried.` on standard error. Five recipes then take a few seconds. The
+search can fall short if a gram moves a prediction by many times its margin, and a larger batch then
+helps.
+
+## Exit codes
 It exits with 1 for a mistake in the tiles or the request, 2 for a wrong option or a file that can't
 be read, and 3 if output was lost. It never writes a file.
 
@@ -172,12 +204,21 @@ the options have been read, and end at the cells of a table or a map.
   limits. Each row of `--csv` keeps the limits too, and is within 0.0001 of such a recipe's exact
   percentages. You get as many as you asked for, and are refused only if no recipe could keep the
   limits.
+- **Found recipes.** Each row of `find`'s table totals the batch in whole grams, and keeps the
+  limits and holds. Its cells are `predict`'s for the blend that `--csv` writes. That blend has just
+  the held percentages, and is inside the tested ranges of each response with a target. Its
+  predictions, rounded to the decimals that are printed, meet every target. That the blend's other
+  percentages match the grams is only tested.
+- **None on target.** When `find` has tried every recipe, it says that none is on target only if
+  none is. It leaves out no recipe that keeps the limits, holds and tested ranges. That it does try
+  them all, up to 1,000,000, is only tested, and so is its refusal of a batch that has no recipe.
 - **Output.** A report that's been made is printed unchanged, or else the exit code isn't 0.
 
 ### Checked as it runs
 - A typed blend or a tile is refused unless it totals 100%, by a check that's proved exact.
 - Every tile that's fitted has a share of each ingredient, and no number is printed with a `*` of
   its own.
+- What `find`'s search comes up with totals the batch and is within bounds, before it's ranked.
 
 ### Only tested
 - Reading the file and the options, and laying out tables and maps. Generated files, with their
@@ -197,3 +238,7 @@ the options have been read, and end at the cells of a table or a map.
   choice of what else to hold.
 - That proposals teach the most. The search is local, and is compared with trying every recipe on
   small batches of three ingredients.
+- `find`'s chances, order and ties, against a slow model on drawn files with small batches. On those
+  files, `predict` is given its `--csv` rows, and has to print the same cells.
+- That `find`'s search comes within a point of the best chance. The tests compare it with trying
+  every recipe for a few targets.
