@@ -17,7 +17,7 @@ pub type Targets = Map<Response, Target>
 
 pub type Quest {
   pub readonly fits: Fits,
-  pub readonly targeted: List<Response>,
+  targeted: List<Response>,  // one for each goal
   pub readonly goals: List<Goal>,
   pub readonly candidates: Candidates,
   all: List<List<Grams>>?,  // It's none if there are too many candidates.
