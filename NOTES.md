@@ -1,15 +1,14 @@
 # Notes
 
 ## Open questions about the spec
-- **May a weight pass a limit because it counts as a fixed or held percentage?** We say no, by rule
-  3. So with cobalt fixed at 0.3333% and a `max` of 0.3333, `find` refuses 1 g in 300 g, as `next`
-  does, and names cobalt. The other way is to judge the limit by the percentage that it counts as.
+None.
 
 ## Rules that must always hold
 1. Every blend that's fitted, predicted or mapped totals exactly 100%.
-2. Every proposed recipe totals exactly the batch weight, in whole grams.
+2. Every proposed recipe totals exactly the batch weight, in whole grams. Every weight that `next` or
+   `find` lists is a multiple of `--step`.
 3. No proposed recipe breaks an ingredient's limits, and `next` refuses a batch only if no recipe
-   could keep them.
+   in its steps could keep them.
 4. A model never has more terms than there are distinct blends, however often a tile is repeated.
 5. A blending term is in a model only if the tiles support it.
 6. A prediction is marked exactly when some ingredient is outside the range that was tested.
@@ -18,13 +17,20 @@
 9. Every recipe that `find` lists keeps rules 2 and 3 and the holds, and is inside the tested ranges
    of each response with a target.
 10. `predict`, given a `--csv` row from `find`, prints the same cells, and they meet every target.
-11. With up to 1,000,000 candidates, `find` never says that none is on target when one is.
+11. With up to 1,000,000 candidates, `find` never says that none is on target when one is. Only
+    recipes in its steps are candidates.
+12. The chance and predictions beside a recipe are those of the weights that are shown.
 
 ## Other rules
 - Headings, `min`, `max` and the names in `--hold` ignore case. Rows with only commas are skipped.
 - A blend is never rescaled to 100%, so that a typing slip is caught. Thirds are written as 33.33,
   33.33 and 33.34.
 - A reading is within a million of 0, and a batch is at most 1,000,000,000 g.
+- A batch that isn't a multiple of the step has no recipe, by rule 2. It's refused with exit code 1,
+  like any other batch that has none, and is never rounded.
+- A step changes only which recipes there are. So 500 g in steps of 5 g gets the recipes of 100 g in
+  whole grams, five times as heavy, and the same `--csv` rows. A refusal or a caution about the
+  batch names a step above 1, and gives its weights in grams.
 - Tiles are repeats only if their percentages are exactly equal. Blends that are almost equal count
   as distinct, but can't carry a term by their difference.
 - Every command refuses a row that has a reading, and the same tile name, blend and readings as an
@@ -60,17 +66,19 @@
   repeats and spare blends that the misfit test needs. `next` doesn't look for the glossiest glaze.
 - `next` goes by blends and not by readings. It first measures each ingredient and pair, then adds
   spare blends and repeats until there are three of each, and then goes where predictions are least
-  certain. It repeats only a blend that this batch can make exactly.
+  certain. It repeats only a blend that this batch can make exactly, in its steps.
 - For `next`, a tile with no readings is waiting to be fired, and counts. So delete the row of one
   that broke. If the study reads both responses, a tile with just one counts only when another of
   the same blend gives the second.
 - Where the limits allow an ingredient just one weight, `--csv` writes it as one percentage, which
-  depends only on the limits, the order of the columns and the batch. The others take up the
-  rounding, and a later plan counts such a row as the recipe that it was written for.
+  depends only on the limits, the order of the columns, the batch and the step. The others take up
+  the rounding, and a later plan counts such a row as the recipe that it was written for.
 - The same file and options always give the same proposals.
 - A target is refused if it can be read in two ways, as `0...5` can.
 - For `find`, a weight that's less than 0.0001 from a held or fixed percentage counts as it. That
   includes one that's fixed for a response with no target, if the holds and the other ranges let it.
+- A weight never passes a limit because it counts as a fixed or held percentage. So with cobalt
+  fixed at 0.3333% and a `max` of 0.3333, `find` refuses 1 g in 300 g, and names cobalt.
 - Holds and fixed percentages have to agree exactly with each other, and to allow a total of exactly
   100%. So `find` refuses three holds of 33.3333.
 - `find` predicts a recipe from its `--csv` row. That's the row `next` would write, except that the
