@@ -2,6 +2,7 @@
 import cli
 import io
 import system
+import ./batch { Batch, Step }
 import ./find_report
 import ./fit_report
 import ./map_report
@@ -34,6 +35,7 @@ data MapOptions {
 
 data NextOptions {
   batch: BatchWeight = 100,  // the weight of each recipe
+  step: Step = 1,            // make every weight a multiple of this
   count: TileCount = 5,      // how many tiles to propose
   csv: Bool,                 // print percentages, as rows to add to TILES
 }
@@ -48,7 +50,11 @@ data FindOptions {
 } where gloss is not none or shrinkage is not none, "find needs --gloss or --shrinkage"
 
 Command is cli.Cli
-NextOptions is cli.Cli { batch as "--batch GRAMS", count as "-n --count" }
+
+NextOptions is cli.Cli {
+  batch as "--batch GRAMS", step as "--step GRAMS", count as "-n --count"
+}
+
 MapOptions is cli.Cli { only as "--only", hold as "--hold NAME=PERCENT" }
 
 FindOptions is cli.Cli {
@@ -122,11 +128,12 @@ fn run(command: Command) -> Text {
           and result
             == map_report.report(study, responses_for(options), options.hold, options.whole)
         :next(tiles, options) => file == tiles
+          and Batch(options.batch, options.step) returns batch
           and result
             == if options.csv {
-              plan_report.as_rows(study, options.batch, options.count)
+              plan_report.as_rows(study, batch, options.count)
             } else {
-              plan_report.as_table(study, options.batch, options.count)
+              plan_report.as_table(study, batch, options.count)
             }
         :find(tiles, options) => file == tiles and any find(searched, asked) returned report {
           identical(searched, study) and identical(asked, options) and result == report
@@ -143,17 +150,16 @@ fn run(command: Command) -> Text {
     }
     :next(tiles, options) => {
       study = load(tiles)
+      batch = Batch(options.batch, options.step)
 
       // These go to standard error, so that they're seen when --csv is appended to the file.
-      for caution in plan_report.cautions(study, options.batch) {
+      for caution in plan_report.cautions(study, batch) {
         io.print_error("glaze: caution: {caution}")
       }
 
-      if options.csv {
-        return plan_report.as_rows(study, options.batch, options.count)
-      }
+      if options.csv { return plan_report.as_rows(study, batch, options.count) }
 
-      plan_report.as_table(study, options.batch, options.count)
+      plan_report.as_table(study, batch, options.count)
     }
     :find(tiles, options) => find(load(tiles), options)
   }

@@ -123,6 +123,54 @@ test "next refuses a batch or a count that makes no sense" with scenarios {
   })
 }
 
+test "next weighs in steps" with scenarios {
+  tiles = """
+    tile,frit,silica,clay,gloss,shrinkage
+    min,20,20,10,,
+    max,70,70,60,,
+    A,70,20,10,88,9.1
+    B,24,66,10,41,7.4
+    C,20,20,60,30,13.2
+    D,45,20,35,62,10.9
+    E,20,45,35,37,10.2
+
+    """
+  stdout = """
+    Grams for a batch of 500 g, in steps of 50 g. For fewer tiles, take them from the top.
+
+    #  frit  silica  clay  why
+    1   250     200    50  measures something that no tile does yet
+
+    """
+  with_tiles(tiles, () => {
+    command = "next tiles --batch 500 --step 50 -n 1"
+    expect run_command(command) == CommandResult { exit_code: 0, stdout }
+    expect run_command("{command} --csv") == CommandResult { exit_code: 0, stdout: ",50,40,10,,\n" }
+  })
+}
+
+test "a step of 1 changes nothing" with scenarios {
+  command = "next tiles {each("--batch 37", "--batch 37 --csv", "--batch 3")}"
+  with_celadon(() => {
+    expect run_command("{command} --step 1") == run_command(command)
+  })
+}
+
+test "a step that's out of range or not whole is a wrong option" with scenarios {
+  with_celadon(() => {
+    ran = run_command("next tiles --step {each("0", "-5", "2.5", "five", "1000000001")}")
+    expect ran.exit_code == 2 and ran.stdout == "" and ran.stderr.contains("step")
+  })
+}
+
+test "a batch that isn't a multiple of the step is refused" with scenarios {
+  step = each(3, 200, 1_000_000_000)
+  with_celadon(() => {
+    expect run_command("next tiles --step {step}{each("", " --csv")}")
+      == refusal("there's no recipe for 100 g: it isn't a multiple of the step, {step} g")
+  })
+}
+
 test "each kind of failure has its exit code" with scenarios {
   with_tiles("a,b,c,gloss,shrinkage\n50,40,0,1,2\n", () => {
     expect run_command("fit tiles") == refusal("tiles: line 2: the ingredients total 90%, not 100%")

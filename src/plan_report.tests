@@ -1,25 +1,27 @@
 import random
+import ./batch { Step }
 import ./blend { percent_text }
 import ./examples { IngredientCount }
 import ./fit_report
+import ./recipe { BatchWeight }
 import ./study { read_study }
 
 fn study_of(rows: Str) -> Study { read_study("tile,a,b,c,gloss,shrinkage\n{rows}") }
 
 test "a plan is shown in grams, or as rows in percent" {
   study = study_of("min,10,20,5,,\n,75,20,5,1,1\n,10,85,5,1,1\n")
-  expect as_table(study, 250, 1) == """
+  expect as_table(study, Batch(250), 1) == """
     Grams for a batch of 250 g. For fewer tiles, take them from the top.
 
     #   a   b    c  why
     1  25  50  175  measures something that no tile does yet
 
     """
-  expect as_rows(study, 250, 1) == ",10,20,70,,\n"
+  expect as_rows(study, Batch(250), 1) == ",10,20,70,,\n"
 }
 
-fn refusal_for(limits: Str) -> Text {
-  _ = plan_for(study_of(limits), 100, 1) catch e { return e.message }
+fn refusal_for(limits: Str, step: Step = 1) -> Text {
+  _ = plan_for(study_of(limits), Batch(100, step), 1) catch e { return e.message }
   "no refusal"
 }
 
@@ -29,10 +31,20 @@ test "limits that can't be kept are explained" {
   expect refusal_for("max,33.4,33.4,33.4,,") == "{start} maximums come to only 99 g"
 }
 
+test "limits that can't be kept in steps are explained in grams" {
+  start = "no recipe for 100 g in steps of 10 g keeps the limits:"
+  expect refusal_for("min,31,31,31,,", 10) == "{start} in whole steps, the minimums come to 120 g"
+  expect refusal_for("max,39,39,39,,", 10)
+    == "{start} in whole steps, the maximums come to only 90 g"
+  expect refusal_for("min,,12,,,\nmax,,18,,,", 10)
+    == "{start} no whole number of steps makes b 12 to 18%"
+}
+
 test "rows follow the file's own columns, and thirds still total 100%" {
   study = read_study("gloss,c,tile,a,notes,b,shrinkage\n,33,min,33,,33,")
-  expect as_rows(study, 3, 2) == "\n,33.3333,,33.3333,,33.3334,\n,33.3333,,33.3333,,33.3334,\n"
-  expect as_table(study, 3, 1).contains("#  c  a  b  why\n1  1  1  1  ")
+  expect as_rows(study, Batch(3), 2)
+    == "\n,33.3333,,33.3333,,33.3334,\n,33.3333,,33.3333,,33.3334,\n"
+  expect as_table(study, Batch(3), 1).contains("#  c  a  b  why\n1  1  1  1  ")
 }
 
 // In 300 g, these limits allow just 1 g of cobalt.
@@ -44,13 +56,30 @@ const cobalt_limits = """
   """
 
 test "1 g of cobalt is one percentage" {
-  rows = as_rows(read_study(cobalt_limits), 300, 10)
+  rows = as_rows(read_study(cobalt_limits), Batch(300), 10)
   expect rows.count(",0.3333,") == 10
+}
+
+test "an ingredient that only the step keeps from varying is one percentage, with a caution" {
+  (study, batch) = (read_study(cobalt_limits), Batch(1500, 5))
+  expect cautions(study, Batch(1500)).is_empty()
+  expect cautions(study, batch) == [
+    "the limits allow only 5 g of cobalt in 1500 g in steps of 5 g, so these tiles won't vary it",
+  ]
+
+  expect as_rows(study, batch, 10).count(",0.3333,") == 10
+}
+
+test "a blend is repeated only if the steps can make it" {
+  study = study_of("min,20,30,40,,\n" + ",25,35,40,1,1\n,20,35,45,1,1\n,25,30,45,1,1\n")
+  expect as_rows(study, Batch(100, 5), 12).contains(",25,35,40,")
+  expect Set.of(as_rows(study, Batch(100, 10), 12).lines().map(row => Text(row)))
+    == Set.of(["30,30,40", "20,40,40", "20,30,50"].map(blend => ",{blend},,"))
 }
 
 test "the rounding of a row moves no gram, and is changed only where cobalt needs it" {
   study = read_study(cobalt_limits)
-  expect plan_for(study, 300, 6).map(proposal => proposal.recipe.grams) == [
+  expect plan_for(study, Batch(300), 6).map(proposal => proposal.recipe.grams) == [
     [90, 120, 1, 89],
     [149, 120, 1, 30],
     [149, 60, 1, 90],
@@ -59,14 +88,14 @@ test "the rounding of a row moves no gram, and is changed only where cobalt need
     [148, 120, 1, 31],
   ]
 
-  expect as_rows(study, 300, 2) == ",30,40,0.3333,29.6667,,\n,49.6667,40,0.3333,10,,\n"
+  expect as_rows(study, Batch(300), 2) == ",30,40,0.3333,29.6667,,\n,49.6667,40,0.3333,10,,\n"
 }
 
 test "a later plan repeats earlier rows exactly, and fit finds their cobalt fixed" {
-  first = as_rows(read_study(cobalt_limits), 300, 9)
-  repeats = as_rows(read_study(cobalt_limits + first), 300, 3)
+  first = as_rows(read_study(cobalt_limits), Batch(300), 9)
+  repeats = as_rows(read_study(cobalt_limits + first), Batch(300), 3)
   expect repeats.lines().all(row => first.contains("{row}\n"))
-  expect as_table(read_study(cobalt_limits + first), 300, 3).count("a repeat") == 3
+  expect as_table(read_study(cobalt_limits + first), Batch(300), 3).count("a repeat") == 3
 
   text = fit_report.report(read_study(cobalt_limits + (first + repeats).replace(",,\n", ",50,\n")))
   expect text.starts_with("gloss: 12 tiles, 9 distinct blends, 3 terms\n")
@@ -95,13 +124,13 @@ test "what a batch can't vary has one percentage, in a plan and in the one that 
   weight = 1 + rng.below(1000)
   top = narrow_limits(edit rng, count, weight)
   study = read_study(top)
-  first = as_rows(study, weight, 4)
-  later = as_rows(read_study(top + first), weight, 3)
-  expect first + later == as_rows(study, weight, 7)
+  first = as_rows(study, Batch(weight), 4)
+  later = as_rows(read_study(top + first), Batch(weight), 3)
+  expect first + later == as_rows(study, Batch(weight), 7)
 
   tiles = read_study(top + first + later).tiles
   for at, name in study.names() {
-    is_cautioned = cautions(study, weight).any(line => line.contains(" of {name} in "))
+    is_cautioned = cautions(study, Batch(weight)).any(line => line.contains(" of {name} in "))
     expect (Set.of(tiles.map(tile => tile.blend.shares[at])).size == 1) == is_cautioned
   }
 }

@@ -204,19 +204,22 @@ test "each map holds its response's fixed ingredients, or else a line names one"
   })
 }
 
-test "next prints grams and rows that keep the file's limits, if any can" (
+test "next prints grams and rows that keep the file's limits and the step, if any can" (
   seed: u64,
   count: IngredientCount,
 ) with scenarios {
   var rng = random.new(seed)
   sheet = random_sheet(edit rng, count)
-  batch = 1 + rng.below([20, 1000, 1_000_000_000][rng.below(3)])
-  least = sheet.lows.map(low => (low * batch + 999) / 1000)
-  most = sheet.highs.map(high => high * batch / 1000)
-  is_possible = least.sum() <= batch <= most.sum()
+  step = each(1, 2 + rng.below(1000))
+  steps = 1 + rng.below([20, 1000, 1_000_000_000 / step][rng.below(3)])
+  batch = steps * step - if rng.chance(0.1) { rng.below(step) } else { 0 }
+  least = sheet.lows.map(low => ((low * batch + 999) / 1000).round_up(step))
+  most = sheet.highs.map(high => high * batch / 1000 / step * step)
+  is_possible = batch % step == 0
+    and least.sum() <= batch <= most.sum()
     and every at in 0..count { least[at] <= most[at] }
   with_sheet(edit rng, sheet, () => {
-    command = "next tiles -n 2 --batch {batch}"
+    command = "next tiles -n 2 --batch {batch} --step {step}"
     if not is_possible {
       for refused in [run_command(command), run_command("{command} --csv")] {
         expect refused.exit_code == 1 and refused.stdout == ""
@@ -230,7 +233,7 @@ test "next prints grams and rows that keep the file's limits, if any can" (
     expect table.size == 5 and rows.size == 2 and words_of(table[2])[1..=count] == sheet.names()
     for at, row in rows {
       grams = words_of(table[at + 3])[1..=count].filter_map(word => word.to_int())
-      expect grams.size == count and grams.sum() == batch
+      expect grams.size == count and grams.sum() == batch and grams.all(each => each % step == 0)
 
       var total = 0.0
       for ingredient, name in sheet.names() {
