@@ -38,6 +38,10 @@ pub spec fn Batch.allows(self, grams: [Grams], limits: [Range]) -> Bool {
   is_allowed(grams, @weight, limits) and is_in_steps(grams, @step)
 }
 
+pub spec fn Batch.is_shown_as(self, scaled_down: [Grams], shown: [Grams]) -> Bool {
+  shown.size == scaled_down.size and every at, each in shown { each == scaled_down[at] * @step }
+}
+
 pub fn Batch.scaled_up(self, grams: Int) -> Int { grams * @step }
 
 // What a refusal says that weights are counted in.

@@ -1,4 +1,6 @@
-// The recipes that `find` may list, and the percentages that each is predicted from.
+// The recipes that `find` may list, and the percentages that each is predicted from. Their
+// grams are for the batch scaled down by its step.
+import ./batch { Batch }
 import ./blend { Blend, Range, Share, percent_text, whole }
 import ./recipe { BatchWeight, Grams, is_allowed, is_near, least_grams, most_grams, recipe_of }
 import ./section { Holds }
@@ -151,11 +153,12 @@ fn counts_as(share: Share, grams: Grams, weight: BatchWeight) -> Bool {
 fn allowance_for(
   study: Study,
   at: Size,
-  weight: BatchWeight,
+  batch: Batch,
   held: Share?,
   fits: [Fit],
   targeted: [Response],
 ) -> Allowance {
+  spec weight = batch.scaled_down
   claim if succeeds {
     is_within(study.ingredients[at].limits, result.least, weight)
       and is_within(study.ingredients[at].limits, result.most, weight)
@@ -184,16 +187,17 @@ fn allowance_for(
   range = common_range(name, demands_on(at, limits, held, fits, targeted))
   pinned = held
     else fits.filter_map(fit => fit.model.fixed_share(at)).first_where(share => range.has(share))
-  var least: Int = least_grams(range, weight), most: Int = most_grams(range, weight)
-  if pinned == range.low { least = grams_near(range.low, weight).0 }
-  if pinned == range.high { most = grams_near(range.high, weight).1 }
+  var least: Int = least_grams(range, batch.scaled_down)
+  var most: Int = most_grams(range, batch.scaled_down)
+  if pinned == range.low { least = grams_near(range.low, batch.scaled_down).0 }
+  if pinned == range.high { most = grams_near(range.high, batch.scaled_down).1 }
   if least > most {
-    fail Mistake { message: "no whole number of grams makes {name} {range_text(range)}" }
+    fail Mistake { message: "no whole number of {batch.units()} makes {name} {range_text(range)}" }
   }
 
   // The limits are kept exactly, even by a weight that counts as a percentage within them.
-  least = max(least, least_grams(limits, weight))
-  most = min(most, most_grams(limits, weight))
+  least = max(least, least_grams(limits, batch.scaled_down))
+  most = min(most, most_grams(limits, batch.scaled_down))
   if least > most {
     fail Mistake {
       message: "the grams that make {name} {range_text(range)} are just outside its limits",
@@ -221,11 +225,12 @@ fn wrong_total(reason: NoSplit, study: Study, holds: Holds, amount: fn(Int) -> T
 // Only the fits of the targeted responses confine a candidate to their tested ranges.
 pub fn Candidates.new(
   study: Study,
-  weight: BatchWeight,
+  batch: Batch,
   holds: Holds,
   fits: [Fit],
   targeted: [Response],
 ) -> Candidates {
+  spec weight = batch.scaled_down
   claim if succeeds {
     result.grams.total == weight and result.limits == study.limits()
   }
@@ -264,13 +269,13 @@ pub fn Candidates.new(
 
   var allowances = List<Allowance>()
   for at in 0..study.ingredients.size {
-    allowances.push(allowance_for(study, at, weight, holds.get(at), fits, targeted))
+    allowances.push(allowance_for(study, at, batch, holds.get(at), fits, targeted))
   }
 
   least: List<Part> = allowances.map(each => each.least)
   most: List<Part> = allowances.map(each => each.most)
-  grams = Splits(weight, least, most) catch reason {
-    fail wrong_total(reason, study, holds, total => "{total} g")
+  grams = Splits(batch.scaled_down, least, most) catch reason {
+    fail wrong_total(reason, study, holds, total => "{batch.scaled_up(total)} g")
   }
 
   lows: List<Part> = allowances.map(each => Part(each.range.low))

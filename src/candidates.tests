@@ -6,7 +6,7 @@ fn candidates_in(tiles: Str, weight: BatchWeight, held: [(Size, Share)] = []) ->
   study = read_study(tiles)
   var holds: Holds = Map()
   for (at, share) in held { holds[at] = share }
-  Candidates(study, weight, holds, fit_each(study, Response.all).fitted, [:gloss])
+  Candidates(study, Batch(weight), holds, fit_each(study, Response.all).fitted, [:gloss])
 }
 
 fn Candidates.list(self) -> List<List<Grams>> { @grams.all(100_000) else panic("there are few") }

@@ -1,6 +1,7 @@
 // Studies that several modules' tests share.
 import math
 import random
+import ./batch { Batch }
 import ./blend { Blend, Range, Share, whole }
 import ./candidates { Candidates }
 import ./study { Ingredient, Response, Study, Tile, read_study }
@@ -135,5 +136,5 @@ pub fn quest_in(tiles: Str, gloss: Str, shrinkage: Str, weight: Int) -> (Candida
     targeted.push(fit.response)
   }
 
-  (Candidates(study, weight, Map(), fits, targeted), goals)
+  (Candidates(study, Batch(weight), Map(), fits, targeted), goals)
 }

@@ -10,11 +10,12 @@ import ./study { Study }
 // No tile is certain, so it's never 100%. The first rounding keeps 0.95 from coming out as 94%.
 fn chance_text(chance: F64) -> Text { "{min((100 * chance).round_to(6).floor(), 99.0)}%" }
 
-// After its number, the row has these grams, and after the chance, predict's cells for their blend.
+// After its number, the row has these grams scaled up, and after the chance, predict's cells for
+// their blend.
 spec fn is_row_for(row: [Text], quest: Quest, grams: [Grams]) -> Bool {
   quest.candidates.grams.has(grams)
     and row.size == grams.size + 2 + quest.fits.fitted.size
-    and (every at, each in grams { row[at + 1] == "{each}" })
+    and (every at, each in grams { row[at + 1] == "{each * quest.batch.step}" })
     and every at, fit in quest.fits.fitted {
       row[grams.size + 2 + at] == cell(fit.model, quest.candidates.blend_of(grams))
     }
@@ -26,7 +27,7 @@ fn row_for(quest: Quest, number: Int, grams: [Grams]) -> List<Text> {
 
   blend = quest.candidates.blend_of(grams)
   var row: List<Text> = ["{number}"]
-  for each in grams { row.push("{each}") }
+  for each in grams { row.push("{quest.batch.scaled_up(each)}") }
   row.push(chance_text(chance_of(quest.goals, blend) else panic("it's on target")))
   row + quest.fits.fitted.map(fit => cell(fit.model, blend))
 }
@@ -35,9 +36,7 @@ pub fn as_table(study: Study, quest: Quest, count: TileCount) -> Text {
   claim fails == (quest.recipes(count) fails)
   claim if succeeds {
     any unicode.format_table(rows, _) returned table {
-      result.starts_with(
-        "Grams for a batch of {quest.candidates.grams.total} g, likeliest first.\n\n{table}"
-      )
+      result.starts_with("{quest.batch.title()}, likeliest first.\n\n{table}")
         and quest.recipes(count) returns recipes
         and rows.size == recipes.size + 1
         and every at, grams in recipes { is_row_for(rows[at + 1], quest, grams) }
@@ -53,8 +52,7 @@ pub fn as_table(study: Study, quest: Quest, count: TileCount) -> Text {
 
   table = unicode.format_table(rows, List.filled(names.size + 2, unicode.Align.right))
   blends = recipes.map(grams => quest.candidates.blend_of(grams))
-  "Grams for a batch of {quest.candidates.grams.total} g, likeliest first.\n\n{table}"
-    + remarks(names, quest.fits, blends)
+  "{quest.batch.title()}, likeliest first.\n\n{table}" + remarks(names, quest.fits, blends)
 }
 
 pub fn as_rows(study: Study, quest: Quest, count: TileCount) -> Text {

@@ -27,7 +27,7 @@ fn celadon_with_less_shrinkage() -> Text {
 test "it lists the likeliest recipes for two targets" with scenarios {
   with_tiles(celadon(), () => {
     command = "find tiles --gloss 70..80 --shrinkage ..10.5 --batch 250 -n 3"
-    expect printed(command) == """
+    expect printed(command + each("", " --step 1")) == """
       Grams for a batch of 250 g, likeliest first.
 
       #  feldspar  silica  whiting  kaolin  chance  gloss         shrinkage
@@ -47,6 +47,47 @@ test "--csv prints rows to append, which keep a hold" with scenarios {
     expect printed(command) == """
       ,36.8,34.8,18.4,10,,
       ,40.4,29.6,20,10,,
+
+      """
+  })
+}
+
+test "it weighs in steps" with scenarios {
+  with_tiles(celadon(), () => {
+    command = "find tiles --gloss 70..80 --shrinkage ..10.5 --batch 10000 --step 50 -n 3"
+    expect printed(command) == """
+      Grams for a batch of 10000 g, in steps of 50 g, likeliest first.
+
+      #  feldspar  silica  whiting  kaolin  chance  gloss         shrinkage
+      1      4700    3100     1450     750     96%  75.0 +/- 4.6  9.93 +/- 0.32
+      2      5200    2800     1350     650     96%  75.0 +/- 4.7  9.82 +/- 0.32
+      3      4200    3500     1450     850     95%  74.7 +/- 4.7  9.96 +/- 0.32
+
+      About 95% of new tiles should fall within the margins.
+
+      """
+    expect printed("find tiles --gloss 78..84 --step 5 -n 4") == """
+      Grams for a batch of 100 g, in steps of 5 g, likeliest first.
+
+      #  feldspar  silica  whiting  kaolin  chance  gloss         shrinkage
+      1        50      30       15       5     79%  81.4 +/- 4.7  9.45 +/- 0.32
+      2        35      35       20      10     78%  81.4 +/- 4.8  10.51 +/- 0.33
+      3        50      25       20       5     77%  80.1 +/- 4.7  9.89 +/- 0.32
+      4        35      30       25      10     75%  80.1 +/- 4.9  10.96 +/- 0.33
+
+      About 95% of new tiles should fall within the margins.
+
+      """
+  })
+}
+
+test "--csv writes recipes in steps as percentages" with scenarios {
+  with_tiles(celadon(), () => {
+    command = "find tiles --gloss 72.. --shrinkage ..10.8 --hold kaolin=10 --batch 400 --step 10"
+    expect printed("{command} --csv") == """
+      ,37.5,35,17.5,10,,
+      ,35,32.5,22.5,10,,
+      ,40,30,20,10,,
 
       """
   })
@@ -129,6 +170,8 @@ test "a refusal exits with 1, and gives the reason" with scenarios {
     (Text(line_blend), "--gloss 74.. --batch 125", "bentonite"),
     (celadon(), "--gloss 90.. --shrinkage 11..", "103.7"),
     (Text(line_blend), "--gloss 74.. --shrinkage ..9", "shrinkage can't be fitted"),
+    (celadon(), "--gloss 70.. --batch 125 --step 50", "isn't a multiple of the step, 50 g"),
+    (celadon(), "--gloss 70.. --hold kaolin=12 --step 5", "steps makes kaolin 12%"),
     (celadon(), "--gloss 70.. --hold zinc=3", "zinc isn't one of"),
     (celadon(), "--gloss 70.. --hold silica=30 --hold Silica=30", "silica is held twice"),
   )
@@ -145,6 +188,13 @@ test "a missing or malformed target exits with 2, before the file is read" with 
   with_tiles("not a study", () => {
     expect run_command("find tiles {options}").exit_code == 2
     expect run_command("find tiles --gloss 70.. {each("-n 0", "--batch 0")}").exit_code == 2
+  })
+}
+
+test "a step that's out of range or not whole is a wrong option" with scenarios {
+  with_tiles(celadon(), () => {
+    ran = run_command("find tiles --gloss 70..80 --step {each("0", "-5", "2.5", "1000000001")}")
+    expect ran.exit_code == 2 and ran.stdout == "" and ran.stderr.contains("step")
   })
 }
 

@@ -45,6 +45,7 @@ data FindOptions {
   shrinkage: Target?,        // the shrinkage to aim for
   hold: List<(Text, Text)>,  // keep an ingredient at this percentage
   batch: BatchWeight = 100,  // the weight of each recipe
+  step: Step = 1,            // make every weight a multiple of this
   count: TileCount = 5,      // how many recipes to list
   csv: Bool,                 // print percentages, as rows to add to TILES
 } where gloss is not none or shrinkage is not none, "find needs --gloss or --shrinkage"
@@ -62,6 +63,7 @@ FindOptions is cli.Cli {
   shrinkage as "--shrinkage TARGET",
   hold as "--hold NAME=PERCENT",
   batch as "--batch GRAMS",
+  step as "--step GRAMS",
   count as "-n --count"
 }
 
@@ -77,20 +79,22 @@ fn responses_for(options: MapOptions) -> List<Response> {
 
 fn quest_for(study: Study, options: FindOptions) -> Quest {
   claim if succeeds {
-    any Quest.new(searched, wanted, holds, weight) returned quest {
+    any Quest.new(searched, wanted, holds, batch) returned quest {
       identical(result, quest)
         and identical(searched, study)
         and identical(wanted.get(:gloss), options.gloss)
         and identical(wanted.get(:shrinkage), options.shrinkage)
         and holds == map_report.read_holds(study.names(), options.hold)
-        and weight == options.batch
+        and batch.weight == options.batch
+        and batch.step == options.step
     }
   }
 
   var targets: Targets = Map()
   if options.gloss is some(target) { targets[:gloss] = target }
   if options.shrinkage is some(target) { targets[:shrinkage] = target }
-  Quest(study, targets, map_report.read_holds(study.names(), options.hold), options.batch)
+  held = map_report.read_holds(study.names(), options.hold)
+  Quest(study, targets, held, Batch(options.batch, options.step))
 }
 
 fn find(study: Study, options: FindOptions) -> Text {

@@ -1,9 +1,10 @@
 // One request to `find`: its goals, its candidates, and the recipes that answer it.
+import ./batch { Batch }
 import ./blend { Blend }
 import ./candidates { Candidates, is_wanted }
 import ./planner { TileCount }
 import ./ranking { chance_of, likeliest }
-import ./recipe { BatchWeight, Grams, is_allowed, is_near }
+import ./recipe { Grams, is_near }
 import ./section { Holds }
 import ./shortlist { shortlist }
 import ./study { Mistake, Response, Study }
@@ -16,6 +17,7 @@ const most_tried = 1_000_000
 pub type Targets = Map<Response, Target>
 
 pub type Quest {
+  pub readonly batch: Batch,
   pub readonly fits: Fits,
   targeted: List<Response>,  // one for each goal
   pub readonly goals: List<Goal>,
@@ -72,8 +74,10 @@ fn goals_for(fits: Fits, targets: Targets) -> List<Goal> {
   goals
 }
 
-pub fn Quest.new(study: Study, targets: Targets, holds: Holds, weight: BatchWeight) -> Quest {
-  claim if succeeds { identical(result.fits, fit_each(study, Response.all)) }
+pub fn Quest.new(study: Study, targets: Targets, holds: Holds, batch: Batch) -> Quest {
+  claim if succeeds {
+    result.batch == batch and identical(result.fits, fit_each(study, Response.all))
+  }
 
   // There's a goal for each target, and no other.
   claim if succeeds {
@@ -85,12 +89,16 @@ pub fn Quest.new(study: Study, targets: Targets, holds: Holds, weight: BatchWeig
       }
   }
 
-  // Each candidate totals the batch, and keeps the limits and holds.
+  // As it's shown, each candidate totals the batch in its steps, and keeps the limits and holds.
   claim if succeeds {
-    result.candidates.grams.total == weight and every grams: List<Grams> {
+    result.candidates.grams.total == batch.scaled_down and every grams: List<Grams> {
       if result.candidates.grams.has(grams) {
-        is_allowed(grams, weight, study.limits()) and every at, each in grams {
-          if holds.get(at) is some(share) { is_near(share, each, weight) }
+        any shown: List<Grams> {
+          batch.is_shown_as(grams, shown)
+            and batch.allows(shown, study.limits())
+            and every at, each in shown {
+              if holds.get(at) is some(share) { is_near(share, each, batch.weight) }
+            }
         }
       }
     }
@@ -109,12 +117,14 @@ pub fn Quest.new(study: Study, targets: Targets, holds: Holds, weight: BatchWeig
 
   // No recipe that the user could want is left out.
   claim if succeeds {
-    every grams: List<Grams> {
-      if is_allowed(grams, weight, study.limits())
-          and (every at, each in grams {
-            is_wanted(at, each, weight, holds.get(at), result.fits.fitted, targets.keys())
+    every shown: List<Grams> {
+      if batch.allows(shown, study.limits())
+          and (every at, each in shown {
+            is_wanted(at, each, batch.weight, holds.get(at), result.fits.fitted, targets.keys())
           }) {
-        result.candidates.grams.has(grams)
+        any grams: List<Grams> {
+          batch.is_shown_as(grams, shown) and result.candidates.grams.has(grams)
+        }
       }
     }
   }
@@ -122,8 +132,8 @@ pub fn Quest.new(study: Study, targets: Targets, holds: Holds, weight: BatchWeig
   fits = fit_each(study, Response.all)
   goals = goals_for(fits, targets)
   targeted = targets.keys()
-  candidates = Candidates(study, weight, holds, fits.fitted, targeted) catch e {
-    fail Mistake { message: "there's no recipe for {weight} g: {e.message}" }
+  candidates = Candidates(study, batch, holds, fits.fitted, targeted) catch e {
+    fail Mistake { message: "there's no recipe for {batch}: {e.message}" }
   }
 
   prove candidates.shares.least.size == study.ingredients.size
@@ -136,12 +146,13 @@ pub fn Quest.new(study: Study, targets: Targets, holds: Holds, weight: BatchWeig
     covered_is_tested(goal, candidates.shares)
   }
 
-  Quest { all: candidates.grams.all(most_tried), fits, targeted, goals, candidates }
+  Quest { all: candidates.grams.all(most_tried), batch, fits, targeted, goals, candidates }
 }
 
 pub fn Quest.is_exhaustive(self) -> Bool { @all is not none }
 
-// Returns the recipes to list. If none is on target, its refusal says what's within reach.
+// Returns the recipes to list, scaled down. If none is on target, its refusal says what's within
+// reach.
 pub fn Quest.recipes(self, count: TileCount) -> List<List<Grams>> {
   claim if succeeds {
     1 <= result.size <= count and every grams in result {
@@ -167,9 +178,7 @@ fn Quest.best_of(self, tried: [List<Grams>], count: TileCount) -> List<List<Gram
 
   var reaches = List<Text>()
   for at, goal in @goals { reaches.push("{@targeted[at]} {@reach(goal, tried)}") }
-  fail Mistake {
-    message: "no recipe for {@candidates.grams.total} g is on target: {reaches.join(", and ")}",
-  }
+  fail Mistake { message: "no recipe for {@batch} is on target: {reaches.join(", and ")}" }
 }
 
 fn Quest.reach(self, goal: Goal, tried: [List<Grams>]) -> Text {

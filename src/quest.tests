@@ -1,11 +1,19 @@
+import ./batch { Step }
 import ./examples { celadon, line_blend }
+import ./recipe { BatchWeight }
 import ./study { read_study }
 
-fn quest_for(tiles: Str, gloss: Str, shrinkage: Str, weight: BatchWeight = 100) -> Quest {
+fn quest_for(
+  tiles: Str,
+  gloss: Str,
+  shrinkage: Str,
+  weight: BatchWeight = 100,
+  step: Step = 1,
+) -> Quest {
   var targets: Targets = Map()
   if Target.read(gloss) is some(target) { targets[:gloss] = target }
   if Target.read(shrinkage) is some(target) { targets[:shrinkage] = target }
-  Quest(read_study(tiles), targets, Map(), weight)
+  Quest(read_study(tiles), targets, Map(), Batch(weight, step))
 }
 
 // There are as many tiles as terms, and just one shrinkage.
@@ -25,6 +33,29 @@ test "a batch with no candidate is refused" {
   }
 }
 
+test "a refusal names the step, and gives its weights in grams" {
+  start = "there's no recipe for 100 g in steps of"
+  expect quest_for(line_blend, "74..", "", 100, 5) fails Mistake {
+    message: "{start} 5 g: no whole number of steps makes bentonite 2%",
+  }
+
+  expect quest_for(
+    celadon().replace("min,35,20,10", "min,45,25,15"),
+    "74..",
+    "",
+    100,
+    10,
+  ) fails Mistake {
+    message: "{start} 10 g: "
+      + "the ingredients come to at least 110 g within their limits and tested ranges",
+  }
+
+  expect quest_for(celadon(), "90..", "11..", 100, 5).recipes(5) fails Mistake {
+    message: "no recipe for 100 g in steps of 5 g is on target: "
+      + "gloss is predicted from 45.7 to 103.7, and shrinkage is predicted from 9.00 to 12.55",
+  }
+}
+
 test "if none is on target, the refusal says what's within reach" {
   set_time_limit(120s)
   weight = each(100, 1_000_000_000)
@@ -41,4 +72,8 @@ test "up to a million candidates are all tried" {
   tiles = "a,b,c,gloss,shrinkage\n100,0,0,1,\n0,100,0,2,\n0,100,0,2.1,\n"
   expect quest_for(tiles, "1..", "", 999_999).is_exhaustive()
   expect not quest_for(tiles, "1..", "", 1_000_000).is_exhaustive()
+
+  // Only those in steps count.
+  expect quest_for(tiles, "1..", "", 999_999_000, 1000).is_exhaustive()
+  expect not quest_for(tiles, "1..", "", 1_000_000_000, 1000).is_exhaustive()
 }
