@@ -23,6 +23,7 @@ data Trial {
   holds: List<(Int, Int)>,
   aims: List<Aim>,
   batch: Int,
+  step: Int,
 }
 
 fn drawn_split(edit rng: random.Rng, count: Int, total: Int) -> List<Int> {
@@ -39,9 +40,9 @@ fn drawn_aim(edit rng: random.Rng, response: Response, reading: Int?) -> Aim {
   }
 }
 
-fn drawn_trial(edit rng: random.Rng, count: IngredientCount, batch: Int) -> Trial {
-  // Some trials fix the last ingredient at a whole weight, for both responses or just for gloss.
-  fixed = if rng.chance(0.3) { rng.below(batch / 2) * whole / batch } else { none }
+fn drawn_trial(edit rng: random.Rng, count: IngredientCount, steps: Int, step: Int) -> Trial {
+  // Some trials fix the last ingredient at a whole step, for both responses or just for gloss.
+  fixed = if rng.chance(0.3) { rng.below(steps / 2) * whole / steps } else { none }
   is_for_both = rng.chance(0.5)
   slopes = List.filled_by(2, _ => List.filled_by(count, _ => rng.below(80)))
   var tiles = List<List<Int>>(), readings = List<[Int?; 2]>()
@@ -64,7 +65,7 @@ fn drawn_trial(edit rng: random.Rng, count: IngredientCount, batch: Int) -> Tria
   var holds = List<(Int, Int)>()
   for at in 0..count {
     if rng.chance(0.15) {
-      holds.push((at, (rng.below(batch / 2) * whole).ceil_div(batch)))
+      holds.push((at, (rng.below(steps / 2) * whole).ceil_div(steps)))
     }
   }
 
@@ -76,9 +77,13 @@ fn drawn_trial(edit rng: random.Rng, count: IngredientCount, batch: Int) -> Tria
     tiles,
     readings,
     holds,
-    batch,
+    batch: steps * step,
+    step,
   }
 }
+
+// The largest makes a batch in which several whole weights would count as one percentage.
+fn drawn_step(seed: u64) -> Int { [2, 5, 7, 50, 6_000_000][Int(seed % 5)] }
 
 fn percentages(shares: [Int]) -> Text { shares.map(share => percent_text(share)).join(",") }
 
@@ -95,6 +100,7 @@ fn Trial.file(self) -> Text {
 
 fn Trial.command(self) -> Text {
   var text = "find tiles --batch {@batch}"
+  if @step > 1 { text += " --step {@step}" }
   for aim in @aims {
     (low, high) = (aim.low.map(end => "{end}") else "", aim.high.map(end => "{end}") else "")
     text += " --{aim.response} {low}..{high}"
@@ -116,7 +122,7 @@ fn Trial.counts_as(self, grams: Int, share: Int) -> Bool {
 }
 
 fn Trial.is_candidate(self, recipe: [Int]) -> Bool {
-  if recipe.sum() != @batch { return false }
+  if recipe.sum() != @batch or recipe.any(grams => grams % @step != 0) { return false }
   for at, grams in recipe {
     if not @lows[at] * @batch <= grams * whole <= @highs[at] * @batch { return false }
 
@@ -142,11 +148,11 @@ fn Trial.is_candidate(self, recipe: [Int]) -> Bool {
 }
 
 // Returns every way to weigh out a total, with more of the first ingredients first.
-fn all_recipes(count: Int, total: Int) -> List<List<Int>> {
+fn all_recipes(count: Int, total: Int, step: Int) -> List<List<Int>> {
   if count == 1 { return [[total]] }
   var all = List<List<Int>>()
-  for first in reverse 0..=total {
-    for rest in all_recipes(count - 1, total - first) { all.push([first] + rest) }
+  for left in 0..=total by step {
+    for rest in all_recipes(count - 1, left, step) { all.push([total - left] + rest) }
   }
 
   all
@@ -181,10 +187,10 @@ fn plain_margin_t(freedom: Int) -> F64 {
   t
 }
 
-// Returns the rows that `find` should list, as grams and then a chance. Whole grams have to be
+// Returns the rows that `find` should list, as grams and then a chance. Whole steps have to be
 // exact percentages.
 fn Trial.expected_rows(self, count: Int) -> List<List<Int>> {
-  var left = all_recipes(@lows.size, @batch)
+  var left = all_recipes(@lows.size, @batch, @step)
     .filter(recipe => @is_candidate(recipe))
     .map(recipe => { (recipe, 1.0) })
 
@@ -230,7 +236,8 @@ test "find lists what a slow model does, and refuses only if that lists nothing"
   count: IngredientCount,
 ) with scenarios {
   var rng = random.new(seed)
-  trial = drawn_trial(edit rng, count, [[100, 125], [25, 40], [10, 16]][count - 3][rng.below(2)])
+  steps = [[100, 125], [25, 40], [10, 16]][count - 3][rng.below(2)]
+  trial = drawn_trial(edit rng, count, steps, each(1, drawn_step(seed)))
   expected = trial.expected_rows(6)
   trial.run(() => {
     ran = run_command("{trial.command()} -n 6")
@@ -238,7 +245,14 @@ test "find lists what a slow model does, and refuses only if that lists nothing"
       expect ran.exit_code == 1 and ran.stdout == ""
     } else {
       expect ran.exit_code == 0 and ran.stderr == ""
-      expect table_in(ran, 2)[1..].map(row => numbers_in(row[1..count + 2])) == expected
+      rows = table_in(ran, 2)[1..]
+      expect rows.map(row => numbers_in(row[1..count + 2])) == expected
+
+      // The predictions are those of the weights that are shown.
+      blends =
+        expected.map(row => percentages(row[..count].map(grams => grams * whole / trial.batch)))
+      cells = table_in(run_command("predict tiles {blends.join(" ")}"), 0)[1..]
+      expect rows.map(row => copy row[count + 2..]) == cells.map(row => copy row[count..])
     }
   })
 }
@@ -248,7 +262,8 @@ test "each recipe is a candidate, and predict gives its row the same cells, on t
   count: IngredientCount,
 ) with scenarios {
   var rng = random.new(seed)
-  trial = drawn_trial(edit rng, count, 3 + rng.below([150, 40, 20][count - 3]))
+  steps = 3 + rng.below([150, 40, 20][count - 3])
+  trial = drawn_trial(edit rng, count, steps, each(1, drawn_step(seed)))
   trial.run(() => {
     (found, csv) = (run_command(trial.command()), run_command("{trial.command()} --csv"))
     expect found.exit_code == csv.exit_code
@@ -260,7 +275,15 @@ test "each recipe is a candidate, and predict gives its row the same cells, on t
     expect table.map(row => copy row[count + 2..]) == cells.map(row => copy row[count..])
     expect found.stdout.cut_text("About").1 == predicted.stdout.cut_text("About").1
     for at in 1..table.size {
-      expect trial.is_candidate(numbers_in(table[at][1..=count]))
+      recipe = numbers_in(table[at][1..=count])
+      expect trial.is_candidate(recipe)
+
+      // A percentage may take up 0.0001 for each of the others that's held or fixed.
+      for ingredient, grams in recipe {
+        written = cells[at][ingredient].to_float() else panic("it's a number")
+        expect written.is_near(100 * F64(grams) / F64(trial.batch), 0.0001 * F64(count))
+      }
+
       for (ingredient, share) in trial.holds { expect cells[at][ingredient] == percent_text(share) }
       for aim in trial.aims {
         cell = cells[at][cells[0].find(aim.response.name) else panic("it has a column")]
