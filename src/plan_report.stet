@@ -1,9 +1,9 @@
 // The output of `glaze next`.
 import unicode
-import ./batch { Batch }
+import ./batch { Batch, can_scale_down, can_scale_up, is_near_alike }
 import ./blend { Blend, whole }
 import ./planner { Proposal, TileCount, propose }
-import ./recipe { Grams, Impossible, Recipe }
+import ./recipe { Grams, Impossible, Recipe, is_allowed, is_near }
 import ./search { extreme }
 import ./study { Mistake, Study }
 
@@ -22,7 +22,15 @@ fn explain(study: Study, batch: Batch, reason: Impossible) -> Text {
 }
 
 fn plan_for(study: Study, batch: Batch, count: TileCount) -> List<Proposal> {
+  claim if fails {
+    every grams: List<Grams> { not batch.allows(grams, study.limits()) }
+  }
+
   propose(study, batch.scaled_down, count) catch reason {
+    prove every grams: List<Grams> { not batch.allows(grams, study.limits()) } by {
+      if batch.allows(grams, study.limits()) { can_scale_down(batch, grams, study.limits()) }
+    }
+
     fail Mistake {
       message: "no recipe for {batch} keeps the limits: {explain(study, batch, reason)}",
     }
@@ -70,6 +78,37 @@ spec fn is_allowed_in_percent(row: [Text], study: Study, batch: Batch) -> Bool {
   }
 }
 
+proof fn grams_are_allowed(row: [Text], study: Study, batch: Batch, grams: [Grams]) {
+  require is_allowed(grams, batch.scaled_down, study.limits()) and row.size == grams.size + 2
+  require every at, each in grams { row[at + 1] == "{each * batch.step}" }
+  claim is_allowed_in_grams(row, study, batch)
+
+  can_scale_up(batch, grams, study.limits())
+}
+
+proof fn percentages_are_allowed(
+  row: [Text],
+  study: Study,
+  batch: Batch,
+  grams: [Grams],
+  blend: Blend,
+) {
+  require is_allowed(grams, batch.scaled_down, study.limits())
+  require study.is_row_of(row, blend) and blend.shares.size == grams.size
+  require every at, share in blend.shares {
+    study.ingredients[at].limits.has(share) and is_near(share, grams[at], batch.scaled_down)
+  }
+
+  claim is_allowed_in_percent(row, study, batch)
+
+  can_scale_up(batch, grams, study.limits())
+  prove every at, share in blend.shares {
+    is_near(share, grams[at] * batch.step, batch.weight)
+  } by {
+    is_near_alike(batch, grams[at], share)
+  }
+}
+
 pub fn as_table(study: Study, batch: Batch, count: TileCount) -> Text {
   claim if succeeds {
     any unicode.format_table(rows, _) returned table {
@@ -90,7 +129,9 @@ pub fn as_table(study: Study, batch: Batch, count: TileCount) -> Text {
   for at, proposal in plan {
     invariant every row in rows[1..] { is_allowed_in_grams(row, study, batch) }
 
-    rows.push(row_for(batch, at + 1, proposal))
+    row = row_for(batch, at + 1, proposal)
+    proof grams_are_allowed(row, study, batch, proposal.recipe.grams)
+    rows.push(row)
   }
 
   table = unicode.format_table(rows, List.filled(study.ingredients.size + 1, unicode.Align.right))
@@ -125,7 +166,10 @@ pub fn as_rows(study: Study, batch: Batch, count: TileCount) -> Text {
   for at, proposal in plan {
     invariant rows.size == at and every row in rows { is_allowed_in_percent(row, study, batch) }
 
-    rows.push(study.cells_for(proposal.recipe.written_blend()))
+    blend = proposal.recipe.written_blend()
+    row = study.cells_for(blend)
+    proof percentages_are_allowed(row, study, batch, proposal.recipe.grams, blend)
+    rows.push(row)
   }
 
   study.rows_to_append(rows)

@@ -1,10 +1,10 @@
 // One request to `find`: its goals, its candidates, and the recipes that answer it.
-import ./batch { Batch }
+import ./batch { Batch, can_scale_down, can_scale_up, divided, is_near_alike }
 import ./blend { Blend }
-import ./candidates { Candidates, is_wanted }
+import ./candidates { Candidates, is_wanted, is_wanted_alike }
 import ./planner { TileCount }
 import ./ranking { chance_of, likeliest }
-import ./recipe { Grams, is_near }
+import ./recipe { Grams, is_allowed, is_near }
 import ./section { Holds }
 import ./shortlist { shortlist }
 import ./study { Mistake, Response, Study }
@@ -144,6 +144,44 @@ pub fn Quest.new(study: Study, targets: Targets, holds: Holds, batch: Batch) -> 
     }
   } by {
     covered_is_tested(goal, candidates.shares)
+  }
+
+  // The candidates are for the scaled-down batch, and the claims are about what's shown.
+  prove every grams: List<Grams> {
+    if candidates.grams.has(grams) {
+      any shown: List<Grams> {
+        batch.is_shown_as(grams, shown)
+          and batch.allows(shown, study.limits())
+          and every at, each in shown {
+            if holds.get(at) is some(share) { is_near(share, each, batch.weight) }
+          }
+      }
+    }
+  } by {
+    prove is_allowed(grams, batch.scaled_down, study.limits())
+    can_scale_up(batch, grams, study.limits())
+    prove every at, each in grams {
+      if holds.get(at) is some(share) { is_near(share, each * batch.step, batch.weight) }
+    } by {
+      is_near_alike(batch, each, holds.get(at) else 0)
+    }
+  }
+
+  prove every shown: List<Grams> {
+    if batch.allows(shown, study.limits())
+        and (every at, each in shown {
+          is_wanted(at, each, batch.weight, holds.get(at), fits.fitted, targeted)
+        }) {
+      batch.is_shown_as(divided(shown, batch.step), shown)
+        and candidates.grams.has(divided(shown, batch.step))
+    }
+  } by {
+    can_scale_down(batch, shown, study.limits())
+    prove every at, each in divided(shown, batch.step) {
+      is_wanted(at, each, batch.scaled_down, holds.get(at), fits.fitted, targeted)
+    } by {
+      is_wanted_alike(batch, at, each, holds.get(at), fits.fitted, targeted)
+    }
   }
 
   Quest { all: candidates.grams.all(most_tried), batch, fits, targeted, goals, candidates }
