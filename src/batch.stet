@@ -1,7 +1,7 @@
 // A batch, and the step of the scale that weighs it. A recipe in steps of 50 g has the percentages
 // of one in whole grams that's 50 times lighter. So recipes are chosen for the batch scaled down by
 // its step, and their weights are scaled up again wherever they're shown.
-import ./blend { Range, whole }
+import ./blend { Range }
 import ./recipe { BatchWeight, Grams, is_allowed, is_near }
 import ./study { Mistake }
 
@@ -80,28 +80,10 @@ proof fn keeps_same_limits(batch: Batch, grams: [Grams], shown: [Grams], limits:
   require batch.is_shown_as(grams, shown)
   claim batch.allows(shown, limits) == is_allowed(grams, batch.scaled_down, limits)
 
-  prove is_in_steps(shown, batch.step)
   prove divided(shown, batch.step) == grams
 
   sum_in_steps(shown, batch.step)
   prove (shown.sum() == batch.weight) == (grams.sum() == batch.scaled_down)
-  prove every at, range in limits {
-    if at < grams.size {
-      (range.low * batch.weight <= shown[at] * whole <= range.high * batch.weight)
-        == (range.low * batch.scaled_down <= grams[at] * whole <= range.high * batch.scaled_down)
-    }
-  } by {
-    compares_alike(batch, grams[at], range.low)
-    compares_alike(batch, grams[at], range.high)
-  }
-}
-
-// A weight is above or below the same shares of its batch, whether or not they're scaled down.
-pub proof fn compares_alike(batch: Batch, grams: Grams, share: Int) {
-  claim (share * batch.weight < grams * batch.step * whole)
-    == (share * batch.scaled_down < grams * whole)
-  claim (share * batch.weight > grams * batch.step * whole)
-    == (share * batch.scaled_down > grams * whole)
 }
 
 // Each recipe for the scaled-down batch stands for one in steps.
@@ -110,9 +92,6 @@ pub proof fn can_scale_up(batch: Batch, grams: [Grams], limits: [Range]) {
   claim any shown: List<Grams> {
     batch.is_shown_as(grams, shown) and batch.allows(shown, limits)
   }
-
-  prove every each in grams { each <= batch.scaled_down }
-  prove every each in grams { each * batch.step <= batch.weight }
 
   shown = grams.map(each => Grams(each * batch.step))
   keeps_same_limits(batch, grams, shown, limits)
@@ -129,7 +108,4 @@ pub proof fn can_scale_down(batch: Batch, shown: [Grams], limits: [Range]) {
 
 pub proof fn is_near_alike(batch: Batch, grams: Grams, share: Int) {
   claim is_near(share, grams * batch.step, batch.weight) == is_near(share, grams, batch.scaled_down)
-
-  compares_alike(batch, grams, share - 1)
-  compares_alike(batch, grams, share + 1)
 }

@@ -1,6 +1,6 @@
 // The recipes that `find` may list, and the percentages that each is predicted from. Their
 // grams are for the batch scaled down by its step.
-import ./batch { Batch, compares_alike, is_near_alike }
+import ./batch { Batch }
 import ./blend { Blend, Range, Share, percent_text, whole }
 import ./recipe { BatchWeight, Grams, is_allowed, is_near, least_grams, most_grams, recipe_of }
 import ./section { Holds }
@@ -60,6 +60,7 @@ pub spec fn is_wanted(
     }
 }
 
+// Scaling a weight along with its batch doesn't change whether it's wanted.
 pub proof fn is_wanted_alike(
   batch: Batch,
   at: Int,
@@ -71,17 +72,8 @@ pub proof fn is_wanted_alike(
   claim is_wanted(at, grams * batch.step, batch.weight, held, fits, targeted)
     == is_wanted(at, grams, batch.scaled_down, held, fits, targeted)
 
-  prove every share: Share {
-    is_near(share, grams * batch.step, batch.weight) == is_near(share, grams, batch.scaled_down)
-  } by {
-    is_near_alike(batch, grams, share)
-  }
-
   prove every range: Range {
     is_within(range, grams * batch.step, batch.weight) == is_within(range, grams, batch.scaled_down)
-  } by {
-    compares_alike(batch, grams, range.low)
-    compares_alike(batch, grams, range.high)
   }
 }
 

@@ -1,6 +1,6 @@
 // The output of `glaze next`.
 import unicode
-import ./batch { Batch, can_scale_down, can_scale_up, is_near_alike }
+import ./batch { Batch, can_scale_down, can_scale_up }
 import ./blend { Blend, whole }
 import ./planner { Proposal, TileCount, propose }
 import ./recipe { Grams, Impossible, Recipe, is_allowed, is_near }
@@ -102,11 +102,6 @@ proof fn percentages_are_allowed(
   claim is_allowed_in_percent(row, study, batch)
 
   can_scale_up(batch, grams, study.limits())
-  prove every at, share in blend.shares {
-    is_near(share, grams[at] * batch.step, batch.weight)
-  } by {
-    is_near_alike(batch, grams[at], share)
-  }
 }
 
 pub fn as_table(study: Study, batch: Batch, count: TileCount) -> Text {
@@ -163,9 +158,7 @@ pub fn as_rows(study: Study, batch: Batch, count: TileCount) -> Text {
 
   var rows = List<List<Text>>()
   plan = plan_for(study, batch, count)
-  for at, proposal in plan {
-    invariant rows.size == at and every row in rows { is_allowed_in_percent(row, study, batch) }
-
+  for proposal in plan {
     blend = proposal.recipe.written_blend()
     row = study.cells_for(blend)
     proof percentages_are_allowed(row, study, batch, proposal.recipe.grams, blend)

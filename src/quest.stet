@@ -4,7 +4,7 @@ import ./blend { Blend }
 import ./candidates { Candidates, is_wanted, is_wanted_alike }
 import ./planner { TileCount }
 import ./ranking { chance_of, likeliest }
-import ./recipe { Grams, is_allowed, is_near }
+import ./recipe { Grams, is_near }
 import ./section { Holds }
 import ./shortlist { shortlist }
 import ./study { Mistake, Response, Study }
@@ -158,7 +158,6 @@ pub fn Quest.new(study: Study, targets: Targets, holds: Holds, batch: Batch) -> 
       }
     }
   } by {
-    prove is_allowed(grams, batch.scaled_down, study.limits())
     can_scale_up(batch, grams, study.limits())
     prove every at, each in grams {
       if holds.get(at) is some(share) { is_near(share, each * batch.step, batch.weight) }
