@@ -35,6 +35,20 @@ test "$(cat err)" = 'Not every recipe was tried.'
 grep -Eq '^1 +38 +38 +38 +38 +8 +99% ' out
 test ! -s err
 
+# In steps, the largest batch has just as many, and they're still all tried.
+"$PROGRAM" find tiles.csv --gloss 0..100 --batch 1000000000 --step 6250000 > out 2> err
+grep -Eq '^1( +237500000){4} +50000000 +99% ' out
+test ! -s err
+
+# Here even the steps leave too many to try.
+in_steps='$2 + $3 + $4 + $5 + $6 == 1000000000 && $2 % 50 + $3 % 50 + $4 % 50 + $5 % 50 == 0'
+"$PROGRAM" find tiles.csv --gloss 40..41 --batch 1000000000 --step 50 > out 2> err
+test "$(awk "$in_steps" out | wc -l)" -eq 5
+test "$(cat err)" = 'Not every recipe was tried.'
+
+"$PROGRAM" next tiles.csv --batch 1000000000 --step 50 -n 20 > out
+test "$(awk "$in_steps" out | wc -l)" -eq 20
+
 # Here d and e are fixed, and every tile has one name, so only its readings tell it from the rest.
 awk 'BEGIN {
   print "tile,a,b,c,d,e,gloss,shrinkage"
