@@ -139,7 +139,7 @@ one tile, it plans almost from scratch.
 
 It prints a caution on standard error if the limits allow just one weight of some ingredient, as up
 to 0.5% does in a batch of 100 g. `--csv` writes that weight as the same percentage in every plan
-with those limits and that batch, so that `fit` finds it fixed. If your file already has it another
+with those limits, batch and step, so that `fit` finds it fixed. If your file already has it another
 way, such as 0.3334 beside 0.3333, make them agree, or `fit` takes the ingredient to vary.
 
 ## Find a recipe
@@ -169,8 +169,28 @@ error.
 
 With up to 1,000,000 recipes to choose from, every one is tried. With more, `find` searches, and
 says `Not every recipe was tried.` on standard error. Five recipes then take a few seconds. The
-search can fall short if a gram moves a prediction by many times its margin, and a larger batch then
-helps.
+search can fall short if a gram, or one `--step`, moves a prediction by many times its margin, and a
+larger batch then helps.
+
+## A coarse scale
+If your scale reads in steps, give `next` or `find` a `--step GRAMS`, from 1 to 1,000,000,000.
+
+    $ tmp/main find examples/celadon.csv --gloss 70..80 --shrinkage ..10.5 --batch 10000 --step 50 -n 3
+    Grams for a batch of 10000 g, in steps of 50 g, likeliest first.
+
+    #  feldspar  silica  whiting  kaolin  chance  gloss         shrinkage
+    1      4700    3100     1450     750     96%  75.0 +/- 4.6  9.93 +/- 0.32
+    2      5200    2800     1350     650     96%  75.0 +/- 4.7  9.82 +/- 0.32
+    3      4200    3500     1450     850     95%  74.7 +/- 4.7  9.96 +/- 0.32
+
+    About 95% of new tiles should fall within the margins.
+
+Both commands then choose only among recipes whose weights are all multiples of the step, which 0
+is. Nothing is rounded afterward, so the chance, the predictions and the `--csv` rows are those of
+the weights that are shown. Only such recipes count toward `find`'s 1,000,000.
+
+The batch has to be a multiple of the step. The step applies to every ingredient, so a colorant
+that's limited to less than one step gets 0 g, or the batch is refused if it can't be left out.
 
 ## Exit codes
 It exits with 1 for a mistake in the tiles or the request, 2 for a wrong option or a file that can't
@@ -200,18 +220,19 @@ the options have been read, and end at the cells of a table or a map.
   of some ingredient than every tile with a reading of that response. So does a cell of a map,
   unless it's drawn as a tile. Finding the cells that have tiles is only tested.
 - **Holds.** Every blend that a map predicts has each `--hold` ingredient at the given percentage.
-- **Recipes.** Each row of `next`'s table totals the batch weight in whole grams and keeps the
-  limits. Each row of `--csv` keeps the limits too, and is within 0.0001 of such a recipe's exact
-  percentages. You get as many as you asked for, and are refused only if no recipe could keep the
-  limits.
-- **Found recipes.** Each row of `find`'s table totals the batch in whole grams, and keeps the
-  limits and holds. Its cells are `predict`'s for the blend that `--csv` writes. That blend has just
-  the held percentages, and is inside the tested ranges of each response with a target. Its
+- **Recipes.** Each row of `next`'s table totals the batch weight in multiples of the step, and
+  keeps the limits. Each row of `--csv` keeps the limits too, and is within 0.0001 of such a
+  recipe's exact percentages. You get as many as you asked for, and are refused only if there's no
+  such recipe.
+- **Found recipes.** Each row of `find`'s table totals the batch in multiples of the step, and keeps
+  the limits and holds. Its cells are `predict`'s for the blend that `--csv` writes. That blend has
+  just the held percentages, and is inside the tested ranges of each response with a target. Its
   predictions, rounded to the decimals that are printed, meet every target. That the blend's other
   percentages match the grams is only tested.
 - **None on target.** When `find` has tried every recipe, it says that none is on target only if
-  none is. It leaves out no recipe that keeps the limits, holds and tested ranges. That it does try
-  them all, up to 1,000,000, is only tested, and so is its refusal of a batch that has no recipe.
+  none is. It leaves out no recipe in its steps that keeps the limits, holds and tested ranges. That
+  it does try them all, up to 1,000,000, is only tested, and so is its refusal of a batch that has
+  no recipe.
 - **Output.** A report that's been made is printed unchanged, or else the exit code isn't 0.
 
 ### Checked as it runs
@@ -238,7 +259,8 @@ the options have been read, and end at the cells of a table or a map.
   choice of what else to hold.
 - That proposals teach the most. The search is local, and is compared with trying every recipe on
   small batches of three ingredients.
-- `find`'s chances, order and ties, against a slow model on drawn files with small batches. On those
-  files, `predict` is given its `--csv` rows, and has to print the same cells.
+- `find`'s chances, order and ties, against a slow model on drawn files with small batches or coarse
+  steps. On those files, `predict` is given its `--csv` rows, and the percentages of the weights
+  that are shown, and has to print the same cells.
 - That `find`'s search comes within a point of the best chance. The tests compare it with trying
   every recipe for a few targets.
