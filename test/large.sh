@@ -41,7 +41,7 @@ grep -Eq '^1( +237500000){4} +50000000 +99% ' out
 test ! -s err
 
 # Here even the steps leave too many to try.
-in_steps='$2 + $3 + $4 + $5 + $6 == 1000000000 && $2 % 50 + $3 % 50 + $4 % 50 + $5 % 50 == 0'
+in_steps='NR > 3 && $2 + $3 + $4 + $5 + $6 == 1000000000 && !($2 % 50 + $3 % 50 + $4 % 50 + $5 % 50)'
 "$PROGRAM" find tiles.csv --gloss 40..41 --batch 1000000000 --step 50 > out 2> err
 test "$(awk "$in_steps" out | wc -l)" -eq 5
 test "$(cat err)" = 'Not every recipe was tried.'
