@@ -206,40 +206,42 @@ the options have been read, and end at the cells of a table or a map.
   Each model is made from its own response's readings.
 - **Terms.** A model has its own term for each ingredient that varies, no term with a fixed one, no
   term twice, and no more terms than there are distinct blends with a reading.
-- **Blending terms.** Each one that's in a model saves at least a set price in misfit, and no
-  testable one that's left out would save more if it alone were added, apart from ties. Working out
-  the misfit, the price and what's testable is only tested, and so is that the price amounts to the
-  F test.
-- **Refusals to fit.** A response goes unfitted only if it has no readings, has just one distinct
-  blend or fewer than the ingredients that vary, or its blends are judged too alike. That judgment
-  is only tested.
+- **Blending terms.** Each one in a model improves the fit by enough to be kept, and none that's
+  left out and can be tested would do so if it alone were added, apart from ties. Measuring the fit,
+  deciding what can be tested, and that "enough" means passing the F test are only tested.
+- **Refusals to fit.** A response goes unfitted only if its tiles have fewer than two distinct
+  blends, or fewer blends than ingredients that vary, or blends that are judged too alike. That
+  judgment is only tested.
 - **Fixed ingredients.** No number is predicted, for a table or a map, at another amount of a fixed
-  ingredient. A cell of `predict`'s table is `unknown *` exactly then. That every other map is
-  drawn is only tested.
+  ingredient. A cell of `predict`'s table is `unknown *` exactly then. That a map is drawn whenever
+  it can be is only tested.
 - **Marks.** A cell of `predict`'s table ends in `*` exactly when its row's blend has more or less
   of some ingredient than every tile with a reading of that response. So does a cell of a map,
   unless it's drawn as a tile. Finding the cells that have tiles is only tested.
 - **Holds.** Every blend that a map predicts has each `--hold` ingredient at the given percentage.
-- **Recipes.** Each row of `next`'s table totals the batch weight in multiples of the step, and
-  keeps the limits. Each row of `--csv` keeps the limits too, and is within 0.0001 of such a
+- **Next tiles.** Each row of `next`'s table totals the batch weight in multiples of the step, and
+  keeps the limits. Each row of `next --csv` keeps the limits too, and is within 0.0001 of such a
   recipe's exact percentages. You get as many as you asked for, and are refused only if there's no
   such recipe.
 - **Found recipes.** Each row of `find`'s table totals the batch in multiples of the step, and keeps
-  the limits and holds. Its cells are `predict`'s for the blend that `--csv` writes. That blend has
-  just the held percentages, and is inside the tested ranges of each response with a target. Its
-  predictions, rounded to the decimals that are printed, meet every target. That the blend's other
-  percentages match the grams is only tested.
-- **None on target.** When `find` has tried every recipe, it says that none is on target only if
-  none is. It leaves out no recipe in its steps that keeps the limits, holds and tested ranges. That
-  it does try them all, up to 1,000,000, is only tested, and so is its refusal of a batch that has
-  no recipe.
+  the limits and holds. It's predicted from the percentages that `find --csv` writes. Those keep the
+  holds exactly, and are inside the tested ranges of each response with a target. Their predictions,
+  rounded to the decimals that are printed, meet every target.
+- **None on target.** When `find` tries every recipe, it says that none is on target only if none
+  within the limits, holds and tested ranges is. That goes by a recipe's exact percentages, so **one
+  that you've fired can be left out:** 1 g in 300 g is just over a tested range of 0 to 0.3333%.
+  REVIEWS.md lists this as a bug. That `find` tries every recipe when there are up to 1,000,000 is
+  only tested, and so is its refusal of a batch that has no recipe.
 - **Output.** A report that's been made is printed unchanged, or else the exit code isn't 0.
+
+Both rules about `find` take it that the percentages it predicts from match the grams it shows.
+Except for held ingredients, that's only tested.
 
 ### Checked as it runs
 - A typed blend or a tile is refused unless it totals 100%, by a check that's proved exact.
-- Every tile that's fitted has a share of each ingredient, and no number is printed with a `*` of
-  its own.
-- What `find`'s search comes up with totals the batch and is within bounds, before it's ranked.
+- Every tile that's fitted has a percentage for each ingredient.
+- A `*` after a prediction is always the mark, and never part of how a number was written.
+- Each recipe from `find`'s search totals the batch, and keeps the limits, holds and tested ranges.
 
 ### Only tested
 - Reading the file and the options, and laying out tables and maps. Generated files, with their
