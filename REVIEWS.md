@@ -81,3 +81,103 @@ short of commas, without a word.
 - The edges of `--step`, targets and `-n`, odd ways to write numbers, CR and CRLF, a byte-order
   mark, a link, a pipe, a file cut short or joined to itself, and `--csv` appended to its own input.
 - A batch of 1,000,000,000 g, and `-n 1000`. On the celadon tiles, none took over 4 s.
+
+## 2027-01-08, a second review, at 05fbe0e
+This one looked at what `next`'s plans teach, at studies of several rounds, and at tiles planned by
+hand. Two more bugs were found. The one above is still open.
+
+### Bug 1: with a fixed colorant, `next` spends tiles on recipes that are a gram apart
+    tile,spar,cobalt,silica,gloss,shrinkage
+    min,50,0.2,30,,
+    max,70,0.5,50,,
+
+    $ tmp/main next tiles.csv --batch 300 -n 4
+    glaze: caution: the limits allow only 1 g of cobalt in 300 g, so these tiles won't vary it
+    Grams for a batch of 300 g. For fewer tiles, take them from the top.
+
+    #  spar  cobalt  silica  why
+    1   150       1     149  measures something that no tile does yet
+    2   208       1      91  measures something that no tile does yet
+    3   209       1      90  measures something that no tile does yet
+    4   152       1     147  measures something that no tile does yet
+
+**The right answer** is both ends of the line, then its middle, then a gap. That's what the same
+limits get with cobalt as the first column: 209, 150, 179 and 194 g of spar. Here tiles 3 and 4 all
+but copy 2 and 1, so the reason beside them is false, and nothing is fired from 153 to 207 g. SPEC.md
+asks for the tiles that would teach the most, and these can hardly show a curve.
+
+The limits in the fixed-ingredient ticket do it too (spar 30 to 60, silica 20 to 40, cobalt 0.2 to
+0.5, whiting 10 to 30, in 300 g). Tiles 5 and 6 are a gram from tiles 1 and 2, and the first repeat
+is tile 10, against tile 8 with cobalt first. So after nine tiles `fit` can't judge the misfit. That
+ticket said to keep the grams as they were, and a test in src/plan_report.tests expects those six
+recipes, so a fix has to change that test.
+
+It was tried on 150 drawn sets of limits, each with a colorant whose one weight isn't an exact
+percentage to four decimals. With the colorant between other columns, every plan had 3 to 7 more
+tiles that "measure something" than there were ingredients and pairs to measure, and in 144 two such
+tiles were within 2 g of each other. With it first, two plans had one extra, and none had such a pair.
+
+### Bug 2: a repeat that `next --csv` writes isn't counted as a repeat
+These are the rows of `next --batch 300 -n 10 --csv`, planned with a cobalt `min` of 0. The `min` was
+then raised to 0.2, to keep the cobalt in:
+
+    tile,spar,silica,cobalt,whiting,gloss,shrinkage
+    min,30,20,0.2,10,,
+    max,60,40,0.5,30,,
+    T1,30,40,0,30,50,
+    T2,49.6666,20,0.3334,30,60,
+    T3,49.6666,40,0.3334,10,61,
+    T4,60,30,0,10,57,
+    T5,30,39.6666,0.3334,30,55,
+    T6,50,20,0,30,56,
+    T7,60,23,0.3333,16.6667,65,
+    T8,42,40,0,18,53,
+    T9,40,30,0,30,53,
+    T10,60,20.6666,0,19.3334,59,
+
+`next --batch 300 -n 3` lists the grams of T5, T3 and T2, each as `a repeat, to measure the scatter`.
+But with `--csv` it writes other percentages for them:
+
+    ,30,39.6667,0.3333,30,,
+    ,49.6667,40,0.3333,10,,
+    ,49.6667,20,0.3333,30,,
+
+With those appended, and read as 54, 62 and 60, `fit` says `13 tiles, 13 distinct blends` and `The
+misfit can't be judged, because no blend was repeated.`
+
+**The right answer** is 10 distinct blends and `F(5, 3) = 0.95, p = 0.553`, which `fit` gives once
+the rows are made to agree by hand. SPEC.md counts repeated tiles as one blend, and the program wrote
+every row, for one batch. So three tiles were fired for a test that isn't made. README.md's advice to
+make rows agree is about keeping an ingredient fixed, and cobalt does vary here. It happened in 65 of
+700 drawn studies of two rounds, where about 60% narrowed the colorant to one weight for the second.
+
+### For the owner to decide
+README.md says that the judgment of blends as too alike is only tested.
+- **Should a base glaze with a rising additive be refused however it's rounded?** Here 0 to 10 parts
+  of tin are added to 100 of one base, so the other three vary only in step. With four decimals it's
+  refused for that. With two, it's fitted from the rounding:
+
+      tile,spar,silica,whiting,tin,gloss,shrinkage
+      T0,45,24,31,0,81,
+      T1,44.56,23.76,30.69,0.99,78,
+      T2,44.12,23.53,30.39,1.96,76,
+      T3,43.69,23.3,30.1,2.91,73,
+      T4,43.26,23.08,29.81,3.85,73,
+      T5,42.45,22.64,29.25,5.66,67,
+      T6,41.67,22.22,28.7,7.41,66,
+      T7,40.91,21.82,28.18,9.09,60,
+
+  `map` then draws unmarked bands of gloss from -100 to 300, and its only caution is about blending.
+  `predict` does show the doubt, with `161.2 +/- 309.9` for 44,23,29,4. Of 210 such series with one
+  or two decimals, 193 were fitted, and of 90 with four, none was.
+
+### What else was tried, and held
+- The first round of those 700 studies could always be fitted. Where the colorant had three weights
+  and there were tiles to spare, no pair was left untested.
+- 300 studies with 0 or 1 g of a colorant in 1,500 to 3,000 g. Each kept its caution about blending,
+  though 1 g was written as two percentages.
+- Inch marks and three ditto marks in notes are refused. Names with commas or in Chinese are read,
+  an option that's given twice takes its last value, and `--batch 1,000` is refused.
+- `next -n 500` took under a second, and `find -n 100` on five unlimited ingredients took 8 s.
+- Too small to count: a row of commas above the headings is refused and not skipped, and `--hold`
+  can't name an ingredient that has `=` in its name.
