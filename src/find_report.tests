@@ -129,6 +129,80 @@ test "1 g in 300 g counts as a fixed 0.3333%" with scenarios {
   })
 }
 
+// These have 0 or 1 g of cobalt in 300 g.
+const some_cobalt = """
+  tile,cobalt,spar,silica,gloss,shrinkage
+  T1,0,70,30,60,
+  T2,0,50,50,64,
+  T3,0,60,40,63,
+  T4,0.3333,69.6667,30,74,
+  T5,0.3333,50,49.6667,78,
+  T6,0.3333,60,39.6667,75,
+
+  """
+
+const gloss_only_remarks = """
+  About 95% of new tiles should fall within the margins.
+  Caution: the gloss model assumes no blending where the tiles can't test it.
+
+  shrinkage can't be fitted: no tile has a reading
+
+  """
+
+test "1 g in 300 g is inside a tested range that ends at 0.3333%" with scenarios {
+  with_tiles(some_cobalt, () => {
+    expect printed("find tiles --gloss 70..80 --batch 300 -n 3") == """
+      Grams for a batch of 300 g, likeliest first.
+
+      #  cobalt  spar  silica  chance  gloss
+      1       1   187     112     99%  75.2 +/- 2.4
+      2       1   202      97     99%  74.2 +/- 2.5
+      3       1   172     127     99%  76.2 +/- 2.4
+
+      {gloss_only_remarks}
+      """
+  })
+}
+
+test "1 g in 300 g is over a limit of 0.3333%" with scenarios {
+  with_tiles("{some_cobalt}max,0.3333,100,100,,\n", () => {
+    expect run_command("find tiles --gloss 70..80 --batch 300") == CommandResult {
+      exit_code: 1,
+      stderr: "glaze: no recipe for 300 g is on target: gloss is predicted from 60.3 to 64.4\n",
+    }
+  })
+}
+
+// These are recipes for 600 g in steps of 50 g.
+const twelfths = """
+  tile,spar,silica,whiting,gloss,shrinkage
+  min,40,20,10,,
+  max,60,40,30,,
+  T1,41.6666,33.3334,25,60,
+  T2,58.3333,25,16.6667,76,
+  T3,50,25,25,65,
+  T4,50,33.3333,16.6667,72,
+  T5,41.6666,33.3334,25,61,
+  T6,50,25,25,64,
+  T7,58.3333,25,16.6667,75,
+  T8,50,33.3333,16.6667,74,
+
+  """
+
+test "recipes that were fired in coarse steps are listed" with scenarios {
+  with_tiles(twelfths, () => {
+    expect printed("find tiles --gloss 70..80 --batch 600 --step 50") == """
+      Grams for a batch of 600 g, in steps of 50 g, likeliest first.
+
+      #  spar  silica  whiting  chance  gloss
+      1   350     150      100     99%  75.9 +/- 2.9
+      2   300     200      100     96%  72.6 +/- 2.9
+
+      {gloss_only_remarks}
+      """
+  })
+}
+
 test "a sure thing is 99%, and ties go to the first ingredients" with scenarios {
   with_tiles(fixed_cobalt, () => {
     command = "find tiles --shrinkage ..30 --batch 300 -n 3"
