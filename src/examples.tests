@@ -90,6 +90,25 @@ pub fn random_blend(edit rng: random.Rng, count: IngredientCount) -> Blend {
   blend_from(List.filled_by(count, at => Share((cuts[at + 1] - cuts[at]) * 100_000)))
 }
 
+// Returns each row that matches a recipe: it totals 100%, and is less than 0.0001 from every exact
+// percentage.
+pub fn every_rounding(recipe: [Int]) -> List<List<Int>> {
+  weight = recipe.sum()
+  var rows: List<List<Int>> = [[]]
+  for grams in recipe {
+    below = grams * whole / weight
+    near = [below, below + 1].filter(share => (share * weight - grams * whole).abs() < weight)
+    rows = rows.flat_map(row => near.map(share => row + [share]))
+  }
+
+  rows.filter(row => row.sum() == whole)
+}
+
+pub fn drawn_rounding(edit rng: random.Rng, recipe: [Int]) -> List<Int> {
+  rows = every_rounding(recipe)
+  rows[rng.below(rows.size)]
+}
+
 // Returns a study whose gloss is `truth` plus noise with a standard deviation of 1.
 pub fn fired(edit rng: random.Rng, blends: [Blend], truth: fn([F64]) -> F64) -> Study {
   Study {

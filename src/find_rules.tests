@@ -4,7 +4,7 @@ import math { pi }
 import random
 import server/scenarios { CommandResult, run_command }
 import ./blend { Share, percent_text }
-import ./examples { IngredientCount, blend_from }
+import ./examples { IngredientCount, blend_from, drawn_rounding, every_rounding }
 import ./main
 import ./model { Model }
 import ./sample { Sample }
@@ -82,6 +82,43 @@ fn drawn_trial(edit rng: random.Rng, count: IngredientCount, steps: Int, step: I
   }
 }
 
+// Returns a trial whose few tiles were weighed in its own steps, and rounded in any way. Its limits
+// and holds are those tiles' percentages, and every candidate is on target.
+fn weighed_trial(edit rng: random.Rng, count: IngredientCount, steps: Int, step: Int) -> Trial {
+  recipes = List.filled_by(count + 1 + rng.below(3), _ => drawn_split(edit rng, count, steps))
+  var tiles = List<List<Int>>(), readings = List<[Int?; 2]>()
+  for _ in 0..1 + rng.below(6) {
+    tiles.push(drawn_rounding(edit rng, recipes[rng.below(recipes.size)]))
+    readings.push([if rng.chance(0.5) { 50 } else { none }, if rng.chance(0.5) { 9 } else { none }])
+  }
+
+  for recipe in recipes {
+    tiles.push(drawn_rounding(edit rng, recipe))
+    readings.push([50, 9])
+  }
+
+  kept = copy tiles[tiles.size - 1]
+  var lows = List.filled(count, 0), highs = List.filled(count, whole), holds = List<(Int, Int)>()
+  for at, share in kept {
+    if rng.chance(0.15) { lows[at] = min(share, tiles[rng.below(tiles.size)][at]) }
+    if rng.chance(0.15) { highs[at] = max(share, tiles[rng.below(tiles.size)][at]) }
+    if rng.chance(0.15) { holds.push((at, share)) }
+  }
+
+  responses: List<Response> = [[:gloss], [:shrinkage], Response.all.map(each => each)][rng.below(3)]
+  aims = responses.map(response => Aim { response, low: 0, high: none })
+  Trial { tiles, readings, lows, highs, holds, aims, batch: steps * step, step }
+}
+
+fn Trial.can_be_fitted(self) -> Bool {
+  study = read_study(@file())
+  for aim in @aims {
+    _ = Model(Sample(study, aim.response)) catch _ { return false }
+  }
+
+  true
+}
+
 // The largest makes a batch in which several whole weights would count as one percentage.
 fn drawn_step(seed: u64) -> Int { [2, 5, 7, 50, 6_000_000][Int(seed % 5)] }
 
@@ -121,21 +158,30 @@ fn Trial.counts_as(self, grams: Int, share: Int) -> Bool {
   (grams * whole - share * @batch).abs() < @batch
 }
 
-fn Trial.is_candidate(self, recipe: [Int]) -> Bool {
-  if recipe.sum() != @batch or recipe.any(grams => grams % @step != 0) { return false }
-  for at, grams in recipe {
-    if not @lows[at] * @batch <= grams * whole <= @highs[at] * @batch { return false }
+// Returns the least and the most of an ingredient among the tiles with a reading, if there are any.
+fn Trial.tested(self, response: Response, at: Int) -> (Int, Int)? {
+  fired = List
+    .filled_by(@tiles.size, tile => tile)
+    .filter(tile => @readings[tile][Int(response)] is not none)
+    .map(tile => @tiles[tile][at])
+  (try fired.min(), try fired.max())
+}
 
-    // It has to be in each tested range, either as it's weighed or as what it counts as.
+// Whether a row keeps the holds, and is inside the tested ranges of each target.
+fn Trial.is_inside(self, row: [Int]) -> Bool {
+  @holds.all(((at, share)) => row[at] == share) and every at, share in row {
+    @aims.all(aim => @tested(aim.response, at) is some((low, high)) and low <= share <= high)
+  }
+}
+
+// Whether each weight is so too, either exactly or as the held or fixed percentage it counts as.
+fn Trial.is_inside_as_weighed(self, recipe: [Int]) -> Bool {
+  for at, grams in recipe {
     var pins = @holds.filter(hold => hold.0 == at).map(hold => hold.1)
     if not pins.all(share => @counts_as(grams, share)) { return false }
     var ranges = List<(Int, Int)>()
     for response in Response.all {
-      fired = List
-        .filled_by(@tiles.size, tile => tile)
-        .filter(tile => @readings[tile][Int(response)] is not none)
-        .map(tile => @tiles[tile][at])
-      (some(low), some(high)) = (fired.min(), fired.max()) else continue
+      (low, high) = @tested(response, at) else continue
       if @aims.any(aim => aim.response == response) { ranges.push((low, high)) }
       if low == high and @counts_as(grams, low) { pins.push(low) }
     }
@@ -145,6 +191,16 @@ fn Trial.is_candidate(self, recipe: [Int]) -> Bool {
   }
 
   true
+}
+
+fn Trial.keeps_limits(self, recipe: [Int]) -> Bool {
+  every at, grams in recipe { @lows[at] * @batch <= grams * whole <= @highs[at] * @batch }
+}
+
+fn Trial.is_candidate(self, recipe: [Int]) -> Bool {
+  if recipe.sum() != @batch or recipe.any(grams => grams % @step != 0) { return false }
+  @keeps_limits(recipe)
+    and (@is_inside_as_weighed(recipe) or every_rounding(recipe).any(row => @is_inside(row)))
 }
 
 // Returns every way to weigh out a total, with more of the first ingredients first.
@@ -227,6 +283,12 @@ fn table_in(ran: CommandResult, start: Int) -> List<List<Text>> {
   lines.map(line => line.split_text("  ").map(cell => Text(cell.trim())).filter(cell => cell != ""))
 }
 
+// Returns the percentages that --csv printed.
+fn Trial.rows_in(self, ran: CommandResult) -> List<List<Int>> {
+  tiles = read_study(@file() + ran.stdout).tiles
+  tiles[@tiles.size..].map(tile => tile.blend.shares.map(share => Int(share)))
+}
+
 fn numbers_in(cells: [Text]) -> List<Int> {
   cells.map(cell => cell.trim_suffix("%").to_int() else panic("{cell} isn't a number"))
 }
@@ -289,6 +351,36 @@ test "each recipe is a candidate, and predict gives its row the same cells, on t
         cell = cells[at][cells[0].find(aim.response.name) else panic("it has a column")]
         expect aim.is_met_by(cell.cut(' ').0) and not cell.contains("*")
       }
+    }
+  })
+}
+
+// With up to 20 steps, any two recipes are 5% apart, so all that are on target are listed.
+test "find lists just the recipes that are inside, however the tiles were rounded" (
+  seed: u64,
+  count: IngredientCount,
+) with scenarios {
+  var rng = random.new(seed)
+  trial =
+    weighed_trial(edit rng, count, 3 + rng.below([18, 12, 7][count - 3]), each(1, drawn_step(seed)))
+  if not trial.can_be_fitted() { return }
+  all = all_recipes(count, trial.batch, trial.step)
+  trial.run(() => {
+    ran = run_command("{trial.command()} -n {all.size}")
+    expected = all.filter(recipe => trial.is_candidate(recipe))
+    if expected.is_empty() {
+      expect ran.exit_code == 1 and ran.stderr.starts_with("glaze: there's no recipe for ")
+      return
+    }
+
+    expect ran.exit_code == 0
+    listed = table_in(ran, 2)[1..].map(row => numbers_in(row[1..=count]))
+    expect listed.sorted() == expected.sorted()
+
+    rows = trial.rows_in(run_command("{trial.command()} -n {all.size} --csv"))
+    for at, recipe in listed {
+      expect trial.is_inside(rows[at])
+      expect trial.is_inside_as_weighed(recipe) or every_rounding(recipe).has(rows[at])
     }
   })
 }
