@@ -4,6 +4,9 @@
 None.
 
 ## Rules that must always hold
+A row *matches* a recipe if it totals 100, and each percentage is less than 0.0001 from the recipe's
+exact one.
+
 1. Every blend that's fitted, predicted or mapped totals exactly 100%.
 2. Every proposed recipe totals exactly the batch weight, in whole grams. Every weight that `next` or
    `find` lists is a multiple of `--step`.
@@ -15,11 +18,12 @@ None.
 7. No number is predicted or drawn for another amount of a fixed ingredient.
 8. Adding an ingredient that's 0 in every tile changes no term, coefficient, margin or verdict.
 9. Every recipe that `find` lists keeps rules 2 and 3 and the holds, and is inside the tested ranges
-   of each response with a target.
+   of each response with a target, as it's weighed or as a matching row that keeps the holds.
 10. `predict`, given a `--csv` row from `find`, prints the same cells, and they meet every target.
 11. With up to 1,000,000 candidates, `find` never says that none is on target when one is. Only
     recipes in its steps are candidates.
 12. The chance and predictions beside a recipe are those of the weights that are shown.
+13. `find` never takes a recipe as untested when it matches a tile with a reading for each target.
 
 ## Other rules
 - Headings, `min`, `max` and the names in `--hold` ignore case. Rows with only commas are skipped.
@@ -77,12 +81,14 @@ None.
 - A target is refused if it can be read in two ways, as `0...5` can.
 - For `find`, a weight that's less than 0.0001 from a held or fixed percentage counts as it. That
   includes one that's fixed for a response with no target, if the holds and the other ranges let it.
-- A weight never passes a limit because it counts as a fixed or held percentage. So with cobalt
-  fixed at 0.3333% and a `max` of 0.3333, `find` refuses 1 g in 300 g, and names cobalt.
+- A weight never passes a limit because it counts as a fixed, held or tested percentage. So with
+  cobalt fixed at 0.3333% and a `max` of 0.3333, `find` refuses 1 g in 300 g, and names cobalt.
 - Holds and fixed percentages have to agree exactly with each other, and to allow a total of exactly
   100%. So `find` refuses three holds of 33.3333.
 - `find` predicts a recipe from its `--csv` row. That's the row `next` would write, except that the
-  other ingredients take up the difference to a fixed or held percentage.
+  other ingredients take up the difference to a fixed or held percentage, or to a tested range. A
+  recipe that's inside only as a matching row is always written as one, even if that misses what's
+  fixed for a response with no target.
 - A chance comes from the prediction and margin before they're rounded for printing. Chances tie if
   they're equal as fractions rounded to six decimals, and a tie goes to more of the first
   ingredient, then the second, and so on.

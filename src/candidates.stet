@@ -2,6 +2,7 @@
 // grams are for the batch scaled down by its step.
 import ./batch { Batch }
 import ./blend { Blend, Range, Share, percent_text, whole }
+import ./matching { counts_as, grams_near, is_match, matching_rows }
 import ./recipe { BatchWeight, Grams, is_allowed, is_near, least_grams, most_grams, recipe_of }
 import ./section { Holds }
 import ./splits { NoSplit, Part, Splits }
@@ -14,16 +15,18 @@ data Allowance {
   pinned: Share?,  // a held or fixed percentage in that range
   least: Grams,
   most: Grams,
+  as_weighed: (Int, Int),  // the grams that are in that range exactly, or count as the pinned share
 }
 
 pub type Candidates {
-  pub readonly grams: Splits,
+  pub readonly grams: Splits,   // A few at its edges may not be candidates: see `admits`.
   pub readonly shares: Splits,  // the blends that they may be written as
   pub readonly limits: List<Range>,
   pins: List<Share?>,
+  as_weighed: List<(Int, Int)>,
 }
   claim @grams.total >= 1 and @shares.total == whole
-  claim @limits.size == @pins.size == @grams.least.size == @shares.least.size
+  claim @limits.size == @pins.size == @as_weighed.size == @grams.least.size == @shares.least.size
   claim every at, range in @limits {
     is_within(range, @grams.least[at], @grams.total)
       and is_within(range, @grams.most[at], @grams.total)
@@ -31,6 +34,12 @@ pub type Candidates {
   claim every at, pin in @pins {
     if pin is some(share) { @shares.least[at] <= share <= @shares.most[at] }
   }
+
+pub spec fn Candidates.has(self, grams: [Grams]) -> Bool {
+  @grams.has(grams)
+    and ((every at, each in grams { @as_weighed[at].0 <= each <= @as_weighed[at].1 })
+      or any row: List<Part> { @shares.has(row) and is_match(row, grams, @grams.total) })
+}
 
 spec fn is_within(range: Range, grams: Int, weight: Int) -> Bool {
   range.low * weight <= grams * whole <= range.high * weight
@@ -154,19 +163,6 @@ fn common_range(name: Str, demands: [Demand]) -> Range {
   Range { low: floor.range.low, high: ceiling.range.high }
 }
 
-// Returns the least and the most grams that are less than 0.0001% from a share.
-fn grams_near(share: Share, weight: BatchWeight) -> (Int, Int) {
-  claim every grams: Int {
-    (result.0 <= grams <= result.1) == is_near(share, grams, weight)
-  }
-
-  (((share - 1) * weight).floor_div(whole) + 1, ((share + 1) * weight).ceil_div(whole) - 1)
-}
-
-fn counts_as(share: Share, grams: Grams, weight: BatchWeight) -> Bool {
-  (share - 1) * weight < grams * whole < (share + 1) * weight
-}
-
 fn allowance_for(
   study: Study,
   at: Size,
@@ -204,24 +200,24 @@ fn allowance_for(
   range = common_range(name, demands_on(at, limits, held, fits, targeted))
   pinned = held
     else fits.filter_map(fit => fit.model.fixed_share(at)).first_where(share => range.has(share))
-  var least: Int = least_grams(range, batch.scaled_down)
-  var most: Int = most_grams(range, batch.scaled_down)
-  if pinned == range.low { least = grams_near(range.low, batch.scaled_down).0 }
-  if pinned == range.high { most = grams_near(range.high, batch.scaled_down).1 }
-  if least > most {
+  (near_low, near_high) =
+    (grams_near(range.low, batch.scaled_down).0, grams_near(range.high, batch.scaled_down).1)
+  as_weighed: (Int, Int) = (
+    if pinned == range.low { near_low } else { least_grams(range, batch.scaled_down) },
+    if pinned == range.high { near_high } else { most_grams(range, batch.scaled_down) },
+  )
+
+  // The limits are kept exactly, even by a weight that counts as a percentage within them.
+  least = max(near_low, least_grams(limits, batch.scaled_down))
+  most = min(near_high, most_grams(limits, batch.scaled_down))
+  if least <= most { return Allowance { range, pinned, least, most, as_weighed } }
+  if as_weighed.0 > as_weighed.1 {
     fail Mistake { message: "no whole number of {batch.units()} makes {name} {range_text(range)}" }
   }
 
-  // The limits are kept exactly, even by a weight that counts as a percentage within them.
-  least = max(least, least_grams(limits, batch.scaled_down))
-  most = min(most, most_grams(limits, batch.scaled_down))
-  if least > most {
-    fail Mistake {
-      message: "the grams that make {name} {range_text(range)} are just outside its limits",
-    }
+  fail Mistake {
+    message: "the grams that make {name} {range_text(range)} are just outside its limits",
   }
-
-  Allowance { range, pinned, least, most }
 }
 
 // Says why the ingredients can't reach a total together, though each could be weighed alone.
@@ -306,6 +302,59 @@ pub fn Candidates.new(
     shares,
     limits: study.ingredients.map(ingredient => ingredient.limits),
     pins: allowances.map(each => each.pinned),
+    as_weighed: allowances.map(each => each.as_weighed),
+  }
+}
+
+fn Candidates.is_inside_as_weighed(self, grams: [Grams]) -> Bool {
+  every at, each in grams { @as_weighed[at].0 <= each <= @as_weighed[at].1 }
+}
+
+// Whether these grams are a candidate. Each weight may round into its range, and yet no row that
+// totals 100% have them all there.
+pub fn Candidates.admits(self, grams: [Grams]) -> Bool {
+  proved require @grams.has(grams)
+  claim if @has(grams) { result }
+
+  @is_inside_as_weighed(grams) or matching_rows(@shares, grams, @grams.total) is not none
+}
+
+// Returns every candidate, or none if there are more than `limit`.
+pub fn Candidates.all(self, limit: Size) -> List<List<Grams>>? {
+  claim if result is some(found) {
+    (every grams in found { @grams.has(grams) }) and every grams: List<Grams> {
+      if @has(grams) { found.has(grams) }
+    }
+  }
+
+  // In a very large batch, the first billions of splits may hold no candidate. Those around a row
+  // are candidates, so the walk works outward from one.
+  row = @shares.nearest(List.filled(@limits.size, 0))
+  var start = List<Grams>(), found = List<List<Grams>>()
+  @walk(edit start, row.map(share => share * @grams.total / whole), limit, edit found)
+  if found.size > limit { none } else { found }
+}
+
+// Adds the candidates that begin with `start`, until more than `limit` have been found.
+fn Candidates.walk(
+  self,
+  edit start: List<Grams>,
+  center: [Int],
+  limit: Size,
+  edit found: List<List<Grams>>,
+) {
+  if start.size == @limits.size {
+    if @admits(start) { found.push(start) }
+    return
+  }
+
+  (low, high) = @grams.next_range(start)
+  first = center[start.size].clamp(low, high)
+  for turn in 0..high - low + 1 {
+    start.push(if first + turn <= high { first + turn } else { high - turn })
+    @walk(edit start, center, limit, edit found)
+    _ = start.pop()
+    if found.size > limit { return }
   }
 }
 
@@ -316,7 +365,9 @@ pub fn Candidates.nearest_weights(self) -> Splits {
 
   var grams = copy @grams
   for at, low in @shares.least {
-    if low == @shares.most[at] { grams.narrow(at, (low * grams.total + whole / 2) / whole) }
+    if @pins[at] == low and low == @shares.most[at] {
+      grams.narrow(at, (low * grams.total + whole / 2) / whole)
+    }
   }
 
   grams
@@ -334,7 +385,7 @@ fn Candidates.shares_for(self, at: Size, grams: Grams, slack: Share) -> (Part, P
 }
 
 // Returns a candidate's percentages. They're what `next` would write, unless that misses a pinned
-// share, and then the other ingredients take up the difference.
+// share or a tested range, and then the other ingredients take up the difference.
 pub fn Candidates.blend_of(self, grams: [Grams]) -> Blend {
   proved require @grams.has(grams)
   claim @shares.has(result.shares)
@@ -346,10 +397,19 @@ pub fn Candidates.blend_of(self, grams: [Grams]) -> Blend {
     return written
   }
 
-  // Several pinned shares can leave more over than rounding the others the other way makes up for.
-  splits = @writings(grams, 0) else @writings(grams, whole) else @shares
+  splits = @writings(grams, 0) else @looser_writings(grams) else @shares
   shares = splits.nearest(written.shares.map(share => Int(share)))
   Blend(shares.map(share => Share(share))) catch _ { panic("the shares split 100%") }
+}
+
+// Several pinned shares can leave more over than rounding the others the other way makes up for.
+// The others then stray further, unless it's only a matching row that makes this a candidate.
+fn Candidates.looser_writings(self, grams: [Grams]) -> Splits? {
+  proved require grams.size == @limits.size
+  claim if result is some(splits) { splits.is_among(@shares) }
+
+  if @is_inside_as_weighed(grams) { return @writings(grams, whole) }
+  matching_rows(@shares, grams, @grams.total)
 }
 
 fn Candidates.writings(self, grams: [Grams], slack: Share) -> Splits? {

@@ -9,7 +9,7 @@ fn candidates_in(tiles: Str, weight: BatchWeight, held: [(Size, Share)] = []) ->
   Candidates(study, Batch(weight), holds, fit_each(study, Response.all).fitted, [:gloss])
 }
 
-fn Candidates.list(self) -> List<List<Grams>> { @grams.all(100_000) else panic("there are few") }
+fn Candidates.list(self) -> List<List<Grams>> { @all(100_000) else panic("there are few") }
 
 // Gloss was read for these blends, and they leave every ingredient free.
 const corners = """

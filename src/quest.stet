@@ -183,7 +183,15 @@ pub fn Quest.new(study: Study, targets: Targets, holds: Holds, batch: Batch) -> 
     }
   }
 
-  Quest { all: candidates.grams.all(most_tried), batch, fits, targeted, goals, candidates }
+  all = candidates.all(most_tried)
+  if all is some(found) and found.is_empty() {
+    fail Mistake {
+      message: "there's no recipe for {batch}: "
+        + "none can be written to total 100% within the holds and tested ranges",
+    }
+  }
+
+  Quest { all, batch, fits, targeted, goals, candidates }
 }
 
 pub fn Quest.is_exhaustive(self) -> Bool { @all is not none }

@@ -2,7 +2,7 @@ import ./examples { celadon, fixed_cobalt, quest_in }
 
 fn best_in(tiles: Str, gloss: Str, shrinkage: Str, weight: Int, count: Int) -> List<List<Grams>> {
   (candidates, goals) = quest_in(tiles, gloss, shrinkage, weight)
-  likeliest(candidates, goals, candidates.grams.all(100_000) else panic("there are few"), count)
+  likeliest(candidates, goals, candidates.all(100_000) else panic("there are few"), count)
 }
 
 test "the likeliest recipes are listed, if they're apart from those above" {

@@ -30,6 +30,7 @@ pub fn shortlist(candidates: Candidates, goals: [Goal], count: TileCount) -> Lis
   while found.size < count {
     best = highest(splits, if found.is_empty() { first_runs } else { later_runs }, grams => {
       if not found.all(other => are_apart(grams, other, splits.total)) { return -F64.infinity() }
+      if not candidates.admits(grams) { return -F64.infinity() }
       promise(goals, candidates.blend_of(grams))
     })
 
@@ -41,6 +42,7 @@ pub fn shortlist(candidates: Candidates, goals: [Goal], count: TileCount) -> Lis
     for goal in goals {
       for sign in [-1.0, 1.0] {
         extreme = highest(splits, later_runs, grams => {
+          if not candidates.admits(grams) { return -F64.infinity() }
           sign * goal.predict(candidates.blend_of(grams)).value
         })
 
@@ -49,6 +51,9 @@ pub fn shortlist(candidates: Candidates, goals: [Goal], count: TileCount) -> Lis
     }
   }
 
-  if not found.all(grams => candidates.grams.allows(grams)) { panic("the search keeps to splits") }
+  if not found.all(grams => candidates.grams.allows(grams) and candidates.admits(grams)) {
+    panic("the search keeps to candidates")
+  }
+
   found
 }

@@ -9,14 +9,14 @@ test "it finds the recipes that trying them all does" {
   set_time_limit(120s)
   (gloss, shrinkage) = each(("70..80", "..10.5"), ("..50", ""))
   (candidates, goals) = quest_in(celadon(), gloss, shrinkage, 250)
-  all = candidates.grams.all(100_000) else panic("there are few")
+  all = candidates.all(100_000) else panic("there are few")
   expect shortlist(candidates, goals, 3) == likeliest(candidates, goals, all, 3)
 }
 
 test "the largest batch does as well as a small one that divides it" {
   set_time_limit(120s)
   (small, goals) = quest_in(celadon(), "74.9..75.1", "10.3..10.31", 400)
-  best = likeliest(small, goals, small.grams.all(300_000) else panic("there are few"), 1)[0]
+  best = likeliest(small, goals, small.all(300_000) else panic("there are few"), 1)[0]
   large = quest_in(celadon(), "74.9..75.1", "10.3..10.31", 1_000_000_000).0
   expect chance_for(large, goals, shortlist(large, goals, 1)[0]) >= chance_for(small, goals, best)
 }
@@ -24,13 +24,13 @@ test "the largest batch does as well as a small one that divides it" {
 test "a fixed ingredient is at its nearest weight" {
   set_time_limit(120s)
   (candidates, goals) = quest_in(fixed_cobalt, "", "..30", 1_000_000_000)
-  expect shortlist(candidates, goals, 1) == [[600_000_000, 296_667_000, 3_333_000, 100_000_000]]
+  expect shortlist(candidates, goals, 1) == [[600_000_999, 296_666_001, 3_333_000, 100_000_000]]
 }
 
 test "if none is on target, it has the least and the greatest prediction" {
   set_time_limit(120s)
   (candidates, goals) = quest_in(celadon(), "200..", "", 100)
-  all = candidates.grams.all(100_000) else panic("there are few")
+  all = candidates.all(100_000) else panic("there are few")
   ranked = all.sorted_by(grams => goals[0].model.predict(candidates.blend_of(grams)).value)
   expect shortlist(candidates, goals, 5) == [ranked[0], ranked[ranked.size - 1]]
 }

@@ -78,14 +78,14 @@ pub fn Splits.narrow(edit self, at: Size, wanted: Int) {
 }
 
 // These first parts can be followed by others that complete a split.
-spec fn Splits.can_start(self, start: [Part]) -> Bool {
+pub spec fn Splits.can_start(self, start: [Part]) -> Bool {
   start.size <= @least.size
     and (every at, part in start { @least[at] <= part <= @most[at] })
     and @least[start.size..].sum() <= @total - start.sum() <= @most[start.size..].sum()
 }
 
 // Returns the least and the most that can come next.
-fn Splits.next_range(self, start: [Part]) -> (Part, Part) {
+pub fn Splits.next_range(self, start: [Part]) -> (Part, Part) {
   proved require start.size < @least.size and @can_start(start)
   claim result.0 <= result.1
   claim every part: Part { @can_start(start + [part]) == (result.0 <= part <= result.1) }

@@ -1,0 +1,38 @@
+// A row of percentages matches a recipe if it totals 100%, and each of them is less than 0.0001
+// from the exact one. So a recipe can be written in several ways, and all of them stand for it.
+import ./blend { Share, whole }
+import ./recipe { BatchWeight, Grams, is_near }
+import ./splits { Part, Splits }
+
+// The total is left to the Blend or the Splits that the row comes from.
+pub spec fn is_match(row: [Part], grams: [Grams], weight: Int) -> Bool {
+  row.size == grams.size and every at, share in row { is_near(share, grams[at], weight) }
+}
+
+pub fn counts_as(share: Share, grams: Grams, weight: BatchWeight) -> Bool {
+  (share - 1) * weight < grams * whole < (share + 1) * weight
+}
+
+// Returns the least and the most grams that are less than 0.0001% from a share.
+pub fn grams_near(share: Share, weight: BatchWeight) -> (Int, Int) {
+  claim every grams: Int {
+    (result.0 <= grams <= result.1) == is_near(share, grams, weight)
+  }
+
+  (((share - 1) * weight).floor_div(whole) + 1, ((share + 1) * weight).ceil_div(whole) - 1)
+}
+
+// Returns those of the rows that match a recipe, or none if none does.
+pub fn matching_rows(rows: Splits, grams: [Grams], weight: BatchWeight) -> Splits? {
+  require grams.size == rows.least.size
+  claim if result is some(found) { found.is_among(rows) }
+  claim every row: List<Part> {
+    (result is some(found) and found.has(row)) == (rows.has(row) and is_match(row, grams, weight))
+  }
+
+  least: List<Part> =
+    List.filled_by(grams.size, at => max(grams[at] * whole / weight, rows.least[at]))
+  most: List<Part> =
+    List.filled_by(grams.size, at => min((grams[at] * whole).ceil_div(weight), rows.most[at]))
+  Splits(rows.total, least, most) catch _ { return none }
+}
