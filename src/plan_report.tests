@@ -91,6 +91,32 @@ test "the rounding of a row moves no gram, and is changed only where cobalt need
   expect as_rows(study, Batch(300), 2) == ",30,40,0.3333,29.6667,,\n,49.6667,40,0.3333,10,,\n"
 }
 
+const middle_cobalt = "tile,spar,cobalt,silica,gloss,shrinkage\n"
+
+test "a fixed colorant between other columns leaves both ends, the middle and a gap" {
+  study = read_study("{middle_cobalt}min,50,0.2,30,,\nmax,70,0.5,50,,\n")
+  plan = plan_for(study, each(Batch(300), Batch(1500, 5)), 4)
+  spar = plan.map(proposal => proposal.recipe.grams[0])
+  expect spar[..2].sorted() == [150, 209] and [179, 180].has(spar[2])
+  expect plan.map(proposal => proposal.purpose) == [:explore, :explore, :explore, :fill_gap]
+}
+
+test "with both ends fired, the middle is next" {
+  tiles = """
+    min,50.2,0.2,30,,
+    max,70,0.5,50,,
+    T1,50.3333,0.3333,49.3334,78,
+    T2,69.6667,0.3333,30,74,
+    """
+  expect as_table(read_study(middle_cobalt + tiles), Batch(300), 1) == """
+    Grams for a batch of 300 g. For fewer tiles, take them from the top.
+
+    #  spar  cobalt  silica  why
+    1   180       1     119  measures something that no tile does yet
+
+    """
+}
+
 test "a later plan repeats earlier rows exactly, and fit finds their cobalt fixed" {
   first = as_rows(read_study(cobalt_limits), Batch(300), 9)
   repeats = as_rows(read_study(cobalt_limits + first), Batch(300), 3)
