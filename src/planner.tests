@@ -1,6 +1,7 @@
 import random
+import ./blend { Share }
 import ./diagnosis { compare_with_scatter }
-import ./examples { IngredientCount, blend_from, fired, random_blend }
+import ./examples { IngredientCount, blend_from, drawn_rounding, fired, random_blend }
 import ./model { Model }
 import ./sample { Sample }
 import ./study { Ingredient, Tile, read_study }
@@ -179,4 +180,72 @@ test "a repeat is of the least certain known blend, and is chosen if a new one i
   }
 
   expect purposes.size == Purpose.all.size
+}
+
+// Counts the ingredients and pairs that these recipes tell apart. It works on their grams, modulo a
+// large prime, so nothing is rounded.
+fn measured_by(recipes: [List<Int>]) -> Int {
+  prime = 2_147_483_647
+  var kept = List<(Size, List<Int>)>()
+  for grams in recipes {
+    var row = grams.flat_map(one => grams.map(other => one * other % prime))
+    for (pivot, above) in kept {
+      row = List.filled_by(
+        row.size,
+        at => (row[at] * above[pivot] - above[at] * row[pivot]).floor_mod(prime),
+      )
+    }
+
+    if row.find_where(cell => cell != 0) is some(pivot) { kept.push((pivot, row)) }
+  }
+
+  kept.size
+}
+
+// Returns a study with colorants in any columns, which are each allowed one to three weights.
+fn with_colorants(edit rng: random.Rng, count: IngredientCount, weight: Int) -> Study {
+  colorants = 1 + rng.below(count - 2)
+  var limits = List.filled_by(count, at => {
+    if at >= colorants { return Range { low: 100_000, high: whole } }
+    least = rng.below(3)
+    most = least + [0, 0, 1, 2][rng.below(4)]
+    Range { low: least * whole / weight, high: (most * whole).ceil_div(weight) }
+  })
+
+  rng.shuffle(edit limits)
+  Study { ingredients: limits.map(each => Ingredient { name: "", limits: each }), tiles: [] }
+}
+
+test "no tile is spent on how a colorant is rounded" (seed: u64, count: IngredientCount) {
+  var rng = random.new(seed)
+  weight = 300 + rng.below([700, 7000, 70_000][rng.below(3)])
+  var study = with_colorants(edit rng, count, weight), recipes = List<List<Int>>()
+  bases = List.filled_by(count, at => at).filter(at => study.ingredients[at].limits.high == whole)
+
+  // Any earlier tiles have the same weights of the colorants, but are outside another limit.
+  if rng.chance(0.3) {
+    for proposal in propose(study, weight, 1 + rng.below(8)) {
+      var grams = proposal.recipe.grams.map(each => Int(each))
+      least = bases.min_by(at => grams[at]) else panic("there are bases")
+      most = bases.filter(at => at != least).max_by(at => grams[at]) else panic("there are two")
+      grams[most] += replace(edit grams[least], 0)
+      shares = drawn_rounding(edit rng, grams).map(share => Share(share))
+      study.tiles.push(Tile { blend: blend_from(shares), gloss: 1, shrinkage: 1 })
+      recipes.push(grams)
+    }
+  }
+
+  for proposal in propose(study, weight, count * (count + 1) / 2 + 10) {
+    grams = proposal.recipe.grams.map(each => Int(each))
+    if proposal.purpose is :explore { expect measured_by(recipes + [grams]) > measured_by(recipes) }
+
+    // It's no near copy, which is one with the same colorants and its bases a gram or so away.
+    for other in recipes {
+      expect other == grams or any at, each in grams {
+        (each - other[at]).abs() > if bases.has(at) { 2 } else { 0 }
+      }
+    }
+
+    recipes.push(grams)
+  }
 }
