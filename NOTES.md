@@ -24,6 +24,7 @@ exact one.
     recipes in its steps are candidates.
 12. The chance and predictions beside a recipe are those of the weights that are shown.
 13. `find` never takes a recipe as untested when it matches a tile with a reading for each target.
+14. `next` never takes the rounding of a percentage for something to measure.
 
 ## Other rules
 - Headings, `min`, `max` and the names in `--hold` ignore case. Rows with only commas are skipped.
@@ -77,6 +78,9 @@ exact one.
 - Where the limits allow an ingredient just one weight, `--csv` writes it as one percentage, which
   depends only on the limits, the order of the columns, the batch and the step. The others take up
   the rounding, and a later plan counts such a row as the recipe that it was written for.
+- In a plan, each weight of a colorant is one amount, however a recipe or a tile rounds it. That's
+  an ingredient with one weight, two that are under 3% apart, or a range under 0.1% in a batch of up
+  to 500,000 steps.
 - The same file and options always give the same proposals.
 - A target is refused if it can be read in two ways, as `0...5` can.
 - For `find`, a weight that's less than 0.0001 from a held or fixed percentage counts as it. That

@@ -1,7 +1,8 @@
 // What a set of tiles leaves unknown. It depends on their blends and not on their readings, so it
 // also counts tiles that are yet to be fired.
-import ./blend { Blend, Range, fraction }
+import ./blend { Blend, Range, fraction, whole }
 import ./least_squares { Triangle }
+import ./stand_ins { StandIns, no_stand_ins }
 import ./term { Term, all_terms }
 
 // How much each term is taken to be known before any tile, as a fraction of one tile's worth. This
@@ -14,13 +15,14 @@ table prior_weight(degree: Int) -> F64 {
 
 pub type Knowledge {
   ranges: List<Range>,
+  stand_ins: StandIns,
   terms: List<Term>,
   information: Triangle,
   pub readonly tiles_of: Map<Blend, Size> = Map(),
 }
 
 // `ranges` has to cover every blend that will be added or asked about.
-pub fn Knowledge.new(ranges: [Range]) -> Knowledge {
+pub fn Knowledge.new(ranges: [Range], take stand_ins: StandIns = no_stand_ins()) -> Knowledge {
   // With a constant, products of coded amounts span the same models as Scheffé's terms do.
   // The squares add nothing to that span, but without them the prior would take the curve of an
   // ingredient with a narrow range as known, and no tile would try the middle of that range.
@@ -33,15 +35,16 @@ pub fn Knowledge.new(ranges: [Range]) -> Knowledge {
     information.add_row(row)
   }
 
-  Knowledge { ranges, terms, information }
+  Knowledge { ranges, stand_ins, terms, information }
 }
 
 // Puts each ingredient on a scale from -1 to 1, so that a colorant counts for as much as a flux.
 fn Knowledge.coded(self, blend: Blend) -> List<F64> {
+  shares = @stand_ins.shares_of(blend)
   List.filled_by(@ranges.size, at => {
     range = @ranges[at]
     if range.width() == 0 { return 0.0 }
-    2 * fraction(blend.shares[at] - range.low) / fraction(range.width()) - 1
+    2 * (F64(shares[at] - range.low) / F64(whole)) / fraction(range.width()) - 1
   })
 }
 

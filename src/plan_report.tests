@@ -77,18 +77,19 @@ test "a blend is repeated only if the steps can make it" {
     == Set.of(["30,30,40", "20,40,40", "20,30,50"].map(blend => ",{blend},,"))
 }
 
-test "the rounding of a row moves no gram, and is changed only where cobalt needs it" {
+test "a fixed cobalt leaves the corners and the middle, and the others take up its rounding" {
   study = read_study(cobalt_limits)
   expect plan_for(study, Batch(300), 6).map(proposal => proposal.recipe.grams) == [
     [90, 120, 1, 89],
-    [149, 120, 1, 30],
+    [180, 89, 1, 30],
     [149, 60, 1, 90],
+    [149, 120, 1, 30],
     [180, 60, 1, 59],
-    [90, 119, 1, 90],
-    [148, 120, 1, 31],
+    [137, 96, 1, 66],
   ]
 
-  expect as_rows(study, Batch(300), 2) == ",30,40,0.3333,29.6667,,\n,49.6667,40,0.3333,10,,\n"
+  expect as_rows(study, Batch(300), 3)
+    == ",30,40,0.3333,29.6667,,\n,60,29.6667,0.3333,10,,\n,49.6667,20,0.3333,30,,\n"
 }
 
 const middle_cobalt = "tile,spar,cobalt,silica,gloss,shrinkage\n"
@@ -118,13 +119,13 @@ test "with both ends fired, the middle is next" {
 }
 
 test "a later plan repeats earlier rows exactly, and fit finds their cobalt fixed" {
-  first = as_rows(read_study(cobalt_limits), Batch(300), 9)
+  first = as_rows(read_study(cobalt_limits), Batch(300), 13)
   repeats = as_rows(read_study(cobalt_limits + first), Batch(300), 3)
   expect repeats.lines().all(row => first.contains("{row}\n"))
   expect as_table(read_study(cobalt_limits + first), Batch(300), 3).count("a repeat") == 3
 
   text = fit_report.report(read_study(cobalt_limits + (first + repeats).replace(",,\n", ",50,\n")))
-  expect text.starts_with("gloss: 12 tiles, 9 distinct blends, 3 terms\n")
+  expect text.starts_with("gloss: 16 tiles, 10 distinct blends, 3 terms\n")
   expect text.contains("cobalt is fixed at 0.3333%, so it has no term.")
 }
 

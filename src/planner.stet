@@ -3,6 +3,7 @@ import ./blend { Blend, Range, whole }
 import ./knowledge { Knowledge }
 import ./recipe { BatchWeight, Grams, Recipe, is_allowed }
 import ./search { Found, best_recipe, extreme }
+import ./stand_ins { StandIns }
 import ./study { Response, Study }
 
 // A prediction that's this much less certain than one tile rests on an ingredient or a pair that
@@ -61,7 +62,7 @@ fn reachable(batch: Recipe) -> List<Range> {
   })
 }
 
-fn knowledge_from(blends: [Blend], take ranges: List<Range>) -> Knowledge {
+fn knowledge_from(blends: [Blend], batch: Recipe, take ranges: List<Range>) -> Knowledge {
   for blend in blends {
     for at, edit range in ranges {
       share = blend.shares[at]
@@ -69,7 +70,7 @@ fn knowledge_from(blends: [Blend], take ranges: List<Range>) -> Knowledge {
     }
   }
 
-  var knowledge = Knowledge(ranges)
+  var knowledge = Knowledge(ranges, StandIns(batch, ranges))
   for blend in blends { knowledge.add(blend) }
   knowledge
 }
@@ -143,7 +144,7 @@ pub fn propose(study: Study, weight: BatchWeight, count: TileCount) -> List<Prop
 
   // A row that we wrote counts as its recipe, or the rounding would look like something to measure.
   known = counted_blends(study).map(blend => batch.matching(blend)?.blend() else blend)
-  var knowledge = knowledge_from(known, ranges), proposals = List<Proposal>()
+  var knowledge = knowledge_from(known, batch, ranges), proposals = List<Proposal>()
   for _ in 0..count {
     proposal = next_tile(knowledge, batch, free * (free + 1) / 2)
     knowledge.add(proposal.recipe.blend())

@@ -5,6 +5,7 @@ import ./examples { IngredientCount, blend_from, drawn_rounding, fired, random_b
 import ./model { Model }
 import ./sample { Sample }
 import ./study { Ingredient, Tile, read_study }
+import ./term { all_terms }
 
 fn study_of(rows: Str) -> Study { read_study("tile,a,b,c,gloss,shrinkage\n{rows}") }
 
@@ -182,13 +183,18 @@ test "a repeat is of the least certain known blend, and is chosen if a new one i
   expect purposes.size == Purpose.all.size
 }
 
-// Counts the ingredients and pairs that these recipes tell apart. It works on their grams, modulo a
-// large prime, so nothing is rounded.
+// Counts the ingredients, pairs and trios that these recipes tell apart. It works on their grams,
+// modulo a large prime, so nothing is rounded.
 fn measured_by(recipes: [List<Int>]) -> Int {
   prime = 2_147_483_647
   var kept = List<(Size, List<Int>)>()
   for grams in recipes {
-    var row = grams.flat_map(one => grams.map(other => one * other % prime))
+    var row = all_terms(List.filled_by(grams.size, at => at)).map(term => {
+      var product = 1
+      for at in term.ingredients { product = product * grams[at] % prime }
+      product
+    })
+
     for (pivot, above) in kept {
       row = List.filled_by(
         row.size,
@@ -239,13 +245,21 @@ test "no tile is spent on how a colorant is rounded" (seed: u64, count: Ingredie
     grams = proposal.recipe.grams.map(each => Int(each))
     if proposal.purpose is :explore { expect measured_by(recipes + [grams]) > measured_by(recipes) }
 
-    // It's no near copy, which is one with the same colorants and its bases a gram or so away.
+    // It's no near copy, which is one with the same colorants and its bases within 0.1%.
     for other in recipes {
       expect other == grams or any at, each in grams {
-        (each - other[at]).abs() > if bases.has(at) { 2 } else { 0 }
+        (each - other[at]).abs() > if bases.has(at) { weight / 1000 } else { 0 }
       }
     }
 
     recipes.push(grams)
+  }
+}
+
+test "a colorant of 0 or 1 g gets repeats, and not recipes that only round it the other way" {
+  plan = propose(study_of("min,50,0,30,,\nmax,70,0.5,50,,"), 300, 20)
+  recipes = Set.of(grams_of(plan)).keys()
+  for one in recipes {
+    expect recipes.count(other => one[1] == other[1] and (one[0] - other[0]).abs() <= 2) == 1
   }
 }
