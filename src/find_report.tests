@@ -203,6 +203,13 @@ test "recipes that were fired in coarse steps are listed" with scenarios {
   })
 }
 
+test "a recipe that was fired has its tile's own percentages" with scenarios {
+  with_tiles(twelfths.replace("58.3333,25,16.6667", "58.3334,25,16.6666"), () => {
+    ran = run_command("find tiles --gloss 70..80 --batch 600 --step 50 --csv")
+    expect ran.exit_code == 0 and ran.stdout == ",58.3334,25,16.6666,,\n,50,33.3333,16.6667,,\n"
+  })
+}
+
 test "a sure thing is 99%, and ties go to the first ingredients" with scenarios {
   with_tiles(fixed_cobalt, () => {
     command = "find tiles --shrinkage ..30 --batch 300 -n 3"

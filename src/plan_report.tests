@@ -129,6 +129,26 @@ test "a later plan repeats earlier rows exactly, and fit finds their cobalt fixe
   expect text.contains("cobalt is fixed at 0.3333%, so it has no term.")
 }
 
+test "a repeat has its tile's own percentages" {
+  tiles = """
+    tile,spar,silica,cobalt,whiting,gloss,shrinkage
+    min,30,20,0.2,10,,
+    max,60,22,0.5,30,,
+    T1,30,40,0,30,50,
+    T2,49.6666,20,0.3334,30,60,
+    T3,49.6666,40,0.3334,10,61,
+    T4,60,30,0,10,57,
+    T5,30,39.6666,0.3334,30,55,
+    T6,50,20,0,30,56,
+    T7,60,23,0.3333,16.6667,65,
+    T8,42,40,0,18,53,
+    T9,40,30,0,30,53,
+    T10,60,20.6666,0,19.3334,59,
+
+    """
+  expect as_rows(read_study(tiles), Batch(300), 1) == ",49.6666,20,0.3334,30,,\n"
+}
+
 // Returns a file whose limits allow some recipe, and often just its weight of an ingredient.
 fn narrow_limits(edit rng: random.Rng, count: IngredientCount, weight: BatchWeight) -> Text {
   cuts = (List.filled_by(count - 1, _ => rng.below(weight + 1)) + [0, weight]).sorted()
