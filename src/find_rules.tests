@@ -381,6 +381,8 @@ test "find lists just the recipes that are inside, however the tiles were rounde
     for at, recipe in listed {
       expect trial.is_inside(rows[at])
       expect trial.is_inside_as_weighed(recipe) or every_rounding(recipe).has(rows[at])
+      fired = trial.tiles.filter(tile => every_rounding(recipe).has(tile) and trial.is_inside(tile))
+      if fired.first() is some(tile) { expect rows[at] == tile }
     }
   })
 }

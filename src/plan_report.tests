@@ -1,7 +1,7 @@
 import random
 import ./batch { Step }
 import ./blend { percent_text }
-import ./examples { IngredientCount }
+import ./examples { IngredientCount, drawn_rounding, every_rounding }
 import ./fit_report
 import ./recipe { BatchWeight }
 import ./study { read_study }
@@ -179,5 +179,48 @@ test "what a batch can't vary has one percentage, in a plan and in the one that 
   for at, name in study.names() {
     is_cautioned = cautions(study, Batch(weight)).any(line => line.contains(" of {name} in "))
     expect (Set.of(tiles.map(tile => tile.blend.shares[at])).size == 1) == is_cautioned
+  }
+}
+
+fn line_of(row: [Int], readings: Str) -> Text {
+  ",{row.map(share => percent_text(share)).join(",")},{readings}\n"
+}
+
+fn rows_in(file: Str) -> List<List<Int>> {
+  read_study(file).tiles.map(tile => tile.blend.shares.map(share => Int(share)))
+}
+
+fn grams_of(proposal: Proposal) -> List<Int> { proposal.recipe.grams.map(each => Int(each)) }
+
+test "a tile counts as its recipe however it's rounded, and a repeat of it is one to fit" (
+  seed: u64,
+  count: IngredientCount,
+) {
+  set_time_limit(120s)
+  var rng = random.new(seed)
+  weight = 1 + rng.below([20, 1000, 1000, 3_000_000, 1_000_000_000][rng.below(5)])
+  top = narrow_limits(edit rng, count, weight)
+
+  // The two files differ only in their rounding. Some blends have their readings on two tiles.
+  var file = copy top, other = copy top
+  for proposal in plan_for(read_study(top), Batch(weight), 1 + rng.below(8)) {
+    for readings in ["1,1", ",", "1,", "1, ,1"][rng.below(4)].words() {
+      file += line_of(drawn_rounding(edit rng, grams_of(proposal)), readings)
+      other += line_of(every_rounding(grams_of(proposal))[0], readings)
+    }
+  }
+
+  plan = plan_for(read_study(file), Batch(weight), 6)
+  (tiles, rows) = (rows_in(file), rows_in(file + as_rows(read_study(file), Batch(weight), 6)))
+  for at, proposal in plan {
+    (row, roundings) = (rows[tiles.size + at], every_rounding(grams_of(proposal)))
+    if tiles.first_where(tile => roundings.has(tile)) is some(tile) { expect row == tile }
+    if proposal.purpose is :repeat | :confirm { expect rows[..tiles.size + at].has(row) }
+  }
+
+  // In a larger batch, a row can match several recipes.
+  if weight <= 500_000 {
+    expect as_table(read_study(file), Batch(weight), 6)
+      == as_table(read_study(other), Batch(weight), 6)
   }
 }
