@@ -25,6 +25,7 @@ exact one.
 12. The chance and predictions beside a recipe are those of the weights that are shown.
 13. `find` never takes a recipe as untested when it matches a tile with a reading for each target.
 14. `next` never takes the rounding of a percentage for something to measure.
+15. A repeat that `next --csv` writes is a repeat to `fit`.
 
 ## Other rules
 - Headings, `min`, `max` and the names in `--hold` ignore case. Rows with only commas are skipped.
@@ -71,13 +72,17 @@ exact one.
   repeats and spare blends that the misfit test needs. `next` doesn't look for the glossiest glaze.
 - `next` goes by blends and not by readings. It first measures each ingredient and pair, then adds
   spare blends and repeats until there are three of each, and then goes where predictions are least
-  certain. It repeats only a blend that this batch can make exactly, in its steps.
+  certain. It repeats only a tile that matches one of this batch's recipes.
+- `next` counts a tile as the recipe that it matches, whoever rounded it. So two roundings of one
+  recipe are one blend to `next`, and can share its two readings, though they're two to `fit`.
+- The first matching tile, whose percentages `next` and `find` write, is the first in the file,
+  whichever readings it has.
 - For `next`, a tile with no readings is waiting to be fired, and counts. So delete the row of one
   that broke. If the study reads both responses, a tile with just one counts only when another of
   the same blend gives the second.
 - Where the limits allow an ingredient just one weight, `--csv` writes it as one percentage, which
   depends only on the limits, the order of the columns, the batch and the step. The others take up
-  the rounding, and a later plan counts such a row as the recipe that it was written for.
+  the rounding.
 - In a plan, each weight of a colorant is one amount, however a recipe or a tile rounds it. That's
   an ingredient with one weight, two that are under 3% apart, or a range under 0.1% in a batch of up
   to 500,000 steps.

@@ -1,8 +1,11 @@
 // A row of percentages matches a recipe if it totals 100%, and each of them is less than 0.0001
 // from the exact one. So a recipe can be written in several ways, and all of them stand for it.
-import ./blend { Share, whole }
-import ./recipe { BatchWeight, Grams, is_near }
+import ./blend { Blend, Share, whole }
+import ./recipe {
+  BatchWeight, Grams, Recipe, is_allowed, is_near, least_grams, most_grams, recipe_of,
+}
 import ./splits { Part, Splits }
+import ./study { Tile }
 
 // The total is left to the Blend or the Splits that the row comes from.
 pub spec fn is_match(row: [Part], grams: [Grams], weight: Int) -> Bool {
@@ -11,6 +14,13 @@ pub spec fn is_match(row: [Part], grams: [Grams], weight: Int) -> Bool {
 
 pub fn counts_as(share: Share, grams: Grams, weight: BatchWeight) -> Bool {
   (share - 1) * weight < grams * whole < (share + 1) * weight
+}
+
+fn matches(row: Blend, recipe: Recipe) -> Bool {
+  require row.shares.size == recipe.grams.size
+  claim result == is_match(row.shares, recipe.grams, recipe.weight)
+
+  every at, share in row.shares { counts_as(share, recipe.grams[at], recipe.weight) }
 }
 
 // Returns the least and the most grams that are less than 0.0001% from a share.
@@ -35,4 +45,45 @@ pub fn matching_rows(rows: Splits, grams: [Grams], weight: BatchWeight) -> Split
   most: List<Part> =
     List.filled_by(grams.size, at => min((grams[at] * whole).ceil_div(weight), rows.most[at]))
   Splits(rows.total, least, most) catch _ { return none }
+}
+
+// Returns a recipe in the same batch that this row matches. In a batch of over 500 kg there can be
+// several, and it's then about the nearest.
+pub fn matching_recipe(batch: Recipe, row: Blend) -> Recipe? {
+  require row.shares.size == batch.limits.size
+  claim if result is some(found) {
+    found.is_same_batch(batch) and is_match(row.shares, found.grams, batch.weight)
+  }
+
+  claim every grams: List<Grams> {
+    if is_allowed(grams, batch.weight, batch.limits) and is_match(row.shares, grams, batch.weight) {
+      result is not none
+    }
+  }
+
+  weight = batch.weight
+  least: List<Part> = List.filled_by(row.shares.size, at => {
+    max(grams_near(row.shares[at], weight).0, least_grams(batch.limits[at], weight))
+  })
+
+  most: List<Part> = List.filled_by(row.shares.size, at => {
+    min(grams_near(row.shares[at], weight).1, most_grams(batch.limits[at], weight))
+  })
+
+  splits = Splits(weight, least, most) catch _ { return none }
+  grams = splits.nearest(row.shares.map(share => (share * weight + whole / 2) / whole))
+  recipe_of(grams, weight, batch.limits)
+}
+
+// Returns the row that `next` writes. A recipe that has a tile gets that tile's own percentages,
+// since only those make a repeat for `fit`.
+pub fn row_to_write(recipe: Recipe, tiles: [Tile]) -> Blend {
+  claim is_match(result.shares, recipe.grams, recipe.weight)
+  claim every at, share in result.shares { recipe.limits[at].has(share) }
+  claim if any tile in tiles { is_match(tile.blend.shares, recipe.grams, recipe.weight) } {
+    any tile in tiles { tile.blend == result }
+  }
+
+  if tiles.first_where(each => matches(each.blend, recipe)) is some(tile) { return tile.blend }
+  recipe.written_blend()
 }

@@ -2,6 +2,7 @@
 import unicode
 import ./batch { Batch, can_scale_down, can_scale_up }
 import ./blend { Blend, whole }
+import ./matching { row_to_write }
 import ./planner { Proposal, TileCount, propose }
 import ./recipe { Grams, Impossible, Recipe, is_allowed, is_near }
 import ./search { extreme }
@@ -159,7 +160,7 @@ pub fn as_rows(study: Study, batch: Batch, count: TileCount) -> Text {
   var rows = List<List<Text>>()
   plan = plan_for(study, batch, count)
   for proposal in plan {
-    blend = proposal.recipe.written_blend()
+    blend = row_to_write(proposal.recipe, study.tiles)
     row = study.cells_for(blend)
     proof percentages_are_allowed(row, study, batch, proposal.recipe.grams, blend)
     rows.push(row)

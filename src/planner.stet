@@ -1,10 +1,11 @@
 // Chooses the next tiles, one at a time, each as if those before it had been fired.
 import ./blend { Blend, Range, whole }
 import ./knowledge { Knowledge }
+import ./matching { matching_recipe, row_to_write }
 import ./recipe { BatchWeight, Grams, Recipe, is_allowed }
 import ./search { Found, best_recipe, extreme }
 import ./stand_ins { StandIns }
-import ./study { Response, Study }
+import ./study { Response, Study, Tile }
 
 // A prediction that's this much less certain than one tile rests on an ingredient or a pair that
 // nothing measures. The prior keeps the trios from reaching it.
@@ -28,12 +29,15 @@ pub type TileCount = Int where it >= 1
 
 pub data Proposal { recipe: Recipe, purpose: Purpose }
 
+// The recipe that repeats each known blend, if this batch has one.
+type Repeats = Map<Blend, Recipe>
+
 // Lists a blend once for each tile that's waiting to be fired, and once for each full set of its
 // readings, which may come from different tiles.
-fn counted_blends(study: Study) -> List<Blend> {
-  measured = Response.all.filter(each => study.tiles.any(tile => tile.reading(each) is not none))
+fn counted_blends(tiles: [Tile]) -> List<Blend> {
+  measured = Response.all.filter(each => tiles.any(tile => tile.reading(each) is not none))
   var counted = List<Blend>(), unpaired = Map<Blend, List<Int>>()
-  for tile in study.tiles {
+  for tile in tiles {
     if measured.all(each => tile.reading(each) is none) {
       counted.push(tile.blend)
       continue
@@ -75,13 +79,15 @@ fn knowledge_from(blends: [Blend], batch: Recipe, take ranges: List<Range>) -> K
   knowledge
 }
 
-// The least certain of the known blends that this batch can make exactly.
-fn best_repeat(knowledge: Knowledge, batch: Recipe) -> Found? {
-  claim if result is some(found) { found.recipe.is_same_batch(batch) }
+// The least certain of the known blends that this batch can make.
+fn best_repeat(knowledge: Knowledge, repeats: Repeats) -> Found? {
+  claim if result is some(found) {
+    any _, recipe in repeats { recipe == found.recipe }
+  }
 
   var best: Found? = none
   for blend, _ in knowledge.tiles_of {
-    recipe = batch.matching(blend) else continue
+    recipe = repeats.get(blend) else continue
     score = knowledge.uncertainty(blend)
     if best is some(leader) and leader.score >= score { continue }
     best = Found { recipe, score }
@@ -91,7 +97,8 @@ fn best_repeat(knowledge: Knowledge, batch: Recipe) -> Found? {
 }
 
 // `pair_terms` is how many terms a model would have with every pair in it.
-fn next_tile(knowledge: Knowledge, batch: Recipe, pair_terms: Int) -> Proposal {
+fn next_tile(knowledge: Knowledge, batch: Recipe, repeats: Repeats, pair_terms: Int) -> Proposal {
+  proved require every _, recipe in repeats { recipe.is_same_batch(batch) }
   claim result.recipe.is_same_batch(batch)
 
   least_certain = best_recipe(batch, blend => knowledge.uncertainty(blend))
@@ -101,7 +108,7 @@ fn next_tile(knowledge: Knowledge, batch: Recipe, pair_terms: Int) -> Proposal {
 
   // Gaps and repeats take turns, since neither is of use to the misfit test without the other.
   spare_blends = knowledge.tiles_of.size - pair_terms
-  repeat = best_repeat(knowledge, batch)
+  repeat = best_repeat(knowledge, repeats)
   if repeat is some(found) and knowledge.repeat_count() < min(spare_blends, wanted_for_misfit) {
     return Proposal { recipe: found.recipe, purpose: :repeat }
   }
@@ -118,6 +125,19 @@ fn next_tile(knowledge: Knowledge, batch: Recipe, pair_terms: Int) -> Proposal {
   }
 
   Proposal { recipe: least_certain.recipe, purpose: :sharpen }
+}
+
+// In a very large batch, many recipes are written as one row. A repeat then has the grams that a
+// later plan would read from that row.
+fn repeat_of(recipe: Recipe, tiles: [Tile]) -> Recipe {
+  row = row_to_write(recipe, tiles)
+  if matching_recipe(recipe, row) is some(read_back)
+      and read_back.blend() == recipe.blend()
+      and row_to_write(read_back, tiles) == row {
+    return read_back
+  }
+
+  recipe
 }
 
 // Returns the tiles in order of their use, so that a shorter plan is the start of a longer one.
@@ -142,12 +162,21 @@ pub fn propose(study: Study, weight: BatchWeight, count: TileCount) -> List<Prop
   ranges = reachable(batch)
   free = ranges.count(range => range.width() > 1)  // Rounding can give a fixed one a width of 1.
 
-  // A row that we wrote counts as its recipe, or the rounding would look like something to measure.
-  known = counted_blends(study).map(blend => batch.matching(blend)?.blend() else blend)
-  var knowledge = knowledge_from(known, batch, ranges), proposals = List<Proposal>()
+  // A tile counts as the recipe that it matches, whoever rounded it.
+  var tiles = List<Tile>(), repeats: Repeats = Map()
+  for tile in study.tiles {
+    matched = matching_recipe(batch, tile.blend)
+    blend = matched?.blend() else tile.blend
+    if matched is some(recipe) and not repeats.has(blend) { repeats[blend] = recipe }
+    tiles.push(Tile { ..tile, blend })
+  }
+
+  var knowledge = knowledge_from(counted_blends(tiles), batch, ranges), proposals = List<Proposal>()
   for _ in 0..count {
-    proposal = next_tile(knowledge, batch, free * (free + 1) / 2)
-    knowledge.add(proposal.recipe.blend())
+    proposal = next_tile(knowledge, batch, repeats, free * (free + 1) / 2)
+    blend = proposal.recipe.blend()
+    if not repeats.has(blend) { repeats[blend] = repeat_of(proposal.recipe, study.tiles) }
+    knowledge.add(blend)
     proposals.push(proposal)
   }
 

@@ -186,21 +186,3 @@ pub fn Recipe.written_blend(self) -> Blend {
     panic("the grams total the weight, so nothing is carried at the end")
   }
 }
-
-// Returns the recipe for just this blend in the same batch, if whole grams and the limits allow it.
-// The blend may be in either rounding.
-pub fn Recipe.matching(self, blend: Blend) -> Recipe? {
-  require blend.shares.size == @limits.size
-  claim if result is some(found) {
-    found.is_same_batch(self) and (found.blend() == blend or found.written_blend() == blend)
-  }
-
-  grams = blend.shares.map(share => Grams((share * @weight + whole / 2) / whole))
-  if grams.sum(each => Int(each)) != @weight { return none }
-  for at, range in @limits {
-    if not least_grams(range, @weight) <= grams[at] <= most_grams(range, @weight) { return none }
-  }
-
-  found = Recipe { weight: @weight, limits: @limits, grams }
-  if found.blend() == blend or found.written_blend() == blend { found } else { none }
-}

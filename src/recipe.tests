@@ -1,5 +1,3 @@
-import ./examples { blend_from }
-
 fn percent(low: Int, high: Int) -> Range { Range { low: low * 10_000, high: high * 10_000 } }
 
 fn unlimited(weight: BatchWeight) -> Recipe { Recipe(weight, List.filled(3, percent(0, 100))) }
@@ -20,23 +18,6 @@ test "a shift stops at the nearer limit" {
   expect recipe.grams == [38, 82, 130]
   recipe.shift(2, 0, 5)
   expect recipe.grams == [43, 82, 125]
-}
-
-test "a blend is matched only if whole grams make exactly it" {
-  blend = blend_from([125_000, 375_000, 500_000])
-  expect unlimited(200).matching(blend)?.grams == [25, 75, 100]
-  expect unlimited(100).matching(blend) is none
-  expect unlimited(100).matching(blend_from([124_000, 376_000, 500_000])) is none
-  expect Recipe(200, List.filled(3, percent(13, 100))).matching(blend) is none
-}
-
-type Small = BatchWeight where it <= 100_000
-
-test "a recipe's own percentages lead back to it" (weight: Small, first: u16, second: u16) {
-  var recipe = unlimited(weight)
-  recipe.shift(0, 1, Int(first))
-  recipe.shift(0, 2, Int(second))
-  expect recipe.matching(recipe.blend()) == recipe
 }
 
 test "a row keeps the plain rounding if that already gives an ingredient its one share" {
