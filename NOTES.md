@@ -94,10 +94,10 @@ exact one.
   cobalt fixed at 0.3333% and a `max` of 0.3333, `find` refuses 1 g in 300 g, and names cobalt.
 - Holds and fixed percentages have to agree exactly with each other, and to allow a total of exactly
   100%. So `find` refuses three holds of 33.3333.
-- `find` predicts a recipe from its `--csv` row. That's the row `next` would write, except that the
-  other ingredients take up the difference to a fixed or held percentage, or to a tested range. A
-  recipe that's inside only as a matching row is always written as one, even if that misses what's
-  fixed for a response with no target.
+- `find` predicts a recipe from its `--csv` row. Unless that's a tile's, it's rounded as `next`
+  would, and the other ingredients take up the difference to a fixed or held percentage, or to a
+  tested range. A tile's row is kept even if it misses what's fixed for a response with no target,
+  and so is a matching row that the recipe needs to be inside.
 - A chance comes from the prediction and margin before they're rounded for printing. Chances tie if
   they're equal as fractions rounded to six decimals, and a tie goes to more of the first
   ingredient, then the second, and so on.

@@ -2,11 +2,12 @@
 // grams are for the batch scaled down by its step.
 import ./batch { Batch }
 import ./blend { Blend, Range, Share, percent_text, whole }
-import ./matching { counts_as, grams_near, is_match, matching_rows }
+import ./matching { as_blend, counts_as, grams_near, is_match, matching_rows }
 import ./recipe { BatchWeight, Grams, is_allowed, is_near, least_grams, most_grams, recipe_of }
 import ./section { Holds }
 import ./splits { NoSplit, Part, Splits }
 import ./study { Mistake, Response, Study }
+import ./tile_index { TileIndex }
 import ./wording { Fit }
 
 // What one ingredient may be.
@@ -24,6 +25,7 @@ pub type Candidates {
   pub readonly limits: List<Range>,
   pins: List<Share?>,
   as_weighed: List<(Int, Int)>,
+  tiles: TileIndex,
 }
   claim @grams.total >= 1 and @shares.total == whole
   claim @limits.size == @pins.size == @as_weighed.size == @grams.least.size == @shares.least.size
@@ -303,6 +305,7 @@ pub fn Candidates.new(
     limits: study.ingredients.map(ingredient => ingredient.limits),
     pins: allowances.map(each => each.pinned),
     as_weighed: allowances.map(each => each.as_weighed),
+    tiles: TileIndex(study.tiles),
   }
 }
 
@@ -384,9 +387,18 @@ fn Candidates.shares_for(self, at: Size, grams: Grams, slack: Share) -> (Part, P
   )
 }
 
-// Returns a candidate's percentages. They're what `next` would write, unless that misses a pinned
-// share or a tested range, and then the other ingredients take up the difference.
+// Returns a candidate's percentages, which are a tile's own if one matches it and is inside.
 pub fn Candidates.blend_of(self, grams: [Grams]) -> Blend {
+  proved require @grams.has(grams)
+  claim @shares.has(result.shares)
+
+  if @tiles.first_match(@shares, grams, @grams.total) is some(row) { return as_blend(row) }
+  @rounded(grams)
+}
+
+// Returns the recipe's usual rounding, unless that misses a pinned share or a tested range, and
+// then the other ingredients take up the difference.
+fn Candidates.rounded(self, grams: [Grams]) -> Blend {
   proved require @grams.has(grams)
   claim @shares.has(result.shares)
 
@@ -398,8 +410,7 @@ pub fn Candidates.blend_of(self, grams: [Grams]) -> Blend {
   }
 
   splits = @writings(grams, 0) else @looser_writings(grams) else @shares
-  shares = splits.nearest(written.shares.map(share => Int(share)))
-  Blend(shares.map(share => Share(share))) catch _ { panic("the shares split 100%") }
+  as_blend(splits.nearest(written.shares.map(share => Int(share))))
 }
 
 // Several pinned shares can leave more over than rounding the others the other way makes up for.

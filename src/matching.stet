@@ -32,6 +32,12 @@ pub fn grams_near(share: Share, weight: BatchWeight) -> (Int, Int) {
   (((share - 1) * weight).floor_div(whole) + 1, ((share + 1) * weight).ceil_div(whole) - 1)
 }
 
+pub fn as_blend(row: [Part]) -> Blend {
+  claim result.shares.size == row.size and every at, share in result.shares { share == row[at] }
+
+  Blend(row.map(share => Share(share))) catch _ { panic("the shares split 100%") }
+}
+
 // Returns those of the rows that match a recipe, or none if none does.
 pub fn matching_rows(rows: Splits, grams: [Grams], weight: BatchWeight) -> Splits? {
   require grams.size == rows.least.size
