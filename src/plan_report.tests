@@ -149,6 +149,18 @@ test "a repeat has its tile's own percentages" {
   expect as_rows(read_study(tiles), Batch(300), 1) == ",49.6666,20,0.3334,30,,\n"
 }
 
+test "a fixed ingredient keeps the percentage that every tile has" {
+  tiles = """
+    tile,cobalt,spar,silica,gloss,shrinkage
+    min,0.5,50.5,30,,
+    max,0.8,70,50,,
+    T1,0.6667,50.6667,48.6666,78,
+    T2,0.6667,69.3333,30,74,
+
+    """
+  expect as_rows(read_study(tiles), Batch(300), 1) == ",0.6667,60,39.3333,,\n"
+}
+
 // Returns a file whose limits allow some recipe, and often just its weight of an ingredient.
 fn narrow_limits(edit rng: random.Rng, count: IngredientCount, weight: BatchWeight) -> Text {
   cuts = (List.filled_by(count - 1, _ => rng.below(weight + 1)) + [0, weight]).sorted()
