@@ -236,3 +236,59 @@ test "a tile counts as its recipe however it's rounded, and a repeat of it is on
       == as_table(read_study(other), Batch(weight), 6)
   }
 }
+
+// Returns a file whose limits leave two ingredients free, and allow each other one a single weight.
+fn colorant_limits(edit rng: random.Rng, count: IngredientCount, weight: BatchWeight) -> Text {
+  var lows =
+    List.filled_by(count, at => if at < 2 { 0 } else { (1 + rng.below(5)) * whole / weight })
+  rng.shuffle(edit lows)
+  highs = lows.map(low => if low == 0 { whole } else { low + 1 })
+  "tile,{"a,b,c,d,e,"[..2 * count]}gloss,shrinkage\nmin{line_of(lows, ",")}max{line_of(highs, ",")}"
+}
+
+test "what's fixed in the file and by the limits stays fixed, if any rounding lets it" (
+  seed: u64,
+  count: IngredientCount,
+) {
+  var rng = random.new(seed)
+  weight = 30 + rng.below(1000)
+  top = if each(true, false) {
+    colorant_limits(edit rng, count, weight)
+  } else {
+    narrow_limits(edit rng, count, weight)
+  }
+
+  cautioned = cautions(read_study(top), Batch(weight)).join("")
+  fixed = List
+    .filled_by(count, at => at)
+    .filter(at => cautioned.contains(" of {"abcde"[at..at + 1]} in "))
+
+  // A tile may have a gram moved, so that the file varies what the limits fix.
+  var file = copy top
+  for proposal in plan_for(read_study(top), Batch(weight), 1 + rng.below(2)) {
+    var grams = grams_of(proposal)
+    grams[grams.find_max_by(each => each) else panic("there are some")] -= 1
+    grams[rng.below(count)] += 1
+    file += line_of(drawn_rounding(edit rng, grams), if rng.chance(0.5) { "1,1" } else { "," })
+  }
+
+  tiles = rows_in(file)
+  rows = rows_in(top + as_rows(read_study(file), Batch(weight), 6))
+  for place, proposal in plan_for(read_study(file), Batch(weight), 6) {
+    (grams, row) = (grams_of(proposal), rows[place])
+    errors = List.filled_by(count, at => tiles[0][at] * weight - grams[at] * whole)
+    kept =
+      fixed.filter(at => errors[at].abs() < weight and tiles.all(tile => tile[at] == tiles[0][at]))
+    keeping = every_rounding(grams).filter(each => kept.all(at => each[at] == tiles[0][at]))
+    if keeping.is_empty() or (kept.is_empty() and not tiles.has(row)) {
+      expect row == proposal.recipe.written_blend().shares.map(share => Int(share))
+    } else {
+      expect keeping.has(row)
+    }
+
+    // If those percentages suit every recipe, the new rows agree on the other fixed ones too.
+    if kept.sum(at => errors[at]).abs() < weight and not tiles.has(row) {
+      expect rows.all(other => tiles.has(other) or fixed.all(at => other[at] == row[at]))
+    }
+  }
+}
