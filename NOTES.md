@@ -81,8 +81,9 @@ exact one.
   that broke. If the study reads both responses, a tile with just one counts only when another of
   the same blend gives the second.
 - Where the limits allow an ingredient just one weight, `--csv` writes it as one percentage, which
-  depends only on the limits, the order of the columns, the batch and the step. The others take up
-  the rounding.
+  depends on the limits, the order of the columns, the batch, the step and any percentages that it
+  keeps from the tiles. The others take up the rounding. A row that repeats a tile is the exception.
+- For `next`, "every tile has the same percentage" includes the tiles that have no readings yet.
 - In a plan, each weight of a colorant is one amount, however a recipe or a tile rounds it. That's
   an ingredient with one weight, two that are under 3% apart, or a range under 0.1% in a batch of up
   to 500,000 steps.

@@ -4,6 +4,7 @@ import ./blend { Blend, Share, whole }
 import ./recipe {
   BatchWeight, Grams, Recipe, is_allowed, is_near, least_grams, most_grams, recipe_of,
 }
+import ./search { extreme }
 import ./splits { Part, Splits }
 import ./study { Tile }
 
@@ -91,5 +92,55 @@ pub fn row_to_write(recipe: Recipe, tiles: [Tile]) -> Blend {
   }
 
   if tiles.first_where(each => matches(each.blend, recipe)) is some(tile) { return tile.blend }
-  recipe.written_blend()
+  keeping_fixed(recipe, tiles) else recipe.written_blend()
+}
+
+fn has_one_weight(batch: Recipe, at: Size) -> Bool {
+  extreme(copy batch, at, false).grams[at] == extreme(copy batch, at, true).grams[at]
+}
+
+// Returns the rows in which each of these ingredients has the share that every tile does, if its
+// weight counts as that.
+fn rows_like(tiles: [Tile], recipe: Recipe, fixed: [Size]) -> Splits? {
+  var least = List.filled(recipe.grams.size, Part(0))
+  var most = List.filled(recipe.grams.size, Part(whole))
+  first = try tiles.first()
+  for at in fixed {
+    share = first.blend.shares[at]
+    if counts_as(share, recipe.grams[at], recipe.weight)
+        and tiles.all(tile => tile.blend.shares[at] == share) {
+      least[at] = share
+      most[at] = share
+    }
+  }
+
+  Splits(whole, least, most) catch _ { return none }
+}
+
+// Returns a matching row that leaves fixed what both the limits and the tiles fix, if there is one.
+fn keeping_fixed(recipe: Recipe, tiles: [Tile]) -> Blend? {
+  claim if result is some(row) { is_match(row.shares, recipe.grams, recipe.weight) }
+
+  ingredients = List.filled_by(recipe.grams.size, at => Size(at))
+  fixed = ingredients.filter(at => has_one_weight(recipe, at))
+  like_tiles = try rows_like(tiles, recipe, fixed)
+  var rows = try matching_rows(like_tiles, recipe.grams, recipe.weight)
+
+  // What only the limits fix needs one share for the whole plan too. So it's settled on a recipe
+  // that has all the free grams in one place, which is the same whichever recipe this is.
+  var pooled = copy recipe.grams
+  free = ingredients.filter(at => not fixed.has(at))
+  for at in free {
+    pooled[at] = if at == free[0] { free.sum(each => recipe.grams[each]) } else { 0 }
+  }
+
+  var settled = matching_rows(like_tiles, pooled, recipe.weight) else copy rows
+
+  usual = recipe.written_blend().shares.map(share => Int(share))
+  for at in fixed {
+    settled.narrow(at, usual[at])
+    rows.narrow(at, settled.least[at])
+  }
+
+  as_blend(rows.nearest(usual))
 }
