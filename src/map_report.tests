@@ -142,3 +142,56 @@ test "an ingredient that's fixed only for shrinkage doesn't move the map of glos
   expect map_or_refusal(tiles, []) == "{gloss}\n{unmapped(:shrinkage, "kaolin at 20%")}\n"
   expect map_or_refusal(tiles, [("kaolin", "20")]).count("kaolin held at 20%") == 2
 }
+
+test "a map that rests on the rounding of a series says how wide its margins are" {
+  tiles = """
+    tile,spar,silica,whiting,tin,gloss,shrinkage
+    T0,45,24,31,0,81,
+    T1,44.56,23.76,30.69,0.99,78,
+    T2,44.12,23.53,30.39,1.96,76,
+    T3,43.69,23.3,30.1,2.91,73,
+    T4,43.26,23.08,29.81,3.85,73,
+    T5,42.45,22.64,29.25,5.66,67,
+    T6,41.67,22.22,28.7,7.41,66,
+    T7,40.91,21.82,28.18,9.09,60,
+    """
+  expect map_or_refusal(tiles, []) == """
+    gloss, silica held at 23%
+
+                          A: more spar
+                          7*                      7  250 to 300
+                         6*7*                     6  200 to 250
+                        5*6*7*                    5  150 to 200
+                       4*5*6*7*                   4  100 to 150
+                      3*4*5*6*7*                  3  50 to 100
+                     2*3*4*5*6*7*                 2  0 to 50
+                    1*2*3*4*5*6*7*                1  -50 to 0
+                   0*1*2*3*4*5*6*7*               0  -100 to -50
+                  -*0*1*2*3*4*5*6*7*
+                 -*-*0*1*2*3*4*5*6*7*
+                -*-*-*0 1 2 3 4 5 6 7
+               -*-*-*-*0 1 2 3 4 5 6 7
+              -*-*-*-*-*0 1 2 3 4 5 6 7
+             -*-*-*-*-*-*0 1 2 3 4 5 6 7
+            -*-*-*-*-*-*-*0 1 2 3 4 5 6 7
+           -*-*-*-*-*-*-*-*0 1 2 3 4 5 6 7
+          -*-*-*-*-*-*-*-*-*0 1 2 3 4 5 6 7
+         -*-*-*-*-*-*-*-*-*-*0 1 2 3 4 5 6 7
+        -*-*-*-*-*-*-*-*-*-*-*0 1 2 3 4 5 6 7
+       -*-*-*-*-*-*-*-*-*-*-*-*0 1 2 3 4 5 6 7
+      -*-*-*-*-*-*-*-*-*-*-*-*-*0 1 2 3 4 5 6 7
+      B: more whiting               C: more tin
+
+      corner   spar  silica  whiting   tin
+           A  48.82      23    28.18     0
+           B  40.91      23    36.09     0
+           C  40.91      23    28.18  7.91
+
+      3* is outside the tested ranges, o is a fired tile, and - or + is off the scale.
+    Caution: the gloss model assumes no blending where the tiles can't test it.
+    Caution: gloss margins on this map reach 653.6, against 4.3 at the tiles.
+
+    shrinkage can't be fitted: no tile has a reading
+
+    """
+}
