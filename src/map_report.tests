@@ -1,4 +1,8 @@
-import ./examples { fixed_kaolin }
+import random
+import ./blend { Blend, Share }
+import ./examples { IngredientCount, blend_from, fired, fixed_kaolin, random_blend }
+import ./prediction_report
+import ./sample { Sample }
 import ./study { read_study }
 
 fn gloss_map(rows: Str, is_whole: Bool) -> Text {
@@ -194,4 +198,60 @@ test "a map that rests on the rounding of a series says how wide its margins are
     shrinkage can't be fitted: no tile has a reading
 
     """
+}
+
+test "with no cell inside the tested ranges, or no margins, there's no caution about margins" {
+  series = "a,b,c,d,gloss,shrinkage\n40,30,30,0,1,\n36,27.1,26.9,10,2,\n32.1,24,23.9,20,4,\n"
+    + "28,21,21,30,5,\n"
+  repeated = "{series}28,21,21,30,6,\n"
+  expect map_or_refusal(repeated, []).contains("gloss margins on this map")
+  for text in [map_or_refusal(series, []), map_or_refusal(repeated, [("d", "31")])] {
+    expect text.contains("A: more") and not text.contains("margins")
+  }
+}
+
+// Returns the widest margin among these blends, and how predict prints it.
+fn widest_margin_of(model: Model, blends: [Blend]) -> (F64, Text)? {
+  margins = blends.filter_map(blend => {
+    printed = prediction_report.cell(model, blend)
+    (try model.predict(blend).margin, Text(try printed.cut_text(" +/- ").1))
+  })
+
+  margins.max_by(each => each.0)
+}
+
+test "a map ends in a caution just if its margins are over three times its tiles'" (
+  seed: u64,
+  count: IngredientCount,
+  is_whole: Bool,
+) {
+  // The tiles stray from a line by anything from 0.1% to half of the blend.
+  var rng = random.new(seed)
+  (from, to) = (random_blend(edit rng, count), random_blend(edit rng, count))
+  stray = [1, 30, 100, 200, 500][rng.below(5)]
+  tiles = List.filled_by(count + 3 + rng.below(8), _ => {
+    (along, aside) = (rng.below(1001 - stray), random_blend(edit rng, count))
+    blend_from(List.filled_by(count, at => {
+      Share(
+        (
+          along * from.shares[at] + (1000 - stray - along) * to.shares[at]
+            + stray * aside.shares[at]
+        ) / 1000
+      )
+    }))
+  })
+
+  study = fired(edit rng, tiles, x => 50 * x[0])
+  model = Model(Sample(study, :gloss)) catch _ { return }
+  text = report(study, [:gloss], [], is_whole) catch _ { return }
+  section = Section(model, Map(), is_whole)
+  cells = all_cells().map(cell => section.blend_at(cell))
+  inside = cells.filter(blend => not prediction_report.cell(model, blend).ends_with("*"))
+  at_tiles = widest_margin_of(model, tiles) else panic("a term needs a tile to spare")
+  if widest_margin_of(model, inside) is some(on_map) and on_map.0 > 3 * at_tiles.0 {
+    expect text.lines().last()
+      == "Caution: gloss margins on this map reach {on_map.1}, against {at_tiles.1} at the tiles."
+  } else {
+    expect not text.contains("margins")
+  }
 }
