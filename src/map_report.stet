@@ -4,7 +4,7 @@ import ./blend { percent_text, read_share }
 import ./model { Model, Prediction }
 import ./section { Cell, Holds, Section, all_cells, steps }
 import ./study { Mistake, Response, Study, read_percentage }
-import ./wording { Fit, cautions, fit_each, fixed, indented, paragraphs, refusal }
+import ./wording { Fit, amount, cautions, fit_each, fixed, indented, paragraphs, refusal }
 
 const key = "3* is outside the tested ranges, o is a fired tile, and - or + is off the scale."
 
@@ -201,6 +201,18 @@ fn corner_table(names: [Text], section: Section) -> Text {
   unicode.format_table(rows, List.filled(names.size + 1, unicode.Align.right))
 }
 
+// Tiles that lie near a line leave cells that are inside every range, and yet far from them all.
+fn margin_caution(fit: Fit, section: Section) -> Text {
+  proved require section.keeps_fixed(fit.model)
+
+  predictions = all_cells().map(cell => fit.model.predict(section.blend_at(cell)))
+  margins = predictions.filter(each => not each.is_outside).filter_map(each => each.margin)
+  (some(on_map), some(at_tiles)) = (margins.max(), fit.model.widest_tile_margin()) else return ""
+  if on_map <= 3 * at_tiles { return "" }
+  "Caution: {fit.response} margins on this map reach {amount(fit.model, on_map)}, "
+    + "against {amount(fit.model, at_tiles)} at the tiles.\n"
+}
+
 fn map_of(names: [Text], section: Section, fit: Fit) -> Text {
   proved require section.keeps_fixed(fit.model)
   claim before row_cells(model, drawn, _, _, _) { identical(model, fit.model) and drawn == section }
@@ -229,4 +241,5 @@ fn map_of(names: [Text], section: Section, fit: Fit) -> Text {
     + indented(corner_table(names, section))
     + "\n  {key}\n"
     + cautions(fit)
+    + margin_caution(fit, section)
 }

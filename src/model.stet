@@ -135,6 +135,14 @@ pub fn Model.largest_miss(self) -> F64 {
   largest
 }
 
+fn Model.margin_at(self, row: [F64]) -> F64? {
+  @margin_scale.map(scale => scale * (1 + @design.variance_at(copy row)).sqrt())
+}
+
+pub fn Model.widest_tile_margin(self) -> F64? {
+  @sample.groups.filter_map((blend, _) => @margin_at(@row(blend))).max()
+}
+
 pub data Prediction {
   value: F64,
   margin: F64?,      // half the width of the 95% interval for one new tile
@@ -159,7 +167,7 @@ pub fn Model.predict(self, blend: Blend) -> Prediction {
   row = @row(blend)
   Prediction {
     value: math.dot(row, @coefficients),
-    margin: @margin_scale.map(scale => scale * (1 + @design.variance_at(copy row)).sqrt()),
+    margin: @margin_at(row),
     is_outside: not @outside_ingredients(blend).is_empty(),
   }
 }
