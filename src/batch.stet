@@ -88,7 +88,7 @@ proof fn keeps_same_limits(batch: Batch, grams: [Grams], shown: [Grams], limits:
 
 // Each recipe for the scaled-down batch stands for one in steps.
 pub proof fn can_scale_up(batch: Batch, grams: [Grams], limits: [Range]) {
-  require is_allowed(grams, batch.scaled_down, limits)
+  require is_allowed(grams, batch.scaled_down, limits) and grams.size <= Size.max_items()
   claim any shown: List<Grams> {
     batch.is_shown_as(grams, shown) and batch.allows(shown, limits)
   }

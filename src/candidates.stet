@@ -5,7 +5,7 @@ import ./blend { Blend, Range, Share, percent_text, whole }
 import ./matching { as_blend, counts_as, grams_near, is_match, matching_rows }
 import ./recipe { BatchWeight, Grams, is_allowed, is_near, least_grams, most_grams, recipe_of }
 import ./section { Holds }
-import ./splits { NoSplit, Part, Splits }
+import ./splits { NoSplit, Part, Splits, starts_itself }
 import ./study { Mistake, Response, Study }
 import ./tile_index { TileIndex }
 import ./wording { Fit }
@@ -69,6 +69,19 @@ pub spec fn is_wanted(
         and range.low == range.high
         and is_near(range.low, grams, weight)
     }
+}
+
+// What's asked of one ingredient in a matching row.
+pub spec fn is_wanted_share(
+  at: Int,
+  share: Share,
+  held: Share?,
+  fits: [Fit],
+  targeted: [Response],
+) -> Bool {
+  (held is none or held == share) and every fit in fits {
+    if targeted.has(fit.response) { fit.model.tested.get(at) is some(range) and range.has(share) }
+  }
 }
 
 // Scaling a weight along with its batch doesn't change whether it's wanted.
@@ -165,6 +178,31 @@ fn common_range(name: Str, demands: [Demand]) -> Range {
   Range { low: floor.range.low, high: ceiling.range.high }
 }
 
+// It has every weight that's wanted, either as it is or as a share that it counts as.
+spec fn Allowance.has_wanted(
+  self,
+  at: Int,
+  limits: Range,
+  weight: Int,
+  held: Share?,
+  fits: [Fit],
+  targeted: [Response],
+) -> Bool {
+  opaque
+  every grams: Grams {
+    if is_within(limits, grams, weight) {
+      (if is_wanted(at, grams, weight, held, fits, targeted) {
+        @least <= grams <= @most and @as_weighed.0 <= grams <= @as_weighed.1
+      })
+        and every share: Share {
+          if is_near(share, grams, weight) and is_wanted_share(at, share, held, fits, targeted) {
+            @least <= grams <= @most and @range.has(share)
+          }
+        }
+    }
+  }
+}
+
 fn allowance_for(
   study: Study,
   at: Size,
@@ -182,7 +220,12 @@ fn allowance_for(
   }
 
   claim if succeeds and result.pinned is some(share) { result.range.has(share) }
-  claim if succeeds and held is some(share) { result.range.low == share == result.range.high }
+  claim if succeeds and held is some(share) {
+    result.range.low == share == result.range.high
+      and is_near(share, result.least, weight)
+      and is_near(share, result.most, weight)
+  }
+
   claim if succeeds {
     every fit in fits {
       if targeted.has(fit.response) { is_inside(result.range.low, result.range.high, fit, at) }
@@ -190,12 +233,7 @@ fn allowance_for(
   }
 
   claim if succeeds {
-    every grams: Grams {
-      if is_within(study.ingredients[at].limits, grams, weight)
-          and is_wanted(at, grams, weight, held, fits, targeted) {
-        result.least <= grams <= result.most
-      }
-    }
+    result.has_wanted(at, study.ingredients[at].limits, weight, held, fits, targeted)
   }
 
   (name, limits) = (study.ingredients[at].name, study.ingredients[at].limits)
@@ -277,13 +315,37 @@ pub fn Candidates.new(
           and (every at, each in grams {
             is_wanted(at, each, weight, holds.get(at), fits, targeted)
           }) {
-        result.grams.has(grams)
+        result.has(grams)
+      }
+    }
+  }
+
+  claim if succeeds {
+    every grams: List<Grams> {
+      every row: Blend {
+        if is_allowed(grams, weight, study.limits())
+            and is_match(row.shares, grams, weight)
+            and (every at, share in row.shares {
+              is_wanted_share(at, share, holds.get(at), fits, targeted)
+            }) {
+          result.shares.has(row.shares) and result.has(grams)
+        }
       }
     }
   }
 
   var allowances = List<Allowance>()
   for at in 0..study.ingredients.size {
+    invariant allowances.size == at and every done, each in allowances {
+      each.has_wanted(done, study.ingredients[done].limits, weight, holds.get(done), fits, targeted)
+    }
+
+    invariant every done, each in allowances {
+      if holds.get(done) is some(share) {
+        is_near(share, each.least, weight) and is_near(share, each.most, weight)
+      }
+    }
+
     allowances.push(allowance_for(study, at, batch, holds.get(at), fits, targeted))
   }
 
@@ -297,6 +359,58 @@ pub fn Candidates.new(
   highs: List<Part> = allowances.map(each => Part(each.range.high))
   shares = Splits(whole, lows, highs) catch reason {
     fail wrong_total(reason, study, holds, total => "{percent_text(total)}%")
+  }
+
+  prove every recipe: List<Grams> {
+    if is_allowed(recipe, weight, study.limits())
+        and (every at, each in recipe {
+          is_wanted(at, each, weight, holds.get(at), fits, targeted)
+        }) {
+      grams.has(recipe) and every at, each in recipe {
+        allowances[at].as_weighed.0 <= each <= allowances[at].as_weighed.1
+      }
+    }
+  } by {
+    prove every at, each in allowances {
+      each.least <= recipe[at] <= each.most and each.as_weighed.0 <= recipe[at] <= each.as_weighed.1
+    } by {
+      prove is_within(study.ingredients[at].limits, recipe[at], weight)
+      unfold each.has_wanted(
+        at,
+        study.ingredients[at].limits,
+        weight,
+        holds.get(at),
+        fits,
+        targeted,
+      )
+    }
+  }
+
+  prove every recipe: List<Grams> {
+    every row: Blend {
+      if is_allowed(recipe, weight, study.limits())
+          and is_match(row.shares, recipe, weight)
+          and (every at, share in row.shares {
+            is_wanted_share(at, share, holds.get(at), fits, targeted)
+          }) {
+        grams.has(recipe) and shares.has(row.shares)
+      }
+    }
+  } by {
+    prove every at, each in allowances {
+      each.least <= recipe[at] <= each.most and each.range.has(row.shares[at])
+    } by {
+      prove is_within(study.ingredients[at].limits, recipe[at], weight)
+      prove is_near(row.shares[at], recipe[at], weight)
+      unfold each.has_wanted(
+        at,
+        study.ingredients[at].limits,
+        weight,
+        holds.get(at),
+        fits,
+        targeted,
+      )
+    }
   }
 
   Candidates {
@@ -346,6 +460,13 @@ fn Candidates.walk(
   limit: Size,
   edit found: List<List<Grams>>,
 ) {
+  proved require @grams.can_start(start) and every grams in found { @grams.has(grams) }
+  claim start == old start and every grams in found { @grams.has(grams) }
+  claim every grams in old found { found.has(grams) }
+  claim found.size > limit or every grams: List<Grams> {
+    if @has(grams) and grams[..start.size] == start { found.has(grams) }
+  }
+
   if start.size == @limits.size {
     if @admits(start) { found.push(start) }
     return
@@ -353,7 +474,30 @@ fn Candidates.walk(
 
   (low, high) = @grams.next_range(start)
   first = center[start.size].clamp(low, high)
+  prove every grams: List<Grams> {
+    if @grams.has(grams) and grams[..start.size] == start {
+      grams[..start.size + 1] == start + [grams[start.size]] and low <= grams[start.size] <= high
+    }
+  } by {
+    prove grams[..start.size + 1] == start + [grams[start.size]]
+    starts_itself(@grams, grams, start.size + 1)
+  }
+
   for turn in 0..high - low + 1 {
+    invariant start == old start and every grams in found { @grams.has(grams) }
+    invariant every grams in old found { found.has(grams) }
+    invariant every grams: List<Grams> {
+      if @has(grams)
+          and grams[..start.size] == start
+          and (if grams[start.size] >= first {
+            grams[start.size] - first
+          } else {
+            high - grams[start.size]
+          }) < turn {
+        found.has(grams)
+      }
+    }
+
     start.push(if first + turn <= high { first + turn } else { high - turn })
     @walk(edit start, center, limit, edit found)
     _ = start.pop()

@@ -149,7 +149,11 @@ pub fn as_rows(study: Study, batch: Batch, count: TileCount) -> Text {
     any Study.rows_to_append(_, rows) returned text {
       result == text
         and rows.size == count
-        and every row in rows { is_allowed_in_percent(row, study, batch) }
+        and (every row in rows { is_allowed_in_percent(row, study, batch) })
+        and propose(study, batch.scaled_down, count) returns plan
+        and every at, proposal in plan {
+          study.is_row_of(rows[at], row_to_write(proposal.recipe, study.tiles))
+        }
     }
   }
 

@@ -1,7 +1,7 @@
 // Chooses the next tiles, one at a time, each as if those before it had been fired.
 import ./blend { Blend, Range, whole }
 import ./knowledge { Knowledge }
-import ./matching { matching_recipe, row_to_write }
+import ./matching { is_match, matching_recipe, row_to_write }
 import ./recipe { BatchWeight, Grams, Recipe, is_allowed }
 import ./search { Found, best_recipe, extreme }
 import ./stand_ins { StandIns }
@@ -100,6 +100,9 @@ fn best_repeat(knowledge: Knowledge, repeats: Repeats) -> Found? {
 fn next_tile(knowledge: Knowledge, batch: Recipe, repeats: Repeats, pair_terms: Int) -> Proposal {
   proved require every _, recipe in repeats { recipe.is_same_batch(batch) }
   claim result.recipe.is_same_batch(batch)
+  claim if result.purpose is :repeat | :confirm {
+    any _, recipe in repeats { recipe == result.recipe }
+  }
 
   least_certain = best_recipe(batch, blend => knowledge.uncertainty(blend))
   if least_certain.score > unmeasured {
@@ -130,6 +133,9 @@ fn next_tile(knowledge: Knowledge, batch: Recipe, repeats: Repeats, pair_terms: 
 // In a very large batch, many recipes are written as one row. A repeat then has the grams that a
 // later plan would read from that row.
 fn repeat_of(recipe: Recipe, tiles: [Tile]) -> Recipe {
+  claim result.is_same_batch(recipe)
+  claim row_to_write(result, tiles) == row_to_write(recipe, tiles)
+
   row = row_to_write(recipe, tiles)
   if matching_recipe(recipe, row) is some(read_back)
       and read_back.blend() == recipe.blend()
@@ -138,6 +144,14 @@ fn repeat_of(recipe: Recipe, tiles: [Tile]) -> Recipe {
   }
 
   recipe
+}
+
+// The recipe matches a tile, and so is written as one, or else has one of these proposals' rows.
+spec fn is_written_again(recipe: Recipe, tiles: [Tile], earlier: [Proposal]) -> Bool {
+  (any tile in tiles { is_match(tile.blend.shares, recipe.grams, recipe.weight) })
+    or any other in earlier {
+      row_to_write(other.recipe, tiles) == row_to_write(recipe, tiles)
+    }
 }
 
 // Returns the tiles in order of their use, so that a shorter plan is the start of a longer one.
@@ -154,6 +168,15 @@ pub fn propose(study: Study, weight: BatchWeight, count: TileCount) -> List<Prop
     }
   }
 
+  // What's called a repeat is one to `fit`.
+  claim if succeeds {
+    every at, proposal in result {
+      if proposal.purpose is :repeat | :confirm {
+        is_written_again(proposal.recipe, study.tiles, result[..at])
+      }
+    }
+  }
+
   claim if fails {
     every grams: List<Grams> { not is_allowed(grams, weight, limits) }
   }
@@ -165,6 +188,11 @@ pub fn propose(study: Study, weight: BatchWeight, count: TileCount) -> List<Prop
   // A tile counts as the recipe that it matches, whoever rounded it.
   var tiles = List<Tile>(), repeats: Repeats = Map()
   for tile in study.tiles {
+    invariant every _, recipe in repeats {
+      recipe.is_same_batch(batch)
+        and any each in study.tiles { is_match(each.blend.shares, recipe.grams, recipe.weight) }
+    }
+
     matched = matching_recipe(batch, tile.blend)
     blend = matched?.blend() else tile.blend
     if matched is some(recipe) and not repeats.has(blend) { repeats[blend] = recipe }
@@ -173,6 +201,10 @@ pub fn propose(study: Study, weight: BatchWeight, count: TileCount) -> List<Prop
 
   var knowledge = knowledge_from(counted_blends(tiles), batch, ranges), proposals = List<Proposal>()
   for _ in 0..count {
+    invariant every _, recipe in repeats {
+      recipe.is_same_batch(batch) and is_written_again(recipe, study.tiles, proposals)
+    }
+
     proposal = next_tile(knowledge, batch, repeats, free * (free + 1) / 2)
     blend = proposal.recipe.blend()
     if not repeats.has(blend) { repeats[blend] = repeat_of(proposal.recipe, study.tiles) }

@@ -1,13 +1,14 @@
 // One request to `find`: its goals, its candidates, and the recipes that answer it.
 import ./batch { Batch, can_scale_down, can_scale_up, divided, is_near_alike }
 import ./blend { Blend }
-import ./candidates { Candidates, is_wanted, is_wanted_alike }
+import ./candidates { Candidates, is_wanted, is_wanted_alike, is_wanted_share }
+import ./matching { is_match }
 import ./planner { TileCount }
 import ./ranking { chance_of, likeliest }
 import ./recipe { Grams, is_near }
 import ./section { Holds }
 import ./shortlist { shortlist }
-import ./study { Mistake, Response, Study }
+import ./study { Mistake, Response, Study, Tile }
 import ./target { Goal, Target, covered_is_tested, goal_for }
 import ./wording { Fit, Fits, amount, fit_each, refusal }
 
@@ -27,7 +28,7 @@ pub type Quest {
   claim every goal in @goals { goal.covers(@candidates.shares) }
   claim if @all is some(all) {
     (every grams in all { @candidates.grams.has(grams) }) and every grams: List<Grams> {
-      if @candidates.grams.has(grams) { all.has(grams) }
+      if @candidates.has(grams) { all.has(grams) }
     }
   }
 
@@ -74,6 +75,28 @@ fn goals_for(fits: Fits, targets: Targets) -> List<Goal> {
   goals
 }
 
+spec fn is_wanted_row(row: Blend, study: Study, targets: Targets, holds: Holds) -> Bool {
+  (every at, each in row.shares {
+    if holds.get(at) is some(share) { each == share }
+  }) and every response, _ in targets { not study.is_untested(response, row) }
+}
+
+// So by the claims of `Quest.new`, a recipe that was fired is never taken as untested.
+pub proof fn fired_is_wanted(tile: Tile, study: Study, targets: Targets, holds: Holds) {
+  require any each in study.tiles { identical(each, tile) }
+  require every response, _ in targets { tile.reading(response) is not none }
+  require every at, share in holds { tile.blend.share(at) == share }
+  claim is_wanted_row(tile.blend, study, targets, holds)
+}
+
+proof fn unmarked_is_inside(fit: Fit, study: Study, row: Blend) {
+  require fit.marks_by(study) and not study.is_untested(fit.response, row)
+  require fit.model.tested.size == row.shares.size
+  claim every at, share in row.shares { fit.model.tested[at].has(share) }
+
+  prove not fit.model.sample.is_untested(row)
+}
+
 pub fn Quest.new(study: Study, targets: Targets, holds: Holds, batch: Batch) -> Quest {
   claim if succeeds {
     result.batch == batch and identical(result.fits, fit_each(study, Response.all))
@@ -107,11 +130,7 @@ pub fn Quest.new(study: Study, targets: Targets, holds: Holds, batch: Batch) -> 
   // Its blend has just the held percentages, and is inside what was tested for each target.
   claim if succeeds {
     every blend: Blend {
-      if result.candidates.shares.has(blend.shares) {
-        (every at, each in blend.shares {
-          if holds.get(at) is some(share) { each == share }
-        }) and every response, _ in targets { not study.is_untested(response, blend) }
-      }
+      if result.candidates.shares.has(blend.shares) { is_wanted_row(blend, study, targets, holds) }
     }
   }
 
@@ -123,7 +142,22 @@ pub fn Quest.new(study: Study, targets: Targets, holds: Holds, batch: Batch) -> 
             is_wanted(at, each, batch.weight, holds.get(at), result.fits.fitted, targets.keys())
           }) {
         any grams: List<Grams> {
-          batch.is_shown_as(grams, shown) and result.candidates.grams.has(grams)
+          batch.is_shown_as(grams, shown) and result.candidates.has(grams)
+        }
+      }
+    }
+  }
+
+  // Nor is one that has a matching row which keeps the holds, and which `predict` wouldn't mark.
+  claim if succeeds {
+    every shown: List<Grams> {
+      every row: Blend {
+        if batch.allows(shown, study.limits())
+            and is_match(row.shares, shown, batch.weight)
+            and is_wanted_row(row, study, targets, holds) {
+          any grams: List<Grams> {
+            batch.is_shown_as(grams, shown) and result.candidates.has(grams)
+          }
         }
       }
     }
@@ -172,7 +206,7 @@ pub fn Quest.new(study: Study, targets: Targets, holds: Holds, batch: Batch) -> 
           is_wanted(at, each, batch.weight, holds.get(at), fits.fitted, targeted)
         }) {
       batch.is_shown_as(divided(shown, batch.step), shown)
-        and candidates.grams.has(divided(shown, batch.step))
+        and candidates.has(divided(shown, batch.step))
     }
   } by {
     can_scale_down(batch, shown, study.limits())
@@ -180,6 +214,38 @@ pub fn Quest.new(study: Study, targets: Targets, holds: Holds, batch: Batch) -> 
       is_wanted(at, each, batch.scaled_down, holds.get(at), fits.fitted, targeted)
     } by {
       is_wanted_alike(batch, at, each, holds.get(at), fits.fitted, targeted)
+    }
+  }
+
+  prove every shown: List<Grams> {
+    every row: Blend {
+      if batch.allows(shown, study.limits())
+          and is_match(row.shares, shown, batch.weight)
+          and is_wanted_row(row, study, targets, holds) {
+        batch.is_shown_as(divided(shown, batch.step), shown)
+          and candidates.has(divided(shown, batch.step))
+      }
+    }
+  } by {
+    can_scale_down(batch, shown, study.limits())
+    prove every at, each in divided(shown, batch.step) {
+      is_near(row.shares[at], each, batch.scaled_down)
+    } by {
+      is_near_alike(batch, each, row.shares[at])
+    }
+
+    prove is_match(row.shares, divided(shown, batch.step), batch.scaled_down)
+    prove every fit in fits.fitted {
+      if targeted.has(fit.response) {
+        fit.model.tested.size == row.shares.size
+          and every at, share in row.shares { fit.model.tested[at].has(share) }
+      }
+    } by {
+      unmarked_is_inside(fit, study, row)
+    }
+
+    prove every at, share in row.shares {
+      is_wanted_share(at, share, holds.get(at), fits.fitted, targeted)
     }
   }
 
@@ -207,7 +273,7 @@ pub fn Quest.recipes(self, count: TileCount) -> List<List<Grams>> {
 
   claim if fails and @is_exhaustive() {
     every grams: List<Grams> {
-      if @candidates.grams.has(grams) { chance_of(@goals, @candidates.blend_of(grams)) is none }
+      if @candidates.has(grams) { chance_of(@goals, @candidates.blend_of(grams)) is none }
     }
   }
 

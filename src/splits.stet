@@ -84,6 +84,11 @@ pub spec fn Splits.can_start(self, start: [Part]) -> Bool {
     and @least[start.size..].sum() <= @total - start.sum() <= @most[start.size..].sum()
 }
 
+pub proof fn starts_itself(splits: Splits, parts: [Part], size: Int) {
+  require splits.has(parts) and 0 <= size <= parts.size
+  claim splits.can_start(parts[..size])
+}
+
 // Returns the least and the most that can come next.
 pub fn Splits.next_range(self, start: [Part]) -> (Part, Part) {
   proved require start.size < @least.size and @can_start(start)
