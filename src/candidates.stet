@@ -479,13 +479,11 @@ fn Candidates.walk(
       grams[..start.size + 1] == start + [grams[start.size]] and low <= grams[start.size] <= high
     }
   } by {
-    prove grams[..start.size + 1] == start + [grams[start.size]]
     starts_itself(@grams, grams, start.size + 1)
   }
 
   for turn in 0..high - low + 1 {
     invariant start == old start and every grams in found { @grams.has(grams) }
-    invariant every grams in old found { found.has(grams) }
     invariant every grams: List<Grams> {
       if @has(grams)
           and grams[..start.size] == start

@@ -93,8 +93,6 @@ proof fn unmarked_is_inside(fit: Fit, study: Study, row: Blend) {
   require fit.marks_by(study) and not study.is_untested(fit.response, row)
   require fit.model.tested.size == row.shares.size
   claim every at, share in row.shares { fit.model.tested[at].has(share) }
-
-  prove not fit.model.sample.is_untested(row)
 }
 
 pub fn Quest.new(study: Study, targets: Targets, holds: Holds, batch: Batch) -> Quest {
