@@ -110,3 +110,30 @@ test "a weight counts as what's fixed for a response with no target, which doesn
   expect candidates.grams.least[2] == 0 and candidates.grams.most[2] == 1
   expect candidates.blend_of([2, 297, 1]).shares == [6667, 990_000, 3333]
 }
+
+test "a recipe that needs a matching row gets one, though it misses what's fixed with no target" {
+  tiles = """
+    a,b,c,d,gloss,shrinkage
+    0.3333,0.3333,0,99.3334,1,1
+    0,0.3333,0.3333,99.3334,2,2
+    0,0.3333,0,99.6667,3,3
+    0,1,0,99,4,
+    """
+  expect candidates_in(tiles, 300).blend_of([1, 1, 1, 297]).shares == [3333, 3334, 3333, 990_000]
+}
+
+test "only candidates count toward the limit on trying them all" {
+  tiles = """
+    tile,a,b,c,d,gloss,shrinkage
+    max,,,0,,,
+    ,0.6666,0,0,99.3334,1,
+    ,0,0.6666,0,99.3334,2,
+    ,0,0,0,100,3,
+    ,0,0,50,50,4,
+    """
+
+  // With 2 g of both a and b, d would have to be more than 0.0001 off.
+  candidates = candidates_in(tiles, 300)
+  expect candidates.grams.all(9)?.size == 9 and not candidates.list().has([2, 2, 0, 296])
+  expect candidates.all(8)?.size == 8 and candidates.all(7) is none
+}

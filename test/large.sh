@@ -49,6 +49,13 @@ test "$(cat err)" = 'Not every recipe was tried.'
 "$PROGRAM" next tiles.csv --batch 1000000000 --step 50 -n 20 > out
 test "$(awk "$in_steps" out | wc -l)" -eq 20
 
+# The limits meet the tested ranges only at 24% of a, b and c. Trillions of recipes come within
+# 0.0001 of that and yet have no row inside, and find mustn't go through them all.
+sed 's/^min,.*/min,24,24,24,,,,/' tiles.csv > corner.csv
+"$PROGRAM" find corner.csv --gloss 0..100 --batch 1000000000 --csv > out 2> err
+test "$(grep -c '^,24,24,24,' out)" -eq 5
+test "$(cat err)" = 'Not every recipe was tried.'
+
 # Here d and e are fixed, and every tile has one name, so only its readings tell it from the rest.
 awk 'BEGIN {
   print "tile,a,b,c,d,e,gloss,shrinkage"
