@@ -24,6 +24,7 @@ exact one.
     recipes in its steps are candidates.
 12. The chance and predictions beside a recipe are those of the weights that are shown.
 13. `find` never takes a recipe as untested when it matches a tile with a reading for each target.
+    With a `--hold`, that's a tile with just the held percentage.
 14. `next` never takes the rounding of a percentage for something to measure.
 15. A repeat that `next --csv` writes is a repeat to `fit`.
 

@@ -20,6 +20,10 @@ A study is one CSV file, such as examples/celadon.csv, whose readings are made u
 - A tile's ingredients are percentages, with up to 4 decimals, that total exactly 100.
 - The optional rows `min` and `max` are the limits that proposed recipes keep.
 
+A row *matches* a recipe if it totals 100, and each percentage is less than 0.0001 from the recipe's
+exact one. So 1 g in 300 g can be 0.3333 or 0.3334. `next` and `find` take a matching tile as that
+recipe, whoever rounded it. For `fit`, repeats have to have exactly equal percentages.
+
 Two slips that are still valid CSV are refused:
 - **A row pasted twice,** which has a reading, and the same tile name, blend and readings as an
   earlier one. A true repeat needs its own name. A pasted row isn't caught if it has no name, or if
@@ -57,6 +61,10 @@ A fit is poor at p < 0.05, unless the model misses every blend's mean reading by
 of the readings' last digit. So a real misfit that small isn't called poor either, and rounding can
 still earn a tiny blending term. The finest reading sets the digit, and trailing zeros don't count:
 a column of 10.0 and 8.0 is taken as whole numbers.
+
+A series that adds more and more of one ingredient to one base **may be fitted or refused, depending
+on its rounding.** The others vary only in step, but a file can't show which small differences were
+weighed. If it's fitted, trust it only along the series.
 
 ## Predict
 Give each blend's percentages in the order of the columns.
@@ -122,6 +130,12 @@ other amount, and a line names the ingredient. If no map is left, the exit code 
 share the first one's triangle, so if an ingredient is fixed only for shrinkage, `--hold` it or use
 `--only shrinkage`.
 
+A cell can be inside every tested range, and yet far from all the tiles. If the widest margin among
+the cells that are inside is over three times the widest at any of that response's tiles, the map
+ends with a line like this:
+
+    Caution: gloss margins on this map reach 653.6, against 4.3 at the tiles.
+
 ## Next tiles
     $ tmp/main next examples/celadon.csv --batch 250 -n 3
     Grams for a batch of 250 g. For fewer tiles, take them from the top.
@@ -132,15 +146,19 @@ share the first one's triangle, so if an ingredient is fixed only for shrinkage,
     3       120      71       46      13  where predictions are least certain
 
 A file with no tiles yet gets a plan from scratch. With `--csv` the proposals are printed as rows of
-percentages, to append to the file and fill in after the firing.
+percentages, to append to the file and fill in after the firing. A recipe that a tile matches is
+written with that tile's own percentages, or the first one's, so that `fit` sees the repeat.
 
 `next` plans for both readings, unless the study has none of one. So if shrinkage was read on just
 one tile, it plans almost from scratch.
 
 It prints a caution on standard error if the limits allow just one weight of some ingredient, as up
-to 0.5% does in a batch of 100 g. `--csv` writes that weight as the same percentage in every plan
-with those limits, batch and step, so that `fit` finds it fixed. If your file already has it another
-way, such as 0.3334 beside 0.3333, make them agree, or `fit` takes the ingredient to vary.
+to 0.5% does in a batch of 100 g. `--csv` writes that weight as one percentage, so that `fit` finds
+it fixed. If every tile has the same percentage, less than 0.0001 from the weight, it's that one.
+
+**If no matching row has all such percentages, the row is rounded without regard to them.** Two
+colorants of 2 g in 300 g, both at 0.6666, can leave more over than the others can take up. Make
+such a row agree by hand, or `fit` takes the ingredient to vary.
 
 ## Find a recipe
     $ tmp/main find examples/celadon.csv --gloss 70..80 --shrinkage ..10.5 --batch 250 -n 3
@@ -161,11 +179,16 @@ gives the least and greatest predictions that are within reach.
 
 The chance is that of one new tile meeting every target, rounded down, and 99% at most. **It takes
 the model as right, and the two responses as independent.** So heed the cautions, and don't trust it
-far if a firing that dulls the gloss also changes the shrinkage.
+far if a firing that dulls the gloss also changes the shrinkage. It also takes an untested trio to
+have no effect, and there's no caution for that.
 
 A weight that's less than 0.0001 from a fixed or held percentage counts as it, so 1 g in 300 g is
 0.3333%. `--csv` prints rows to append, with just that percentage, and cautions go to standard
 error.
+
+A recipe also counts as inside the tested ranges if some matching row is inside them all and keeps
+the holds, and it's then written and predicted as such a row. If any tile is such a row, it's the
+first of those. Limits stay exact, and so do the marks of `predict` and `map`.
 
 With up to 1,000,000 recipes to choose from, every one is tried. With more, `find` searches, and
 says `Not every recipe was tried.` on standard error. Five recipes then take a few seconds. The
@@ -223,15 +246,17 @@ the options have been read, and end at the cells of a table or a map.
   keeps the limits. Each row of `next --csv` keeps the limits too, and is within 0.0001 of such a
   recipe's exact percentages. You get as many as you asked for, and are refused only if there's no
   such recipe.
+- **Repeats.** What `next` calls a repeat is written by `--csv` with exactly the percentages of a
+  tile, or of an earlier row of the plan. That it's the first matching tile is only tested.
 - **Found recipes.** Each row of `find`'s table totals the batch in multiples of the step, and keeps
   the limits and holds. It's predicted from the percentages that `find --csv` writes. Those keep the
   holds exactly, and are inside the tested ranges of each response with a target. Their predictions,
   rounded to the decimals that are printed, meet every target.
 - **None on target.** When `find` tries every recipe, it says that none is on target only if none
-  within the limits, holds and tested ranges is. That goes by a recipe's exact percentages, so **one
-  that you've fired can be left out:** 1 g in 300 g is just over a tested range of 0 to 0.3333%.
-  REVIEWS.md lists this as a bug. That `find` tries every recipe when there are up to 1,000,000 is
-  only tested, and so is its refusal of a batch that has no recipe.
+  within the limits, holds and tested ranges is. That includes each recipe with a matching row
+  that's inside them and keeps the holds, such as a tile with a reading for each target. That `find`
+  tries every recipe when there are up to 1,000,000 is only tested, and so is its refusal of a batch
+  that has no recipe.
 - **Output.** A report that's been made is printed unchanged, or else the exit code isn't 0.
 
 Both rules about `find` take it that the percentages it predicts from match the grams it shows.
@@ -249,7 +274,13 @@ Except for held ingredients, that's only tested.
   on what's printed. Maps are compared cell by cell with known planes.
 - Refusing pasted rows and stray quote marks, on drawn files.
 - That an ingredient that's 0 in every tile adds only its own remark to `fit`'s report.
-- That a weight which the batch can't vary is one percentage, on drawn limits and batches.
+- That a weight which the batch can't vary is one percentage, on drawn limits and batches, and that
+  it's the one that every tile has.
+- That `next` spends no tile on a colorant's rounding, against exact arithmetic on drawn limits, and
+  gives the same plan however its tiles were rounded.
+- A map's caution about its margins, against `predict`'s margins on drawn series.
+- That `find` lists no recipe that isn't inside, and writes a fired one as its first tile, against
+  every rounding of every recipe on drawn files.
 - The verdict on the misfit, on drawn planes that are rounded, with and without a bump.
 - Writing a percentage. All 1,000,001 of them read back as they were.
 - The arithmetic of fits, margins and F tests, against a textbook's example, tables, and a second

@@ -1,4 +1,5 @@
 # Reviews
+The three bugs in these two reviews have since been fixed, and the owner has settled their questions.
 
 ## 2027-01-08, at 464af6f
 One bug was found.
