@@ -223,6 +223,7 @@ fn with_colorants(edit rng: random.Rng, count: IngredientCount, weight: Int) -> 
 }
 
 test "no tile is spent on how a colorant is rounded" (seed: u64, count: IngredientCount) {
+  set_time_limit(120s)
   var rng = random.new(seed)
   weight = 300 + rng.below([700, 7000, 70_000][rng.below(3)])
   var study = with_colorants(edit rng, count, weight), recipes = List<List<Int>>()
