@@ -1,73 +1,117 @@
 # Glaze Blend Test Model
 
-`glaze` fits Scheffé mixture models to fired test tiles. It predicts gloss and shrinkage for untried
-blends, draws them as triangular maps, proposes the next tiles to fire, and finds the recipes that
-are likeliest to hit a target.
+`glaze` helps you find a glaze recipe from a few test tiles. You fire blends of three to five
+ingredients, and measure two *responses* on each tile: its gloss and its shrinkage. The program
+proposes which tiles to fire, fits a Scheffé mixture model to each response, and finds the recipes
+that are likeliest to hit your target. It also predicts untried blends, and draws them as maps.
 
-Build it with `stet build`, which writes tmp/main.
+Build it with `stet build`, which writes tmp/main. The examples run from the project's top folder,
+and their readings are made up.
 
-## The tiles
-A study is one CSV file, such as examples/celadon.csv, whose readings are made up:
+## From limits to a recipe
 
-    tile,feldspar,silica,whiting,kaolin,gloss,shrinkage
-    min,35,20,10,5,,
-    max,55,35,25,15,,
-    T1,55,20,20,5,70,10.2
-    T2,55,30,10,5,75,9.0
+### 1. Plan the tiles
+A study is one CSV file. Start it with a column for each ingredient, and the least and the most of
+each that a recipe may have, in percent. This is examples/limits.csv:
 
-- `gloss` and `shrinkage` hold the readings, and are blank where there's none. `tile` and `notes`
-  are optional. Each of the other 3 to 5 columns is an ingredient.
-- A tile's ingredients are percentages, with up to 4 decimals, that total exactly 100.
-- The optional rows `min` and `max` are the limits that proposed recipes keep.
+    tile,feldspar,silica,whiting,gloss,shrinkage
+    min,40,20,10,,
+    max,70,50,40,,
 
-A row *matches* a recipe if it totals 100, and each percentage is less than 0.0001 from the recipe's
-exact one. So 1 g in 300 g can be 0.3333 or 0.3334. `next` and `find` take a matching tile as that
-recipe, whoever rounded it. For `fit`, repeats have to have exactly equal percentages.
+`next` proposes the tiles that would teach the most, in whole grams.
 
-Two slips that are still valid CSV are refused:
-- **A row pasted twice,** which has a reading, and the same tile name, blend and readings as an
-  earlier one. A true repeat needs its own name. A pasted row isn't caught if it has no name, or if
-  its name or a reading was changed.
-- **Two ditto marks (`"`),** which quote all that's between them. Any cell is refused if it has a
-  line break and at least as many commas as separate a row's cells, even a real note. Other notes
-  of several lines are read, so a swallowed row that was short of commas can be missed.
+    $ tmp/main next examples/limits.csv --batch 200 -n 12
+    Grams for a batch of 200 g. For fewer tiles, take them from the top.
 
-## Fit
-    $ tmp/main fit examples/celadon.csv
-    gloss: 20 tiles, 16 distinct blends, 5 terms
+     #  feldspar  silica  whiting  why
+     1       140      40       20  measures something that no tile does yet
+     2        80     100       20  measures something that no tile does yet
+     3        80      40       80  measures something that no tile does yet
+     4       110      40       50  measures something that no tile does yet
+     5       110      70       20  measures something that no tile does yet
+     6        80      70       50  measures something that no tile does yet
+     7       100      60       40  fills a gap, to test the misfit
+     8       140      40       20  a repeat, to measure the scatter
+     9        80      85       35  fills a gap, to test the misfit
+    10        80      40       80  a repeat, to measure the scatter
+    11        96      84       20  fills a gap, to test the misfit
+    12       110      40       50  a repeat, to measure the scatter
 
-      term              coefficient  95% margin  tested
-      feldspar                126.5        18.1  35 to 55%
-      silica                  -38.6        42.5  20 to 35%
-      whiting                -216.7        74.6  10 to 25%
-      kaolin                 -129.2        26.4  5 to 15%
-      silica x whiting       1526.6       320.4
+With `--csv`, it prints the same tiles as rows of percentages, for you to append to the file.
 
-      A tile typically misses the model by 2.1, and R squared is 0.985.
-      Misfit 1.9 against scatter 2.5 among repeats: F(11, 4) = 0.55, p = 0.803.
+    $ tmp/main next examples/limits.csv --batch 200 -n 12 --csv
+    ,70,20,10,,
+    ,40,50,10,,
+    ,40,20,40,,
+    ,55,20,25,,
+    ,55,35,10,,
+    ,40,35,25,,
+    ,50,30,20,,
+    ,70,20,10,,
+    ,40,42.5,17.5,,
+    ,40,20,40,,
+    ,48,42,10,,
+    ,55,20,25,,
+
+### 2. Fit their readings
+Fire the tiles, and fill in each row's name and readings. That's been done in examples/fired.csv,
+whose first tile is `T1,70,20,10,72,11.0`. Then `fit` shows each model, and says how well it fits.
+
+    $ tmp/main fit examples/fired.csv
+    gloss: 12 tiles, 9 distinct blends, 4 terms
+
+      term                coefficient  95% margin  tested
+      feldspar                   65.1         9.2  40 to 70%
+      silica                     53.2         8.7  20 to 50%
+      whiting                  -157.9        41.9  10 to 40%
+      feldspar x whiting        461.5       110.7
+
+      A tile typically misses the model by 1.3, and R squared is 0.987.
+      Misfit 1.2 against scatter 1.4 among repeats: F(5, 3) = 0.74, p = 0.642.
       The misfit is no more than scatter could explain.
 
-    ...
+    shrinkage: 12 tiles, 9 distinct blends, 3 terms
 
-Multiply each coefficient by its ingredients' fractions and add them up to get a prediction. So an
-ingredient's own coefficient is what it would give alone, which can be absurd if it was only tested
-in a narrow range. There, one blending term can also stand in for a similar one.
+      term      coefficient  95% margin  tested
+      feldspar        12.50        0.27  40 to 70%
+      silica           2.87        0.38  20 to 50%
+      whiting         16.23        0.42  10 to 40%
 
-An ingredient is *fixed* for a response if every tile with that reading has exactly the same
-percentage of it, even 0. It gets no term, and `fit` says so. The others' coefficients still
-multiply their fractions of the whole blend.
+      The tiles support no blending term.
+      A tile typically misses the model by 0.08, and R squared is 0.997.
+      Misfit 0.06 against scatter 0.12 among repeats: F(6, 3) = 0.22, p = 0.944.
+      The misfit is no more than scatter could explain.
 
-A fit is poor at p < 0.05, unless the model misses every blend's mean reading by less than one unit
-of the readings' last digit. So a real misfit that small isn't called poor either, and rounding can
-still earn a tiny blending term. The finest reading sets the digit, and trailing zeros don't count:
-a column of 10.0 and 8.0 is taken as whole numbers.
+Each ingredient has a term. A pair or a trio gets a *blending term*, such as `feldspar x whiting`,
+only if the tiles support one. The last two lines compare the model's misfit with the scatter among
+repeated tiles. If they say `POOR FIT`, treat its predictions with caution.
 
-A series that adds more and more of one ingredient to one base **may be fitted or refused, depending
-on its rounding.** The others vary only in step, but a file can't show which small differences were
-weighed. If it's fitted, trust it only along the series.
+### 3. Find a recipe
+Give `find` a target for one response or both, as `LOW..HIGH`, `LOW..` or `..HIGH`.
 
-## Predict
-Give each blend's percentages in the order of the columns.
+    $ tmp/main find examples/fired.csv --gloss 64..72 --shrinkage ..10.5 --batch 200 -n 3
+    Grams for a batch of 200 g, likeliest first.
+
+    #  feldspar  silica  whiting  chance  gloss         shrinkage
+    1       121      57       22     97%  67.9 +/- 3.3  10.17 +/- 0.21
+    2       111      59       30     94%  66.6 +/- 3.2  10.22 +/- 0.20
+    3       113      67       20     72%  64.9 +/- 3.2  9.65 +/- 0.21
+
+    About 95% of new tiles should fall within the margins.
+
+The chance is that of one new tile meeting every target, rounded down, and 99% at most. **It takes
+the model as right, and the two responses as independent.** So heed any cautions, and don't trust it
+far if a firing that dulls the gloss also changes the shrinkage. It also takes an untested trio to
+have no effect, and there's no caution for that.
+
+To try these recipes, append the rows from `find --csv` to the file, and fire them. To learn more
+about all the blends, run `next` again.
+
+## Looking at other blends
+These examples use examples/celadon.csv, a study of four ingredients.
+
+### Predict
+Give `predict` each blend's percentages, in the order of the columns.
 
     $ tmp/main predict examples/celadon.csv 48,30,14,8 60,20,15,5
     feldspar  silica  whiting  kaolin  gloss           shrinkage
@@ -79,15 +123,9 @@ Give each blend's percentages in the order of the columns.
       gloss was tested with feldspar at 35 to 55%
       shrinkage was tested with feldspar at 35 to 55%
 
-The margins take the chosen terms as right, so they're too narrow if the tiles missed a term. In
-simulated studies of 6 to 26 tiles, they held 88 to 95% of new tiles. `predict` and `map` add a
-caution if the model fits poorly, or if the tiles can't tell which blending terms it should have.
-An untested trio gets no caution, and only `fit` names it. So 34,33,33 can get a tight margin though
-no tile had three ingredients.
+### Map
+`map` draws the predictions on a triangle, in which three ingredients vary.
 
-At any other amount of a fixed ingredient, the cell is `unknown *`.
-
-## Map
     $ tmp/main map examples/celadon.csv --only gloss --hold kaolin=10
     gloss, kaolin held at 10%
 
@@ -122,80 +160,84 @@ At any other amount of a fixed ingredient, the cell is `unknown *`.
 
       3* is outside the tested ranges, o is a fired tile, and - or + is off the scale.
 
-Three ingredients vary. Unless you `--hold` others, those that varied least are held near their
-averages. The triangle starts from the least that was tested of each, or from 0 with `--whole`.
+Unless you `--hold` others, the ingredients that varied least are held near their averages. The
+triangle starts from the least that was tested of each, or from 0 with `--whole`.
 
-A fixed ingredient is held at its amount. A response isn't drawn if the triangle would have any
-other amount, and a line names the ingredient. If no map is left, the exit code is 1. Both maps
-share the first one's triangle, so if an ingredient is fixed only for shrinkage, `--hold` it or use
-`--only shrinkage`.
+## Fine points and limits
 
-A cell can be inside every tested range, and yet far from all the tiles. If the widest margin among
-the cells that are inside is over three times the widest at any of that response's tiles, the map
-ends with a line like this:
+### The file
+- `gloss` and `shrinkage` hold the readings, and are blank where there's none. `tile` and `notes`
+  are optional. Each of the other 3 to 5 columns is an ingredient.
+- A tile's ingredients are percentages, with up to 4 decimals, that total exactly 100. A blend is
+  never rescaled, so that a typing slip is caught. Write thirds as 33.33, 33.33 and 33.34.
+- The optional rows `min` and `max` are the limits that proposed recipes keep.
+
+Every command refuses two slips that are still valid CSV:
+- **A row pasted twice** has a reading, and the same tile name, blend and readings as an earlier
+  one, whatever its notes. Names ignore case and outer spaces, and numbers go by their values. A
+  true repeat needs its own name. A pasted row isn't caught if it has no name, or if its name or a
+  reading was changed.
+- **Two ditto marks (`"`)** quote all that's between them. Any cell is refused if it has a line
+  break (LF or CR) and at least as many commas as separate a row's cells, even a real note. Other
+  notes of several lines are read, so a swallowed row that was short of commas can be missed.
+
+### Reading a fit
+Multiply each coefficient by its ingredients' fractions and add them up to get a prediction. So an
+ingredient's own coefficient is what it would give alone, which can be absurd if it was only tested
+in a narrow range. There, one blending term can also stand in for a similar one.
+
+A fit is poor at p < 0.05, unless the model misses every blend's mean reading by less than one unit
+of the readings' last digit. So a real misfit that small isn't called poor either, and rounding can
+still earn a tiny blending term. The finest reading sets the digit, and trailing zeros don't count:
+a column of 10.0 and 8.0 is taken as whole numbers.
+
+A series that adds more and more of one ingredient to one base **may be fitted or refused, depending
+on its rounding.** The others vary only in step, but a file can't show which small differences were
+weighed. If it's fitted, trust it only along the series.
+
+### Margins and cautions
+The margins take the chosen terms as right, so they're too narrow if the tiles missed a term. In
+simulated studies of 6 to 26 tiles, they held 88 to 95% of new tiles. `predict`, `map` and `find`
+add a caution if the model fits poorly, or if the tiles can't tell which blending terms it should
+have. An untested trio gets no caution, and only `fit` names it. So 34,33,33 can get a tight margin
+though no tile had three ingredients.
+
+A map's cell can be inside every tested range, and yet far from all the tiles. If the widest margin
+among the cells that are inside is over three times the widest at any of that response's tiles, the
+map ends with a line like this:
 
     Caution: gloss margins on this map reach 653.6, against 4.3 at the tiles.
 
-## Next tiles
-    $ tmp/main next examples/celadon.csv --batch 250 -n 3
-    Grams for a batch of 250 g. For fewer tiles, take them from the top.
+### Fixed ingredients
+An ingredient is *fixed* for a response if every tile with that reading has exactly the same
+percentage of it, even 0. It gets no term, and `fit` says so. The others' coefficients still
+multiply their fractions of the whole blend. At any other amount of it, a prediction is `unknown *`.
 
-    #  feldspar  silica  whiting  kaolin  why
-    1       108      68       37      37  where predictions are least certain
-    2       112      50       62      26  where predictions are least certain
-    3       120      71       46      13  where predictions are least certain
+A map holds a fixed ingredient at its amount. A response isn't drawn if the triangle would have any
+other amount, and a line names the ingredient. If no map is left, the exit code is 1. Both maps
+share the triangle of the first that's drawn, so if an ingredient is fixed only for shrinkage,
+`--hold` it or use `--only shrinkage`.
 
-A file with no tiles yet gets a plan from scratch. With `--csv` the proposals are printed as rows of
-percentages, to append to the file and fill in after the firing. A recipe that a tile matches is
-written with that tile's own percentages, or the first one's, so that `fit` sees the repeat.
-
+### What `next` plans for
 `next` plans for both readings, unless the study has none of one. So if shrinkage was read on just
 one tile, it plans almost from scratch.
 
 It prints a caution on standard error if the limits allow just one weight of some ingredient, as up
-to 0.5% does in a batch of 100 g. `--csv` writes that weight as one percentage, so that `fit` finds
-it fixed. If every tile has the same percentage, less than 0.0001 from the weight, it's that one.
+to 0.5% does in a batch of 100 g.
 
-**If no matching row has all such percentages, the row is rounded without regard to them.** Two
-colorants of 2 g in 300 g, both at 0.6666, can leave more over than the others can take up. Make
-such a row agree by hand, or `fit` takes the ingredient to vary.
-
-## Find a recipe
-    $ tmp/main find examples/celadon.csv --gloss 70..80 --shrinkage ..10.5 --batch 250 -n 3
-    Grams for a batch of 250 g, likeliest first.
-
-    #  feldspar  silica  whiting  kaolin  chance  gloss         shrinkage
-    1       116      79       36      19     96%  75.0 +/- 4.6  9.92 +/- 0.32
-    2       129      73       32      16     96%  75.1 +/- 4.7  9.71 +/- 0.32
-    3       103      87       38      22     95%  75.1 +/- 4.7  10.06 +/- 0.32
-
-    About 95% of new tiles should fall within the margins.
-
-A target is `LOW..HIGH`, `LOW..` or `..HIGH`, and one is enough. Each recipe keeps the limits and
-any `--hold NAME=PERCENT`, and is inside the tested ranges of each response with a target. Its
-predictions, as they're printed, meet every target. It differs from each one above it by at least 5%
-of the batch in some ingredient, so you may get fewer than `-n`. If none is on target, the refusal
-gives the least and greatest predictions that are within reach.
-
-The chance is that of one new tile meeting every target, rounded down, and 99% at most. **It takes
-the model as right, and the two responses as independent.** So heed the cautions, and don't trust it
-far if a firing that dulls the gloss also changes the shrinkage. It also takes an untested trio to
-have no effect, and there's no caution for that.
-
-A weight that's less than 0.0001 from a fixed or held percentage counts as it, so 1 g in 300 g is
-0.3333%. `--csv` prints rows to append, with just that percentage, and cautions go to standard
-error.
-
-A recipe also counts as inside the tested ranges if some matching row is inside them all and keeps
-the holds, and it's then written and predicted as such a row. If any tile is such a row, it's the
-first of those. Limits stay exact, and so do the marks of `predict` and `map`.
+### What `find` lists
+Each recipe keeps the limits and any `--hold NAME=PERCENT`, and is inside the tested ranges of each
+response with a target. Its predictions, as they're printed, meet every target. It differs from each
+one above it by at least 5% of the batch in some ingredient, so you may get fewer than `-n`. If none
+is on target, the refusal gives the least and greatest predictions that are within reach. With
+`--csv`, cautions go to standard error.
 
 With up to 1,000,000 recipes to choose from, every one is tried. With more, `find` searches, and
 says `Not every recipe was tried.` on standard error. Five recipes then take a few seconds. The
 search can fall short if a gram, or one `--step`, moves a prediction by many times its margin, and a
 larger batch then helps.
 
-## A coarse scale
+### A coarse scale
 If your scale reads in steps, give `next` or `find` a `--step GRAMS`, from 1 to 1,000,000,000.
 
     $ tmp/main find examples/celadon.csv --gloss 70..80 --shrinkage ..10.5 --batch 10000 --step 50 -n 3
@@ -215,13 +257,39 @@ the weights that are shown. Only such recipes count toward `find`'s 1,000,000.
 The batch has to be a multiple of the step. The step applies to every ingredient, so a colorant
 that's limited to less than one step gets 0 g, or the batch is refused if it can't be left out.
 
-## Exit codes
-It exits with 1 for a mistake in the tiles or the request, 2 for a wrong option or a file that can't
-be read, and 3 if output was lost. It never writes a file.
+### Grams as percentages
+A row *matches* a recipe if it totals 100, and each percentage is less than 0.0001 from the recipe's
+exact one. So 1 g in 300 g can be 0.3333 or 0.3334. `next` and `find` take a matching tile as that
+recipe, whoever rounded it. For `fit`, repeats have to have exactly equal percentages. In what
+follows, a tile counts even if it has no readings yet.
+
+`next --csv` writes a recipe as the first tile in the file that matches it, so that `fit` sees the
+repeat. Otherwise, an ingredient that the limits allow just one weight is written as one percentage,
+so that `fit` finds it fixed. If every tile has the same percentage, less than 0.0001 from the
+weight, it's that one.
+
+**If no matching row has all such percentages, the row is rounded without regard to them.** Two
+colorants of 2 g in 300 g, both at 0.6666, can leave more over than the others can take up. Make
+such a row agree by hand, or `fit` takes the ingredient to vary.
+
+For `find`, a weight that's less than 0.0001 from a fixed or held percentage counts as it. A recipe
+also counts as inside the tested ranges if some matching row is inside them all and keeps the holds.
+The marks of `predict` and `map` stay exact, and so do the limits: with a `max` of 0.3333, `find`
+never lists 1 g in 300 g.
+
+`find` predicts a recipe from the row that `--csv` writes. That's the first matching tile that's
+inside the tested ranges and keeps the holds. If there's none, the recipe is rounded as `next` would
+round it with no tiles, and the other ingredients take up the difference to a fixed or held
+percentage, or to a tested range.
+
+### Exit codes
+The program exits with 1 for a mistake in the tiles or the request, 2 for a wrong option or a file
+that can't be read, and 3 if output was lost. It never writes a file.
 
 ## What's proved, and what's only tested
-The proofs are about calls that return, so they don't rule out a crash. They begin once the file and
-the options have been read, and end at the cells of a table or a map.
+`stet prove` checks the proofs, which hold for every input, and `stet test --scripts` runs the
+tests. The proofs are about calls that return, so they don't rule out a crash. They begin once the
+file and the options have been read, and end at the cells of a table or a map.
 
 ### Proved
 - **Blends.** Every blend that's fitted, predicted, mapped or proposed totals exactly 100%.
@@ -269,31 +337,31 @@ Except for held ingredients, that's only tested.
 - Each recipe from `find`'s search totals the batch, and keeps the limits, holds and tested ranges.
 
 ### Only tested
-- Reading the file and the options, and laying out tables and maps. Generated files, with their
-  columns and rows in any order, go through `fit`, `predict` and `next`, and the rules are checked
-  on what's printed. Maps are compared cell by cell with known planes.
-- Refusing pasted rows and stray quote marks, on drawn files.
-- That an ingredient that's 0 in every tile adds only its own remark to `fit`'s report.
-- That a weight which the batch can't vary is one percentage, on drawn limits and batches, and that
-  it's the one that every tile has.
-- That `next` spends no tile on a colorant's rounding, against exact arithmetic on drawn limits, and
-  gives the same plan however its tiles were rounded.
-- A map's caution about its margins, against `predict`'s margins on drawn series.
-- That `find` lists no recipe that isn't inside, and writes a fired one as its first tile, against
-  every rounding of every recipe on drawn files.
-- The verdict on the misfit, on drawn planes that are rounded, with and without a bump.
-- Writing a percentage. All 1,000,001 of them read back as they were.
-- The arithmetic of fits, margins and F tests, against a textbook's example, tables, and a second
-  method of least squares. Whether blends are too alike is compared with exact arithmetic.
-- The cautions. On drawn designs, a model that has none gives the same predictions with its columns
-  reversed, and its tiles tell all the pairs apart. A plan from scratch can be fitted, unless the
-  limits allow just one recipe.
-- The rest of what's printed: `fit`'s report, the predicted numbers, and a map's bands, corners and
-  choice of what else to hold.
-- That proposals teach the most. The search is local, and is compared with trying every recipe on
-  small batches of three ingredients.
-- `find`'s chances, order and ties, against a slow model on drawn files with small batches or coarse
-  steps. On those files, `predict` is given its `--csv` rows, and the percentages of the weights
-  that are shown, and has to print the same cells.
-- That `find`'s search comes within a point of the best chance. The tests compare it with trying
-  every recipe for a few targets.
+- **Reading and layout.** Random files, with their columns and rows in any order, go through `fit`,
+  `predict` and `next`, and the rules are checked on what's printed. Maps are compared cell by cell
+  with known planes. Other random files check that pasted rows and stray quote marks are refused.
+- **Percentages.** Each of the 1,000,001 percentages is written, and has to read back as it was.
+- **Arithmetic.** Fits, margins and F tests are compared with a textbook's example, with tables, and
+  with a second method of least squares. Whether blends are too alike is compared with exact
+  arithmetic.
+- **The fit's report.** The verdict on the misfit is tried on random planes that are rounded, with
+  and without a bump. An ingredient that's 0 in every tile has to add only its own remark.
+- **Cautions.** On random designs, a model that has no caution gives the same predictions with its
+  columns reversed, and its tiles tell all the pairs apart. A map's caution about its margins is
+  compared with `predict`'s margins on random series.
+- **What a plan teaches.** `next`'s search is local, and is compared with trying every recipe on
+  small batches of three ingredients. Random plans from scratch can be fitted, unless the limits
+  allow just one recipe.
+- **A plan's rounding.** On random limits and batches, exact arithmetic shows that `next` spends no
+  tile on a colorant's rounding. Up to 500,000 steps, it gives the same plan however its tiles were
+  rounded. A weight that the batch can't vary is one percentage, and is the one that every tile has.
+- **What `find` lists.** Every rounding of every recipe is tried on random files, to check that
+  `find` lists no recipe that isn't inside, and writes a fired one as its first tile.
+- **Its chances and order.** Chances, order and ties are compared with a slow model, on random files
+  with small batches or coarse steps. On those files, `predict` is given the `--csv` rows, and the
+  percentages of the weights that are shown, and has to print the same cells.
+- **Its search.** Nothing proves that the search comes within a point of the best chance. It's
+  compared with trying every recipe for a few targets.
+- **The rest of what's printed.** Worked examples check `fit`'s report, the predicted numbers, and a
+  map's bands, corners and choice of what else to hold. Each command on this page is run, and has to
+  print what's shown.

@@ -358,3 +358,21 @@ test "rounding isn't called a poor fit" with scenarios {
     expect ran.exit_code == 0 and not ran.stdout.contains("Caution")
   })
 }
+
+const readme: [u8] = embed "../README.md"
+const example_files = embed "../examples/"
+
+test "each command in README.md prints what's shown" with scenarios {
+  paths = example_files.map(file => "examples/{file.0}")
+  files = List.filled_by(paths.size, at => (paths[at][..], example_files[at].1))
+  examples = readme.utf8_lossy().split_text("    $ tmp/main ").map(each => Text(each))
+  expect examples.size > 1
+  scenarios.run(main, autostart: false, files: files, () => {
+    for example in examples[1..] {
+      lines = example.lines()
+      block = lines[1..].split_where(line => line != "" and not line.starts_with("    "))[0]
+      stdout = "{block.map(line => line.trim_prefix("    ")).join("\n").trim_end()}\n"
+      expect run_command(lines[0]) == CommandResult { exit_code: 0, stdout }
+    }
+  })
+}
