@@ -78,6 +78,19 @@ pub const fixed_kaolin = """
   T8,40,20,20,20,56,10.0
   """
 
+// Each colorant was tested up to 0.6666%, which is its `min`. With 2 g of each in 300 g, that
+// leaves 0.0002 over, which spar and silica can't take up by rounding.
+pub const three_colorants = """
+  tile,cobalt,iron,copper,spar,silica,gloss,shrinkage
+  min,0.6666,0.6666,0.6666,,,,
+  T1,0.6666,0,0,49.3334,50,61,
+  T2,0,0.6666,0,49.3334,50,62,
+  T3,0,0,0.6666,49.3334,50,63,
+  T4,0,0,0,30,70,54,
+  T5,0,0,0,70,30,75,
+  T6,0,0,0,70,30,76,
+  """
+
 pub type IngredientCount = Int where 3 <= it <= 5
 
 pub fn blend_from(shares: [Share]) -> Blend {

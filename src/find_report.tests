@@ -1,6 +1,6 @@
 // These tests run the real main on a simulated machine.
 import server/scenarios { CommandResult, run_command }
-import ./examples { celadon, fixed_cobalt, line_blend }
+import ./examples { celadon, fixed_cobalt, line_blend, three_colorants }
 import ./main
 
 fn with_tiles(text: Str, scene: fn()) {
@@ -253,6 +253,7 @@ test "a refusal exits with 1, and gives the reason" with scenarios {
     (Text(line_blend), "--gloss 74.. --shrinkage ..9", "shrinkage can't be fitted"),
     (celadon(), "--gloss 70.. --batch 125 --step 50", "isn't a multiple of the step, 50 g"),
     (celadon(), "--gloss 70.. --hold kaolin=12 --step 5", "steps makes kaolin 12%"),
+    (Text(three_colorants), "--gloss 0.. --batch 300", "none can be written to total 100%"),
     (celadon(), "--gloss 70.. --hold zinc=3", "zinc isn't one of"),
     (celadon(), "--gloss 70.. --hold silica=30 --hold Silica=30", "silica is held twice"),
   )

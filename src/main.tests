@@ -25,6 +25,42 @@ test "fit finds how the example was made" with scenarios {
   })
 }
 
+test "a poor fit is reported, and isn't a failure" with scenarios {
+  tiles = """
+    tile,spar,silica,whiting,gloss,shrinkage
+    T1,100,0,0,79,
+    T2,100,0,0,81,
+    T3,0,100,0,39,
+    T4,0,100,0,41,
+    T5,0,0,100,19,
+    T6,0,0,100,21,
+    T7,75,25,0,82,
+    T8,25,75,0,38,
+    T9,50,0,50,51,
+    T10,0,50,50,30,
+    T11,40,30,30,49,
+    """
+  stdout = """
+    gloss: 11 tiles, 8 distinct blends, 3 terms
+
+      term     coefficient  95% margin  tested
+      spar            82.4         7.8  0 to 100%
+      silica          37.5         7.9  0 to 100%
+      whiting         20.1         8.4  0 to 100%
+
+      The tiles support no blending term.
+      A tile typically misses the model by 5.8, and R squared is 0.950.
+      Misfit 7.2 against scatter 1.4 among repeats: F(5, 3) = 25.93, p = 0.011.
+      POOR FIT: the misfit is more than scatter explains, so treat predictions with caution.
+
+    shrinkage can't be fitted: no tile has a reading
+
+    """
+  with_tiles(tiles, () => {
+    expect run_command("fit tiles") == CommandResult { exit_code: 0, stdout }
+  })
+}
+
 test "fit fails if neither response can be fitted" with scenarios {
   with_tiles("a,b,c,gloss,shrinkage\n100,0,0,1,\n", () => {
     expect run_command("fit tiles") == refusal(
@@ -35,7 +71,14 @@ test "fit fails if neither response can be fitted" with scenarios {
 }
 
 test "blends that are too alike are refused" with scenarios {
-  with_tiles("a,b,c,gloss,shrinkage\n100,0,0,1,\n50,25,25,2,\n0,50,50,3,\n", () => {
+  series = """
+    tile,spar,silica,whiting,gloss,shrinkage
+    T1,60,20,20,72,
+    T2,50,25,25,66,
+    T3,40,30,30,58,
+    T4,30,35,35,53,
+    """
+  with_tiles(each("a,b,c,gloss,shrinkage\n100,0,0,1,\n50,25,25,2,\n0,50,50,3,\n", series), () => {
     expect run_command("fit tiles") == refusal(
       "gloss can't be fitted: an ingredient varies only in step with others; "
         + "shrinkage can't be fitted: no tile has a reading"
@@ -49,6 +92,33 @@ test "predict marks only the blend that's outside the ranges" with scenarios {
     expect lines[1].count("*") == 0 and lines[2].count("*") == 2
     expect lines.has("  gloss was tested with feldspar at 35 to 55%")
     expect run_command("predict tiles").exit_code == 2
+  })
+}
+
+test "predict marks a blend that's 0.0001 outside, and names each range that's left"
+    with scenarios {
+  stdout = """
+    feldspar  silica  whiting  kaolin  gloss           shrinkage
+          55      20       15      10  62.2 +/- 4.9    11.04 +/- 0.33
+     55.0001      20  14.9999      10  62.2 +/- 4.9 *  11.04 +/- 0.33 *
+          40      38       18       4  96.2 +/- 5.0 *  8.96 +/- 0.34 *
+
+    About 95% of new tiles should fall within the margins.
+    * Outside the tested ranges, where the margin can't be trusted.
+      gloss was tested with feldspar at 35 to 55%, silica at 20 to 35%, kaolin at 5 to 15%
+      shrinkage was tested with feldspar at 35 to 55%, silica at 20 to 35%, kaolin at 5 to 15%
+
+    """
+  with_celadon(() => {
+    expect run_command("predict tiles 55,20,15,10 55.0001,20,14.9999,10 40,38,18,4")
+      == CommandResult { exit_code: 0, stdout }
+  })
+}
+
+test "predict prints nothing if one of its blends doesn't total 100%" with scenarios {
+  with_celadon(() => {
+    expect run_command("predict tiles 48,30,14,8 48,30,14,9")
+      == refusal("48,30,14,9: the ingredients total 101%, not 100%")
   })
 }
 
@@ -66,6 +136,58 @@ test "map takes a response and a hold" with scenarios {
       == refusal("zinc isn't one of feldspar, silica, whiting, kaolin")
     expect run_command("map tiles --hold silica=3 --hold silica=4")
       == refusal("silica is held twice")
+  })
+}
+
+test "a whole map spends its bands on the tested part" with scenarios {
+  tiles = """
+    tile,spar,silica,whiting,gloss,shrinkage
+    T1,60,20,20,72,
+    T2,20,60,20,51,
+    T3,20,20,60,37,
+    T4,40,40,20,62,
+    T5,40,20,40,54,
+    T6,20,40,40,45,
+    T7,35,35,30,57,
+    T8,35,35,30,55,
+    """
+  stdout = """
+    gloss
+
+                          A: more spar
+                          +*                      7  70 to 75
+                         +*+*                     6  65 to 70
+                        +*+*+*                    5  60 to 65
+                       +*+*+*+*                   4  55 to 60
+                      +*+*+*+*+*                  3  50 to 55
+                     +*+*+*+*+*+*                 2  45 to 50
+                    +*+*+*+*+*+*7*                1  40 to 45
+                   +*+*+*+*7*7*7*6*               0  35 to 40
+                  +*+*+*7*o 7*6*6*5*
+                 +*7*7*7*6 6 6*5*5*5*
+                7*7*7*6*6 6 5 5*4*4*4*
+               7*6*6*6*5 5 5 4 4*4*3*3*
+              6*6*6*5*o 5 4 4 o 3*3*2*2*
+             6*5*5*5*4 4 o 3 3 3 2*2*1*1*
+            5*5*5*4*4 3 3 3 2 2 2 1*1*1*0*
+           5*4*4*4*3 3 3 2 2 2 1 1 0*0*0*-*
+          4*4*4*3*o 2 2 2 o 1 1 0 o 0*-*-*-*
+         4*3*3*3*2*2*2*1*1*1*0*0*-*-*-*-*-*-*
+        3*3*3*2*2*1*1*1*0*0*0*-*-*-*-*-*-*-*-*
+       3*2*2*2*1*1*1*0*0*-*-*-*-*-*-*-*-*-*-*-*
+      2*2*2*1*1*0*0*0*-*-*-*-*-*-*-*-*-*-*-*-*-*
+      B: more silica            C: more whiting
+
+      corner  spar  silica  whiting
+           A   100       0        0
+           B     0     100        0
+           C     0       0      100
+
+      3* is outside the tested ranges, o is a fired tile, and - or + is off the scale.
+
+    """
+  with_tiles(tiles, () => {
+    expect run_command("map tiles --only gloss --whole") == CommandResult { exit_code: 0, stdout }
   })
 }
 
@@ -113,6 +235,21 @@ test "next says if the batch leaves an ingredient no room to vary" with scenario
   })
 }
 
+test "next says so too if it's the others' limits that leave no room" with scenarios {
+  tiles = "tile,spar,silica,whiting,gloss,shrinkage\nmin,33.3,33.3,,,\nmax,33.4,33.4,,,\n"
+  lines = ["spar", "silica", "whiting"].map(name => {
+    "glaze: caution: the limits allow only 100 g of {name} in 300 g, so these tiles won't vary it\n"
+  })
+
+  with_tiles(tiles, () => {
+    expect run_command("next tiles --batch 300 -n 2 --csv") == CommandResult {
+      exit_code: 0,
+      stdout: ",33.3333,33.3333,33.3334,,\n".repeat(2),
+      stderr: lines.join(""),
+    }
+  })
+}
+
 test "next refuses a batch or a count that makes no sense" with scenarios {
   with_celadon(() => {
     option = each("--batch 0", "--batch 12.5", "--batch 1000000001", "-n 0")
@@ -146,6 +283,15 @@ test "next weighs in steps" with scenarios {
     command = "next tiles --batch 500 --step 50 -n 1"
     expect run_command(command) == CommandResult { exit_code: 0, stdout }
     expect run_command("{command} --csv") == CommandResult { exit_code: 0, stdout: ",50,40,10,,\n" }
+  })
+}
+
+test "next refuses minimums that come to more than the batch in its steps" with scenarios {
+  with_tiles("tile,spar,silica,whiting,gloss,shrinkage\nmin,41,31,21,,\n", () => {
+    expect run_command("next tiles --batch 500 --step 50") == refusal(
+      "no recipe for 500 g in steps of 50 g keeps the limits: "
+        + "in whole steps, the minimums come to 600 g"
+    )
   })
 }
 

@@ -1,5 +1,5 @@
 import ./batch { Step }
-import ./examples { celadon, every_rounding, line_blend }
+import ./examples { celadon, every_rounding, line_blend, three_colorants }
 import ./recipe { BatchWeight }
 import ./study { read_study }
 
@@ -77,19 +77,6 @@ test "up to a million candidates are all tried" {
   expect quest_for(tiles, "1..", "", 999_999_000, 1000).is_exhaustive()
   expect not quest_for(tiles, "1..", "", 1_000_000_000, 1000).is_exhaustive()
 }
-
-// Each of a, b and c was tested up to 0.6666%, which is its `min`. With 2 g of each in 300 g,
-// that leaves 0.0002 over, which d and e can't take up by rounding.
-const three_colorants = """
-  tile,a,b,c,d,e,gloss,shrinkage
-  min,0.6666,0.6666,0.6666,,,,
-  ,0.6666,0,0,49.3334,50,1,
-  ,0,0.6666,0,49.3334,50,2,
-  ,0,0,0.6666,49.3334,50,3,
-  ,0,0,0,30,70,4,
-  ,0,0,0,70,30,5,
-  ,0,0,0,70,30,6,
-  """
 
 test "weights that each round into their ranges are refused if no row has them all there" {
   expect quest_for(three_colorants, "-99..", "", 300) fails Mistake {
