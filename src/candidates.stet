@@ -4,6 +4,7 @@ import ./batch { Batch }
 import ./blend { Blend, Range, Share, percent_text, whole }
 import ./matching { as_blend, counts_as, grams_near, is_match, matching_rows }
 import ./recipe { BatchWeight, Grams, is_allowed, is_near, least_grams, most_grams, recipe_of }
+import ./rounding { usual_rounding }
 import ./section { Holds }
 import ./splits { NoSplit, Part, Splits, starts_itself }
 import ./study { Mistake, Response, Study }
@@ -544,7 +545,7 @@ fn Candidates.rounded(self, grams: [Grams]) -> Blend {
   proved require @grams.has(grams)
   claim @shares.has(result.shares)
 
-  written = recipe_of(grams, @grams.total, @limits).written_blend()
+  written = usual_rounding(recipe_of(grams, @grams.total, @limits))
   if every at, share in written.shares {
     @shares_for(at, grams[at], 0).0 <= share <= @shares_for(at, grams[at], 0).1
   } {

@@ -1,4 +1,5 @@
 import ./examples { celadon, fixed_cobalt, line_blend }
+import ./rounding { usual_rounding }
 import ./study { read_study }
 import ./wording { fit_each }
 
@@ -79,7 +80,7 @@ test "a candidate is written as next writes it, if that gives each pinned percen
   (tiles, weight) = each((celadon(), 37), (Text(fixed_cobalt), 300))
   candidates = candidates_in(tiles, weight)
   for grams in candidates.list() {
-    expect candidates.blend_of(grams) == recipe_of(grams, weight, candidates.limits).written_blend()
+    expect candidates.blend_of(grams) == usual_rounding(recipe_of(grams, weight, candidates.limits))
   }
 }
 

@@ -4,6 +4,7 @@ import ./blend { Blend, Share, whole }
 import ./recipe {
   BatchWeight, Grams, Recipe, is_allowed, is_near, least_grams, most_grams, recipe_of,
 }
+import ./rounding { usual_rounding }
 import ./search { extreme }
 import ./splits { Part, Splits }
 import ./study { Tile }
@@ -92,7 +93,7 @@ pub fn row_to_write(recipe: Recipe, tiles: [Tile]) -> Blend {
   }
 
   if tiles.first_where(each => matches(each.blend, recipe)) is some(tile) { return tile.blend }
-  keeping_fixed(recipe, tiles) else recipe.written_blend()
+  keeping_fixed(recipe, tiles) else usual_rounding(recipe)
 }
 
 fn has_one_weight(batch: Recipe, at: Size) -> Bool {
@@ -136,7 +137,7 @@ fn keeping_fixed(recipe: Recipe, tiles: [Tile]) -> Blend? {
 
   var settled = matching_rows(like_tiles, pooled, recipe.weight) else copy rows
 
-  usual = recipe.written_blend().shares.map(share => Int(share))
+  usual = usual_rounding(recipe).shares.map(share => Int(share))
   for at in fixed {
     settled.narrow(at, usual[at])
     rows.narrow(at, settled.least[at])

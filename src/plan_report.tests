@@ -4,6 +4,7 @@ import ./blend { percent_text }
 import ./examples { IngredientCount, drawn_rounding, every_rounding }
 import ./fit_report
 import ./recipe { BatchWeight }
+import ./rounding { usual_rounding }
 import ./study { read_study }
 
 fn study_of(rows: Str) -> Study { read_study("tile,a,b,c,gloss,shrinkage\n{rows}") }
@@ -281,7 +282,7 @@ test "what's fixed in the file and by the limits stays fixed, if any rounding le
       fixed.filter(at => errors[at].abs() < weight and tiles.all(tile => tile[at] == tiles[0][at]))
     keeping = every_rounding(grams).filter(each => kept.all(at => each[at] == tiles[0][at]))
     if keeping.is_empty() or (kept.is_empty() and not tiles.has(row)) {
-      expect row == proposal.recipe.written_blend().shares.map(share => Int(share))
+      expect row == usual_rounding(proposal.recipe).shares.map(share => Int(share))
     } else {
       expect keeping.has(row)
     }

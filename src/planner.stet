@@ -3,6 +3,7 @@ import ./blend { Blend, Range, whole }
 import ./knowledge { Knowledge }
 import ./matching { is_match, matching_recipe, row_to_write }
 import ./recipe { BatchWeight, Grams, Recipe, is_allowed }
+import ./rounding { plain_rounding }
 import ./search { Found, best_recipe, extreme }
 import ./stand_ins { StandIns }
 import ./study { Response, Study, Tile }
@@ -138,7 +139,7 @@ fn repeat_of(recipe: Recipe, tiles: [Tile]) -> Recipe {
 
   row = row_to_write(recipe, tiles)
   if matching_recipe(recipe, row) is some(read_back)
-      and read_back.blend() == recipe.blend()
+      and plain_rounding(read_back) == plain_rounding(recipe)
       and row_to_write(read_back, tiles) == row {
     return read_back
   }
@@ -194,7 +195,7 @@ pub fn propose(study: Study, weight: BatchWeight, count: TileCount) -> List<Prop
     }
 
     matched = matching_recipe(batch, tile.blend)
-    blend = matched?.blend() else tile.blend
+    blend = matched.map(recipe => plain_rounding(recipe)) else tile.blend
     if matched is some(recipe) and not repeats.has(blend) { repeats[blend] = recipe }
     tiles.push(Tile { ..tile, blend })
   }
@@ -206,7 +207,7 @@ pub fn propose(study: Study, weight: BatchWeight, count: TileCount) -> List<Prop
     }
 
     proposal = next_tile(knowledge, batch, repeats, free * (free + 1) / 2)
-    blend = proposal.recipe.blend()
+    blend = plain_rounding(proposal.recipe)
     if not repeats.has(blend) { repeats[blend] = repeat_of(proposal.recipe, study.tiles) }
     knowledge.add(blend)
     proposals.push(proposal)

@@ -3,6 +3,7 @@ import ./blend { Share }
 import ./diagnosis { compare_with_scatter }
 import ./examples { IngredientCount, blend_from, drawn_rounding, fired, random_blend }
 import ./model { Model }
+import ./rounding { plain_rounding }
 import ./sample { Sample }
 import ./study { Ingredient, Tile, read_study }
 import ./term { all_terms }
@@ -87,7 +88,7 @@ test "the search comes within 1% of the least certain recipe of all" {
     blends = every_recipe(50, limits).map(grams => blend_from(grams.map(each => each * 20_000)))
     var knowledge = Knowledge(reachable(batch))
     for proposal in propose(study, 50, 14) {
-      blend = proposal.recipe.blend()
+      blend = plain_rounding(proposal.recipe)
       if proposal.purpose is :explore | :sharpen {
         found = knowledge.uncertainty(blend)
         expect blends.all(other => knowledge.uncertainty(other) <= 1.01 * found)
@@ -110,7 +111,7 @@ test "once its plan is fired, a study can test every pair and judge its misfit" 
 
   pair_terms = count * (count + 1) / 2
   plan = propose(Study { ingredients, tiles: [] }, 1000, pair_terms + 6)
-  study = fired(edit rng, plan.map(proposal => proposal.recipe.blend()), x => 50 * x[0])
+  study = fired(edit rng, plan.map(proposal => plain_rounding(proposal.recipe)), x => 50 * x[0])
 
   model = Model(Sample(study, :gloss))
   expect model.evidence.can_test(List.filled_by(pair_terms, at => at))
@@ -162,7 +163,7 @@ test "a repeat is of the least certain known blend, and is chosen if a new one i
       every_recipe(50, batch.limits).map(grams => blend_from(grams.map(each => each * 20_000)))
     var knowledge = Knowledge(reachable(batch))
     for proposal in propose(study, 50, 20) {
-      blend = proposal.recipe.blend()
+      blend = plain_rounding(proposal.recipe)
       found = knowledge.uncertainty(blend)
       known = knowledge.tiles_of.keys().map(other => knowledge.uncertainty(other))
       if proposal.purpose is :repeat | :confirm {

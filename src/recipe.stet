@@ -91,98 +91,3 @@ pub fn Recipe.shift(edit self, from: Size, to: Size, wanted: Grams) {
 pub spec fn is_near(share: Int, grams: Int, weight: Int) -> Bool {
   (share - 1) * weight < grams * whole < (share + 1) * weight
 }
-
-// What rounding takes from one share is carried to the next, so none of it is lost.
-fn rounded(parts: [Grams], weight: BatchWeight, edit carry: Int) -> List<Share> {
-  proved require 0 <= carry < weight and every grams in parts { grams <= weight }
-  claim never panics
-  claim 0 <= carry < weight and result.sum() * weight + carry == parts.sum() * whole + old carry
-  claim result.size == parts.size
-  claim every at, share in result { is_near(share, parts[at], weight) }
-
-  var shares = List<Share>()
-  for grams in parts {
-    due = grams * whole + carry
-    shares.push(due / weight)
-    carry = due % weight
-  }
-
-  shares
-}
-
-// Returns the percentages, each within a part per million. It's the running total that's rounded,
-// so that they still total 100%.
-pub fn Recipe.blend(self) -> Blend {
-  claim never panics
-  claim result.shares.size == @grams.size
-  claim every at, share in result.shares { is_near(share, @grams[at], @weight) }
-  claim every at, share in result.shares { @limits[at].has(share) }
-
-  var carry = 0
-  shares = rounded(@grams, @weight, edit carry)
-
-  // The carry is less than the weight and a multiple of it, so it's 0.
-  prove (whole - shares.sum()) * @weight == carry
-  Blend(shares) catch _ {
-    panic("the grams total the weight, so nothing is carried at the end")
-  }
-}
-
-fn is_free(range: Range, weight: BatchWeight) -> Bool {
-  least_grams(range, weight) < most_grams(range, weight)
-}
-
-// An ingredient that's allowed just one weight is rounded before those that are free. After the
-// last free one it needn't be, since the total before it is the same in every recipe.
-fn Recipe.is_rounded_first(self, ingredient: Size) -> Bool {
-  not is_free(@limits[ingredient], @weight)
-    and @limits[ingredient..].any(range => is_free(range, @weight))
-}
-
-// Returns the percentages to write in the file, where an ingredient that the limits allow just one
-// weight always has the same share. In `blend`, which plans are worked out on, that share can move
-// with the carry from the ingredients before it.
-pub fn Recipe.written_blend(self) -> Blend {
-  claim never panics
-  claim result.shares.size == @grams.size
-  claim every at, share in result.shares { is_near(share, @grams[at], @weight) }
-  claim every at, share in result.shares { @limits[at].has(share) }
-
-  var first_grams = List<Grams>(), other_grams = List<Grams>()
-  for at, grams in @grams {
-    invariant first_grams.size == other_grams.size == at
-    invariant first_grams.sum() + other_grams.sum() == @grams[..at].sum()
-    invariant every done in 0..at {
-      (first_grams[done] == @grams[done] and other_grams[done] == 0)
-        or (first_grams[done] == 0 and other_grams[done] == @grams[done])
-    }
-
-    part = if @is_rounded_first(at) { grams } else { 0 }
-    first_grams.push(part)
-    other_grams.push(grams - part)
-  }
-
-  var carry = 0
-  first = rounded(first_grams, @weight, edit carry)
-  others = rounded(other_grams, @weight, edit carry)
-
-  // Files may hold rows in `blend`'s rounding, so it's kept where it can be, for exact repeats.
-  plain = @blend()
-  if every at, share in first { not @is_rounded_first(at) or plain.shares[at] == share } {
-    return plain
-  }
-
-  var shares = List<Share>()
-  for at, share in first {
-    invariant shares.size == at and shares.sum() == first[..at].sum() + others[..at].sum()
-    invariant every done, each in shares { is_near(each, @grams[done], @weight) }
-
-    prove share == 0 or others[at] == 0
-    shares.push(share + others[at])
-  }
-
-  prove (whole - shares.sum()) * @weight == carry
-  Blend(shares) catch _ {
-    panic("the grams total the weight, so nothing is carried at the end")
-  }
-}

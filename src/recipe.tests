@@ -19,14 +19,3 @@ test "a shift stops at the nearer limit" {
   recipe.shift(2, 0, 5)
   expect recipe.grams == [43, 82, 125]
 }
-
-test "a row keeps the plain rounding if that already gives an ingredient its one share" {
-  (free, cobalt) = (percent(0, 100), Range { low: 2000, high: 5000 })
-  var middle = Recipe(300, [free, free, cobalt, free]), last = Recipe(300, [free, free, cobalt])
-  middle.shift(0, 1, 2)
-  middle.shift(0, 3, 1)
-  expect middle.written_blend().shares == [986_666, 6667, 3333, 3334]
-
-  last.shift(0, 1, each(0..3))
-  expect last.written_blend() == last.blend() and last.blend().shares[2] == 3334
-}

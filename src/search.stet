@@ -3,6 +3,7 @@
 import random
 import ./blend { Blend }
 import ./recipe { Grams, Recipe }
+import ./rounding { plain_rounding }
 
 const starts = 40
 
@@ -55,7 +56,7 @@ fn Found.sweep(edit self, step: Grams, score: fn(Blend) -> F64) -> Bool {
       var trial = copy @recipe
       trial.shift(from, to, step)
       if trial.grams == @recipe.grams { continue }
-      rating = score(trial.blend())
+      rating = score(plain_rounding(trial))
       if rating <= @score * (1 + tie) { continue }
       self = Found { recipe: trial, score: rating }
       has_gained = true
@@ -68,7 +69,7 @@ fn Found.sweep(edit self, step: Grams, score: fn(Blend) -> F64) -> Bool {
 fn climbed(take recipe: Recipe, first_step: Grams, score: fn(Blend) -> F64) -> Found {
   claim result.recipe.is_same_batch(old recipe)
 
-  var step = first_step, found = Found { score: score(recipe.blend()), recipe }
+  var step = first_step, found = Found { score: score(plain_rounding(recipe)), recipe }
   while step > 0 {
     for _ in 0..sweeps_per_step {
       if not found.sweep(step, score) { break }
@@ -85,7 +86,7 @@ pub fn best_recipe(any_recipe: Recipe, score: fn(Blend) -> F64) -> Found {
   claim result.recipe.is_same_batch(any_recipe)
 
   var rng = random.new(1)  // The seed is fixed, so that the same file gives the same proposals.
-  var best = Found { recipe: any_recipe, score: score(any_recipe.blend()) }
+  var best = Found { recipe: any_recipe, score: score(plain_rounding(any_recipe)) }
   for start in 0..starts {
     // Long steps carry most starts to the same few peaks, so some begin with short ones.
     first_step = any_recipe.weight.ceil_div(1 << (start % 8))

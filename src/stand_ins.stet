@@ -3,6 +3,7 @@
 // one share stands in for both.
 import ./blend { Blend, Range, whole }
 import ./recipe { Recipe }
+import ./rounding { plain_rounding }
 import ./search { extreme }
 
 pub type StandIns {
@@ -32,7 +33,7 @@ pub fn StandIns.new(batch: Recipe, ranges: [Range]) -> StandIns {
     if not is_narrow(most - least, batch.weight) { continue }
 
     // An ingredient that's always rounded the same way, as the first and the last are, stays so.
-    is_up = ends.any(end => end.blend().shares[at] * batch.weight > end.grams[at] * whole)
+    is_up = ends.any(end => plain_rounding(end).shares[at] * batch.weight > end.grams[at] * whole)
     for grams in least..=most {
       (down, up) = (grams * whole / batch.weight, (grams * whole).ceil_div(batch.weight))
       for share in [down, up] {
