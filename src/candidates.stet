@@ -2,7 +2,7 @@
 // grams are for the batch scaled down by its step.
 import ./batch { Batch }
 import ./blend { Blend, Range, Share, percent_text, whole }
-import ./matching { as_blend, counts_as, grams_near, is_match, matching_rows }
+import ./matching { counts_as, grams_near, is_match, matching_rows }
 import ./recipe { BatchWeight, Grams, is_allowed, is_near, least_grams, most_grams, recipe_of }
 import ./rounding { usual_rounding }
 import ./section { Holds }
@@ -26,7 +26,7 @@ pub type Candidates {
   pub readonly limits: List<Range>,
   pins: List<Share?>,
   as_weighed: List<(Int, Int)>,
-  tiles: TileIndex,
+  pub readonly tiles: TileIndex,
 }
   claim @grams.total >= 1 and @shares.total == whole
   claim @limits.size == @pins.size == @as_weighed.size == @grams.least.size == @shares.least.size
@@ -424,7 +424,7 @@ pub fn Candidates.new(
   }
 }
 
-fn Candidates.is_inside_as_weighed(self, grams: [Grams]) -> Bool {
+pub fn Candidates.is_inside_as_weighed(self, grams: [Grams]) -> Bool {
   every at, each in grams { @as_weighed[at].0 <= each <= @as_weighed[at].1 }
 }
 
@@ -519,57 +519,8 @@ pub fn Candidates.nearest_weights(self) -> Splits {
   grams
 }
 
-// Returns the least and the most share that these grams of an ingredient can be written as. A share
-// that isn't pinned may stray from them by `slack` more than rounding would.
-fn Candidates.shares_for(self, at: Size, grams: Grams, slack: Share) -> (Part, Part) {
-  weight = @grams.total
-  if @pins[at] is some(share) and counts_as(share, grams, weight) { return (share, share) }
-  (
-    max(grams * whole / weight - slack, @shares.least[at]),
-    min((grams * whole).ceil_div(weight) + slack, @shares.most[at]),
-  )
-}
-
-// Returns a candidate's percentages, which are a tile's own if one matches it and is inside.
-pub fn Candidates.blend_of(self, grams: [Grams]) -> Blend {
-  proved require @grams.has(grams)
-  claim @shares.has(result.shares)
-
-  if @tiles.first_match(@shares, grams, @grams.total) is some(row) { return as_blend(row) }
-  @rounded(grams)
-}
-
-// Returns the recipe's usual rounding, unless that misses a pinned share or a tested range, and
-// then the other ingredients take up the difference.
-fn Candidates.rounded(self, grams: [Grams]) -> Blend {
-  proved require @grams.has(grams)
-  claim @shares.has(result.shares)
-
-  written = usual_rounding(recipe_of(grams, @grams.total, @limits))
-  if every at, share in written.shares {
-    @shares_for(at, grams[at], 0).0 <= share <= @shares_for(at, grams[at], 0).1
-  } {
-    return written
-  }
-
-  splits = @writings(grams, 0) else @looser_writings(grams) else @shares
-  as_blend(splits.nearest(written.shares.map(share => Int(share))))
-}
-
-// Several pinned shares can leave more over than rounding the others the other way makes up for.
-// The others then stray further, unless it's only a matching row that makes this a candidate.
-fn Candidates.looser_writings(self, grams: [Grams]) -> Splits? {
-  proved require grams.size == @limits.size
-  claim if result is some(splits) { splits.is_among(@shares) }
-
-  if @is_inside_as_weighed(grams) { return @writings(grams, whole) }
-  matching_rows(@shares, grams, @grams.total)
-}
-
-fn Candidates.writings(self, grams: [Grams], slack: Share) -> Splits? {
-  proved require grams.size == @limits.size
-  claim if result is some(splits) { splits.is_among(@shares) }
-
-  ends = List.filled_by(grams.size, at => @shares_for(at, grams[at], slack))
-  Splits(whole, ends.map(end => end.0), ends.map(end => end.1)) catch _ { return none }
+// Returns the held or fixed share that these grams of an ingredient count as, if there is one.
+pub fn Candidates.pin_for(self, at: Size, grams: Grams) -> Share? {
+  share = try @pins[at]
+  if counts_as(share, grams, @grams.total) { share } else { none }
 }

@@ -4,6 +4,8 @@ import random
 import ./batch { Batch }
 import ./blend { Blend, Range, Share, whole }
 import ./candidates { Candidates }
+import ./recipe { BatchWeight, Grams }
+import ./section { Holds }
 import ./study { Ingredient, Response, Study, Tile, read_study }
 import ./target { Goal, Target, goal_for }
 import ./term { Term }
@@ -170,3 +172,26 @@ pub fn quest_in(tiles: Str, gloss: Str, shrinkage: Str, weight: Int) -> (Candida
 
   (Candidates(study, Batch(weight), Map(), fits, targeted), goals)
 }
+
+// Returns the candidates for a target of gloss.
+pub fn candidates_in(tiles: Str, weight: BatchWeight, held: [(Size, Share)] = []) -> Candidates {
+  study = read_study(tiles)
+  var holds: Holds = Map()
+  for (at, share) in held { holds[at] = share }
+  Candidates(study, Batch(weight), holds, fit_each(study, Response.all).fitted, [:gloss])
+}
+
+pub fn all_of(candidates: Candidates) -> List<List<Grams>> {
+  candidates.all(100_000) else panic("there are few")
+}
+
+// Gloss was read for these blends, and they leave every ingredient free.
+pub const five_corners = """
+  tile,a,b,c,d,e,gloss,shrinkage
+  ,100,0,0,0,0,1,
+  ,0,100,0,0,0,2,
+  ,0,0,100,0,0,3,
+  ,0,0,0,100,0,4,
+  ,0,0,0,0,100,5,
+
+  """

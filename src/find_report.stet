@@ -6,6 +6,7 @@ import ./quest { Quest }
 import ./ranking { chance_of }
 import ./recipe { Grams }
 import ./study { Study }
+import ./writing { row_for_find }
 
 // No tile is certain, so it's never 100%. The first rounding keeps 0.95 from coming out as 94%.
 fn chance_text(chance: F64) -> Text { "{min((100 * chance).round_to(6).floor(), 99.0)}%" }
@@ -17,7 +18,7 @@ spec fn is_row_for(row: [Text], quest: Quest, grams: [Grams]) -> Bool {
     and row.size == grams.size + 2 + quest.fits.fitted.size
     and (every at, each in grams { row[at + 1] == "{each * quest.batch.step}" })
     and every at, fit in quest.fits.fitted {
-      row[grams.size + 2 + at] == cell(fit.model, quest.candidates.blend_of(grams))
+      row[grams.size + 2 + at] == cell(fit.model, row_for_find(quest.candidates, grams))
     }
 }
 
@@ -25,7 +26,7 @@ fn row_for(quest: Quest, number: Int, grams: [Grams]) -> List<Text> {
   proved require quest.candidates.grams.has(grams)
   claim is_row_for(result, quest, grams)
 
-  blend = quest.candidates.blend_of(grams)
+  blend = row_for_find(quest.candidates, grams)
   var row: List<Text> = ["{number}"]
   for each in grams { row.push("{quest.batch.scaled_up(each)}") }
   row.push(chance_text(chance_of(quest.goals, blend) else panic("it's on target")))
@@ -51,7 +52,7 @@ pub fn as_table(study: Study, quest: Quest, count: TileCount) -> Text {
   for at, grams in recipes { rows.push(row_for(quest, at + 1, grams)) }
 
   table = unicode.format_table(rows, List.filled(names.size + 2, unicode.Align.right))
-  blends = recipes.map(grams => quest.candidates.blend_of(grams))
+  blends = recipes.map(grams => row_for_find(quest.candidates, grams))
   "{quest.batch.title()}, likeliest first.\n\n{table}" + remarks(names, quest.fits, blends)
 }
 
@@ -63,11 +64,11 @@ pub fn as_rows(study: Study, quest: Quest, count: TileCount) -> Text {
         and quest.recipes(count) returns recipes
         and rows.size == recipes.size
         and every at, grams in recipes {
-          study.is_row_of(rows[at], quest.candidates.blend_of(grams))
+          study.is_row_of(rows[at], row_for_find(quest.candidates, grams))
         }
     }
   }
 
-  rows = quest.recipes(count).map(grams => study.cells_for(quest.candidates.blend_of(grams)))
+  rows = quest.recipes(count).map(grams => study.cells_for(row_for_find(quest.candidates, grams)))
   study.rows_to_append(rows)
 }

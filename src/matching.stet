@@ -7,7 +7,6 @@ import ./recipe {
 import ./rounding { usual_rounding }
 import ./search { extreme }
 import ./splits { Part, Splits }
-import ./study { Tile }
 
 // The total is left to the Blend or the Splits that the row comes from.
 pub spec fn is_match(row: [Part], grams: [Grams], weight: Int) -> Bool {
@@ -18,7 +17,7 @@ pub fn counts_as(share: Share, grams: Grams, weight: BatchWeight) -> Bool {
   (share - 1) * weight < grams * whole < (share + 1) * weight
 }
 
-fn matches(row: Blend, recipe: Recipe) -> Bool {
+pub fn matches(row: Blend, recipe: Recipe) -> Bool {
   require row.shares.size == recipe.grams.size
   claim result == is_match(row.shares, recipe.grams, recipe.weight)
 
@@ -32,12 +31,6 @@ pub fn grams_near(share: Share, weight: BatchWeight) -> (Int, Int) {
   }
 
   (((share - 1) * weight).floor_div(whole) + 1, ((share + 1) * weight).ceil_div(whole) - 1)
-}
-
-pub fn as_blend(row: [Part]) -> Blend {
-  claim result.shares.size == row.size and every at, share in result.shares { share == row[at] }
-
-  Blend(row.map(share => Share(share))) catch _ { panic("the shares split 100%") }
 }
 
 // Returns those of the rows that match a recipe, or none if none does.
@@ -81,67 +74,4 @@ pub fn matching_recipe(batch: Recipe, row: Blend) -> Recipe? {
   splits = Splits(weight, least, most) catch _ { return none }
   grams = splits.nearest(row.shares.map(share => (share * weight + whole / 2) / whole))
   recipe_of(grams, weight, batch.limits)
-}
-
-// Returns the row that `next` writes. A recipe that has a tile gets that tile's own percentages,
-// since only those make a repeat for `fit`.
-pub fn row_to_write(recipe: Recipe, tiles: [Tile]) -> Blend {
-  claim is_match(result.shares, recipe.grams, recipe.weight)
-  claim every at, share in result.shares { recipe.limits[at].has(share) }
-  claim if any tile in tiles { is_match(tile.blend.shares, recipe.grams, recipe.weight) } {
-    any tile in tiles { tile.blend == result }
-  }
-
-  if tiles.first_where(each => matches(each.blend, recipe)) is some(tile) { return tile.blend }
-  keeping_fixed(recipe, tiles) else usual_rounding(recipe)
-}
-
-fn has_one_weight(batch: Recipe, at: Size) -> Bool {
-  extreme(copy batch, at, false).grams[at] == extreme(copy batch, at, true).grams[at]
-}
-
-// Returns the rows in which each of these ingredients has the share that every tile does, if its
-// weight counts as that.
-fn rows_like(tiles: [Tile], recipe: Recipe, fixed: [Size]) -> Splits? {
-  var least = List.filled(recipe.grams.size, Part(0))
-  var most = List.filled(recipe.grams.size, Part(whole))
-  first = try tiles.first()
-  for at in fixed {
-    share = first.blend.shares[at]
-    if counts_as(share, recipe.grams[at], recipe.weight)
-        and tiles.all(tile => tile.blend.shares[at] == share) {
-      least[at] = share
-      most[at] = share
-    }
-  }
-
-  Splits(whole, least, most) catch _ { return none }
-}
-
-// Returns a matching row that leaves fixed what both the limits and the tiles fix, if there is one.
-fn keeping_fixed(recipe: Recipe, tiles: [Tile]) -> Blend? {
-  claim if result is some(row) { is_match(row.shares, recipe.grams, recipe.weight) }
-
-  ingredients = List.filled_by(recipe.grams.size, at => Size(at))
-  fixed = ingredients.filter(at => has_one_weight(recipe, at))
-  like_tiles = try rows_like(tiles, recipe, fixed)
-  var rows = try matching_rows(like_tiles, recipe.grams, recipe.weight)
-
-  // What only the limits fix needs one share for the whole plan too. So it's settled on a recipe
-  // that has all the free grams in one place, which is the same whichever recipe this is.
-  var pooled = copy recipe.grams
-  free = ingredients.filter(at => not fixed.has(at))
-  for at in free {
-    pooled[at] = if at == free[0] { free.sum(each => recipe.grams[each]) } else { 0 }
-  }
-
-  var settled = matching_rows(like_tiles, pooled, recipe.weight) else copy rows
-
-  usual = usual_rounding(recipe).shares.map(share => Int(share))
-  for at in fixed {
-    settled.narrow(at, usual[at])
-    rows.narrow(at, settled.least[at])
-  }
-
-  as_blend(rows.nearest(usual))
 }

@@ -2,11 +2,11 @@
 import unicode
 import ./batch { Batch, can_scale_down, can_scale_up }
 import ./blend { Blend, whole }
-import ./matching { row_to_write }
 import ./planner { Proposal, TileCount, propose }
 import ./recipe { Grams, Impossible, Recipe, is_allowed, is_near }
 import ./search { extreme }
 import ./study { Mistake, Study }
+import ./writing { row_for_next }
 
 const advice = "For fewer tiles, take them from the top."
 
@@ -152,7 +152,7 @@ pub fn as_rows(study: Study, batch: Batch, count: TileCount) -> Text {
         and (every row in rows { is_allowed_in_percent(row, study, batch) })
         and propose(study, batch.scaled_down, count) returns plan
         and every at, proposal in plan {
-          study.is_row_of(rows[at], row_to_write(proposal.recipe, study.tiles))
+          study.is_row_of(rows[at], row_for_next(proposal.recipe, study.tiles))
         }
     }
   }
@@ -164,7 +164,7 @@ pub fn as_rows(study: Study, batch: Batch, count: TileCount) -> Text {
   var rows = List<List<Text>>()
   plan = plan_for(study, batch, count)
   for proposal in plan {
-    blend = row_to_write(proposal.recipe, study.tiles)
+    blend = row_for_next(proposal.recipe, study.tiles)
     row = study.cells_for(blend)
     proof percentages_are_allowed(row, study, batch, proposal.recipe.grams, blend)
     rows.push(row)

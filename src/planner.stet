@@ -1,12 +1,13 @@
 // Chooses the next tiles, one at a time, each as if those before it had been fired.
 import ./blend { Blend, Range, whole }
 import ./knowledge { Knowledge }
-import ./matching { is_match, matching_recipe, row_to_write }
+import ./matching { is_match, matching_recipe }
 import ./recipe { BatchWeight, Grams, Recipe, is_allowed }
 import ./rounding { plain_rounding }
 import ./search { Found, best_recipe, extreme }
 import ./stand_ins { StandIns }
 import ./study { Response, Study, Tile }
+import ./writing { row_for_next }
 
 // A prediction that's this much less certain than one tile rests on an ingredient or a pair that
 // nothing measures. The prior keeps the trios from reaching it.
@@ -135,12 +136,12 @@ fn next_tile(knowledge: Knowledge, batch: Recipe, repeats: Repeats, pair_terms: 
 // later plan would read from that row.
 fn repeat_of(recipe: Recipe, tiles: [Tile]) -> Recipe {
   claim result.is_same_batch(recipe)
-  claim row_to_write(result, tiles) == row_to_write(recipe, tiles)
+  claim row_for_next(result, tiles) == row_for_next(recipe, tiles)
 
-  row = row_to_write(recipe, tiles)
+  row = row_for_next(recipe, tiles)
   if matching_recipe(recipe, row) is some(read_back)
       and plain_rounding(read_back) == plain_rounding(recipe)
-      and row_to_write(read_back, tiles) == row {
+      and row_for_next(read_back, tiles) == row {
     return read_back
   }
 
@@ -151,7 +152,7 @@ fn repeat_of(recipe: Recipe, tiles: [Tile]) -> Recipe {
 spec fn is_written_again(recipe: Recipe, tiles: [Tile], earlier: [Proposal]) -> Bool {
   (any tile in tiles { is_match(tile.blend.shares, recipe.grams, recipe.weight) })
     or any other in earlier {
-      row_to_write(other.recipe, tiles) == row_to_write(recipe, tiles)
+      row_for_next(other.recipe, tiles) == row_for_next(recipe, tiles)
     }
 }
 

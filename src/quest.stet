@@ -11,6 +11,7 @@ import ./shortlist { shortlist }
 import ./study { Mistake, Response, Study, Tile }
 import ./target { Goal, Target, covered_is_tested, goal_for }
 import ./wording { Fit, Fits, amount, fit_each, refusal }
+import ./writing { row_for_find }
 
 // With up to this many candidates, every one is tried.
 const most_tried = 1_000_000
@@ -265,13 +266,14 @@ pub fn Quest.is_exhaustive(self) -> Bool { @all is not none }
 pub fn Quest.recipes(self, count: TileCount) -> List<List<Grams>> {
   claim if succeeds {
     1 <= result.size <= count and every grams in result {
-      @candidates.grams.has(grams) and chance_of(@goals, @candidates.blend_of(grams)) is not none
+      @candidates.grams.has(grams)
+        and chance_of(@goals, row_for_find(@candidates, grams)) is not none
     }
   }
 
   claim if fails and @is_exhaustive() {
     every grams: List<Grams> {
-      if @candidates.has(grams) { chance_of(@goals, @candidates.blend_of(grams)) is none }
+      if @candidates.has(grams) { chance_of(@goals, row_for_find(@candidates, grams)) is none }
     }
   }
 
@@ -294,7 +296,7 @@ fn Quest.reach(self, goal: Goal, tried: [List<Grams>]) -> Text {
   proved require goal.covers(@candidates.shares)
   proved require every grams in tried { @candidates.grams.has(grams) }
 
-  values = tried.map(grams => goal.predict(@candidates.blend_of(grams)).value)
+  values = tried.map(grams => goal.predict(row_for_find(@candidates, grams)).value)
   (some(least), some(greatest)) = (values.min(), values.max()) else panic("some were tried")
   "is predicted from {amount(goal.model, least)} to {amount(goal.model, greatest)}"
 }

@@ -89,7 +89,7 @@ test "the search lists only recipes that have a row inside the tested ranges" {
   set_time_limit(120s)
   quest = quest_for(three_colorants, "-99..", "", 1_000_000_000)
   grams = copy quest.recipes(1)[0]
-  row = quest.candidates.blend_of(grams).shares.map(share => Int(share))
+  row = row_for_find(quest.candidates, grams).shares.map(share => Int(share))
   expect not quest.is_exhaustive() and row[..3] == [6666, 6666, 6666]
   expect every_rounding(grams.map(each => Int(each))).has(row)
 }

@@ -4,6 +4,7 @@ import ./candidates { Candidates }
 import ./planner { TileCount }
 import ./recipe { BatchWeight, Grams }
 import ./target { Goal }
+import ./writing { row_for_find }
 
 // Returns the chance that one new tile meets every target, or none if the blend isn't on target.
 pub fn chance_of(goals: [Goal], blend: Blend) -> F64? {
@@ -46,24 +47,24 @@ pub fn likeliest(
   proved require every grams in tried { candidates.grams.has(grams) }
   claim result.size <= count
   claim every grams in result {
-    tried.has(grams) and chance_of(goals, candidates.blend_of(grams)) is not none
+    tried.has(grams) and chance_of(goals, row_for_find(candidates, grams)) is not none
   }
 
   claim if result.is_empty() {
-    every grams in tried { chance_of(goals, candidates.blend_of(grams)) is none }
+    every grams in tried { chance_of(goals, row_for_find(candidates, grams)) is none }
   }
 
   var ranked = List<Trial>()
   for at, grams in tried {
     invariant every trial in ranked {
-      tried.has(trial.grams) and chance_of(goals, candidates.blend_of(trial.grams)) is not none
+      tried.has(trial.grams) and chance_of(goals, row_for_find(candidates, trial.grams)) is not none
     }
 
     invariant if ranked.is_empty() {
-      every done in tried[..at] { chance_of(goals, candidates.blend_of(done)) is none }
+      every done in tried[..at] { chance_of(goals, row_for_find(candidates, done)) is none }
     }
 
-    if chance_of(goals, candidates.blend_of(grams)) is some(chance) {
+    if chance_of(goals, row_for_find(candidates, grams)) is some(chance) {
       ranked.push(Trial { grams, score: score_of(chance) })
     }
   }

@@ -7,6 +7,7 @@ import ./planner { TileCount }
 import ./ranking { are_apart, chance_of, score_of }
 import ./recipe { Grams }
 import ./target { Goal }
+import ./writing { row_for_find }
 
 const first_runs = 150
 const later_runs = 12
@@ -31,7 +32,7 @@ pub fn shortlist(candidates: Candidates, goals: [Goal], count: TileCount) -> Lis
     best = highest(splits, if found.is_empty() { first_runs } else { later_runs }, grams => {
       if not found.all(other => are_apart(grams, other, splits.total)) { return -F64.infinity() }
       if not candidates.admits(grams) { return -F64.infinity() }
-      promise(goals, candidates.blend_of(grams))
+      promise(goals, row_for_find(candidates, grams))
     })
 
     if best.score < 0 { break }
@@ -43,7 +44,7 @@ pub fn shortlist(candidates: Candidates, goals: [Goal], count: TileCount) -> Lis
       for sign in [-1.0, 1.0] {
         extreme = highest(splits, later_runs, grams => {
           if not candidates.admits(grams) { return -F64.infinity() }
-          sign * goal.predict(candidates.blend_of(grams)).value
+          sign * goal.predict(row_for_find(candidates, grams)).value
         })
 
         found.push(extreme.grams)

@@ -2,7 +2,7 @@ import ./examples { celadon, fixed_cobalt, quest_in }
 import ./ranking { likeliest }
 
 fn chance_for(candidates: Candidates, goals: [Goal], grams: [Grams]) -> F64 {
-  chance_of(goals, candidates.blend_of(grams)) else panic("it's on target")
+  chance_of(goals, row_for_find(candidates, grams)) else panic("it's on target")
 }
 
 test "it finds the recipes that trying them all does" {
@@ -31,6 +31,6 @@ test "if none is on target, it has the least and the greatest prediction" {
   set_time_limit(120s)
   (candidates, goals) = quest_in(celadon(), "200..", "", 100)
   all = candidates.all(100_000) else panic("there are few")
-  ranked = all.sorted_by(grams => goals[0].model.predict(candidates.blend_of(grams)).value)
+  ranked = all.sorted_by(grams => goals[0].model.predict(row_for_find(candidates, grams)).value)
   expect shortlist(candidates, goals, 5) == [ranked[0], ranked[ranked.size - 1]]
 }
