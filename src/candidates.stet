@@ -4,9 +4,8 @@ import ./batch { Batch }
 import ./blend { Blend, Range, Share, percent_text, whole }
 import ./matching { counts_as, grams_near, is_match, matching_rows }
 import ./recipe { BatchWeight, Grams, is_allowed, is_near, least_grams, most_grams, recipe_of }
-import ./rounding { usual_rounding }
 import ./section { Holds }
-import ./splits { NoSplit, Part, Splits, starts_itself }
+import ./splits { NoSplit, Part, Splits }
 import ./study { Mistake, Response, Study }
 import ./tile_index { TileIndex }
 import ./wording { Fit }
@@ -431,7 +430,7 @@ pub fn Candidates.is_inside_as_weighed(self, grams: [Grams]) -> Bool {
 // Whether these grams are a candidate. Each weight may round into its range, and yet no row that
 // totals 100% have them all there.
 pub fn Candidates.admits(self, grams: [Grams]) -> Bool {
-  proved require @grams.has(grams)
+  require grams.size == @limits.size
   claim if @has(grams) { result }
 
   @is_inside_as_weighed(grams) or matching_rows(@shares, grams, @grams.total) is not none
@@ -448,60 +447,8 @@ pub fn Candidates.all(self, limit: Size) -> List<List<Grams>>? {
   // In a very large batch, the first billions of splits may hold no candidate. Those around a row
   // are candidates, so the walk works outward from one.
   row = @shares.nearest(List.filled(@limits.size, 0))
-  var start = List<Grams>(), found = List<List<Grams>>()
-  @walk(edit start, row.map(share => share * @grams.total / whole), limit, edit found)
-  if found.size > limit { none } else { found }
-}
-
-// Adds the candidates that begin with `start`, until more than `limit` have been found.
-fn Candidates.walk(
-  self,
-  edit start: List<Grams>,
-  center: [Int],
-  limit: Size,
-  edit found: List<List<Grams>>,
-) {
-  proved require @grams.can_start(start) and every grams in found { @grams.has(grams) }
-  claim start == old start and every grams in found { @grams.has(grams) }
-  claim every grams in old found { found.has(grams) }
-  claim found.size > limit or every grams: List<Grams> {
-    if @has(grams) and grams[..start.size] == start { found.has(grams) }
-  }
-
-  if start.size == @limits.size {
-    if @admits(start) { found.push(start) }
-    return
-  }
-
-  (low, high) = @grams.next_range(start)
-  first = center[start.size].clamp(low, high)
-  prove every grams: List<Grams> {
-    if @grams.has(grams) and grams[..start.size] == start {
-      grams[..start.size + 1] == start + [grams[start.size]] and low <= grams[start.size] <= high
-    }
-  } by {
-    starts_itself(@grams, grams, start.size + 1)
-  }
-
-  for turn in 0..high - low + 1 {
-    invariant start == old start and every grams in found { @grams.has(grams) }
-    invariant every grams: List<Grams> {
-      if @has(grams)
-          and grams[..start.size] == start
-          and (if grams[start.size] >= first {
-            grams[start.size] - first
-          } else {
-            high - grams[start.size]
-          }) < turn {
-        found.has(grams)
-      }
-    }
-
-    start.push(if first + turn <= high { first + turn } else { high - turn })
-    @walk(edit start, center, limit, edit found)
-    _ = start.pop()
-    if found.size > limit { return }
-  }
+  center = row.map(share => Grams(share * @grams.total / whole))
+  @grams.all_where(center, limit, grams => @admits(grams))
 }
 
 // Returns the candidates that have each held or fixed ingredient at its nearest weight. In a batch

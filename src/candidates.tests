@@ -1,4 +1,6 @@
-import ./examples { all_of, candidates_in, celadon, five_corners, fixed_cobalt, line_blend }
+import ./examples {
+  all_of, all_splits, candidates_in, celadon, five_corners, fixed_cobalt, line_blend,
+}
 import ./study { read_study }
 
 test "candidates keep both the limits and the tested ranges" {
@@ -66,6 +68,6 @@ test "only candidates count toward the limit on trying them all" {
 
   // With 2 g of both a and b, d would have to be more than 0.0001 off.
   candidates = candidates_in(tiles, 300)
-  expect candidates.grams.all(9)?.size == 9 and not all_of(candidates).has([2, 2, 0, 296])
+  expect all_splits(candidates.grams, 9)?.size == 9 and not all_of(candidates).has([2, 2, 0, 296])
   expect candidates.all(8)?.size == 8 and candidates.all(7) is none
 }

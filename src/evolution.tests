@@ -1,3 +1,5 @@
+import ./examples { all_splits }
+
 type Few = Int where 0 <= it <= 6
 
 fn unbounded(total: Part, count: Size) -> Splits {
@@ -12,7 +14,7 @@ test "only splits are scored, and a tie goes to the first parts" (
   least: List<Part> = List.filled_by(3, at => min(one[at], other[at]))
   most: List<Part> = List.filled_by(3, at => max(one[at], other[at]))
   splits = Splits(total, least, most) catch _ { return }
-  all = splits.all(100) else panic("there are few")
+  all = all_splits(splits, 100) else panic("there are few")
   best = highest(splits, 1, parts => {
     expect all.has(parts)
     0.0

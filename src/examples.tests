@@ -6,6 +6,7 @@ import ./blend { Blend, Range, Share, whole }
 import ./candidates { Candidates }
 import ./recipe { BatchWeight, Grams }
 import ./section { Holds }
+import ./splits { Part, Splits }
 import ./study { Ingredient, Response, Study, Tile, read_study }
 import ./target { Goal, Target, goal_for }
 import ./term { Term }
@@ -195,3 +196,8 @@ pub const five_corners = """
   ,0,0,0,0,100,5,
 
   """
+
+// Returns every split in order, or none if there are more than `limit`.
+pub fn all_splits(splits: Splits, limit: Size) -> List<List<Part>>? {
+  splits.all_where(splits.least, limit, _ => true)
+}

@@ -4,8 +4,6 @@ import ./blend { Blend, Share, whole }
 import ./recipe {
   BatchWeight, Grams, Recipe, is_allowed, is_near, least_grams, most_grams, recipe_of,
 }
-import ./rounding { usual_rounding }
-import ./search { extreme }
 import ./splits { Part, Splits }
 
 // The total is left to the Blend or the Splits that the row comes from.

@@ -78,19 +78,19 @@ pub fn Splits.narrow(edit self, at: Size, wanted: Int) {
 }
 
 // These first parts can be followed by others that complete a split.
-pub spec fn Splits.can_start(self, start: [Part]) -> Bool {
+spec fn Splits.can_start(self, start: [Part]) -> Bool {
   start.size <= @least.size
     and (every at, part in start { @least[at] <= part <= @most[at] })
     and @least[start.size..].sum() <= @total - start.sum() <= @most[start.size..].sum()
 }
 
-pub proof fn starts_itself(splits: Splits, parts: [Part], size: Int) {
+proof fn starts_itself(splits: Splits, parts: [Part], size: Int) {
   require splits.has(parts) and 0 <= size <= parts.size
   claim splits.can_start(parts[..size])
 }
 
 // Returns the least and the most that can come next.
-pub fn Splits.next_range(self, start: [Part]) -> (Part, Part) {
+fn Splits.next_range(self, start: [Part]) -> (Part, Part) {
   proved require start.size < @least.size and @can_start(start)
   claim result.0 <= result.1
   claim every part: Part { @can_start(start + [part]) == (result.0 <= part <= result.1) }
@@ -115,64 +115,82 @@ pub fn Splits.nearest(self, wanted: [Int]) -> List<Part> {
   parts
 }
 
-// Returns every split, or none if there are more than `limit`.
-pub fn Splits.all(self, limit: Size) -> List<List<Part>>? {
+// Returns every split that `keep` accepts, or none if there are more than `limit`. Each part is
+// tried upward from the center's, and then downward, so the limit is soon reached if the accepted
+// ones lie around the center.
+pub fn Splits.all_where(
+  self,
+  center: [Part],
+  limit: Size,
+  keep: fn([Part]) -> Bool,
+) -> List<List<Part>>? {
   claim if result is some(found) {
     (every parts in found { @has(parts) }) and every parts: List<Part> {
-      if @has(parts) { found.has(parts) }
+      if @has(parts) { is_decided(parts, found, keep) }
     }
   }
 
-  // Every start leads to a split, so there are never more starts than splits.
-  var starts: List<List<Part>> = [[]]
-  for size in 0..@least.size {
-    // A start that has every part is a split, so this is the claim once the loop ends.
-    invariant @are_starts(starts, size)
-
-    starts = try @extended(starts, size, limit)
-  }
-
-  starts
+  var start = List<Part>(), found = List<List<Part>>()
+  @walk(edit start, center, limit, keep, edit found)
+  if found.size > limit { none } else { found }
 }
 
-// These are all the starts of one size.
-spec fn Splits.are_starts(self, starts: [List<Part>], size: Int) -> Bool {
-  (every start in starts { start.size == size and @can_start(start) }) and every start: List<Part> {
-    if start.size == size and @can_start(start) { starts.has(start) }
-  }
+// A claim can say that a function returned, which it can't say of a closure.
+fn is_kept(parts: [Part], keep: fn([Part]) -> Bool) -> Bool { keep(parts) }
+
+// The split was found, or else `keep` was asked about it, and said no.
+spec fn is_decided(parts: List<Part>, found: [List<Part>], keep: fn([Part]) -> Bool) -> Bool {
+  found.has(parts) or (is_kept(parts, keep) returns _ and not is_kept(parts, keep))
 }
 
-fn Splits.extended(self, starts: [List<Part>], size: Size, limit: Size) -> List<List<Part>>? {
-  proved require size < @least.size and @are_starts(starts, size)
-  claim if result is some(found) { @are_starts(found, size + 1) }
+// Adds the splits to keep that begin with `start`, until more than `limit` have been found.
+fn Splits.walk(
+  self,
+  edit start: List<Part>,
+  center: [Part],
+  limit: Size,
+  keep: fn([Part]) -> Bool,
+  edit found: List<List<Part>>,
+) {
+  proved require @can_start(start) and every parts in found { @has(parts) }
+  claim start == old start and every parts in found { @has(parts) }
+  claim every parts in old found { found.has(parts) }
+  claim found.size > limit or every parts: List<Part> {
+    if @has(parts) and parts[..start.size] == start { is_decided(parts, found, keep) }
+  }
 
-  var longer = List<List<Part>>()
-  for at, start in starts {
-    invariant every each in longer { each.size == size + 1 and @can_start(each) }
-    invariant every each: List<Part> {
-      if each.size == size + 1 and @can_start(each) and starts[..at].has(each[..size]) {
-        longer.has(each)
+  if start.size == @least.size {
+    if is_kept(start, keep) { found.push(start) }
+    return
+  }
+
+  (low, high) = @next_range(start)
+  first = center[start.size].clamp(low, high)
+  prove every parts: List<Part> {
+    if @has(parts) and parts[..start.size] == start {
+      parts[..start.size + 1] == start + [parts[start.size]] and low <= parts[start.size] <= high
+    }
+  } by {
+    starts_itself(self, parts, start.size + 1)
+  }
+
+  for turn in 0..high - low + 1 {
+    invariant start == old start and every parts in found { @has(parts) }
+    invariant every parts: List<Part> {
+      if @has(parts)
+          and parts[..start.size] == start
+          and (if parts[start.size] >= first {
+            parts[start.size] - first
+          } else {
+            high - parts[start.size]
+          }) < turn {
+        is_decided(parts, found, keep)
       }
     }
 
-    (low, high) = @next_range(start)
-    if longer.size + (high - low + 1) > limit { return none }
-    spec before = longer
-    for part in low..high + 1 {
-      invariant every each in before { longer.has(each) }
-      invariant every done: Part {
-        if low <= done < part { longer.has(start + [done]) }
-      }
-
-      longer.push(start + [part])
-    }
-
-    prove every each: List<Part> {
-      if each.size == size + 1 and @can_start(each) and each[..size] == start { longer.has(each) }
-    } by {
-      prove each == start + [each[size]]
-    }
+    start.push(if first + turn <= high { first + turn } else { high - turn })
+    @walk(edit start, center, limit, keep, edit found)
+    _ = start.pop()
+    if found.size > limit { return }
   }
-
-  longer
 }

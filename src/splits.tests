@@ -1,3 +1,5 @@
+import ./examples { all_splits }
+
 type Few = Int where 0 <= it <= 6
 
 fn unbounded(total: Part, count: Size) -> Splits {
@@ -28,8 +30,10 @@ test "all the splits are those that plain loops find" (total: Few, one: [Few; 3]
   }
 
   splits = Splits(total, least, most)
-  expect splits.all(expected.size) == expected
-  expect splits.all(expected.size - 1) is none
+  expect all_splits(splits, expected.size) == expected
+  expect all_splits(splits, expected.size - 1) is none
+  expect splits.all_where(one.map(part => Part(part)), 100, parts => parts[1] != 2)?.sorted()
+    == expected.filter(parts => parts[1] != 2)
   for parts in expected { expect splits.nearest(parts.map(part => Int(part))) == parts }
   for at in 0..3 {
     parts = expected.map(each => each[at]).sorted()
@@ -37,12 +41,12 @@ test "all the splits are those that plain loops find" (total: Few, one: [Few; 3]
 
     var narrowed = copy splits
     narrowed.narrow(at, -1)
-    expect narrowed.all(expected.size) == expected.filter(each => each[at] == parts[0])
+    expect all_splits(narrowed, expected.size) == expected.filter(each => each[at] == parts[0])
   }
 }
 
 test "too many splits are noticed at once" {
-  expect unbounded(1_000_000_000, 5).all(1_000_000) is none
+  expect all_splits(unbounded(1_000_000_000, 5), 1_000_000) is none
 }
 
 test "the later parts take up a difference" {

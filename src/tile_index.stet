@@ -34,6 +34,7 @@ pub fn TileIndex.first_match(
   if any at, each in grams { not @floors.has((at, each * whole / weight)) } { return none }
 
   matching = try matching_rows(rows, grams, weight)
-  roundings = matching.all(1 << grams.size) else panic("each share is rounded up or down")
-  roundings.filter(row => @places.has(row)).min_by(row => @places[row])
+  fired = matching.all_where(matching.least, @places.size, row => @places.has(row))
+    else panic("each is a different tile's row")
+  fired.min_by(row => @places[row])
 }
