@@ -3,12 +3,14 @@
 import ./batch { Batch }
 import ./blend { Blend, Range, Share, percent_text, whole }
 import ./matching { counts_as, grams_near, is_match, matching_rows }
-import ./recipe { BatchWeight, Grams, is_allowed, is_near, least_grams, most_grams, recipe_of }
+import ./recipe {
+  BatchWeight, Grams, is_allowed, is_near, is_within, least_grams, most_grams, recipe_of,
+}
+import ./scope { Scope }
 import ./section { Holds }
 import ./splits { NoSplit, Part, Splits }
 import ./study { Mistake, Response, Study }
 import ./tile_index { TileIndex }
-import ./wording { Fit }
 
 // What one ingredient may be.
 data Allowance {
@@ -43,68 +45,6 @@ pub spec fn Candidates.has(self, grams: [Grams]) -> Bool {
       or any row: List<Part> { @shares.has(row) and is_match(row, grams, @grams.total) })
 }
 
-spec fn is_within(range: Range, grams: Int, weight: Int) -> Bool {
-  range.low * weight <= grams * whole <= range.high * weight
-}
-
-// What's asked of one ingredient, apart from its limits. A weight has to count as the held
-// percentage. With no hold it's inside the tested ranges, or counts as one that's a single point.
-pub spec fn is_wanted(
-  at: Int,
-  grams: Int,
-  weight: Int,
-  held: Share?,
-  fits: [Fit],
-  targeted: [Response],
-) -> Bool {
-  if held is some(share) { return is_near(share, grams, weight) }
-  (every fit in fits {
-    if targeted.has(fit.response) {
-      fit.model.tested.get(at) is some(range) and is_within(range, grams, weight)
-    }
-  })
-    or any fit in fits {
-      targeted.has(fit.response)
-        and fit.model.tested.get(at) is some(range)
-        and range.low == range.high
-        and is_near(range.low, grams, weight)
-    }
-}
-
-// What's asked of one ingredient in a matching row.
-pub spec fn is_wanted_share(
-  at: Int,
-  share: Share,
-  held: Share?,
-  fits: [Fit],
-  targeted: [Response],
-) -> Bool {
-  (held is none or held == share) and every fit in fits {
-    if targeted.has(fit.response) { fit.model.tested.get(at) is some(range) and range.has(share) }
-  }
-}
-
-// Scaling a weight along with its batch doesn't change whether it's wanted.
-pub proof fn is_wanted_alike(
-  batch: Batch,
-  at: Int,
-  grams: Grams,
-  held: Share?,
-  fits: [Fit],
-  targeted: [Response],
-) {
-  claim is_wanted(at, grams * batch.step, batch.weight, held, fits, targeted)
-    == is_wanted(at, grams, batch.scaled_down, held, fits, targeted)
-
-  prove every range: Range {
-    is_within(range, grams * batch.step, batch.weight) == is_within(range, grams, batch.scaled_down)
-  }
-}
-
-pub spec fn is_inside(low: Int, high: Int, fit: Fit, at: Int) -> Bool {
-  fit.model.tested.get(at) is some(range) and range.low <= low and high <= range.high
-}
-
 fn range_text(range: Range) -> Text {
   if range.width() == 0 { "{percent_text(range.low)}%" } else { "{range}" }
 }
@@ -116,39 +56,33 @@ Demand is Shown {
   fn text(self) -> Text { "{@reason} {range_text(@range)}" }
 }
 
-fn demands_on(
-  at: Size,
-  limits: Range,
-  held: Share?,
-  fits: [Fit],
-  targeted: [Response],
-) -> List<Demand> {
+fn demands_on(at: Size, limits: Range, scope: Scope) -> List<Demand> {
   claim any demand in result { demand.range == limits }
-  claim if held is some(share) {
+  claim if scope.holds.get(at) is some(share) {
     any demand in result { demand.range.low == share == demand.range.high }
   }
 
-  claim every fit in fits {
-    if targeted.has(fit.response) {
+  claim every fit in scope.fits {
+    if scope.targeted.has(fit.response) {
       at < fit.model.tested.size and any demand in result { demand.range == fit.model.tested[at] }
     }
   }
 
   claim every demand in result {
     demand.range == limits
-      or (held is some(share) and demand.range.low == share == demand.range.high)
-      or any fit in fits {
-        targeted.has(fit.response) and fit.model.tested.get(at) == demand.range
+      or (scope.holds.get(at) is some(share) and demand.range.low == share == demand.range.high)
+      or any fit in scope.fits {
+        scope.targeted.has(fit.response) and fit.model.tested.get(at) == demand.range
       }
   }
 
   var demands: List<Demand> = [Demand { reason: "limited to", range: limits }]
-  if held is some(share) {
+  if scope.holds.get(at) is some(share) {
     demands.push(Demand { reason: "held at", range: Range { low: share, high: share } })
   }
 
-  for fit in fits {
-    if not targeted.has(fit.response) { continue }
+  for fit in scope.fits {
+    if not scope.targeted.has(fit.response) { continue }
     demands.push(Demand { reason: "tested for {fit.response} at", range: fit.model.tested[at] })
   }
 
@@ -179,23 +113,15 @@ fn common_range(name: Str, demands: [Demand]) -> Range {
 }
 
 // It has every weight that's wanted, either as it is or as a share that it counts as.
-spec fn Allowance.has_wanted(
-  self,
-  at: Int,
-  limits: Range,
-  weight: Int,
-  held: Share?,
-  fits: [Fit],
-  targeted: [Response],
-) -> Bool {
+spec fn Allowance.has_wanted(self, at: Int, limits: Range, weight: Int, scope: Scope) -> Bool {
   opaque
   every grams: Grams {
     if is_within(limits, grams, weight) {
-      (if is_wanted(at, grams, weight, held, fits, targeted) {
+      (if scope.wants_weight(at, grams, weight) {
         @least <= grams <= @most and @as_weighed.0 <= grams <= @as_weighed.1
       })
         and every share: Share {
-          if is_near(share, grams, weight) and is_wanted_share(at, share, held, fits, targeted) {
+          if is_near(share, grams, weight) and scope.wants_shares(at, share, share) {
             @least <= grams <= @most and @range.has(share)
           }
         }
@@ -203,14 +129,7 @@ spec fn Allowance.has_wanted(
   }
 }
 
-fn allowance_for(
-  study: Study,
-  at: Size,
-  batch: Batch,
-  held: Share?,
-  fits: [Fit],
-  targeted: [Response],
-) -> Allowance {
+fn allowance_for(study: Study, at: Size, batch: Batch, scope: Scope) -> Allowance {
   spec weight = batch.scaled_down
   claim if succeeds {
     is_within(study.ingredients[at].limits, result.least, weight)
@@ -220,26 +139,21 @@ fn allowance_for(
   }
 
   claim if succeeds and result.pinned is some(share) { result.range.has(share) }
-  claim if succeeds and held is some(share) {
-    result.range.low == share == result.range.high
-      and is_near(share, result.least, weight)
-      and is_near(share, result.most, weight)
+  claim if succeeds and scope.holds.get(at) is some(share) {
+    is_near(share, result.least, weight) and is_near(share, result.most, weight)
   }
 
+  claim if succeeds { scope.wants_shares(at, result.range.low, result.range.high) }
   claim if succeeds {
-    every fit in fits {
-      if targeted.has(fit.response) { is_inside(result.range.low, result.range.high, fit, at) }
-    }
-  }
-
-  claim if succeeds {
-    result.has_wanted(at, study.ingredients[at].limits, weight, held, fits, targeted)
+    result.has_wanted(at, study.ingredients[at].limits, weight, scope)
   }
 
   (name, limits) = (study.ingredients[at].name, study.ingredients[at].limits)
-  range = common_range(name, demands_on(at, limits, held, fits, targeted))
-  pinned = held
-    else fits.filter_map(fit => fit.model.fixed_share(at)).first_where(share => range.has(share))
+  range = common_range(name, demands_on(at, limits, scope))
+  pinned = scope.holds.get(at)
+    else scope.fits
+      .filter_map(fit => fit.model.fixed_share(at))
+      .first_where(share => range.has(share))
   (near_low, near_high) =
     (grams_near(range.low, batch.scaled_down).0, grams_near(range.high, batch.scaled_down).1)
   as_weighed: (Int, Int) = (
@@ -275,14 +189,7 @@ fn wrong_total(reason: NoSplit, study: Study, holds: Holds, amount: fn(Int) -> T
   }
 }
 
-// Only the fits of the targeted responses confine a candidate to their tested ranges.
-pub fn Candidates.new(
-  study: Study,
-  batch: Batch,
-  holds: Holds,
-  fits: [Fit],
-  targeted: [Response],
-) -> Candidates {
+pub fn Candidates.new(study: Study, batch: Batch, scope: Scope) -> Candidates {
   spec weight = batch.scaled_down
   claim if succeeds {
     result.grams.total == weight and result.limits == study.limits()
@@ -290,31 +197,23 @@ pub fn Candidates.new(
 
   claim if succeeds {
     every at in 0..study.ingredients.size {
-      if holds.get(at) is some(share) {
-        result.shares.least[at] == share == result.shares.most[at]
-          and is_near(share, result.grams.least[at], weight)
+      if scope.holds.get(at) is some(share) {
+        is_near(share, result.grams.least[at], weight)
           and is_near(share, result.grams.most[at], weight)
       }
     }
   }
 
   claim if succeeds {
-    every fit in fits {
-      if targeted.has(fit.response) {
-        every at in 0..study.ingredients.size {
-          is_inside(result.shares.least[at], result.shares.most[at], fit, at)
-        }
-      }
+    every at in 0..study.ingredients.size {
+      scope.wants_shares(at, result.shares.least[at], result.shares.most[at])
     }
   }
 
   // No recipe that the user could want is left out.
   claim if succeeds {
     every grams: List<Grams> {
-      if is_allowed(grams, weight, study.limits())
-          and (every at, each in grams {
-            is_wanted(at, each, weight, holds.get(at), fits, targeted)
-          }) {
+      if is_allowed(grams, weight, study.limits()) and scope.wants_as_weighed(grams, weight) {
         result.has(grams)
       }
     }
@@ -325,9 +224,7 @@ pub fn Candidates.new(
       every row: Blend {
         if is_allowed(grams, weight, study.limits())
             and is_match(row.shares, grams, weight)
-            and (every at, share in row.shares {
-              is_wanted_share(at, share, holds.get(at), fits, targeted)
-            }) {
+            and scope.wants_row(row) {
           result.shares.has(row.shares) and result.has(grams)
         }
       }
@@ -337,35 +234,32 @@ pub fn Candidates.new(
   var allowances = List<Allowance>()
   for at in 0..study.ingredients.size {
     invariant allowances.size == at and every done, each in allowances {
-      each.has_wanted(done, study.ingredients[done].limits, weight, holds.get(done), fits, targeted)
+      each.has_wanted(done, study.ingredients[done].limits, weight, scope)
     }
 
     invariant every done, each in allowances {
-      if holds.get(done) is some(share) {
+      if scope.holds.get(done) is some(share) {
         is_near(share, each.least, weight) and is_near(share, each.most, weight)
       }
     }
 
-    allowances.push(allowance_for(study, at, batch, holds.get(at), fits, targeted))
+    allowances.push(allowance_for(study, at, batch, scope))
   }
 
   least: List<Part> = allowances.map(each => each.least)
   most: List<Part> = allowances.map(each => each.most)
   grams = Splits(batch.scaled_down, least, most) catch reason {
-    fail wrong_total(reason, study, holds, total => "{batch.scaled_up(total)} g")
+    fail wrong_total(reason, study, scope.holds, total => "{batch.scaled_up(total)} g")
   }
 
   lows: List<Part> = allowances.map(each => Part(each.range.low))
   highs: List<Part> = allowances.map(each => Part(each.range.high))
   shares = Splits(whole, lows, highs) catch reason {
-    fail wrong_total(reason, study, holds, total => "{percent_text(total)}%")
+    fail wrong_total(reason, study, scope.holds, total => "{percent_text(total)}%")
   }
 
   prove every recipe: List<Grams> {
-    if is_allowed(recipe, weight, study.limits())
-        and (every at, each in recipe {
-          is_wanted(at, each, weight, holds.get(at), fits, targeted)
-        }) {
+    if is_allowed(recipe, weight, study.limits()) and scope.wants_as_weighed(recipe, weight) {
       grams.has(recipe) and every at, each in recipe {
         allowances[at].as_weighed.0 <= each <= allowances[at].as_weighed.1
       }
@@ -375,14 +269,7 @@ pub fn Candidates.new(
       each.least <= recipe[at] <= each.most and each.as_weighed.0 <= recipe[at] <= each.as_weighed.1
     } by {
       prove is_within(study.ingredients[at].limits, recipe[at], weight)
-      unfold each.has_wanted(
-        at,
-        study.ingredients[at].limits,
-        weight,
-        holds.get(at),
-        fits,
-        targeted,
-      )
+      unfold each.has_wanted(at, study.ingredients[at].limits, weight, scope)
     }
   }
 
@@ -390,9 +277,7 @@ pub fn Candidates.new(
     every row: Blend {
       if is_allowed(recipe, weight, study.limits())
           and is_match(row.shares, recipe, weight)
-          and (every at, share in row.shares {
-            is_wanted_share(at, share, holds.get(at), fits, targeted)
-          }) {
+          and scope.wants_row(row) {
         grams.has(recipe) and shares.has(row.shares)
       }
     }
@@ -402,14 +287,7 @@ pub fn Candidates.new(
     } by {
       prove is_within(study.ingredients[at].limits, recipe[at], weight)
       prove is_near(row.shares[at], recipe[at], weight)
-      unfold each.has_wanted(
-        at,
-        study.ingredients[at].limits,
-        weight,
-        holds.get(at),
-        fits,
-        targeted,
-      )
+      unfold each.has_wanted(at, study.ingredients[at].limits, weight, scope)
     }
   }
 

@@ -5,7 +5,7 @@ import ./batch { Batch }
 import ./blend { Blend, Range, Share, whole }
 import ./candidates { Candidates }
 import ./recipe { BatchWeight, Grams }
-import ./section { Holds }
+import ./scope { Scope }
 import ./splits { Part, Splits }
 import ./study { Ingredient, Response, Study, Tile, read_study }
 import ./target { Goal, Target, goal_for }
@@ -171,15 +171,14 @@ pub fn quest_in(tiles: Str, gloss: Str, shrinkage: Str, weight: Int) -> (Candida
     targeted.push(fit.response)
   }
 
-  (Candidates(study, Batch(weight), Map(), fits, targeted), goals)
+  (Candidates(study, Batch(weight), Scope { holds: Map(), fits, targeted }), goals)
 }
 
 // Returns the candidates for a target of gloss.
 pub fn candidates_in(tiles: Str, weight: BatchWeight, held: [(Size, Share)] = []) -> Candidates {
   study = read_study(tiles)
-  var holds: Holds = Map()
-  for (at, share) in held { holds[at] = share }
-  Candidates(study, Batch(weight), holds, fit_each(study, Response.all).fitted, [:gloss])
+  fits = fit_each(study, Response.all).fitted
+  Candidates(study, Batch(weight), Scope { holds: Map.of_pairs(held), fits, targeted: [:gloss] })
 }
 
 pub fn all_of(candidates: Candidates) -> List<List<Grams>> {

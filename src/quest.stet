@@ -1,11 +1,12 @@
 // One request to `find`: its goals, its candidates, and the recipes that answer it.
 import ./batch { Batch, can_scale_down, can_scale_up, divided, is_near_alike }
 import ./blend { Blend }
-import ./candidates { Candidates, is_wanted, is_wanted_alike, is_wanted_share }
+import ./candidates { Candidates }
 import ./matching { is_match }
 import ./planner { TileCount }
 import ./ranking { chance_of, likeliest }
 import ./recipe { Grams, is_near }
+import ./scope { Scope, is_wanted_alike }
 import ./section { Holds }
 import ./shortlist { shortlist }
 import ./study { Mistake, Response, Study, Tile }
@@ -137,9 +138,11 @@ pub fn Quest.new(study: Study, targets: Targets, holds: Holds, batch: Batch) -> 
   claim if succeeds {
     every shown: List<Grams> {
       if batch.allows(shown, study.limits())
-          and (every at, each in shown {
-            is_wanted(at, each, batch.weight, holds.get(at), result.fits.fitted, targets.keys())
-          }) {
+          and (Scope {
+            holds,
+            fits: result.fits.fitted,
+            targeted: targets.keys(),
+          }).wants_as_weighed(shown, batch.weight) {
         any grams: List<Grams> {
           batch.is_shown_as(grams, shown) and result.candidates.has(grams)
         }
@@ -164,8 +167,8 @@ pub fn Quest.new(study: Study, targets: Targets, holds: Holds, batch: Batch) -> 
 
   fits = fit_each(study, Response.all)
   goals = goals_for(fits, targets)
-  targeted = targets.keys()
-  candidates = Candidates(study, batch, holds, fits.fitted, targeted) catch e {
+  scope = Scope { holds, fits: fits.fitted, targeted: targets.keys() }
+  candidates = Candidates(study, batch, scope) catch e {
     fail Mistake { message: "there's no recipe for {batch}: {e.message}" }
   }
 
@@ -200,19 +203,16 @@ pub fn Quest.new(study: Study, targets: Targets, holds: Holds, batch: Batch) -> 
   }
 
   prove every shown: List<Grams> {
-    if batch.allows(shown, study.limits())
-        and (every at, each in shown {
-          is_wanted(at, each, batch.weight, holds.get(at), fits.fitted, targeted)
-        }) {
+    if batch.allows(shown, study.limits()) and scope.wants_as_weighed(shown, batch.weight) {
       batch.is_shown_as(divided(shown, batch.step), shown)
         and candidates.has(divided(shown, batch.step))
     }
   } by {
     can_scale_down(batch, shown, study.limits())
     prove every at, each in divided(shown, batch.step) {
-      is_wanted(at, each, batch.scaled_down, holds.get(at), fits.fitted, targeted)
+      scope.wants_weight(at, each, batch.scaled_down)
     } by {
-      is_wanted_alike(batch, at, each, holds.get(at), fits.fitted, targeted)
+      is_wanted_alike(scope, batch, at, each)
     }
   }
 
@@ -235,7 +235,7 @@ pub fn Quest.new(study: Study, targets: Targets, holds: Holds, batch: Batch) -> 
 
     prove is_match(row.shares, divided(shown, batch.step), batch.scaled_down)
     prove every fit in fits.fitted {
-      if targeted.has(fit.response) {
+      if scope.targeted.has(fit.response) {
         fit.model.tested.size == row.shares.size
           and every at, share in row.shares { fit.model.tested[at].has(share) }
       }
@@ -243,9 +243,7 @@ pub fn Quest.new(study: Study, targets: Targets, holds: Holds, batch: Batch) -> 
       unmarked_is_inside(fit, study, row)
     }
 
-    prove every at, share in row.shares {
-      is_wanted_share(at, share, holds.get(at), fits.fitted, targeted)
-    }
+    prove scope.wants_row(row)
   }
 
   all = candidates.all(most_tried)
@@ -256,7 +254,7 @@ pub fn Quest.new(study: Study, targets: Targets, holds: Holds, batch: Batch) -> 
     }
   }
 
-  Quest { all, batch, fits, targeted, goals, candidates }
+  Quest { all, batch, fits, targeted: targets.keys(), goals, candidates }
 }
 
 pub fn Quest.is_exhaustive(self) -> Bool { @all is not none }

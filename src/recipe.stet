@@ -25,6 +25,10 @@ pub spec fn Recipe.is_same_batch(self, other: Recipe) -> Bool {
   @weight == other.weight and @limits == other.limits
 }
 
+pub spec fn is_within(range: Range, grams: Int, weight: Int) -> Bool {
+  range.low * weight <= grams * whole <= range.high * weight
+}
+
 pub fn least_grams(range: Range, weight: BatchWeight) -> Grams {
   (range.low * weight).ceil_div(whole)
 }
