@@ -7,7 +7,7 @@ import ./candidates { Candidates }
 import ./recipe { BatchWeight, Grams }
 import ./scope { Scope }
 import ./splits { Part, Splits }
-import ./study { Ingredient, Response, Study, Tile, read_study }
+import ./study { Ingredient, Mistake, Response, Study, Tile, read_study }
 import ./target { Goal, Target, goal_for }
 import ./term { Term }
 import ./wording { fit_each }
@@ -171,14 +171,17 @@ pub fn quest_in(tiles: Str, gloss: Str, shrinkage: Str, weight: Int) -> (Candida
     targeted.push(fit.response)
   }
 
-  (Candidates(study, Batch(weight), Scope { holds: Map(), fits, targeted }), goals)
+  (Candidates(study, weight, Scope { holds: Map(), fits, targeted }), goals)
 }
 
 // Returns the candidates for a target of gloss.
 pub fn candidates_in(tiles: Str, weight: BatchWeight, held: [(Size, Share)] = []) -> Candidates {
   study = read_study(tiles)
   fits = fit_each(study, Response.all).fitted
-  Candidates(study, Batch(weight), Scope { holds: Map.of_pairs(held), fits, targeted: [:gloss] })
+  holds = Map.of_pairs(held)
+  Candidates(study, weight, Scope { holds, fits, targeted: [:gloss] }) catch e {
+    fail Mistake { message: e.reason(study.names(), Batch(weight), holds) }
+  }
 }
 
 pub fn all_of(candidates: Candidates) -> List<List<Grams>> {

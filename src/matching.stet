@@ -2,7 +2,7 @@
 // from the exact one. So a recipe can be written in several ways, and all of them stand for it.
 import ./blend { Blend, Share, whole }
 import ./recipe {
-  BatchWeight, Grams, Recipe, is_allowed, is_near, least_grams, most_grams, recipe_of,
+  BatchWeight, Grams, Recipe, Weights, is_allowed, is_near, least_grams, most_grams, recipe_of,
 }
 import ./splits { Part, Splits }
 
@@ -22,13 +22,14 @@ pub fn matches(row: Blend, recipe: Recipe) -> Bool {
   every at, share in row.shares { counts_as(share, recipe.grams[at], recipe.weight) }
 }
 
-// Returns the least and the most grams that are less than 0.0001% from a share.
-pub fn grams_near(share: Share, weight: BatchWeight) -> (Int, Int) {
-  claim every grams: Int {
-    (result.0 <= grams <= result.1) == is_near(share, grams, weight)
-  }
+// Returns the weights that are less than 0.0001% from a share.
+pub fn grams_near(share: Share, weight: BatchWeight) -> Weights {
+  claim every grams: Int { result.has(grams) == is_near(share, grams, weight) }
 
-  (((share - 1) * weight).floor_div(whole) + 1, ((share + 1) * weight).ceil_div(whole) - 1)
+  Weights {
+    least: ((share - 1) * weight).floor_div(whole) + 1,
+    most: ((share + 1) * weight).ceil_div(whole) - 1,
+  }
 }
 
 // Returns those of the rows that match a recipe, or none if none does.
@@ -62,11 +63,11 @@ pub fn matching_recipe(batch: Recipe, row: Blend) -> Recipe? {
 
   weight = batch.weight
   least: List<Part> = List.filled_by(row.shares.size, at => {
-    max(grams_near(row.shares[at], weight).0, least_grams(batch.limits[at], weight))
+    max(grams_near(row.shares[at], weight).least, least_grams(batch.limits[at], weight))
   })
 
   most: List<Part> = List.filled_by(row.shares.size, at => {
-    min(grams_near(row.shares[at], weight).1, most_grams(batch.limits[at], weight))
+    min(grams_near(row.shares[at], weight).most, most_grams(batch.limits[at], weight))
   })
 
   splits = Splits(weight, least, most) catch _ { return none }

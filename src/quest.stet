@@ -3,6 +3,7 @@ import ./batch { Batch, can_scale_down, can_scale_up, divided, is_near_alike }
 import ./blend { Blend }
 import ./candidates { Candidates }
 import ./matching { is_match }
+import ./no_candidate { NoCandidate }
 import ./planner { TileCount }
 import ./ranking { chance_of, likeliest }
 import ./recipe { Grams, is_near }
@@ -168,8 +169,8 @@ pub fn Quest.new(study: Study, targets: Targets, holds: Holds, batch: Batch) -> 
   fits = fit_each(study, Response.all)
   goals = goals_for(fits, targets)
   scope = Scope { holds, fits: fits.fitted, targeted: targets.keys() }
-  candidates = Candidates(study, batch, scope) catch e {
-    fail Mistake { message: "there's no recipe for {batch}: {e.message}" }
+  candidates = Candidates(study, batch.scaled_down, scope) catch e {
+    fail e.refusal(study.names(), batch, holds)
   }
 
   prove candidates.shares.least.size == study.ingredients.size
@@ -248,10 +249,7 @@ pub fn Quest.new(study: Study, targets: Targets, holds: Holds, batch: Batch) -> 
 
   all = candidates.all(most_tried)
   if all is some(found) and found.is_empty() {
-    fail Mistake {
-      message: "there's no recipe for {batch}: "
-        + "none can be written to total 100% within the holds and tested ranges",
-    }
+    fail NoCandidate.no_row.refusal(study.names(), batch, holds)
   }
 
   Quest { all, batch, fits, targeted: targets.keys(), goals, candidates }

@@ -7,6 +7,11 @@ pub type BatchWeight = Int where 1 <= it <= 1_000_000_000
 
 pub type Grams = Int where 0 <= it <= 1_000_000_000
 
+// The weights of one ingredient from `least` to `most`, including both. There may be none.
+pub data Weights { least: Int, most: Int }
+
+pub fn Weights.has(self, grams: Int) -> Bool { @least <= grams <= @most }
+
 // The rule from the spec, in exact arithmetic.
 pub spec fn is_allowed(grams: [Grams], weight: Int, limits: [Range]) -> Bool {
   grams.size == limits.size and grams.sum() == weight and every at, range in limits {
