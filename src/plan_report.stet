@@ -3,21 +3,21 @@ import unicode
 import ./batch { Batch, can_scale_down, can_scale_up }
 import ./blend { Blend, whole }
 import ./planner { Proposal, TileCount, propose }
-import ./recipe { Grams, Impossible, Recipe, is_allowed, is_near }
-import ./search { extreme }
+import ./recipe { Grams, Recipe, is_allowed, is_near }
+import ./splits { NoSplit }
 import ./study { Mistake, Study }
 import ./writing { row_for_next }
 
 const advice = "For fewer tiles, take them from the top."
 
-fn explain(study: Study, batch: Batch, reason: Impossible) -> Text {
+fn explain(study: Study, batch: Batch, reason: NoSplit) -> Text {
   match reason {
-    :no_whole_grams(at) => {
+    :empty(at) => {
       ingredient = study.ingredients[at]
       "no whole number of {batch.units()} makes {ingredient.name} {ingredient.limits}"
     }
-    :too_heavy(least) => "in whole {batch.units()}, the minimums come to {batch.scaled_up(least)} g"
-    :too_light(most) =>
+    :too_much(least) => "in whole {batch.units()}, the minimums come to {batch.scaled_up(least)} g"
+    :too_little(most) =>
       "in whole {batch.units()}, the maximums come to only {batch.scaled_up(most)} g"
   }
 }
@@ -44,12 +44,12 @@ pub fn cautions(study: Study, batch: Batch) -> List<Text> {
   limits = study.ingredients.map(ingredient => ingredient.limits)
 
   // If there's none, the plan's refusal says why.
-  recipe = Recipe(batch.scaled_down, limits) catch _ { return [] }
+  any_recipe = Recipe(batch.scaled_down, limits) catch _ { return [] }
   var lines = List<Text>()
   for at, name in study.names() {
-    least = extreme(copy recipe, at, false).grams[at]
-    if least < extreme(copy recipe, at, true).grams[at] { continue }
-    grams = batch.scaled_up(least)
+    reach = any_recipe.reach(at)
+    if not reach.is_one_weight() { continue }
+    grams = batch.scaled_up(reach.least)
     lines.push("the limits allow only {grams} g of {name} in {batch}, so these tiles won't vary it")
   }
 

@@ -2,9 +2,9 @@
 import ./blend { Blend, Range, whole }
 import ./knowledge { Knowledge }
 import ./matching { is_match, matching_recipe }
-import ./recipe { BatchWeight, Grams, Recipe, is_allowed }
+import ./recipe { BatchWeight, Grams, Recipe, Weights, is_allowed }
 import ./rounding { plain_rounding }
-import ./search { Found, best_recipe, extreme }
+import ./search { Found, best_recipe }
 import ./stand_ins { StandIns }
 import ./study { Response, Study, Tile }
 import ./writing { row_for_next }
@@ -59,14 +59,17 @@ fn counted_blends(tiles: [Tile]) -> List<Blend> {
   counted
 }
 
-// The range of each ingredient among all the recipes for this batch.
-fn reachable(batch: Recipe) -> List<Range> {
+// Returns each ingredient's reach in this batch, as the shares that it can be rounded to.
+fn reach_in_shares(batch: Recipe) -> List<Range> {
   List.filled_by(batch.grams.size, at => {
-    least = extreme(copy batch, at, false).grams[at]
-    most = extreme(copy batch, at, true).grams[at]
+    Weights { least, most } = batch.reach(at)
     Range { low: least * whole / batch.weight, high: (most * whole).ceil_div(batch.weight) }
   })
 }
+
+// Whether a plan can measure an ingredient with this reach. Having several weights isn't enough,
+// since in a very large batch they may all round to two shares, as a single weight can.
+fn is_wider_than_rounding(reach: Range) -> Bool { reach.width() > 1 }
 
 fn knowledge_from(blends: [Blend], batch: Recipe, take ranges: List<Range>) -> Knowledge {
   for blend in blends {
@@ -184,8 +187,8 @@ pub fn propose(study: Study, weight: BatchWeight, count: TileCount) -> List<Prop
   }
 
   batch = Recipe(weight, study.ingredients.map(ingredient => ingredient.limits))
-  ranges = reachable(batch)
-  free = ranges.count(range => range.width() > 1)  // Rounding can give a fixed one a width of 1.
+  ranges = reach_in_shares(batch)
+  varying = ranges.count(range => is_wider_than_rounding(range))
 
   // A tile counts as the recipe that it matches, whoever rounded it.
   var tiles = List<Tile>(), repeats: Repeats = Map()
@@ -207,7 +210,7 @@ pub fn propose(study: Study, weight: BatchWeight, count: TileCount) -> List<Prop
       recipe.is_same_batch(batch) and is_written_again(recipe, study.tiles, proposals)
     }
 
-    proposal = next_tile(knowledge, batch, repeats, free * (free + 1) / 2)
+    proposal = next_tile(knowledge, batch, repeats, varying * (varying + 1) / 2)
     blend = plain_rounding(proposal.recipe)
     if not repeats.has(blend) { repeats[blend] = repeat_of(proposal.recipe, study.tiles) }
     knowledge.add(blend)

@@ -86,7 +86,7 @@ test "the search comes within 1% of the least certain recipe of all" {
     limits = study.ingredients.map(ingredient => ingredient.limits)
     batch = Recipe(50, limits) catch _ { continue }
     blends = every_recipe(50, limits).map(grams => blend_from(grams.map(each => each * 20_000)))
-    var knowledge = Knowledge(reachable(batch))
+    var knowledge = Knowledge(reach_in_shares(batch))
     for proposal in propose(study, 50, 14) {
       blend = plain_rounding(proposal.recipe)
       if proposal.purpose is :explore | :sharpen {
@@ -161,7 +161,7 @@ test "a repeat is of the least certain known blend, and is chosen if a new one i
     batch = Recipe(50, study.ingredients.map(ingredient => ingredient.limits)) catch _ { continue }
     blends =
       every_recipe(50, batch.limits).map(grams => blend_from(grams.map(each => each * 20_000)))
-    var knowledge = Knowledge(reachable(batch))
+    var knowledge = Knowledge(reach_in_shares(batch))
     for proposal in propose(study, 50, 20) {
       blend = plain_rounding(proposal.recipe)
       found = knowledge.uncertainty(blend)

@@ -1,6 +1,7 @@
 // Recipes in whole grams. Only this module can make or change one, so a search that goes through
 // it can't leave the limits or lose a gram.
 import ./blend { Blend, Range, Share, whole }
+import ./splits { Splits }
 
 // A thousand tonnes is the most, so that a weight in millionths of a gram fits in an Int.
 pub type BatchWeight = Int where 1 <= it <= 1_000_000_000
@@ -11,6 +12,8 @@ pub type Grams = Int where 0 <= it <= 1_000_000_000
 pub data Weights { least: Int, most: Int }
 
 pub fn Weights.has(self, grams: Int) -> Bool { @least <= grams <= @most }
+
+pub fn Weights.is_one_weight(self) -> Bool { @least == @most }
 
 // The rule from the spec, in exact arithmetic.
 pub spec fn is_allowed(grams: [Grams], weight: Int, limits: [Range]) -> Bool {
@@ -40,41 +43,21 @@ pub fn least_grams(range: Range, weight: BatchWeight) -> Grams {
 
 pub fn most_grams(range: Range, weight: BatchWeight) -> Grams { range.high * weight / whole }
 
-pub type Impossible =
-  | no_whole_grams(ingredient: Size)
-  | too_heavy(least: Int)
-  | too_light(most: Int)
+// Returns the ways to weigh out a batch within its limits.
+fn splits_within(weight: BatchWeight, limits: [Range]) -> Splits {
+  least = limits.map(range => least_grams(range, weight))
+  most = limits.map(range => most_grams(range, weight))
+  Splits(weight, least, most)
+}
 
-// Returns some recipe that keeps the limits.
+// Returns the recipe with as much of the first ingredients as the limits allow.
 pub fn Recipe.new(weight: BatchWeight, limits: [Range]) -> Recipe {
   claim if succeeds { result.weight == weight and result.limits == limits }
   claim if fails {
     every grams: List<Grams> { not is_allowed(grams, weight, limits) }
   }
 
-  least = limits.map(range => least_grams(range, weight))
-  most = limits.map(range => most_grams(range, weight))
-  for at in 0..limits.size {
-    if least[at] > most[at] { fail Impossible.no_whole_grams(at) }
-  }
-
-  least_total: Int = least.sum()
-  most_total: Int = most.sum()
-  if least_total > weight { fail Impossible.too_heavy(least_total) }
-  if most_total < weight { fail Impossible.too_light(most_total) }
-
-  var grams = List<Grams>(), spare = weight - least_total
-  for at in 0..limits.size {
-    invariant grams.size == at and spare >= 0
-    invariant every done, each in grams { least[done] <= each <= most[done] }
-    invariant grams.sum() + spare + least[at..].sum() == weight
-    invariant spare + least[at..].sum() <= most[at..].sum()
-
-    extra = min(spare, most[at] - least[at])
-    grams.push(least[at] + extra)
-    spare -= extra
-  }
-
+  grams = splits_within(weight, limits).nearest(List.filled(limits.size, weight))
   Recipe { weight, limits, grams }
 }
 
@@ -82,6 +65,14 @@ pub fn recipe_of(grams: [Grams], weight: BatchWeight, limits: [Range]) -> Recipe
   proved require is_allowed(grams, weight, limits)
 
   Recipe { weight, limits, grams }
+}
+
+// Returns the weights that an ingredient has among all the recipes for this batch. They allow for
+// the others' limits as well as its own.
+pub fn Recipe.reach(self, ingredient: Size) -> Weights {
+  splits = splits_within(@weight, @limits) catch _ { panic("this recipe is one") }
+  (least, most) = splits.range_of(ingredient)
+  Weights { least, most }
 }
 
 // Replaces up to this many grams of one ingredient with another, as far as the limits allow.
@@ -94,6 +85,20 @@ pub fn Recipe.shift(edit self, from: Size, to: Size, wanted: Grams) {
   moved = min(wanted, min(available, room))
   @grams[from] -= moved
   @grams[to] += moved
+}
+
+// Returns this recipe with another weight of one ingredient, or the nearest within its reach. The
+// others make up the difference, the first ones first.
+pub fn Recipe.with_grams(self, ingredient: Size, wanted: Grams) -> Recipe {
+  var recipe = copy self
+  for other in 0..@grams.size {
+    if other == ingredient { continue }
+    missing = wanted - recipe.grams[ingredient]
+    (from, to) = if missing > 0 { (other, ingredient) } else { (ingredient, other) }
+    recipe.shift(from, to, missing.abs())
+  }
+
+  recipe
 }
 
 // The share is within a part per million of these grams.

@@ -79,13 +79,15 @@ pub fn usual_rounding(recipe: Recipe) -> Blend {
   }
 }
 
-// An ingredient that's allowed just one weight is rounded before those that are free. After the
-// last free one it needn't be, since the total before it is the same in every recipe.
+// An ingredient with no room is rounded before those that have some. After the last of those it
+// needn't be, since the total before it is the same in every recipe.
 fn is_rounded_first(recipe: Recipe, ingredient: Size) -> Bool {
-  not is_free(recipe.limits[ingredient], recipe.weight)
-    and recipe.limits[ingredient..].any(range => is_free(range, recipe.weight))
+  not own_limits_leave_room(recipe.limits[ingredient], recipe.weight)
+    and recipe.limits[ingredient..].any(limits => own_limits_leave_room(limits, recipe.weight))
 }
 
-fn is_free(range: Range, weight: BatchWeight) -> Bool {
-  least_grams(range, weight) < most_grams(range, weight)
+// Unlike `Recipe.reach`, this ignores the others' limits. They take away all of the room only in a
+// batch with a single recipe, whose shares have no others to agree with.
+fn own_limits_leave_room(limits: Range, weight: BatchWeight) -> Bool {
+  least_grams(limits, weight) < most_grams(limits, weight)
 }

@@ -16,17 +16,6 @@ const tie = 1e-9
 
 pub data Found { recipe: Recipe, score: F64 }
 
-// Returns the recipe with as much of one ingredient as the limits allow, or with as little.
-pub fn extreme(take recipe: Recipe, ingredient: Size, is_most: Bool) -> Recipe {
-  for other in 0..recipe.grams.size {
-    if other == ingredient { continue }
-    (from, to) = if is_most { (other, ingredient) } else { (ingredient, other) }
-    recipe.shift(from, to, recipe.weight)
-  }
-
-  recipe
-}
-
 // Half of the shifts go as far as they can, because the best recipes are often at the limits.
 fn scrambled(edit rng: random.Rng, take recipe: Recipe) -> Recipe {
   claim result.is_same_batch(old recipe)

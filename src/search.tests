@@ -12,13 +12,6 @@ fn nearness(blend: Blend, target: [F64]) -> F64 {
   1 / (0.001 + squares)
 }
 
-test "an ingredient's extremes allow for the others' limits" {
-  expect extreme(batch(100), 1, true).grams[1] == 60
-  expect extreme(batch(100), 0, false).grams[0] == 20
-  tight = Recipe(10, List.filled(3, Range { low: 200_000, high: 900_000 }))
-  expect extreme(tight, 2, true).grams == [2, 2, 6]
-}
-
 test "a peak inside the limits is found to the gram" {
   found = best_recipe(batch(1000), blend => nearness(blend, [0.413, 0.371, 0.185, 0.031]))
   expect found.recipe.grams == [413, 371, 185, 31]

@@ -2,9 +2,8 @@
 // range over the same scale, so in a narrow range that would look like something to measure. There,
 // one share stands in for both.
 import ./blend { Blend, Range, whole }
-import ./recipe { Recipe }
+import ./recipe { Recipe, Weights }
 import ./rounding { plain_rounding }
-import ./search { extreme }
 
 pub type StandIns {
   shares: Map<(Size, Int), Int>,  // by ingredient and rounded share
@@ -27,12 +26,12 @@ fn is_narrow(span: Int, weight: Int) -> Bool {
 pub fn StandIns.new(batch: Recipe, ranges: [Range]) -> StandIns {
   var shares = Map<(Size, Int), Int>(), room = List<(Int, Int)>()
   for at, range in ranges {
-    ends = [extreme(copy batch, at, false), extreme(copy batch, at, true)]
-    (least, most) = (ends[0].grams[at], ends[1].grams[at])
+    Weights { least, most } = batch.reach(at)
     room.push((most - least, range.width()))
     if not is_narrow(most - least, batch.weight) { continue }
 
     // An ingredient that's always rounded the same way, as the first and the last are, stays so.
+    ends = [batch.with_grams(at, least), batch.with_grams(at, most)]
     is_up = ends.any(end => plain_rounding(end).shares[at] * batch.weight > end.grams[at] * whole)
     for grams in least..=most {
       (down, up) = (grams * whole / batch.weight, (grams * whole).ceil_div(batch.weight))

@@ -4,7 +4,6 @@ import ./candidates { Candidates }
 import ./matching { counts_as, is_match, matches, matching_rows }
 import ./recipe { Grams, Recipe, recipe_of }
 import ./rounding { usual_rounding }
-import ./search { extreme }
 import ./splits { Part, Splits }
 import ./study { Tile }
 
@@ -108,15 +107,11 @@ fn as_blend(row: [Part]) -> Blend {
   Blend(row.map(share => Share(share))) catch _ { panic("the shares split 100%") }
 }
 
-fn has_one_weight(recipe: Recipe, at: Size) -> Bool {
-  extreme(copy recipe, at, false).grams[at] == extreme(copy recipe, at, true).grams[at]
-}
-
 // Returns the share that every tile has of an ingredient, if the batch allows it just one weight,
 // and that weight counts as the share.
 fn pin_from(tiles: [Tile], recipe: Recipe, at: Size) -> Share? {
   share = (try tiles.first()).blend.shares[at]
-  is_fixed = has_one_weight(recipe, at)
+  is_fixed = recipe.reach(at).is_one_weight()
     and counts_as(share, recipe.grams[at], recipe.weight)
     and tiles.all(tile => tile.blend.shares[at] == share)
   if is_fixed { share } else { none }
@@ -129,7 +124,7 @@ fn agreeing_across_plan(take rows: Splits, pinned: Splits, recipe: Recipe, usual
 
   var common = matching_rows(pinned, pooled(recipe), recipe.weight) else copy rows
   for at, share in usual.shares {
-    if not has_one_weight(recipe, at) { continue }
+    if not recipe.reach(at).is_one_weight() { continue }
     common.narrow(at, share)
     rows.narrow(at, common.least[at])
   }
@@ -141,7 +136,8 @@ fn agreeing_across_plan(take rows: Splits, pinned: Splits, recipe: Recipe, usual
 // recipe of the batch.
 fn pooled(recipe: Recipe) -> List<Grams> {
   var grams = copy recipe.grams
-  varying = List.filled_by(grams.size, at => Size(at)).filter(at => not has_one_weight(recipe, at))
+  varying =
+    List.filled_by(grams.size, at => Size(at)).filter(at => not recipe.reach(at).is_one_weight())
   for at in varying {
     grams[at] = if at == varying[0] { varying.sum(each => recipe.grams[each]) } else { 0 }
   }
