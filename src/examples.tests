@@ -4,13 +4,13 @@ import random
 import ./batch { Batch }
 import ./blend { Blend, Range, Share, whole }
 import ./candidates { Candidates }
+import ./fits { fit_each }
 import ./recipe { BatchWeight, Grams }
 import ./scope { Scope }
 import ./splits { Part, Splits }
 import ./study { Ingredient, Mistake, Response, Study, Tile, read_study }
 import ./target { Goal, Target, goal_for }
 import ./term { Term }
-import ./wording { fit_each }
 
 // The yarn experiment in Cornell's "Experiments with Mixtures", with its elongation as our gloss.
 // The book fits 11.7a + 9.4b + 16.4c + 19.0ab + 11.4ac - 9.6bc, with a variance of 0.73.

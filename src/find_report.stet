@@ -1,10 +1,9 @@
 // The output of `glaze find`.
 import unicode
-import ./planner { TileCount }
 import ./prediction_report { cell, remarks }
 import ./quest { Quest }
 import ./ranking { chance_of }
-import ./recipe { Grams }
+import ./recipe { Grams, RecipeCount }
 import ./study { Study }
 import ./writing { row_for_find }
 
@@ -33,7 +32,7 @@ fn row_for(quest: Quest, number: Int, grams: [Grams]) -> List<Text> {
   row + quest.fits.fitted.map(fit => cell(fit.model, blend))
 }
 
-pub fn as_table(study: Study, quest: Quest, count: TileCount) -> Text {
+pub fn as_table(study: Study, quest: Quest, count: RecipeCount) -> Text {
   claim fails == (quest.recipes(count) fails)
   claim if succeeds {
     any unicode.format_table(rows, _) returned table {
@@ -56,7 +55,7 @@ pub fn as_table(study: Study, quest: Quest, count: TileCount) -> Text {
   "{quest.batch.title()}, likeliest first.\n\n{table}" + remarks(names, quest.fits, blends)
 }
 
-pub fn as_rows(study: Study, quest: Quest, count: TileCount) -> Text {
+pub fn as_rows(study: Study, quest: Quest, count: RecipeCount) -> Text {
   claim fails == (quest.recipes(count) fails)
   claim if succeeds {
     any Study.rows_to_append(_, rows) returned text {

@@ -4,9 +4,10 @@ import ./blend { percent_text }
 import ./diagnosis {
   compare_with_scatter, explained_fraction, pair_coverage, rivals, untested_terms, verdict,
 }
+import ./fits { Fit, fit_each }
 import ./model { Model }
 import ./study { Response, Study }
-import ./wording { Fit, amount, fit_each, fixed, indented, paragraphs }
+import ./wording { amount, indented, paragraphs, with_decimals }
 
 pub fn report(study: Study) -> Text {
   fits = fit_each(study, Response.all)
@@ -71,7 +72,7 @@ fn noise_remark(model: Model) -> Text {
     else return "There are only as many tiles as terms, so the model's error is unknown.\n"
   typical = "A tile typically misses the model by {amount(model, noise.variance().sqrt())}"
   fraction = explained_fraction(model) else return "{typical}.\n"
-  "{typical}, and R squared is {fixed(fraction, 3)}.\n"
+  "{typical}, and R squared is {with_decimals(fraction, 3)}.\n"
 }
 
 fn misfit_remark(model: Model) -> Text {
@@ -83,8 +84,13 @@ fn misfit_remark(model: Model) -> Text {
 
   misfit = amount(model, found.misfit.variance().sqrt())
   scatter = amount(model, found.scatter.variance().sqrt())
-  ratio = "F({found.misfit.freedom}, {found.scatter.freedom}) = {fixed(found.ratio(), 2)}"
-  chance = if found.chance() < 0.001 { "p < 0.001" } else { "p = {fixed(found.chance(), 3)}" }
+  ratio = "F({found.misfit.freedom}, {found.scatter.freedom}) = {with_decimals(found.ratio(), 2)}"
+  chance = if found.chance() < 0.001 {
+    "p < 0.001"
+  } else {
+    "p = {with_decimals(found.chance(), 3)}"
+  }
+
   judgment = match verdict(model, found) {
     :within_scatter => "The misfit is no more than scatter could explain."
     :within_last_digit => "The misfit is less than the readings' last digit."

@@ -5,15 +5,15 @@ import system
 import ./batch { Batch, Step }
 import ./find_report
 import ./fit_report
+import ./fits { cautions }
+import ./holds { read_holds }
 import ./map_report
 import ./plan_report
-import ./planner { TileCount }
 import ./prediction_report
 import ./quest { Quest, Targets }
-import ./recipe { BatchWeight }
+import ./recipe { BatchWeight, RecipeCount }
 import ./study { Mistake, Response, Study, read_study }
 import ./target { Target }
-import ./wording { cautions }
 
 // Fits mixture models to fired glaze tiles. TILES is a CSV file, with a column of percentages for
 // each of 3 to 5 ingredients, and the columns gloss and shrinkage.
@@ -36,7 +36,7 @@ data MapOptions {
 data NextOptions {
   batch: BatchWeight = 100,  // the weight of each recipe
   step: Step = 1,            // make every weight a multiple of this
-  count: TileCount = 5,      // how many tiles to propose
+  count: RecipeCount = 5,    // how many tiles to propose
   csv: Bool,                 // print percentages, as rows to add to TILES
 }
 
@@ -46,7 +46,7 @@ data FindOptions {
   hold: List<(Text, Text)>,  // keep an ingredient at this percentage
   batch: BatchWeight = 100,  // the weight of each recipe
   step: Step = 1,            // make every weight a multiple of this
-  count: TileCount = 5,      // how many recipes to list
+  count: RecipeCount = 5,    // how many recipes to list
   csv: Bool,                 // print percentages, as rows to add to TILES
 } where gloss is not none or shrinkage is not none, "find needs --gloss or --shrinkage"
 
@@ -84,7 +84,7 @@ fn quest_for(study: Study, options: FindOptions) -> Quest {
         and identical(searched, study)
         and identical(wanted.get(:gloss), options.gloss)
         and identical(wanted.get(:shrinkage), options.shrinkage)
-        and holds == map_report.read_holds(study.names(), options.hold)
+        and holds == read_holds(study.names(), options.hold)
         and batch.weight == options.batch
         and batch.step == options.step
     }
@@ -93,7 +93,7 @@ fn quest_for(study: Study, options: FindOptions) -> Quest {
   var targets: Targets = Map()
   if options.gloss is some(target) { targets[:gloss] = target }
   if options.shrinkage is some(target) { targets[:shrinkage] = target }
-  held = map_report.read_holds(study.names(), options.hold)
+  held = read_holds(study.names(), options.hold)
   Quest(study, targets, held, Batch(options.batch, options.step))
 }
 

@@ -1,38 +1,14 @@
 // The output of `glaze map`.
 import unicode
 import ./blend { percent_text, read_share }
+import ./fits { Fit, cautions, fit_each }
+import ./holds { position_of, read_holds }
 import ./model { Model, Prediction }
-import ./section { Cell, Holds, Section, all_cells, steps }
+import ./section { Cell, Section, all_cells, steps }
 import ./study { Mistake, Response, Study, read_percentage }
-import ./wording { Fit, amount, cautions, fit_each, fixed, indented, paragraphs, refusal }
+import ./wording { amount, indented, paragraphs, refusal, with_decimals }
 
 const key = "3* is outside the tested ranges, o is a fired tile, and - or + is off the scale."
-
-pub fn position_of(names: [Text], name: Str) -> Size? {
-  claim if result is some(at) { unicode.name_key(names[at]) == unicode.name_key(name) }
-
-  names.find_where(each => unicode.name_key(each) == unicode.name_key(name))
-}
-
-pub fn read_holds(names: [Text], typed: [(Text, Text)]) -> Holds {
-  claim if succeeds {
-    every (name, percentage) in typed {
-      position_of(names, name) is some(at)
-        and read_share(percentage) is some(share)
-        and result.get(at) == share
-    }
-  }
-
-  var holds: Holds = Map()
-  for (name, percentage) in typed {
-    at = position_of(names, name)
-      else fail Mistake { message: "{name} isn't one of {names.join(", ")}" }
-    if holds.has(at) { fail Mistake { message: "{names[at]} is held twice" } }
-    holds[at] = read_percentage(names[at], percentage)
-  }
-
-  holds
-}
 
 pub fn report(study: Study, responses: [Response], held: [(Text, Text)], is_whole: Bool) -> Text {
   // Every blend that a map predicts has each held ingredient at the percentage that was typed.
@@ -122,7 +98,7 @@ fn Scale.legend(self, places: Int) -> List<Text> {
   List
     .filled_by(@count, band => {
       start = (@first + F64(band)) * @width
-      "{band}  {fixed(start, places)} to {fixed(start + @width, places)}"
+      "{band}  {with_decimals(start, places)} to {with_decimals(start + @width, places)}"
     })
     .reversed()
 }

@@ -1,7 +1,7 @@
 // Why a batch has no recipe that `find` may list, and the words for that.
 import ./batch { Batch }
 import ./blend { Range, percent_text }
-import ./section { Holds }
+import ./holds { Holds }
 import ./splits { NoSplit }
 import ./study { Mistake, Response }
 

@@ -2,8 +2,8 @@
 import unicode
 import ./batch { Batch, can_scale_down, can_scale_up }
 import ./blend { Blend, whole }
-import ./planner { Proposal, TileCount, propose }
-import ./recipe { Grams, Recipe, is_allowed, is_near }
+import ./planner { Proposal, propose }
+import ./recipe { Grams, Recipe, RecipeCount, is_allowed, is_near }
 import ./splits { NoSplit }
 import ./study { Mistake, Study }
 import ./writing { row_for_next }
@@ -22,7 +22,7 @@ fn explain(study: Study, batch: Batch, reason: NoSplit) -> Text {
   }
 }
 
-fn plan_for(study: Study, batch: Batch, count: TileCount) -> List<Proposal> {
+fn plan_for(study: Study, batch: Batch, count: RecipeCount) -> List<Proposal> {
   claim if fails {
     every grams: List<Grams> { not batch.allows(grams, study.limits()) }
   }
@@ -105,7 +105,7 @@ proof fn percentages_are_allowed(
   can_scale_up(batch, grams, study.limits())
 }
 
-pub fn as_table(study: Study, batch: Batch, count: TileCount) -> Text {
+pub fn as_table(study: Study, batch: Batch, count: RecipeCount) -> Text {
   claim if succeeds {
     any unicode.format_table(rows, _) returned table {
       result == "{batch.title()}. {advice}\n\n{table}"
@@ -144,7 +144,7 @@ fn row_for(batch: Batch, number: Int, proposal: Proposal) -> List<Text> {
   row
 }
 
-pub fn as_rows(study: Study, batch: Batch, count: TileCount) -> Text {
+pub fn as_rows(study: Study, batch: Batch, count: RecipeCount) -> Text {
   claim if succeeds {
     any Study.rows_to_append(_, rows) returned text {
       result == text

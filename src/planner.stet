@@ -2,7 +2,7 @@
 import ./blend { Blend, Range, whole }
 import ./knowledge { Knowledge }
 import ./matching { is_match, matching_recipe }
-import ./recipe { BatchWeight, Grams, Recipe, Weights, is_allowed }
+import ./recipe { BatchWeight, Grams, Recipe, RecipeCount, Weights, is_allowed }
 import ./rounding { plain_rounding }
 import ./search { Found, best_recipe }
 import ./stand_ins { StandIns }
@@ -26,8 +26,6 @@ pub table Purpose | description: Str {
   sharpen         | "where predictions are least certain"
   confirm         | "a repeat, where predictions are least certain"
 }
-
-pub type TileCount = Int where it >= 1
 
 pub data Proposal { recipe: Recipe, purpose: Purpose }
 
@@ -160,7 +158,7 @@ spec fn is_written_again(recipe: Recipe, tiles: [Tile], earlier: [Proposal]) -> 
 }
 
 // Returns the tiles in order of their use, so that a shorter plan is the start of a longer one.
-pub fn propose(study: Study, weight: BatchWeight, count: TileCount) -> List<Proposal> {
+pub fn propose(study: Study, weight: BatchWeight, count: RecipeCount) -> List<Proposal> {
   spec limits = study.limits()
   claim if succeeds {
     result.size == count

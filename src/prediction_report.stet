@@ -1,9 +1,10 @@
 // The output of `glaze predict`.
 import unicode
 import ./blend { Blend, Share, percent_text }
+import ./fits { Fit, Fits, cautions, fit_each }
 import ./model { Model }
 import ./study { Mistake, Response, Study, blend_of, read_percentage }
-import ./wording { Fit, Fits, amount, cautions, fit_each, paragraphs }
+import ./wording { amount, paragraphs }
 
 // Reads a percentage for each ingredient, as in "45,30,25".
 fn read_blend(names: [Text], text: Str) -> Blend {

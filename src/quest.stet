@@ -2,17 +2,17 @@
 import ./batch { Batch, can_scale_down, can_scale_up, divided, is_near_alike }
 import ./blend { Blend }
 import ./candidates { Candidates }
+import ./fits { Fit, Fits, fit_each }
+import ./holds { Holds }
 import ./matching { is_match }
 import ./no_candidate { NoCandidate }
-import ./planner { TileCount }
 import ./ranking { chance_of, likeliest }
-import ./recipe { Grams, is_near }
+import ./recipe { Grams, RecipeCount, is_near }
 import ./scope { Scope, is_wanted_alike }
-import ./section { Holds }
 import ./shortlist { shortlist }
 import ./study { Mistake, Response, Study, Tile }
 import ./target { Goal, Target, covered_is_tested, goal_for }
-import ./wording { Fit, Fits, amount, fit_each, refusal }
+import ./wording { amount, refusal }
 import ./writing { row_for_find }
 
 // With up to this many candidates, every one is tried.
@@ -259,7 +259,7 @@ pub fn Quest.is_exhaustive(self) -> Bool { @all is not none }
 
 // Returns the recipes to list, scaled down. If none is on target, its refusal says what's within
 // reach.
-pub fn Quest.recipes(self, count: TileCount) -> List<List<Grams>> {
+pub fn Quest.recipes(self, count: RecipeCount) -> List<List<Grams>> {
   claim if succeeds {
     1 <= result.size <= count and every grams in result {
       @candidates.grams.has(grams)
@@ -277,7 +277,7 @@ pub fn Quest.recipes(self, count: TileCount) -> List<List<Grams>> {
   @best_of(shortlist(@candidates, @goals, count), count)
 }
 
-fn Quest.best_of(self, tried: [List<Grams>], count: TileCount) -> List<List<Grams>> {
+fn Quest.best_of(self, tried: [List<Grams>], count: RecipeCount) -> List<List<Grams>> {
   proved require every grams in tried { @candidates.grams.has(grams) }
 
   listed = likeliest(@candidates, @goals, tried, count)

@@ -1,8 +1,7 @@
 // Which of the recipes that were tried `find` lists, and in what order.
 import ./blend { Blend }
 import ./candidates { Candidates }
-import ./planner { TileCount }
-import ./recipe { BatchWeight, Grams }
+import ./recipe { BatchWeight, Grams, RecipeCount }
 import ./target { Goal }
 import ./writing { row_for_find }
 
@@ -41,7 +40,7 @@ pub fn likeliest(
   candidates: Candidates,
   goals: [Goal],
   tried: [List<Grams>],
-  count: TileCount,
+  count: RecipeCount,
 ) -> List<List<Grams>> {
   proved require every goal in goals { goal.covers(candidates.shares) }
   proved require every grams in tried { candidates.grams.has(grams) }

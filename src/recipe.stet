@@ -8,6 +8,9 @@ pub type BatchWeight = Int where 1 <= it <= 1_000_000_000
 
 pub type Grams = Int where 0 <= it <= 1_000_000_000
 
+// How many recipes `next` or `find` is asked for.
+pub type RecipeCount = Int where it >= 1
+
 // The weights of one ingredient from `least` to `most`, including both. There may be none.
 pub data Weights { least: Int, most: Int }
 

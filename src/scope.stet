@@ -1,10 +1,10 @@
 // What confines the recipes that `find` may list, apart from the limits.
 import ./batch { Batch }
 import ./blend { Blend, Range, Share }
+import ./fits { Fit }
+import ./holds { Holds }
 import ./recipe { Grams, is_near, is_within }
-import ./section { Holds }
 import ./study { Response }
-import ./wording { Fit }
 
 pub data Scope {
   holds: Holds,

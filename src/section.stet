@@ -1,5 +1,6 @@
 // The triangle of blends that a map shows: three ingredients vary, and any others are held.
 import ./blend { Blend, Share, whole }
+import ./holds { Holds }
 import ./model { Model }
 import ./study { Mistake }
 
@@ -20,9 +21,6 @@ pub type Section {
 pub spec fn Section.keeps(self, holds: Holds) -> Bool {
   every at, share in holds { at < @base.size and not @axes.has(at) and @base[at] == share }
 }
-
-// The ingredients that the user holds, by position.
-pub type Holds = Map<Size, Share>
 
 // An ingredient's average over the tested blends, as a round number.
 fn typical_share(model: Model, ingredient: Size) -> Share {

@@ -1,5 +1,6 @@
 import random
 import ./examples { blend_from }
+import ./holds { Holds }
 import ./sample { Sample }
 import ./study { read_study }
 

@@ -3,9 +3,8 @@ import math
 import ./blend { Blend }
 import ./candidates { Candidates }
 import ./evolution { highest }
-import ./planner { TileCount }
 import ./ranking { are_apart, chance_of, score_of }
-import ./recipe { Grams }
+import ./recipe { Grams, RecipeCount }
 import ./target { Goal }
 import ./writing { row_for_find }
 
@@ -22,7 +21,7 @@ fn promise(goals: [Goal], blend: Blend) -> F64 {
 
 // Returns the likeliest recipes that it finds, each apart from the others. If it finds none that's
 // on target, it returns those with the least and the greatest predictions.
-pub fn shortlist(candidates: Candidates, goals: [Goal], count: TileCount) -> List<List<Grams>> {
+pub fn shortlist(candidates: Candidates, goals: [Goal], count: RecipeCount) -> List<List<Grams>> {
   proved require every goal in goals { goal.covers(candidates.shares) }
   claim every grams in result { candidates.grams.has(grams) }
 

@@ -1,97 +1,23 @@
-// Pieces that several reports share.
-import ./blend { Blend }
-import ./diagnosis { compare_with_scatter, pair_coverage, rivals, verdict }
-import ./model { Model, Unfit }
-import ./sample { Sample }
-import ./study { Mistake, Response, Study }
+// How the reports write numbers and lay out their text.
+import ./model { Model }
+import ./study { Mistake }
 
 // A number as it's printed, which can't be taken for a marked one.
 pub type Figure = Text where not it.is_empty() and not it.ends_with("*")
 
 // Rounds first, so that a tiny negative number isn't written as -0.0.
-pub fn fixed(number: F64, places: Int) -> Figure { number.round_to(places).to_fixed(places) }
+pub fn with_decimals(number: F64, places: Int) -> Figure {
+  number.round_to(places).to_fixed(places)
+}
 
 // An amount of the response is written with one decimal more than its readings have, up to 4.
 pub fn amount_places(model: Model) -> Int { min(model.sample.places() + 1, 4) }
 
-pub fn amount(model: Model, number: F64) -> Figure { fixed(number, amount_places(model)) }
+pub fn amount(model: Model, number: F64) -> Figure { with_decimals(number, amount_places(model)) }
 
 pub fn indented(text: Str) -> Text { text.lines().map(line => "  {line}\n").join("") }
-
-table explain(reason: Unfit) -> Str {
-  :no_readings    => "no tile has a reading"
-  :too_few_blends => "there are fewer distinct blends than ingredients"
-  :too_alike      => "an ingredient varies only in step with others"
-}
-
-pub data Fit { response: Response, model: Model }
-
-// For this response, the model and the study agree on which blends are untested, and on which of
-// them change a fixed ingredient.
-pub spec fn Fit.marks_by(self, study: Study) -> Bool {
-  every blend: Blend {
-    @model.sample.is_untested(blend) == study.is_untested(@response, blend)
-      and @model.sample.changes_fixed(blend) == study.changes_fixed(@response, blend)
-  }
-}
-
-// The models that could be fitted, and a line about each response that couldn't be.
-pub data Fits { fitted: List<Fit>, problems: List<Text> }
 
 // The problems follow a report, or are its refusal if there's nothing to report.
 pub fn paragraphs(problems: [Text]) -> Text { problems.map(problem => "\n{problem}\n").join("") }
 
 pub fn refusal(problems: [Text]) -> Mistake { Mistake { message: problems.join("; ") } }
-
-// Fails only if there's no model at all, since some studies measure just one response.
-pub fn fit_each(study: Study, responses: [Response]) -> Fits {
-  // Each model is fitted to its own response's readings, and none that can be fitted is left out.
-  claim if succeeds {
-    result.fitted.size > 0 and every fit in result.fitted {
-      responses.has(fit.response) and identical(fit.model.sample, Sample(study, fit.response))
-    }
-  }
-
-  claim if succeeds {
-    every fit in result.fitted { fit.marks_by(study) }
-  }
-
-  claim every response in responses {
-    if Model(Sample(study, response)) succeeds {
-      succeeds and any fit in result.fitted { fit.response == response }
-    }
-  }
-
-  var fitted = List<Fit>(), problems = List<Text>()
-  for response in responses {
-    model = Model(Sample(study, response)) catch reason {
-      problems.push("{response} can't be fitted: {explain(reason)}")
-      continue
-    }
-
-    fitted.push(Fit { response, model })
-  }
-
-  if fitted.is_empty() { fail refusal(problems) }
-  Fits { fitted, problems }
-}
-
-// The reasons to doubt a model's predictions even inside the tested ranges, a line for each.
-pub fn cautions(fit: Fit) -> Text {
-  var text = ""
-  if compare_with_scatter(fit.model) is :tested(found) and verdict(fit.model, found) is :poor {
-    text += "Caution: the {fit.response} model misses its tiles by more than their scatter.\n"
-  }
-
-  // Few studies can test every trio, so a warning about those would soon be ignored.
-  if pair_coverage(fit.model) is not :all_together {
-    text += "Caution: the {fit.response} model assumes no blending where the tiles can't test it.\n"
-  }
-
-  if fit.model.blending_terms().any(chosen => not rivals(fit.model, chosen).is_empty()) {
-    text += "Caution: the {fit.response} model has a blending term that could just as well be "
-    text += "another.\n"
-  }
-
-  text
-}
