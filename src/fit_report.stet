@@ -11,7 +11,7 @@ import ./wording { amount, indented, paragraphs, with_decimals }
 
 pub fn report(study: Study) -> Text {
   fits = fit_each(study, Response.all)
-  fits.fitted.map(fit => section(study.names(), fit)).join("\n") + paragraphs(fits.problems)
+  fits.fitted.map(fit => section(study.names(), fit)).join("\n") + paragraphs(fits.problems())
 }
 
 fn section(names: [Text], fit: Fit) -> Text {

@@ -23,8 +23,16 @@ pub spec fn Fit.marks_by(self, study: Study) -> Bool {
   }
 }
 
-// The models that could be fitted, and a line about each response that couldn't be.
-pub data Fits { fitted: List<Fit>, problems: List<Text> }
+pub data Unfitted { response: Response, reason: Unfit }
+
+pub Unfitted is Shown {
+  fn text(self) -> Text { "{@response} can't be fitted: {explain(@reason)}" }
+}
+
+pub data Fits { fitted: List<Fit>, unfitted: List<Unfitted> }
+
+// Returns a line about each response that couldn't be fitted.
+pub fn Fits.problems(self) -> List<Text> { @unfitted.map(each => "{each}") }
 
 // Fails only if there's no model at all, since some studies measure just one response.
 pub fn fit_each(study: Study, responses: [Response]) -> Fits {
@@ -45,18 +53,19 @@ pub fn fit_each(study: Study, responses: [Response]) -> Fits {
     }
   }
 
-  var fitted = List<Fit>(), problems = List<Text>()
+  var fitted = List<Fit>(), unfitted = List<Unfitted>()
   for response in responses {
     model = Model(Sample(study, response)) catch reason {
-      problems.push("{response} can't be fitted: {explain(reason)}")
+      unfitted.push(Unfitted { response, reason })
       continue
     }
 
     fitted.push(Fit { response, model })
   }
 
-  if fitted.is_empty() { fail refusal(problems) }
-  Fits { fitted, problems }
+  fits = Fits { fitted, unfitted }
+  if fits.fitted.is_empty() { fail refusal(fits.problems()) }
+  fits
 }
 
 // The reasons to doubt a model's predictions even inside the tested ranges, a line for each.

@@ -2,7 +2,7 @@
 // also counts tiles that are yet to be fired.
 import ./blend { Blend, Range, fraction, whole }
 import ./least_squares { Triangle }
-import ./stand_ins { StandIns, no_stand_ins }
+import ./stand_ins { StandIns }
 import ./term { Term, all_terms }
 
 // How much each term is taken to be known before any tile, as a fraction of one tile's worth. This
@@ -22,7 +22,7 @@ pub type Knowledge {
 }
 
 // `ranges` has to cover every blend that will be added or asked about.
-pub fn Knowledge.new(ranges: [Range], take stand_ins: StandIns = no_stand_ins()) -> Knowledge {
+pub fn Knowledge.new(ranges: [Range], take stand_ins: StandIns) -> Knowledge {
   // With a constant, products of coded amounts span the same models as Scheffé's terms do.
   // The squares add nothing to that span, but without them the prior would take the curve of an
   // ingredient with a narrow range as known, and no tile would try the middle of that range.

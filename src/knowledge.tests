@@ -1,10 +1,12 @@
 import ./blend { whole }
 import ./examples { blend_from }
+import ./recipe { Recipe }
 
 fn blend(a: Int, b: Int, c: Int) -> Blend { blend_from([a * 10_000, b * 10_000, c * 10_000]) }
 
 fn after_corners() -> Knowledge {
-  var knowledge = Knowledge(List.filled(3, Range { low: 0, high: whole }))
+  ranges = List.filled(3, Range { low: 0, high: whole })
+  var knowledge = Knowledge(ranges, StandIns(Recipe(100, ranges), ranges))
   for corner in [blend(100, 0, 0), blend(0, 100, 0), blend(0, 0, 100)] { knowledge.add(corner) }
   knowledge
 }

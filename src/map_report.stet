@@ -45,7 +45,7 @@ pub fn report(study: Study, responses: [Response], held: [(Text, Text)], is_whol
     }
   }
 
-  problems += fits.problems
+  problems += fits.problems()
   if maps.is_empty() { fail refusal(problems) }
   maps.join("\n") + paragraphs(problems)
 }

@@ -49,28 +49,29 @@ pub fn matching_rows(rows: Splits, grams: [Grams], weight: BatchWeight) -> Split
 
 // Returns a recipe in the same batch that this row matches. In a batch of over 500 kg there can be
 // several, and it's then about the nearest.
-pub fn matching_recipe(batch: Recipe, row: Blend) -> Recipe? {
-  require row.shares.size == batch.limits.size
+pub fn matching_recipe(any_recipe: Recipe, row: Blend) -> Recipe? {
+  require row.shares.size == any_recipe.limits.size
   claim if result is some(found) {
-    found.is_same_batch(batch) and is_match(row.shares, found.grams, batch.weight)
+    found.is_same_batch(any_recipe) and is_match(row.shares, found.grams, any_recipe.weight)
   }
 
   claim every grams: List<Grams> {
-    if is_allowed(grams, batch.weight, batch.limits) and is_match(row.shares, grams, batch.weight) {
+    if is_allowed(grams, any_recipe.weight, any_recipe.limits)
+        and is_match(row.shares, grams, any_recipe.weight) {
       result is not none
     }
   }
 
-  weight = batch.weight
+  weight = any_recipe.weight
   least: List<Part> = List.filled_by(row.shares.size, at => {
-    max(grams_near(row.shares[at], weight).least, least_grams(batch.limits[at], weight))
+    max(grams_near(row.shares[at], weight).least, least_grams(any_recipe.limits[at], weight))
   })
 
   most: List<Part> = List.filled_by(row.shares.size, at => {
-    min(grams_near(row.shares[at], weight).most, most_grams(batch.limits[at], weight))
+    min(grams_near(row.shares[at], weight).most, most_grams(any_recipe.limits[at], weight))
   })
 
   splits = Splits(weight, least, most) catch _ { return none }
   grams = splits.nearest(row.shares.map(share => (share * weight + whole / 2) / whole))
-  recipe_of(grams, weight, batch.limits)
+  recipe_of(grams, weight, any_recipe.limits)
 }

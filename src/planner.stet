@@ -58,10 +58,13 @@ fn counted_blends(tiles: [Tile]) -> List<Blend> {
 }
 
 // Returns each ingredient's reach in this batch, as the shares that it can be rounded to.
-fn reach_in_shares(batch: Recipe) -> List<Range> {
-  List.filled_by(batch.grams.size, at => {
-    Weights { least, most } = batch.reach(at)
-    Range { low: least * whole / batch.weight, high: (most * whole).ceil_div(batch.weight) }
+fn reach_in_shares(any_recipe: Recipe) -> List<Range> {
+  List.filled_by(any_recipe.grams.size, at => {
+    Weights { least, most } = any_recipe.reach(at)
+    Range {
+      low: least * whole / any_recipe.weight,
+      high: (most * whole).ceil_div(any_recipe.weight),
+    }
   })
 }
 
@@ -69,7 +72,7 @@ fn reach_in_shares(batch: Recipe) -> List<Range> {
 // since in a very large batch they may all round to two shares, as a single weight can.
 fn is_wider_than_rounding(reach: Range) -> Bool { reach.width() > 1 }
 
-fn knowledge_from(blends: [Blend], batch: Recipe, take ranges: List<Range>) -> Knowledge {
+fn knowledge_from(blends: [Blend], any_recipe: Recipe, take ranges: List<Range>) -> Knowledge {
   for blend in blends {
     for at, edit range in ranges {
       share = blend.shares[at]
@@ -77,7 +80,7 @@ fn knowledge_from(blends: [Blend], batch: Recipe, take ranges: List<Range>) -> K
     }
   }
 
-  var knowledge = Knowledge(ranges, StandIns(batch, ranges))
+  var knowledge = Knowledge(ranges, StandIns(any_recipe, ranges))
   for blend in blends { knowledge.add(blend) }
   knowledge
 }
@@ -100,14 +103,19 @@ fn best_repeat(knowledge: Knowledge, repeats: Repeats) -> Found? {
 }
 
 // `pair_terms` is how many terms a model would have with every pair in it.
-fn next_tile(knowledge: Knowledge, batch: Recipe, repeats: Repeats, pair_terms: Int) -> Proposal {
-  proved require every _, recipe in repeats { recipe.is_same_batch(batch) }
-  claim result.recipe.is_same_batch(batch)
+fn next_tile(
+  knowledge: Knowledge,
+  any_recipe: Recipe,
+  repeats: Repeats,
+  pair_terms: Int,
+) -> Proposal {
+  proved require every _, recipe in repeats { recipe.is_same_batch(any_recipe) }
+  claim result.recipe.is_same_batch(any_recipe)
   claim if result.purpose is :repeat | :confirm {
     any _, recipe in repeats { recipe == result.recipe }
   }
 
-  least_certain = best_recipe(batch, blend => knowledge.uncertainty(blend))
+  least_certain = best_recipe(any_recipe, blend => knowledge.uncertainty(blend))
   if least_certain.score > unmeasured {
     return Proposal { recipe: least_certain.recipe, purpose: :explore }
   }
@@ -120,7 +128,7 @@ fn next_tile(knowledge: Knowledge, batch: Recipe, repeats: Repeats, pair_terms: 
   }
 
   if spare_blends < wanted_for_misfit {
-    farthest = best_recipe(batch, blend => knowledge.gap(blend) * knowledge.uncertainty(blend))
+    farthest = best_recipe(any_recipe, blend => knowledge.gap(blend) * knowledge.uncertainty(blend))
     if farthest.score > 0 {
       return Proposal { recipe: farthest.recipe, purpose: :fill_gap }
     }
@@ -184,31 +192,32 @@ pub fn propose(study: Study, weight: BatchWeight, count: RecipeCount) -> List<Pr
     every grams: List<Grams> { not is_allowed(grams, weight, limits) }
   }
 
-  batch = Recipe(weight, study.ingredients.map(ingredient => ingredient.limits))
-  ranges = reach_in_shares(batch)
+  any_recipe = Recipe(weight, study.ingredients.map(ingredient => ingredient.limits))
+  ranges = reach_in_shares(any_recipe)
   varying = ranges.count(range => is_wider_than_rounding(range))
 
   // A tile counts as the recipe that it matches, whoever rounded it.
   var tiles = List<Tile>(), repeats: Repeats = Map()
   for tile in study.tiles {
     invariant every _, recipe in repeats {
-      recipe.is_same_batch(batch)
+      recipe.is_same_batch(any_recipe)
         and any each in study.tiles { is_match(each.blend.shares, recipe.grams, recipe.weight) }
     }
 
-    matched = matching_recipe(batch, tile.blend)
+    matched = matching_recipe(any_recipe, tile.blend)
     blend = matched.map(recipe => plain_rounding(recipe)) else tile.blend
     if matched is some(recipe) and not repeats.has(blend) { repeats[blend] = recipe }
     tiles.push(Tile { ..tile, blend })
   }
 
-  var knowledge = knowledge_from(counted_blends(tiles), batch, ranges), proposals = List<Proposal>()
+  var knowledge = knowledge_from(counted_blends(tiles), any_recipe, ranges)
+  var proposals = List<Proposal>()
   for _ in 0..count {
     invariant every _, recipe in repeats {
-      recipe.is_same_batch(batch) and is_written_again(recipe, study.tiles, proposals)
+      recipe.is_same_batch(any_recipe) and is_written_again(recipe, study.tiles, proposals)
     }
 
-    proposal = next_tile(knowledge, batch, repeats, varying * (varying + 1) / 2)
+    proposal = next_tile(knowledge, any_recipe, repeats, varying * (varying + 1) / 2)
     blend = plain_rounding(proposal.recipe)
     if not repeats.has(blend) { repeats[blend] = repeat_of(proposal.recipe, study.tiles) }
     knowledge.add(blend)

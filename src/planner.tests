@@ -84,9 +84,9 @@ test "the search comes within 1% of the least certain recipe of all" {
   for _ in 0..100 {
     study = with_random_limits(edit rng, 3)
     limits = study.ingredients.map(ingredient => ingredient.limits)
-    batch = Recipe(50, limits) catch _ { continue }
+    any_recipe = Recipe(50, limits) catch _ { continue }
     blends = every_recipe(50, limits).map(grams => blend_from(grams.map(each => each * 20_000)))
-    var knowledge = Knowledge(reach_in_shares(batch))
+    var knowledge = knowledge_from([], any_recipe, reach_in_shares(any_recipe))
     for proposal in propose(study, 50, 14) {
       blend = plain_rounding(proposal.recipe)
       if proposal.purpose is :explore | :sharpen {
@@ -158,10 +158,13 @@ test "a repeat is of the least certain known blend, and is chosen if a new one i
   var rng = random.new(6), purposes = Set<Purpose>()
   for _ in 0..20 {
     study = with_random_limits(edit rng, 3)
-    batch = Recipe(50, study.ingredients.map(ingredient => ingredient.limits)) catch _ { continue }
+    any_recipe = Recipe(50, study.ingredients.map(ingredient => ingredient.limits)) catch _ {
+      continue
+    }
+
     blends =
-      every_recipe(50, batch.limits).map(grams => blend_from(grams.map(each => each * 20_000)))
-    var knowledge = Knowledge(reach_in_shares(batch))
+      every_recipe(50, any_recipe.limits).map(grams => blend_from(grams.map(each => each * 20_000)))
+    var knowledge = knowledge_from([], any_recipe, reach_in_shares(any_recipe))
     for proposal in propose(study, 50, 20) {
       blend = plain_rounding(proposal.recipe)
       found = knowledge.uncertainty(blend)

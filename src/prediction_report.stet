@@ -116,7 +116,7 @@ pub fn remarks(names: [Text], fits: Fits, blends: [Blend]) -> Text {
     for reason in reasons { text += "  {reason}\n" }
   }
 
-  text + fits.fitted.map(fit => cautions(fit)).join("") + paragraphs(fits.problems)
+  text + fits.fitted.map(fit => cautions(fit)).join("") + paragraphs(fits.problems())
 }
 
 // Names the tested ranges that any of these blends is outside.

@@ -45,8 +45,12 @@ spec fn is_goal_for(goal: Goal, response: Response, target: Target, fits: Fits) 
 fn goal_among(fits: Fits, response: Response, target: Target) -> Goal {
   claim if succeeds { is_goal_for(result, response, target, fits) }
 
+  if fits.unfitted.first_where(each => each.response == response) is some(unfitted) {
+    fail Mistake { message: "{unfitted}" }
+  }
+
   fit = fits.fitted.first_where(each => each.response == response)
-    else fail refusal(fits.problems.filter(problem => problem.starts_with(response.name)))
+    else panic("every response is fitted or unfitted")
   goal_for(target, fit.model)
     else fail Mistake { message: "{response} has no margins: its model has as many terms as tiles" }
 }

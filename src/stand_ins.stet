@@ -10,8 +10,6 @@ pub type StandIns {
   filler: Size,                   // the ingredient that keeps the total at 100%
 }
 
-pub fn no_stand_ins() -> StandIns { StandIns { shares: Map(), filler: 0 } }
-
 // Whether rounding can move a prediction's uncertainty by a percent or two, in an ingredient whose
 // weights span this many grams.
 fn is_narrow(span: Int, weight: Int) -> Bool {
@@ -23,18 +21,19 @@ fn is_narrow(span: Int, weight: Int) -> Bool {
 }
 
 // `ranges` covers the batch's recipes and the tiles.
-pub fn StandIns.new(batch: Recipe, ranges: [Range]) -> StandIns {
+pub fn StandIns.new(any_recipe: Recipe, ranges: [Range]) -> StandIns {
+  weight = any_recipe.weight
   var shares = Map<(Size, Int), Int>(), room = List<(Int, Int)>()
   for at, range in ranges {
-    Weights { least, most } = batch.reach(at)
+    Weights { least, most } = any_recipe.reach(at)
     room.push((most - least, range.width()))
-    if not is_narrow(most - least, batch.weight) { continue }
+    if not is_narrow(most - least, weight) { continue }
 
     // An ingredient that's always rounded the same way, as the first and the last are, stays so.
-    ends = [batch.with_grams(at, least), batch.with_grams(at, most)]
-    is_up = ends.any(end => plain_rounding(end).shares[at] * batch.weight > end.grams[at] * whole)
+    ends = [any_recipe.with_grams(at, least), any_recipe.with_grams(at, most)]
+    is_up = ends.any(end => plain_rounding(end).shares[at] * weight > end.grams[at] * whole)
     for grams in least..=most {
-      (down, up) = (grams * whole / batch.weight, (grams * whole).ceil_div(batch.weight))
+      (down, up) = (grams * whole / weight, (grams * whole).ceil_div(weight))
       for share in [down, up] {
         shares[(at, share)] = if is_up { up } else { down }
       }
