@@ -1,12 +1,6 @@
-import ./examples { yarn }
+import ./examples { corners, gloss_model, yarn }
 import ./sample { Sample }
 import ./study { read_study }
-
-fn gloss_model(rows: Str) -> Model {
-  Model(Sample(read_study("a,b,c,gloss,shrinkage\n{rows}"), :gloss))
-}
-
-const corners = "100,0,0,9,\n100,0,0,11,\n0,100,0,19,\n0,100,0,21,\n0,0,100,29,\n0,0,100,31,\n"
 
 test "the misfit test matches one worked by hand" {
   // The new tile is 2 above the plane, and that difference has a variance of 1 + (1/4 + 1/4) / 2.

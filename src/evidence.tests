@@ -1,8 +1,8 @@
-import ./study { read_study }
+import ./examples { study_of }
 
 fn evidence_from(blends: [Str]) -> Evidence {
   rows = blends.map(blend => "{blend},1,1\n").join("")
-  Evidence(Sample(read_study("a,b,c,gloss,shrinkage\n{rows}"), :gloss))
+  Evidence(Sample(study_of(rows), :gloss))
 }
 
 // With three ingredients, terms 3 to 6 are a x b, a x c, b x c and a x b x c.

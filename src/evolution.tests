@@ -1,10 +1,4 @@
-import ./examples { all_splits }
-
-type Few = Int where 0 <= it <= 6
-
-fn unbounded(total: Part, count: Size) -> Splits {
-  Splits(total, List.filled(count, 0), List.filled(count, total))
-}
+import ./examples { Few, all_splits, unbounded }
 
 test "only splits are scored, and a tie goes to the first parts" (
   total: Few,

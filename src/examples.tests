@@ -1,11 +1,15 @@
-// Studies that several modules' tests share.
+// Studies and helpers that several modules' tests share.
 import math
 import random
+import server/scenarios
 import ./batch { Batch }
 import ./blend { Blend, Range, Share, whole }
 import ./candidates { Candidates }
 import ./fits { fit_each }
+import ./main
+import ./model { Model }
 import ./recipe { BatchWeight, Grams }
+import ./sample { Sample }
 import ./scope { Scope }
 import ./splits { Part, Splits }
 import ./study { Ingredient, Mistake, Response, Study, Tile, read_study }
@@ -93,6 +97,32 @@ pub const three_colorants = """
   T5,0,0,0,70,30,75,
   T6,0,0,0,70,30,76,
   """
+
+// Each pure ingredient was fired twice. These are rows for `study_of`.
+pub const corners = "100,0,0,9,\n100,0,0,11,\n0,100,0,19,\n0,100,0,21,\n0,0,100,29,\n0,0,100,31,\n"
+
+// Gloss was read for these blends, and they leave every ingredient free.
+pub const five_corners = """
+  tile,a,b,c,d,e,gloss,shrinkage
+  ,100,0,0,0,0,1,
+  ,0,100,0,0,0,2,
+  ,0,0,100,0,0,3,
+  ,0,0,0,100,0,4,
+  ,0,0,0,0,100,5,
+
+  """
+
+pub fn study_of(rows: Str) -> Study { read_study("a,b,c,gloss,shrinkage\n{rows}") }
+
+// These rows begin with a label, so they can include a `min` and a `max`.
+pub fn labeled_study(rows: Str) -> Study { read_study("tile,a,b,c,gloss,shrinkage\n{rows}") }
+
+pub fn gloss_model(rows: Str) -> Model { Model(Sample(study_of(rows), :gloss)) }
+
+// Runs a test's commands on a machine where the file "tiles" holds this text.
+pub fn with_tiles(text: Str, scene: fn()) {
+  scenarios.run(main.main, autostart: false, files: [("tiles", text)], scene)
+}
 
 pub type IngredientCount = Int where 3 <= it <= 5
 
@@ -188,16 +218,11 @@ pub fn all_of(candidates: Candidates) -> List<List<Grams>> {
   candidates.all(100_000) else panic("there are few")
 }
 
-// Gloss was read for these blends, and they leave every ingredient free.
-pub const five_corners = """
-  tile,a,b,c,d,e,gloss,shrinkage
-  ,100,0,0,0,0,1,
-  ,0,100,0,0,0,2,
-  ,0,0,100,0,0,3,
-  ,0,0,0,100,0,4,
-  ,0,0,0,0,100,5,
+pub type Few = Int where 0 <= it <= 6
 
-  """
+pub fn unbounded(total: Part, count: Size) -> Splits {
+  Splits(total, List.filled(count, 0), List.filled(count, total))
+}
 
 // Returns every split in order, or none if there are more than `limit`.
 pub fn all_splits(splits: Splits, limit: Size) -> List<List<Part>>? {

@@ -1,14 +1,9 @@
 // These tests run the real main on a simulated machine.
 import server/scenarios { CommandResult, run_command }
-import ./examples { celadon, fixed_cobalt, line_blend, three_colorants }
-import ./main
-
-fn with_tiles(text: Str, scene: fn()) {
-  scenarios.run(main.main, autostart: false, files: [("tiles", text)], scene)
-}
+import ./examples { celadon, fixed_cobalt, line_blend, three_colorants, with_tiles }
 
 // Returns the output of a command that has to succeed, with nothing on standard error.
-fn printed(command: Str) -> Text {
+fn clean_output(command: Str) -> Text {
   ran = run_command(command)
   expect ran.exit_code == 0 and ran.stderr == ""
   ran.stdout
@@ -27,7 +22,7 @@ fn celadon_with_less_shrinkage() -> Text {
 test "it lists the likeliest recipes for two targets" with scenarios {
   with_tiles(celadon(), () => {
     command = "find tiles --gloss 70..80 --shrinkage ..10.5 --batch 250 -n 3"
-    expect printed(command + each("", " --step 1")) == """
+    expect clean_output(command + each("", " --step 1")) == """
       Grams for a batch of 250 g, likeliest first.
 
       #  feldspar  silica  whiting  kaolin  chance  gloss         shrinkage
@@ -44,7 +39,7 @@ test "it lists the likeliest recipes for two targets" with scenarios {
 test "--csv prints rows to append, which keep a hold" with scenarios {
   with_tiles(celadon(), () => {
     command = "find tiles --gloss 72.. --shrinkage ..10.8 --hold KAOLIN=10 --batch 250 --csv"
-    expect printed(command) == """
+    expect clean_output(command) == """
       ,36.8,34.8,18.4,10,,
       ,40.4,29.6,20,10,,
 
@@ -55,7 +50,7 @@ test "--csv prints rows to append, which keep a hold" with scenarios {
 test "it weighs in steps" with scenarios {
   with_tiles(celadon(), () => {
     command = "find tiles --gloss 70..80 --shrinkage ..10.5 --batch 10000 --step 50 -n 3"
-    expect printed(command) == """
+    expect clean_output(command) == """
       Grams for a batch of 10000 g, in steps of 50 g, likeliest first.
 
       #  feldspar  silica  whiting  kaolin  chance  gloss         shrinkage
@@ -66,7 +61,7 @@ test "it weighs in steps" with scenarios {
       About 95% of new tiles should fall within the margins.
 
       """
-    expect printed("find tiles --gloss 78..84 --step 5 -n 4") == """
+    expect clean_output("find tiles --gloss 78..84 --step 5 -n 4") == """
       Grams for a batch of 100 g, in steps of 5 g, likeliest first.
 
       #  feldspar  silica  whiting  kaolin  chance  gloss         shrinkage
@@ -84,7 +79,7 @@ test "it weighs in steps" with scenarios {
 test "--csv writes recipes in steps as percentages" with scenarios {
   with_tiles(celadon(), () => {
     command = "find tiles --gloss 72.. --shrinkage ..10.8 --hold kaolin=10 --batch 400 --step 10"
-    expect printed("{command} --csv") == """
+    expect clean_output("{command} --csv") == """
       ,37.5,35,17.5,10,,
       ,35,32.5,22.5,10,,
       ,40,30,20,10,,
@@ -96,7 +91,7 @@ test "--csv writes recipes in steps as percentages" with scenarios {
 test "a response with no target has predict's cells and remarks" with scenarios {
   with_tiles(celadon_with_less_shrinkage(), () => {
     command = "find tiles --gloss 78..84 -n 4"
-    expect printed(command) == """
+    expect clean_output(command) == """
       Grams for a batch of 100 g, likeliest first.
 
       #  feldspar  silica  whiting  kaolin  chance  gloss         shrinkage
@@ -116,7 +111,7 @@ test "a response with no target has predict's cells and remarks" with scenarios 
 test "1 g in 300 g counts as a fixed 0.3333%" with scenarios {
   with_tiles(fixed_cobalt, () => {
     command = "find tiles --gloss 62..68 --shrinkage ..9.5 --batch 300 -n 3"
-    expect printed(command) == """
+    expect clean_output(command) == """
       Grams for a batch of 300 g, likeliest first.
 
       #  spar  silica  cobalt  whiting  chance  gloss         shrinkage
@@ -151,7 +146,7 @@ const gloss_only_remarks = """
 
 test "1 g in 300 g is inside a tested range that ends at 0.3333%" with scenarios {
   with_tiles(some_cobalt, () => {
-    expect printed("find tiles --gloss 70..80 --batch 300 -n 3") == """
+    expect clean_output("find tiles --gloss 70..80 --batch 300 -n 3") == """
       Grams for a batch of 300 g, likeliest first.
 
       #  cobalt  spar  silica  chance  gloss
@@ -191,7 +186,7 @@ const twelfths = """
 
 test "recipes that were fired in coarse steps are listed" with scenarios {
   with_tiles(twelfths, () => {
-    expect printed("find tiles --gloss 70..80 --batch 600 --step 50") == """
+    expect clean_output("find tiles --gloss 70..80 --batch 600 --step 50") == """
       Grams for a batch of 600 g, in steps of 50 g, likeliest first.
 
       #  spar  silica  whiting  chance  gloss
@@ -213,7 +208,7 @@ test "a recipe that was fired has its tile's own percentages" with scenarios {
 test "a sure thing is 99%, and ties go to the first ingredients" with scenarios {
   with_tiles(fixed_cobalt, () => {
     command = "find tiles --shrinkage ..30 --batch 300 -n 3"
-    expect printed(command) == """
+    expect clean_output(command) == """
       Grams for a batch of 300 g, likeliest first.
 
       #  spar  silica  cobalt  whiting  chance  gloss         shrinkage
@@ -230,7 +225,7 @@ test "a sure thing is 99%, and ties go to the first ingredients" with scenarios 
 test "a response that can't be fitted is only remarked on, if it has no target" with scenarios {
   with_tiles(line_blend, () => {
     command = "find tiles --gloss 74.."
-    expect printed(command) == """
+    expect clean_output(command) == """
       Grams for a batch of 100 g, likeliest first.
 
       #  talc  spar  bentonite  silica  chance  gloss
@@ -282,21 +277,21 @@ test "a step that's out of range or not whole is a wrong option" with scenarios 
 
 test "a target can begin with a minus sign" with scenarios {
   with_tiles(line_blend, () => {
-    expect printed("find tiles --gloss -5..70") == printed("find tiles --gloss ..70")
+    expect clean_output("find tiles --gloss -5..70") == clean_output("find tiles --gloss ..70")
   })
 }
 
 test "any number of ingredients can be held" with scenarios {
   holds = "--hold feldspar=45 --hold silica=28 --hold whiting=17 --hold kaolin=10"
   with_tiles(celadon(), () => {
-    expect printed("find tiles --gloss 60.. {holds} --csv") == ",45,28,17,10,,\n"
+    expect clean_output("find tiles --gloss 60.. {holds} --csv") == ",45,28,17,10,,\n"
   })
 }
 
 test "cautions follow the table, or go to standard error with --csv" with scenarios {
   caution = "Caution: the gloss model assumes no blending where the tiles can't test it.\n"
   with_tiles("a,b,c,gloss,shrinkage\n100,0,0,9,\n0,100,0,2,\n0,0,100,3,\n0,0,100,4,\n", () => {
-    expect printed("find tiles --gloss 8..").contains("margins.\n{caution}")
+    expect clean_output("find tiles --gloss 8..").contains("margins.\n{caution}")
     expect run_command("find tiles --gloss 8.. -n 1 --csv")
       == CommandResult { exit_code: 0, stdout: "100,0,0,,\n", stderr: caution }
   })

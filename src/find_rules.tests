@@ -1,11 +1,10 @@
-// Runs the real `find` on drawn files, and checks what it prints against the ticket's words.
-// Nothing here is shared with the code of `find`, apart from the fitted models.
+// Runs the real `find` on drawn files, and checks what it prints against the rules in README.md and
+// NOTES.md. Nothing here is shared with the code of `find`, apart from the fitted models.
 import math { pi }
 import random
 import server/scenarios { CommandResult, run_command }
 import ./blend { Share, percent_text }
-import ./examples { IngredientCount, blend_from, drawn_rounding, every_rounding }
-import ./main
+import ./examples { IngredientCount, blend_from, drawn_rounding, every_rounding, with_tiles }
 import ./model { Model }
 import ./sample { Sample }
 import ./study { Response, read_study }
@@ -150,9 +149,7 @@ fn Trial.command(self) -> Text {
   text
 }
 
-fn Trial.run(self, scene: fn()) {
-  scenarios.run(main.main, autostart: false, files: [("tiles", @file())], scene)
-}
+fn Trial.run(self, scene: fn()) { with_tiles(@file(), scene) }
 
 fn Trial.counts_as(self, grams: Int, share: Int) -> Bool {
   (grams * whole - share * @batch).abs() < @batch

@@ -1,8 +1,10 @@
 import random
-import ./examples { blend_from, fired, fixed_kaolin, random_blend, yarn }
+import ./examples {
+  blend_from, corners, fired, fixed_kaolin, line_blend, random_blend, study_of, yarn,
+}
 import ./study { Ingredient, read_study }
 
-fn report_on(rows: Str) -> Text { report(read_study("a,b,c,gloss,shrinkage\n{rows}")) }
+fn report_on(rows: Str) -> Text { report(study_of(rows)) }
 
 test "the textbook's report" {
   expect report(read_study(yarn)) == """
@@ -31,8 +33,6 @@ test "three tiles fit exactly, and the report claims nothing more" {
   expect text.contains("the model's error is unknown")
   expect text.contains("no blend was repeated")
 }
-
-const corners = "100,0,0,9,\n100,0,0,11,\n0,100,0,19,\n0,100,0,21,\n0,0,100,29,\n0,0,100,31,\n"
 
 test "the misfit is set beside the scatter" {
   expect report_on(corners + "50,50,0,17,").contains(
@@ -92,17 +92,7 @@ test "a fixed ingredient is named, and the others are fitted" {
 }
 
 test "two ingredients that vary can have their blending term" {
-  tiles = """
-    tile,talc,spar,bentonite,silica,gloss,shrinkage
-    L1,0,78,2,20,61,
-    L2,0,68,2,30,72,
-    L3,0,58,2,40,77,
-    L4,0,48,2,50,71,
-    L5,0,38,2,60,56,
-    L6,0,58,2,40,75,
-    L7,0,78,2,20,63,
-    """
-  expect report(read_study(tiles)) == """
+  expect report(read_study(line_blend)) == """
     gloss: 7 tiles, 5 distinct blends, 3 terms
 
       term           coefficient  95% margin  tested

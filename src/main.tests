@@ -2,12 +2,7 @@
 import random
 import server/scenarios { CommandResult, run_command, start_command, write_file }
 import ./blend { percent_text }
-import ./examples { IngredientCount, celadon, fixed_kaolin }
-
-// Runs a test's commands on a machine where the file "tiles" holds this text.
-fn with_tiles(text: Str, scene: fn()) {
-  scenarios.run(main, autostart: false, files: [("tiles", text)], scene)
-}
+import ./examples { IngredientCount, celadon, fixed_kaolin, with_tiles }
 
 fn refusal(message: Str) -> CommandResult {
   CommandResult { exit_code: 1, stderr: "glaze: {message}\n" }

@@ -1,13 +1,11 @@
 import random
 import ./blend { Blend, Share }
-import ./examples { IngredientCount, blend_from, fired, fixed_kaolin, random_blend }
+import ./examples { IngredientCount, blend_from, fired, fixed_kaolin, random_blend, study_of }
 import ./prediction_report
 import ./sample { Sample }
 import ./study { read_study }
 
-fn gloss_map(rows: Str, is_whole: Bool) -> Text {
-  report(read_study("a,b,c,gloss,shrinkage\n{rows}"), [:gloss], [], is_whole)
-}
+fn gloss_map(rows: Str, is_whole: Bool) -> Text { report(study_of(rows), [:gloss], [], is_whole) }
 
 // Gloss is 10a + 50b + 90c, and each ingredient was tested from 20 to 60%.
 const plane = "60,20,20,34,\n20,60,20,50,\n20,20,60,66,\n"

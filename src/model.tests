@@ -1,10 +1,8 @@
 import random
-import ./examples { IngredientCount, blend_from, fired, plain_squares, random_blend, yarn }
-import ./study { Study, Tile, read_study }
-
-fn gloss_model(rows: Str) -> Model {
-  Model(Sample(read_study("a,b,c,gloss,shrinkage\n{rows}"), :gloss))
+import ./examples {
+  IngredientCount, blend_from, fired, gloss_model, plain_squares, random_blend, yarn,
 }
+import ./study { Study, Tile, read_study }
 
 test "the fit matches the textbook's" {
   model = Model(Sample(read_study(yarn), :gloss))

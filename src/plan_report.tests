@@ -1,16 +1,14 @@
 import random
 import ./batch { Step }
 import ./blend { percent_text }
-import ./examples { IngredientCount, drawn_rounding, every_rounding }
+import ./examples { IngredientCount, drawn_rounding, every_rounding, labeled_study }
 import ./fit_report
 import ./recipe { BatchWeight }
 import ./rounding { usual_rounding }
 import ./study { read_study }
 
-fn study_of(rows: Str) -> Study { read_study("tile,a,b,c,gloss,shrinkage\n{rows}") }
-
 test "a plan is shown in grams, or as rows in percent" {
-  study = study_of("min,10,20,5,,\n,75,20,5,1,1\n,10,85,5,1,1\n")
+  study = labeled_study("min,10,20,5,,\n,75,20,5,1,1\n,10,85,5,1,1\n")
   expect as_table(study, Batch(250), 1) == """
     Grams for a batch of 250 g. For fewer tiles, take them from the top.
 
@@ -22,7 +20,7 @@ test "a plan is shown in grams, or as rows in percent" {
 }
 
 fn refusal_for(limits: Str, step: Step = 1) -> Text {
-  _ = plan_for(study_of(limits), Batch(100, step), 1) catch e { return e.message }
+  _ = plan_for(labeled_study(limits), Batch(100, step), 1) catch e { return e.message }
   "no refusal"
 }
 
@@ -72,7 +70,7 @@ test "an ingredient that only the step keeps from varying is one percentage, wit
 }
 
 test "a blend is repeated only if the steps can make it" {
-  study = study_of("min,20,30,40,,\n" + ",25,35,40,1,1\n,20,35,45,1,1\n,25,30,45,1,1\n")
+  study = labeled_study("min,20,30,40,,\n" + ",25,35,40,1,1\n,20,35,45,1,1\n,25,30,45,1,1\n")
   expect as_rows(study, Batch(100, 5), 12).contains(",25,35,40,")
   expect Set.of(as_rows(study, Batch(100, 10), 12).lines().map(row => Text(row)))
     == Set.of(["30,30,40", "20,40,40", "20,30,50"].map(blend => ",{blend},,"))

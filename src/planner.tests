@@ -1,20 +1,20 @@
 import random
 import ./blend { Share }
 import ./diagnosis { compare_with_scatter }
-import ./examples { IngredientCount, blend_from, drawn_rounding, fired, random_blend }
+import ./examples {
+  IngredientCount, blend_from, drawn_rounding, fired, labeled_study, random_blend,
+}
 import ./model { Model }
 import ./rounding { plain_rounding }
 import ./sample { Sample }
 import ./study { Ingredient, Tile, read_study }
 import ./term { all_terms }
 
-fn study_of(rows: Str) -> Study { read_study("tile,a,b,c,gloss,shrinkage\n{rows}") }
-
-fn grams_of(plan: [Proposal]) -> List<List<Grams>> { plan.map(proposal => proposal.recipe.grams) }
+fn recipes_in(plan: [Proposal]) -> List<List<Grams>> { plan.map(proposal => proposal.recipe.grams) }
 
 test "a new study gets the simplex lattice, and then what the misfit test needs" {
-  plan = propose(study_of(""), 300, 12)
-  grams = grams_of(plan)
+  plan = propose(labeled_study(""), 300, 12)
+  grams = recipes_in(plan)
   expect grams[..3].sorted() == [[0, 0, 300], [0, 300, 0], [300, 0, 0]]
   expect grams[3..6].sorted() == [[0, 150, 150], [150, 0, 150], [150, 150, 0]]
   expect grams[6] == [100, 100, 100]
@@ -25,14 +25,15 @@ test "a new study gets the simplex lattice, and then what the misfit test needs"
 const all_but_one_pair = ",100,0,0,1,1\n,0,100,0,1,1\n,0,0,100,1,1\n,50,50,0,1,1\n,50,0,50,1,1\n"
 
 test "the pair that was never mixed comes first, unless it's waiting to be fired" {
-  expect propose(study_of(all_but_one_pair), 100, 1)[0].recipe.grams == [0, 50, 50]
-  expect propose(study_of(all_but_one_pair + ",0,50,50,,"), 100, 1)[0].purpose == :fill_gap
-  expect propose(study_of(all_but_one_pair + ",0,50,50,1,"), 100, 1)[0].recipe.grams == [0, 50, 50]
+  expect propose(labeled_study(all_but_one_pair), 100, 1)[0].recipe.grams == [0, 50, 50]
+  expect propose(labeled_study(all_but_one_pair + ",0,50,50,,"), 100, 1)[0].purpose == :fill_gap
+  expect propose(labeled_study(all_but_one_pair + ",0,50,50,1,"), 100, 1)[0].recipe.grams
+    == [0, 50, 50]
 }
 
 test "limits that leave one recipe get just that one" {
-  plan = propose(study_of("min,20,30,50,,"), 10, 3)
-  expect grams_of(plan) == [[2, 3, 5], [2, 3, 5], [2, 3, 5]]
+  plan = propose(labeled_study("min,20,30,50,,"), 10, 3)
+  expect recipes_in(plan) == [[2, 3, 5], [2, 3, 5], [2, 3, 5]]
 }
 
 // Lists every way to weigh out three ingredients within their limits, the slow way.
@@ -75,7 +76,7 @@ test "a plan has only allowed recipes, and is refused only if there are none" (s
     return
   }
 
-  expect grams_of(plan).all(grams => allowed.has(grams))
+  expect recipes_in(plan).all(grams => allowed.has(grams))
   expect propose(study, weight, 2) == plan[..2]
 }
 
@@ -120,16 +121,17 @@ test "once its plan is fired, a study can test every pair and judge its misfit" 
 
 test "a study that never reads shrinkage still counts its tiles" {
   gloss_only = all_but_one_pair.replace(",1,1\n", ",1,\n")
-  expect propose(study_of(gloss_only), 100, 4) == propose(study_of(all_but_one_pair), 100, 4)
+  expect propose(labeled_study(gloss_only), 100, 4)
+    == propose(labeled_study(all_but_one_pair), 100, 4)
 }
 
 test "gloss from one tile and shrinkage from another measure their blend" {
   apart = all_but_one_pair.replace(",1,1\n", ",1,\n") + all_but_one_pair.replace(",1,1\n", ",,1\n")
-  expect propose(study_of(apart), 100, 1)[0].recipe.grams == [0, 50, 50]
+  expect propose(labeled_study(apart), 100, 1)[0].recipe.grams == [0, 50, 50]
 }
 
 test "a plan goes by what was read of each blend, however the rows share it out" (seed: u64) {
-  var rng = random.new(seed), together = study_of(""), apart = study_of("")
+  var rng = random.new(seed), together = labeled_study(""), apart = labeled_study("")
   blends = List.filled_by(1 + rng.below(8), _ => random_blend(edit rng, 3))
   for _ in 0..1 + rng.below(12) {
     blend = blends[rng.below(blends.size)]
@@ -151,7 +153,7 @@ test "a plan goes by what was read of each blend, however the rows share it out"
 test "an ingredient that's fixed costs no extra tiles" {
   fixed = read_study("tile,a,b,c,d,gloss,shrinkage\nmin,,,,25,,\nmax,,,,25,,")
   expect propose(fixed, 400, 12).map(proposal => proposal.purpose)
-    == propose(study_of(""), 300, 12).map(proposal => proposal.purpose)
+    == propose(labeled_study(""), 300, 12).map(proposal => proposal.purpose)
 }
 
 test "a repeat is of the least certain known blend, and is chosen if a new one is barely better" {
@@ -262,8 +264,8 @@ test "no tile is spent on how a colorant is rounded" (seed: u64, count: Ingredie
 }
 
 test "a colorant of 0 or 1 g gets repeats, and not recipes that only round it the other way" {
-  plan = propose(study_of("min,50,0,30,,\nmax,70,0.5,50,,"), 300, 20)
-  recipes = Set.of(grams_of(plan)).keys()
+  plan = propose(labeled_study("min,50,0,30,,\nmax,70,0.5,50,,"), 300, 20)
+  recipes = Set.of(recipes_in(plan)).keys()
   for one in recipes {
     expect recipes.count(other => one[1] == other[1] and (one[0] - other[0]).abs() <= 2) == 1
   }

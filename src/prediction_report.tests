@@ -1,7 +1,5 @@
-import ./examples { fixed_kaolin, yarn }
+import ./examples { corners, fixed_kaolin, study_of, yarn }
 import ./study { read_study }
-
-fn study_of(rows: Str) -> Study { read_study("a,b,c,gloss,shrinkage\n{rows}") }
 
 // Gloss is 10a + 20b + 40c, and shrinkage is 5a + 10b + 10c. Only gloss was read with c at 60%.
 const planes = "60,20,20,18,7\n20,60,20,22,9\n40,20,40,24,8\n20,20,60,30,\n"
@@ -38,7 +36,6 @@ test "a blend that isn't one is refused" {
 }
 
 test "a poor fit is repeated beside its predictions" {
-  corners = "100,0,0,9,\n100,0,0,11,\n0,100,0,19,\n0,100,0,21,\n0,0,100,29,\n0,0,100,31,\n"
   expect report(study_of(corners + "75,25,0,25,\n25,75,0,5,"), ["50,50,0"])
     .contains("Caution: the gloss model misses its tiles by more than their scatter.")
 }

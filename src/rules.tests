@@ -3,8 +3,7 @@
 // prints.
 import random
 import server/scenarios { run_command, write_file }
-import ./examples { IngredientCount }
-import ./main
+import ./examples { IngredientCount, with_tiles }
 
 // Percentages are in tenths here, so that nothing is shared with the program's own arithmetic.
 data Row { tenths: List<Int>, gloss: Int?, shrinkage: Int? }
@@ -78,7 +77,7 @@ fn with_sheet(edit rng: random.Rng, sheet: Sheet, scene: fn()) {
   lines.push(sheet.line("max", Row { tenths: sheet.highs, gloss: none, shrinkage: none }))
   rng.shuffle(edit lines)
   text = "{sheet.columns.join(",")}\n{lines.join("")}"
-  scenarios.run(main.main, autostart: false, files: [("tiles", text)], scene)
+  with_tiles(text, scene)
 }
 
 fn Sheet.fired(self, response: Str) -> List<List<Int>> {
@@ -91,7 +90,9 @@ fn fixed_in(fired: [List<Int>]) -> List<Int> {
   List.filled_by(fired[0].size, at => at).filter(at => fired.all(tile => tile[at] == fired[0][at]))
 }
 
-fn printed(command: Str) -> List<Text> { run_command(command).stdout.lines().map(line => "{line}") }
+fn stdout_lines(command: Str) -> List<Text> {
+  run_command(command).stdout.lines().map(line => "{line}")
+}
 
 fn is_unfitted(response: Str) -> Bool {
   ran = run_command("fit tiles")
@@ -107,7 +108,7 @@ test "fit counts a repeat once, and lists each ingredient that varies and no ter
   var rng = random.new(seed)
   sheet = random_sheet(edit rng, count)
   with_sheet(edit rng, sheet, () => {
-    lines = printed("fit tiles")
+    lines = stdout_lines("fit tiles")
     for response in ["gloss", "shrinkage"] {
       at = lines.find_where(line => line.starts_with("{response}: ")) else {
         expect is_unfitted(response)
@@ -142,7 +143,7 @@ test "predict marks just the blends outside the file's tiles, and gives numbers 
     + sheet.rows[..4].map(row => remixed(edit rng, row.tenths, [0, 1 + rng.below(count - 1)]))
   typed = blends.map(blend => blend.map(tenths => percent(tenths)).join(","))
   with_sheet(edit rng, sheet, () => {
-    lines = printed("predict tiles {typed.join(" ")}")
+    lines = stdout_lines("predict tiles {typed.join(" ")}")
     heading = lines.first() else {
       expect is_unfitted("gloss") and is_unfitted("shrinkage")
       return
@@ -228,8 +229,8 @@ test "next prints grams and rows that keep the file's limits and the step, if an
       return
     }
 
-    table = printed(command)
-    rows = printed("{command} --csv")
+    table = stdout_lines(command)
+    rows = stdout_lines("{command} --csv")
     expect table.size == 5 and rows.size == 2 and words_of(table[2])[1..=count] == sheet.names()
     for at, row in rows {
       grams = words_of(table[at + 3])[1..=count].filter_map(word => word.to_int())
@@ -274,7 +275,7 @@ test "a plan from scratch can be fitted once it's fired, and next names what nev
     if planned.stderr.lines().size == count { return }  // There's just one recipe.
     gloss = sheet.columns.find("gloss") else panic("it has a column")
     var text = "{sheet.columns.join(",")}\n"
-    for row in printed("{command} --csv") {
+    for row in stdout_lines("{command} --csv") {
       var cells = row.split(',').map(cell => Text(cell))
       cells[gloss] = "50"
       text += "{cells.join(",")}\n"

@@ -1,10 +1,4 @@
-import ./examples { all_splits }
-
-type Few = Int where 0 <= it <= 6
-
-fn unbounded(total: Part, count: Size) -> Splits {
-  Splits(total, List.filled(count, 0), List.filled(count, total))
-}
+import ./examples { Few, all_splits, unbounded }
 
 test "bounds that allow no split say why" {
   expect Splits(10, [0, 4, 0], [9, 3, 9]) fails :empty(1)
