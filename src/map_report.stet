@@ -110,54 +110,56 @@ fn cell_text(prediction: Prediction, scale: Scale) -> Text {
   scale.symbol(prediction.value) + if prediction.is_outside { "*" } else { " " }
 }
 
-// The bands are spent on the tested part, unless there's too little of it to see.
-fn scale_of(model: Model, section: Section) -> Scale {
-  proved require section.keeps_fixed(model)
+type Predictions = Map<Cell, Prediction>
 
-  predictions = all_cells().map(cell => model.predict(section.blend_at(cell)))
-  inside = predictions.filter(prediction => not prediction.is_outside)
-  shown = if inside.size >= 3 { inside } else { predictions }
+// Each cell is marked just if its own blend is outside the tested ranges.
+spec fn are_marked(predictions: Predictions, model: Model, section: Section) -> Bool {
+  every cell, prediction in predictions {
+    prediction.is_outside == model.sample.is_untested(section.blend_at(cell))
+  }
+}
+
+fn predict_cells(model: Model, section: Section) -> Predictions {
+  proved require section.keeps_fixed(model)
+  claim are_marked(result, model, section)
+
+  var predictions: Predictions = Map()
+  for cell in all_cells() { predictions[cell] = model.predict(section.blend_at(cell)) }
+  predictions
+}
+
+// The bands are spent on the tested part, unless there's too little of it to see.
+fn scale_of(model: Model, all: [Prediction], inside: [Prediction]) -> Scale {
+  shown = if inside.size >= 3 { inside } else { all }
   scale_for(shown.map(prediction => prediction.value), model.sample.places())
 }
 
-fn row_cells(
-  model: Model,
-  section: Section,
-  scale: Scale,
-  tiles: Set<Cell>,
-  row: Size,
-) -> List<Text> {
+fn row_cells(predictions: Predictions, scale: Scale, tiles: Set<Cell>, row: Size) -> List<Text> {
   require row <= steps
-  proved require section.keeps_fixed(model)
   claim result.size == row + 1
   claim every column in 0..=row {
     if tiles.has(Cell { row, column }) {
       result[column] == "o "
     } else {
-      result[column].ends_with("*")
-        == model.sample.is_untested(section.blend_at(Cell { row, column }))
+      result[column].ends_with("*") == predictions[Cell { row, column }].is_outside
     }
   }
 
   var cells = List<Text>()
   for column in 0..=row {
     cell = Cell { row, column }
-    prediction = model.predict(section.blend_at(cell))
-    cells.push(if tiles.has(cell) { "o " } else { cell_text(prediction, scale) })
+    cells.push(if tiles.has(cell) { "o " } else { cell_text(predictions[cell], scale) })
   }
 
   cells
 }
 
-fn picture(model: Model, section: Section) -> Text {
-  proved require section.keeps_fixed(model)
-
-  scale = scale_of(model, section)
+fn picture(model: Model, section: Section, predictions: Predictions, scale: Scale) -> Text {
   legend = scale.legend(model.sample.places())
   tiles = Set.of(model.sample.groups.filter_map((blend, _) => section.cell_near(blend)))
   var text = ""
   for row in 0..=steps {
-    var line = " ".repeat(steps - row) + row_cells(model, section, scale, tiles, row).join("")
+    var line = " ".repeat(steps - row) + row_cells(predictions, scale, tiles, row).join("")
     if legend.get(row) is some(entry) { line = line.pad_end(2 * steps + 4) + entry }
     text += "{line.trim_end()}\n"
   }
@@ -178,11 +180,8 @@ fn corner_table(names: [Text], section: Section) -> Text {
 }
 
 // Tiles that lie near a line leave cells that are inside every range, and yet far from them all.
-fn margin_caution(fit: Fit, section: Section) -> Text {
-  proved require section.keeps_fixed(fit.model)
-
-  predictions = all_cells().map(cell => fit.model.predict(section.blend_at(cell)))
-  margins = predictions.filter(each => not each.is_outside).filter_map(each => each.margin)
+fn margin_caution(fit: Fit, inside: [Prediction]) -> Text {
+  margins = inside.filter_map(each => each.margin)
   (some(on_map), some(at_tiles)) = (margins.max(), fit.model.widest_tile_margin()) else return ""
   if on_map <= 3 * at_tiles { return "" }
   "Caution: {fit.response} margins on this map reach {amount(fit.model, on_map)}, "
@@ -191,10 +190,15 @@ fn margin_caution(fit: Fit, section: Section) -> Text {
 
 fn map_of(names: [Text], section: Section, fit: Fit) -> Text {
   proved require section.keeps_fixed(fit.model)
-  claim before row_cells(model, drawn, _, _, _) { identical(model, fit.model) and drawn == section }
+  claim before row_cells(drawn, _, _, _) { are_marked(drawn, fit.model, section) }
   claim before Model.predict(_, blend) {
     every at, share in section.base { section.axes.has(at) or blend.shares.get(at) == share }
   }
+
+  predictions = predict_cells(fit.model, section)
+  all = predictions.values()
+  inside = all.filter(prediction => not prediction.is_outside)
+  triangle = picture(fit.model, section, predictions, scale_of(fit.model, all, inside))
 
   var title = "{fit.response}"
   for at, name in names {
@@ -211,11 +215,11 @@ fn map_of(names: [Text], section: Section, fit: Fit) -> Text {
     2,
   )
   "{title}\n\n"
-    + indented("{" ".repeat(steps)}A: more {names[top]}\n{picture(fit.model, section)}")
+    + indented("{" ".repeat(steps)}A: more {names[top]}\n{triangle}")
     + indented("{bottom_left}{" ".repeat(gap)}{bottom_right}")
     + "\n"
     + indented(corner_table(names, section))
     + "\n  {key}\n"
     + cautions(fit)
-    + margin_caution(fit, section)
+    + margin_caution(fit, inside)
 }
