@@ -84,20 +84,27 @@ pub spec fn Allowance.has_wanted(self, at: Int, limits: Range, weight: Int, scop
   }
 }
 
+// Its weights keep the limits and any hold, and its shares are all wanted.
+pub spec fn Allowance.keeps_demands(
+  self,
+  at: Int,
+  limits: Range,
+  weight: Int,
+  scope: Scope,
+) -> Bool {
+  is_within(limits, @least, weight)
+    and is_within(limits, @most, weight)
+    and (@range.low - 1) * weight < @least * whole
+    and @most * whole < (@range.high + 1) * weight
+    and scope.wants_shares(at, @range.low, @range.high)
+    and (if @pinned is some(share) { @range.has(share) })
+    and if scope.holds.get(at) is some(share) {
+      is_near(share, @least, weight) and is_near(share, @most, weight)
+    }
+}
+
 pub fn Allowance.new(at: Size, limits: Range, weight: BatchWeight, scope: Scope) -> Allowance {
-  claim if succeeds {
-    is_within(limits, result.least, weight)
-      and is_within(limits, result.most, weight)
-      and (result.range.low - 1) * weight < result.least * whole
-      and result.most * whole < (result.range.high + 1) * weight
-  }
-
-  claim if succeeds and result.pinned is some(share) { result.range.has(share) }
-  claim if succeeds and scope.holds.get(at) is some(share) {
-    is_near(share, result.least, weight) and is_near(share, result.most, weight)
-  }
-
-  claim if succeeds { scope.wants_shares(at, result.range.low, result.range.high) }
+  claim if succeeds { result.keeps_demands(at, limits, weight, scope) }
   claim if succeeds { result.has_wanted(at, limits, weight, scope) }
 
   range = common_range(at, demands_on(at, limits, scope))

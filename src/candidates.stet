@@ -2,6 +2,7 @@
 import ./allowance { Allowance }
 import ./batch { Batch }
 import ./blend { Blend, Range, Share, percent_text, whole }
+import ./holds { Holds }
 import ./matching { counts_as, grams_near, is_match, matching_rows }
 import ./no_candidate { NoCandidate }
 import ./recipe {
@@ -35,60 +36,65 @@ pub spec fn Candidates.has(self, grams: [Grams]) -> Bool {
       or any row: List<Part> { @shares.has(row) and is_match(row, grams, @grams.total) })
 }
 
+// Each weight of a held ingredient counts as the held percentage.
+pub spec fn Candidates.keep_holds(self, holds: Holds) -> Bool {
+  every at in 0..@limits.size {
+    if holds.get(at) is some(share) {
+      is_near(share, @grams.least[at], @grams.total)
+        and is_near(share, @grams.most[at], @grams.total)
+    }
+  }
+}
+
+// Each row that they may be written as keeps the holds, and is inside the tested ranges.
+pub spec fn Candidates.are_written_inside(self, scope: Scope) -> Bool {
+  every at in 0..@limits.size { scope.wants_shares(at, @shares.least[at], @shares.most[at]) }
+}
+
+// No recipe that's wanted as it's weighed is left out.
+pub spec fn Candidates.have_wanted_weights(self, scope: Scope) -> Bool {
+  every grams: List<Grams> {
+    if is_allowed(grams, @grams.total, @limits) and scope.wants_as_weighed(grams, @grams.total) {
+      @has(grams)
+    }
+  }
+}
+
+// Nor is one with a matching row that's wanted, and it may be written as that row.
+pub spec fn Candidates.have_wanted_rows(self, scope: Scope) -> Bool {
+  every grams: List<Grams> {
+    every row: Blend {
+      if is_allowed(grams, @grams.total, @limits)
+          and is_match(row.shares, grams, @grams.total)
+          and scope.wants_row(row) {
+        @shares.has(row.shares) and @has(grams)
+      }
+    }
+  }
+}
+
 pub fn Candidates.new(study: Study, weight: BatchWeight, scope: Scope) -> Candidates {
   claim if succeeds {
     result.grams.total == weight and result.limits == study.limits()
   }
 
   claim if succeeds {
-    every at in 0..study.ingredients.size {
-      if scope.holds.get(at) is some(share) {
-        is_near(share, result.grams.least[at], weight)
-          and is_near(share, result.grams.most[at], weight)
-      }
-    }
+    result.keep_holds(scope.holds) and result.are_written_inside(scope)
   }
 
   claim if succeeds {
-    every at in 0..study.ingredients.size {
-      scope.wants_shares(at, result.shares.least[at], result.shares.most[at])
-    }
+    result.have_wanted_weights(scope) and result.have_wanted_rows(scope)
   }
 
-  // No recipe that the user could want is left out.
-  claim if succeeds {
-    every grams: List<Grams> {
-      if is_allowed(grams, weight, study.limits()) and scope.wants_as_weighed(grams, weight) {
-        result.has(grams)
-      }
-    }
-  }
-
-  claim if succeeds {
-    every grams: List<Grams> {
-      every row: Blend {
-        if is_allowed(grams, weight, study.limits())
-            and is_match(row.shares, grams, weight)
-            and scope.wants_row(row) {
-          result.shares.has(row.shares) and result.has(grams)
-        }
-      }
-    }
-  }
-
+  limits = study.ingredients.map(ingredient => ingredient.limits)
   var allowances = List<Allowance>()
-  for at in 0..study.ingredients.size {
+  for at, range in limits {
     invariant allowances.size == at and every done, each in allowances {
-      each.has_wanted(done, study.ingredients[done].limits, weight, scope)
+      each.keeps_demands(done, limits[done], weight, scope)
+        and each.has_wanted(done, limits[done], weight, scope)
     }
 
-    invariant every done, each in allowances {
-      if scope.holds.get(done) is some(share) {
-        is_near(share, each.least, weight) and is_near(share, each.most, weight)
-      }
-    }
-
-    allowances.push(Allowance(at, study.ingredients[at].limits, weight, scope))
+    allowances.push(Allowance(at, range, weight, scope))
   }
 
   least: List<Part> = allowances.map(each => each.least)
@@ -99,44 +105,10 @@ pub fn Candidates.new(study: Study, weight: BatchWeight, scope: Scope) -> Candid
   highs: List<Part> = allowances.map(each => Part(each.range.high))
   shares = Splits(whole, lows, highs) catch reason { fail NoCandidate.wrong_percentage(reason) }
 
-  prove every recipe: List<Grams> {
-    if is_allowed(recipe, weight, study.limits()) and scope.wants_as_weighed(recipe, weight) {
-      grams.has(recipe) and every at, each in recipe { allowances[at].as_weighed.has(each) }
-    }
-  } by {
-    prove every at, each in allowances {
-      each.least <= recipe[at] <= each.most and each.as_weighed.has(recipe[at])
-    } by {
-      prove is_within(study.ingredients[at].limits, recipe[at], weight)
-      unfold each.has_wanted(at, study.ingredients[at].limits, weight, scope)
-    }
-  }
-
-  prove every recipe: List<Grams> {
-    every row: Blend {
-      if is_allowed(recipe, weight, study.limits())
-          and is_match(row.shares, recipe, weight)
-          and scope.wants_row(row) {
-        grams.has(recipe) and shares.has(row.shares)
-      }
-    }
-  } by {
-    prove every at, each in allowances {
-      each.least <= recipe[at] <= each.most and each.range.has(row.shares[at])
-    } by {
-      prove is_within(study.ingredients[at].limits, recipe[at], weight)
-      prove is_near(row.shares[at], recipe[at], weight)
-      unfold each.has_wanted(at, study.ingredients[at].limits, weight, scope)
-    }
-  }
-
-  Candidates {
-    grams,
-    shares,
-    limits: study.ingredients.map(ingredient => ingredient.limits),
-    allowances,
-    tiles: TileIndex(study.tiles),
-  }
+  candidates = Candidates { grams, shares, limits, allowances, tiles: TileIndex(study.tiles) }
+  proof wanted_weights_are_kept(candidates, scope)
+  proof wanted_rows_are_kept(candidates, scope)
+  candidates
 }
 
 pub fn Candidates.is_inside_as_weighed(self, grams: [Grams]) -> Bool {
@@ -186,4 +158,58 @@ pub fn Candidates.nearest_weights(self) -> Splits {
 pub fn Candidates.pin_for(self, at: Size, grams: Grams) -> Share? {
   share = try @allowances[at].pinned
   if counts_as(share, grams, @grams.total) { share } else { none }
+}
+
+// The splits take their bounds from the allowances, and each of those has all that's wanted.
+spec fn Candidates.allow_wanted(self, scope: Scope) -> Bool {
+  every at, each in @allowances {
+    each.has_wanted(at, @limits[at], @grams.total, scope)
+      and @grams.least[at] == each.least
+      and @grams.most[at] == each.most
+      and @shares.least[at] == each.range.low
+      and @shares.most[at] == each.range.high
+  }
+}
+
+proof fn wanted_weights_are_kept(candidates: Candidates, scope: Scope) {
+  require candidates.allow_wanted(scope)
+  claim candidates.have_wanted_weights(scope)
+
+  weight = candidates.grams.total
+  prove every grams: List<Grams> {
+    if is_allowed(grams, weight, candidates.limits) and scope.wants_as_weighed(grams, weight) {
+      candidates.has(grams)
+    }
+  } by {
+    prove every at, each in candidates.allowances {
+      each.least <= grams[at] <= each.most and each.as_weighed.has(grams[at])
+    } by {
+      prove is_within(candidates.limits[at], grams[at], weight)
+      unfold each.has_wanted(at, candidates.limits[at], weight, scope)
+    }
+  }
+}
+
+proof fn wanted_rows_are_kept(candidates: Candidates, scope: Scope) {
+  require candidates.allow_wanted(scope)
+  claim candidates.have_wanted_rows(scope)
+
+  weight = candidates.grams.total
+  prove every grams: List<Grams> {
+    every row: Blend {
+      if is_allowed(grams, weight, candidates.limits)
+          and is_match(row.shares, grams, weight)
+          and scope.wants_row(row) {
+        candidates.grams.has(grams) and candidates.shares.has(row.shares)
+      }
+    }
+  } by {
+    prove every at, each in candidates.allowances {
+      each.least <= grams[at] <= each.most and each.range.has(row.shares[at])
+    } by {
+      prove is_within(candidates.limits[at], grams[at], weight)
+      prove is_near(row.shares[at], grams[at], weight)
+      unfold each.has_wanted(at, candidates.limits[at], weight, scope)
+    }
+  }
 }

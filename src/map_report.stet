@@ -141,7 +141,8 @@ fn row_cells(predictions: Predictions, scale: Scale, tiles: Set<Cell>, row: Size
     if tiles.has(Cell { row, column }) {
       result[column] == "o "
     } else {
-      result[column].ends_with("*") == predictions[Cell { row, column }].is_outside
+      predictions.get(Cell { row, column }) is some(prediction)
+        and result[column].ends_with("*") == prediction.is_outside
     }
   }
 

@@ -10,6 +10,7 @@ import ./ranking { chance_of, likeliest }
 import ./recipe { Grams, RecipeCount, is_near }
 import ./scope { Scope, is_wanted_alike }
 import ./shortlist { shortlist }
+import ./splits { Splits }
 import ./study { Mistake, Response, Study, Tile }
 import ./target { Goal, Target, covered_is_tested, goal_for }
 import ./wording { amount, refusal }
@@ -96,10 +97,19 @@ pub proof fn fired_is_wanted(tile: Tile, study: Study, targets: Targets, holds: 
   claim is_wanted_row(tile.blend, study, targets, holds)
 }
 
-proof fn unmarked_is_inside(fit: Fit, study: Study, row: Blend) {
-  require fit.marks_by(study) and not study.is_untested(fit.response, row)
-  require fit.model.tested.size == row.shares.size
-  claim every at, share in row.shares { fit.model.tested[at].has(share) }
+// As it's shown, the recipe totals the batch in its steps, and keeps the limits and holds.
+spec fn is_allowed_as_shown(grams: [Grams], batch: Batch, study: Study, holds: Holds) -> Bool {
+  any shown: List<Grams> {
+    batch.is_shown_as(grams, shown)
+      and batch.allows(shown, study.limits())
+      and every at, each in shown {
+        if holds.get(at) is some(share) { is_near(share, each, batch.weight) }
+      }
+  }
+}
+
+spec fn is_shown_candidate(shown: [Grams], candidates: Candidates, batch: Batch) -> Bool {
+  any grams: List<Grams> { batch.is_shown_as(grams, shown) and candidates.has(grams) }
 }
 
 pub fn Quest.new(study: Study, targets: Targets, holds: Holds, batch: Batch) -> Quest {
@@ -117,22 +127,13 @@ pub fn Quest.new(study: Study, targets: Targets, holds: Holds, batch: Batch) -> 
       }
   }
 
-  // As it's shown, each candidate totals the batch in its steps, and keeps the limits and holds.
   claim if succeeds {
     result.candidates.grams.total == batch.scaled_down and every grams: List<Grams> {
-      if result.candidates.grams.has(grams) {
-        any shown: List<Grams> {
-          batch.is_shown_as(grams, shown)
-            and batch.allows(shown, study.limits())
-            and every at, each in shown {
-              if holds.get(at) is some(share) { is_near(share, each, batch.weight) }
-            }
-        }
-      }
+      if result.candidates.grams.has(grams) { is_allowed_as_shown(grams, batch, study, holds) }
     }
   }
 
-  // Its blend has just the held percentages, and is inside what was tested for each target.
+  // A candidate's row has just the held percentages, and is inside what was tested for each target.
   claim if succeeds {
     every blend: Blend {
       if result.candidates.shares.has(blend.shares) { is_wanted_row(blend, study, targets, holds) }
@@ -148,9 +149,7 @@ pub fn Quest.new(study: Study, targets: Targets, holds: Holds, batch: Batch) -> 
             fits: result.fits.fitted,
             targeted: targets.keys(),
           }).wants_as_weighed(shown, batch.weight) {
-        any grams: List<Grams> {
-          batch.is_shown_as(grams, shown) and result.candidates.has(grams)
-        }
+        is_shown_candidate(shown, result.candidates, batch)
       }
     }
   }
@@ -162,9 +161,7 @@ pub fn Quest.new(study: Study, targets: Targets, holds: Holds, batch: Batch) -> 
         if batch.allows(shown, study.limits())
             and is_match(row.shares, shown, batch.weight)
             and is_wanted_row(row, study, targets, holds) {
-          any grams: List<Grams> {
-            batch.is_shown_as(grams, shown) and result.candidates.has(grams)
-          }
+          is_shown_candidate(shown, result.candidates, batch)
         }
       }
     }
@@ -177,79 +174,12 @@ pub fn Quest.new(study: Study, targets: Targets, holds: Holds, batch: Batch) -> 
     fail e.refusal(study.names(), batch, holds)
   }
 
-  prove candidates.shares.least.size == study.ingredients.size
-  prove every goal in goals { goal.covers(candidates.shares) }
-  prove every goal in goals {
-    every blend: Blend {
-      if candidates.shares.has(blend.shares) { not goal.model.sample.is_untested(blend) }
-    }
-  } by {
-    covered_is_tested(goal, candidates.shares)
-  }
-
-  // The candidates are for the scaled-down batch, and the claims are about what's shown.
-  prove every grams: List<Grams> {
-    if candidates.grams.has(grams) {
-      any shown: List<Grams> {
-        batch.is_shown_as(grams, shown)
-          and batch.allows(shown, study.limits())
-          and every at, each in shown {
-            if holds.get(at) is some(share) { is_near(share, each, batch.weight) }
-          }
-      }
-    }
-  } by {
-    can_scale_up(batch, grams, study.limits())
-    prove every at, each in grams {
-      if holds.get(at) is some(share) { is_near(share, each * batch.step, batch.weight) }
-    } by {
-      is_near_alike(batch, each, holds.get(at) else 0)
-    }
-  }
-
-  prove every shown: List<Grams> {
-    if batch.allows(shown, study.limits()) and scope.wants_as_weighed(shown, batch.weight) {
-      batch.is_shown_as(divided(shown, batch.step), shown)
-        and candidates.has(divided(shown, batch.step))
-    }
-  } by {
-    can_scale_down(batch, shown, study.limits())
-    prove every at, each in divided(shown, batch.step) {
-      scope.wants_weight(at, each, batch.scaled_down)
-    } by {
-      is_wanted_alike(scope, batch, at, each)
-    }
-  }
-
-  prove every shown: List<Grams> {
-    every row: Blend {
-      if batch.allows(shown, study.limits())
-          and is_match(row.shares, shown, batch.weight)
-          and is_wanted_row(row, study, targets, holds) {
-        batch.is_shown_as(divided(shown, batch.step), shown)
-          and candidates.has(divided(shown, batch.step))
-      }
-    }
-  } by {
-    can_scale_down(batch, shown, study.limits())
-    prove every at, each in divided(shown, batch.step) {
-      is_near(row.shares[at], each, batch.scaled_down)
-    } by {
-      is_near_alike(batch, each, row.shares[at])
-    }
-
-    prove is_match(row.shares, divided(shown, batch.step), batch.scaled_down)
-    prove every fit in fits.fitted {
-      if scope.targeted.has(fit.response) {
-        fit.model.tested.size == row.shares.size
-          and every at, share in row.shares { fit.model.tested[at].has(share) }
-      }
-    } by {
-      unmarked_is_inside(fit, study, row)
-    }
-
-    prove scope.wants_row(row)
-  }
+  proof goals_cover(candidates, scope, goals)
+  proof covered_are_tested(goals, candidates.shares)
+  proof shown_are_allowed(candidates, batch, study, holds)
+  proof wanted_weights_are_shown(candidates, batch, study, scope)
+  proof unmarked_rows_are_wanted(scope, study, targets)
+  proof wanted_rows_are_shown(candidates, batch, study, scope)
 
   all = candidates.all(most_tried)
   if all is some(found) and found.is_empty() {
@@ -299,4 +229,123 @@ fn Quest.reach(self, goal: Goal, tried: [List<Grams>]) -> Text {
   values = tried.map(grams => goal.predict(row_for_find(@candidates, grams)).value)
   (some(least), some(greatest)) = (values.min(), values.max()) else panic("some were tried")
   "is predicted from {amount(goal.model, least)} to {amount(goal.model, greatest)}"
+}
+
+// The rest are the lemmas behind the claims of `Quest.new`.
+
+proof fn goals_cover(candidates: Candidates, scope: Scope, goals: [Goal]) {
+  require candidates.are_written_inside(scope)
+  require every fit in scope.fits { fit.model.tested.size == candidates.limits.size }
+  require every goal in goals {
+    any fit in scope.fits {
+      scope.targeted.has(fit.response) and identical(fit.model, goal.model)
+    }
+  }
+
+  claim every goal in goals { goal.covers(candidates.shares) }
+}
+
+proof fn covered_are_tested(goals: [Goal], shares: Splits) {
+  require every goal in goals { goal.covers(shares) }
+  claim every goal in goals {
+    every blend: Blend {
+      if shares.has(blend.shares) { not goal.model.sample.is_untested(blend) }
+    }
+  } by {
+    covered_is_tested(goal, shares)
+  }
+}
+
+proof fn unmarked_is_inside(fit: Fit, study: Study, row: Blend) {
+  require fit.marks_by(study) and not study.is_untested(fit.response, row)
+  require fit.model.tested.size == row.shares.size
+  claim every at, share in row.shares { fit.model.tested[at].has(share) }
+}
+
+// A row that keeps the holds, and that `predict` wouldn't mark, is one that the scope wants.
+proof fn unmarked_rows_are_wanted(scope: Scope, study: Study, targets: Targets) {
+  require scope.targeted == targets.keys()
+  require every fit in scope.fits {
+    fit.marks_by(study) and fit.model.tested.size == study.ingredients.size
+  }
+
+  claim every row: Blend {
+    if row.shares.size == study.ingredients.size
+        and is_wanted_row(row, study, targets, scope.holds) {
+      scope.wants_row(row)
+    }
+  } by {
+    prove every fit in scope.fits {
+      if scope.targeted.has(fit.response) {
+        every at, share in row.shares { fit.model.tested[at].has(share) }
+      }
+    } by {
+      unmarked_is_inside(fit, study, row)
+    }
+  }
+}
+
+// The candidates are for the scaled-down batch. This lemma and the next two carry what's known of
+// them over to the weights that are shown.
+proof fn shown_are_allowed(candidates: Candidates, batch: Batch, study: Study, holds: Holds) {
+  require candidates.grams.total == batch.scaled_down and candidates.limits == study.limits()
+  require candidates.keep_holds(holds)
+  claim every grams: List<Grams> {
+    if candidates.grams.has(grams) { is_allowed_as_shown(grams, batch, study, holds) }
+  } by {
+    can_scale_up(batch, grams, study.limits())
+    prove every at, each in grams {
+      if holds.get(at) is some(share) { is_near(share, each * batch.step, batch.weight) }
+    } by {
+      is_near_alike(batch, each, holds.get(at) else 0)
+    }
+  }
+}
+
+proof fn wanted_weights_are_shown(
+  candidates: Candidates,
+  batch: Batch,
+  study: Study,
+  scope: Scope,
+) {
+  require candidates.grams.total == batch.scaled_down and candidates.limits == study.limits()
+  require candidates.have_wanted_weights(scope)
+  claim every shown: List<Grams> {
+    if batch.allows(shown, study.limits()) and scope.wants_as_weighed(shown, batch.weight) {
+      is_shown_candidate(shown, candidates, batch)
+    }
+  } by {
+    can_scale_down(batch, shown, study.limits())
+    prove every at, each in divided(shown, batch.step) {
+      scope.wants_weight(at, each, batch.scaled_down)
+    } by {
+      is_wanted_alike(scope, batch, at, each)
+    }
+
+    prove candidates.has(divided(shown, batch.step))
+  }
+}
+
+proof fn wanted_rows_are_shown(candidates: Candidates, batch: Batch, study: Study, scope: Scope) {
+  require candidates.grams.total == batch.scaled_down and candidates.limits == study.limits()
+  require candidates.have_wanted_rows(scope)
+  claim every shown: List<Grams> {
+    every row: Blend {
+      if batch.allows(shown, study.limits())
+          and is_match(row.shares, shown, batch.weight)
+          and scope.wants_row(row) {
+        is_shown_candidate(shown, candidates, batch)
+      }
+    }
+  } by {
+    can_scale_down(batch, shown, study.limits())
+    prove every at, each in divided(shown, batch.step) {
+      is_near(row.shares[at], each, batch.scaled_down)
+    } by {
+      is_near_alike(batch, each, row.shares[at])
+    }
+
+    prove is_match(row.shares, divided(shown, batch.step), batch.scaled_down)
+    prove candidates.has(divided(shown, batch.step))
+  }
 }
