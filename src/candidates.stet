@@ -174,20 +174,6 @@ spec fn Candidates.allow_wanted(self, scope: Scope) -> Bool {
 proof fn wanted_weights_are_kept(candidates: Candidates, scope: Scope) {
   require candidates.allow_wanted(scope)
   claim candidates.have_wanted_weights(scope)
-
-  weight = candidates.grams.total
-  prove every grams: List<Grams> {
-    if is_allowed(grams, weight, candidates.limits) and scope.wants_as_weighed(grams, weight) {
-      candidates.has(grams)
-    }
-  } by {
-    prove every at, each in candidates.allowances {
-      each.least <= grams[at] <= each.most and each.as_weighed.has(grams[at])
-    } by {
-      prove is_within(candidates.limits[at], grams[at], weight)
-      unfold each.has_wanted(at, candidates.limits[at], weight, scope)
-    }
-  }
 }
 
 proof fn wanted_rows_are_kept(candidates: Candidates, scope: Scope) {
@@ -206,10 +192,6 @@ proof fn wanted_rows_are_kept(candidates: Candidates, scope: Scope) {
   } by {
     prove every at, each in candidates.allowances {
       each.least <= grams[at] <= each.most and each.range.has(row.shares[at])
-    } by {
-      prove is_within(candidates.limits[at], grams[at], weight)
-      prove is_near(row.shares[at], grams[at], weight)
-      unfold each.has_wanted(at, candidates.limits[at], weight, scope)
     }
   }
 }

@@ -174,6 +174,7 @@ pub fn Quest.new(study: Study, targets: Targets, holds: Holds, batch: Batch) -> 
     fail e.refusal(study.names(), batch, holds)
   }
 
+  prove candidates.limits.size == study.ingredients.size  // This keeps the next step quick.
   proof goals_cover(candidates, scope, goals)
   proof covered_are_tested(goals, candidates.shares)
   proof shown_are_allowed(candidates, batch, study, holds)
@@ -252,14 +253,9 @@ proof fn covered_are_tested(goals: [Goal], shares: Splits) {
       if shares.has(blend.shares) { not goal.model.sample.is_untested(blend) }
     }
   } by {
+    // A model's tested ranges are those of its sample.
     covered_is_tested(goal, shares)
   }
-}
-
-proof fn unmarked_is_inside(fit: Fit, study: Study, row: Blend) {
-  require fit.marks_by(study) and not study.is_untested(fit.response, row)
-  require fit.model.tested.size == row.shares.size
-  claim every at, share in row.shares { fit.model.tested[at].has(share) }
 }
 
 // A row that keeps the holds, and that `predict` wouldn't mark, is one that the scope wants.
@@ -273,14 +269,6 @@ proof fn unmarked_rows_are_wanted(scope: Scope, study: Study, targets: Targets) 
     if row.shares.size == study.ingredients.size
         and is_wanted_row(row, study, targets, scope.holds) {
       scope.wants_row(row)
-    }
-  } by {
-    prove every fit in scope.fits {
-      if scope.targeted.has(fit.response) {
-        every at, share in row.shares { fit.model.tested[at].has(share) }
-      }
-    } by {
-      unmarked_is_inside(fit, study, row)
     }
   }
 }
@@ -321,8 +309,6 @@ proof fn wanted_weights_are_shown(
     } by {
       is_wanted_alike(scope, batch, at, each)
     }
-
-    prove candidates.has(divided(shown, batch.step))
   }
 }
 
@@ -341,11 +327,6 @@ proof fn wanted_rows_are_shown(candidates: Candidates, batch: Batch, study: Stud
     can_scale_down(batch, shown, study.limits())
     prove every at, each in divided(shown, batch.step) {
       is_near(row.shares[at], each, batch.scaled_down)
-    } by {
-      is_near_alike(batch, each, row.shares[at])
     }
-
-    prove is_match(row.shares, divided(shown, batch.step), batch.scaled_down)
-    prove candidates.has(divided(shown, batch.step))
   }
 }
