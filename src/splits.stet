@@ -38,14 +38,14 @@ pub spec fn Splits.is_among(self, other: Splits) -> Bool {
 
 pub type NoSplit = empty(at: Size) | too_much(least: Int) | too_little(most: Int)
 
-pub fn Splits.new(total: Part, least: [Part], most: [Part]) -> Splits {
+pub fn Splits.new(total: Part, take least: List<Part>, take most: List<Part>) -> Splits {
   require least.size == most.size
   claim if succeeds {
-    result.total == total and result.least == least and result.most == most
+    result.total == total and result.least == old least and result.most == old most
   }
 
   claim if fails {
-    every parts: List<Part> { not is_split(parts, total, least, most) }
+    every parts: List<Part> { not is_split(parts, total, old least, old most) }
   }
 
   for at, low in least {
