@@ -1,16 +1,13 @@
 // The recipes that `find` may list. Their grams are for the batch scaled down by its step.
 import ./allowance { Allowance }
-import ./batch { Batch }
-import ./blend { Blend, Range, Share, percent_text, whole }
+import ./blend { Blend, Range, Share, whole }
 import ./holds { Holds }
-import ./matching { counts_as, grams_near, is_match, matching_rows }
+import ./matching { counts_as, is_match, matching_rows }
 import ./no_candidate { NoCandidate }
-import ./recipe {
-  BatchWeight, Grams, is_allowed, is_near, is_within, least_grams, most_grams, recipe_of,
-}
+import ./recipe { BatchWeight, Grams, is_allowed, is_near, is_within }
 import ./scope { Scope }
-import ./splits { NoSplit, Part, Splits }
-import ./study { Mistake, Response, Study }
+import ./splits { Part, Splits }
+import ./study { Study }
 import ./tile_index { TileIndex }
 
 pub type Candidates {

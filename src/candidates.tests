@@ -1,7 +1,7 @@
 import ./examples {
   all_of, all_splits, candidates_in, celadon, five_corners, fixed_cobalt, line_blend,
 }
-import ./study { read_study }
+import ./study { Mistake }
 
 test "candidates keep both the limits and the tested ranges" {
   grams = candidates_in(fixed_cobalt, 300).grams

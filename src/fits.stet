@@ -3,7 +3,7 @@ import ./blend { Blend }
 import ./diagnosis { compare_with_scatter, pair_coverage, rivals, verdict }
 import ./model { Model, Unfit }
 import ./sample { Sample }
-import ./study { Mistake, Response, Study }
+import ./study { Response, Study }
 import ./wording { refusal }
 
 table explain(reason: Unfit) -> Str {

@@ -5,7 +5,7 @@ import ./fits { Fit, cautions, fit_each }
 import ./holds { position_of, read_holds }
 import ./model { Model, Prediction }
 import ./section { Cell, Section, all_cells, steps }
-import ./study { Mistake, Response, Study, read_percentage }
+import ./study { Response, Study }
 import ./wording { amount, indented, paragraphs, refusal, with_decimals }
 
 const key = "3* is outside the tested ranges, o is a fired tile, and - or + is off the scale."

@@ -2,7 +2,7 @@
 import ./batch { Batch, can_scale_down, can_scale_up, divided, is_near_alike }
 import ./blend { Blend }
 import ./candidates { Candidates }
-import ./fits { Fit, Fits, fit_each }
+import ./fits { Fits, fit_each }
 import ./holds { Holds }
 import ./matching { is_match }
 import ./no_candidate { NoCandidate }

@@ -1,6 +1,6 @@
 // Recipes in whole grams. Only this module can make or change one, so a search that goes through
 // it can't leave the limits or lose a gram.
-import ./blend { Blend, Range, Share, whole }
+import ./blend { Range, whole }
 import ./splits { Splits }
 
 // A thousand tonnes is the most, so that a weight in millionths of a gram fits in an Int.

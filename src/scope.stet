@@ -1,6 +1,6 @@
 // What confines the recipes that `find` may list, apart from the limits.
 import ./batch { Batch }
-import ./blend { Blend, Range, Share }
+import ./blend { Blend, Range }
 import ./fits { Fit }
 import ./holds { Holds }
 import ./recipe { Grams, is_near, is_within }
