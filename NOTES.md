@@ -40,7 +40,8 @@ These are the ones that neither SPEC.md nor README.md gives.
 ### Fits, predictions and maps
 - Each response has its own tiles, model and tested ranges. If one can't be fitted, the other is
   still reported, with exit code 0.
-- Blends that are almost equal can't carry a term by their difference.
+- A response can't be fitted from a single distinct blend, or from fewer than it has ingredients
+  that vary. Blends that are almost equal are distinct, but can't carry a term by their difference.
 - The tiles support a blending term if it passes an F test at 5%, shared among all the blending
   terms of the ingredients that vary. That's cautious: a few tiles will often miss a weak term.
 - A trio can be in a model without its pairs. A term needs a tile to spare, and if the tiles can't
