@@ -44,7 +44,9 @@ pub fn fit_each(study: Study, responses: [Response]) -> Fits {
   }
 
   claim if succeeds {
-    every fit in result.fitted { fit.marks_by(study) }
+    every fit in result.fitted {
+      fit.marks_by(study) and fit.model.tested.size == study.ingredients.size
+    }
   }
 
   claim every response in responses {

@@ -174,7 +174,6 @@ pub fn Quest.new(study: Study, targets: Targets, holds: Holds, batch: Batch) -> 
     fail e.refusal(study.names(), batch, holds)
   }
 
-  prove candidates.limits.size == study.ingredients.size  // This keeps the next step quick.
   proof goals_cover(candidates, scope, goals)
   proof covered_are_tested(goals, candidates.shares)
   proof shown_are_allowed(candidates, batch, study, holds)
